@@ -25,6 +25,9 @@ pub Books is store.Tables { may edit }
 
 pub fn Books.new() -> Books { Books {} }
 
+pub fn Books.has_desk(self, name: Str) -> Bool { @desks.has(name) }
+pub fn Books.all_desks(self) -> List<(Text, Desk)> { @desks.all().to_list() }
+
 // Adds a desk, or moves the first day of one that's there.
 pub fn Books.set_up_desk(edit self, name: Str, first_day: Day) -> Desk {
   if not calendar.is_weekday(first_day) {

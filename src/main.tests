@@ -1,5 +1,6 @@
 // These tests run the real server on a simulated network, disk and clock. The clock starts on
 // Monday 2027-03-01.
+import json
 import server/scenarios { TestClient, anonymous, as_user }
 
 with scenarios
@@ -13,6 +14,30 @@ fn log_in(name: Str) -> TestClient {
     .with_login(anonymous().post("/login", "name={name}&password={name}+password", :form))
 }
 
+// Adds a user, and returns their id.
+fn add_user(admin: TestClient, name: Str, role: Str, desk: Str? = none) -> Text {
+  var body = json.object().put("name", name).put("password", "{name} password").put("role", role)
+  if desk is some(own) { body = body.put("desk", own) }
+  admin.post("/users", body.finish()).text_at("id")
+}
+
+data Bank { admin: TestClient, system: TestClient, controller: TestClient, trader: TestClient }
+
+// Sets up the desks "rates" and "metals", which start on Monday 2027-02-22. The trader is on rates.
+fn open_bank() -> Bank {
+  admin = log_in("admin")
+  for desk in ["rates", "metals"] {
+    expect admin.put("/desks/{desk}", `{"first_day":"2027-02-22"}`).status() == 200
+  }
+
+  _ = add_user(admin, "feed", "system")
+  _ = add_user(admin, "cora", "controller")
+  _ = add_user(admin, "tom", "trader", "rates")
+  Bank { admin, system: log_in("feed"), controller: log_in("cora"), trader: log_in("tom") }
+}
+
+// ## Desks and users
+
 test "the admin sets up a desk, which starts on a weekday" {
   with_server(() => {
     admin = log_in("admin")
@@ -21,5 +46,59 @@ test "the admin sets up a desk, which starts on a weekday" {
     expect admin.put("/desks/rates", `{"first_day":"2027-02-21"}`).status() == 400
     expect admin.put("/desks/two%20words", monday).status() == 404
     expect anonymous().put("/desks/rates", monday).status() == 401
+  })
+}
+
+test "a trader is shown only their own desk" {
+  with_server(() => {
+    bank = open_bank()
+    expect bank.controller.get("/desks").int_at("desks.size") == 2
+    expect bank.admin.get("/desks").int_at("desks.size") == 2
+    desks = bank.trader.get("/desks")
+    expect desks.int_at("desks.size") == 1 and desks.text_at("desks.0.name") == "rates"
+  })
+}
+
+test "a trader needs a desk that exists, and nobody else has one" {
+  with_server(() => {
+    admin = open_bank().admin
+    for role in [`"trader"`, `"trader","desk":"nowhere"`, `"controller","desk":"rates"`] {
+      body = `{"name":"al","password":"a long password","role":` + role + "}"
+      expect admin.post("/users", body).text_at("field") == "desk"
+    }
+
+    expect admin.get("/users").int_at("users.size") == 4
+  })
+}
+
+test "a user who is moved or removed loses their access" {
+  with_server(() => {
+    admin = open_bank().admin
+    id = add_user(admin, "al", "trader", "rates")
+    on_rates = log_in("al")
+    expect admin.put("/users/{id}/role", `{"role":"trader","desk":"metals"}`).status() == 200
+    expect on_rates.get("/desks").status() == 401
+
+    on_metals = log_in("al")
+    expect on_metals.get("/desks").text_at("desks.0.name") == "metals"
+    expect admin.delete("/users/{id}").status() == 204
+    expect on_metals.get("/desks").status() == 401
+  })
+}
+
+test "an admin can't take another role" {
+  with_server(() => {
+    admin = log_in("admin")
+    id = admin.get("/users").text_at("users.0.id")
+    expect admin.put("/users/{id}/role", `{"role":"controller"}`).status() == 403
+  })
+}
+
+test "a user replaces the password that the admin gave them" {
+  with_server(() => {
+    change = `{"password":"tom password","new_password":"only tom knows"}`
+    expect open_bank().trader.post("/password", change).text_at("desk") == "rates"
+    expect anonymous().post("/login", "name=tom&password=tom+password", :form).status() == 401
+    expect anonymous().post("/login", "name=tom&password=only+tom+knows", :form).status() == 200
   })
 }

@@ -1,0 +1,31 @@
+// Who may do what. Handlers don't test a caller's role themselves.
+import server/http
+import server/store
+
+// A system is a program that posts trades and market data. The admin has none of these roles.
+pub type Role = trader(desk: Text) | controller | system
+
+pub type Roles { by_user: store.Table<Text, Role> = store.Table() }
+pub Roles is store.Tables { may edit }
+
+pub fn Roles.new() -> Roles { Roles {} }
+
+pub fn Roles.role_of(self, user_id: Str) -> Role? { @by_user.get(user_id) }
+pub fn Roles.assign(edit self, user_id: Str, take role: Role) { @by_user.put(user_id, role) }
+pub fn Roles.remove(edit self, user_id: Str) { @by_user.remove(user_id) }
+
+pub fn Roles.is_same_as(self, before: Roles) -> Bool {
+  @by_user.all_changes(before.by_user, (_, _, _) => false)
+}
+
+// A trader isn't told which other desks there are.
+pub fn Roles.may_list_desk(self, caller: http.SignedIn<Text>, desk: Str) -> Bool {
+  match @by_user.get(caller.id) {
+    some(:trader(own)) => own == desk
+    some(:controller | :system) => true
+    none => caller.role >= admin_role
+  }
+}
+
+// The server library's role for the account that manages users and desks.
+pub const admin_role = 1
