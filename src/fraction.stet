@@ -1,0 +1,125 @@
+// Exact numbers for shares and prices. A 1-for-3 split leaves a third of a share and a 3-for-1 a
+// third of a price, and rounding either would make a profit out of nothing.
+import big { Integer }
+
+// It's always in lowest terms, so `==` compares values.
+pub type Fraction { pub readonly numerator: Integer, pub readonly denominator: Integer }
+  claim @denominator.value() > 0
+
+pub Fraction is Equal
+
+pub spec fn Fraction.equals(self, numerator: Int, denominator: Int) -> Bool {
+  @numerator.value() * denominator == numerator * @denominator.value()
+}
+
+pub fn Fraction.whole(n: Int) -> Fraction {
+  Fraction { numerator: Integer.from_int(n), denominator: Integer.from_int(1) }
+}
+
+pub fn Fraction.ratio(numerator: Int, denominator: Int) -> Fraction {
+  require denominator > 0
+
+  reduced(Integer.from_int(numerator), Integer.from_int(denominator))
+}
+
+fn reduced(take numerator: Integer, take denominator: Integer) -> Fraction {
+  proved require denominator.value() > 0
+  claim result.equals(numerator.value(), denominator.value())
+
+  if denominator.to_int() == 1 { return Fraction { numerator, denominator } }
+  common = numerator.magnitude.gcd(denominator.magnitude).to_integer()
+  Fraction { numerator: divided(numerator, common), denominator: divided(denominator, common) }
+}
+
+fn divided(number: Integer, factor: Integer) -> Integer {
+  claim factor.value() != 0 and result.value() * factor.value() == number.value()
+
+  division = number.div_rem_floor(factor) else panic("a common factor isn't 0")
+  if not division.remainder.is_zero() { panic("a common factor leaves no remainder") }
+  division.quotient
+}
+
+pub fn Fraction.sign(self) -> Int { @numerator.sign() }
+pub fn Fraction.is_zero(self) -> Bool { @numerator.is_zero() }
+
+pub fn Fraction.negated(self) -> Fraction {
+  Fraction { numerator: @numerator.neg(), denominator: @denominator }
+}
+
+pub fn Fraction.plus(self, other: Fraction) -> Fraction {
+  if @denominator == other.denominator {
+    return reduced(@numerator.add(other.numerator), @denominator)
+  }
+
+  numerator = @numerator.mul(other.denominator).add(other.numerator.mul(@denominator))
+  reduced(numerator, @denominator.mul(other.denominator))
+}
+
+pub fn Fraction.times(self, other: Fraction) -> Fraction {
+  claim result.equals(
+    @numerator.value() * other.numerator.value(),
+    @denominator.value() * other.denominator.value(),
+  )
+
+  reduced(@numerator.mul(other.numerator), @denominator.mul(other.denominator))
+}
+
+pub fn Fraction.divided_by(self, other: Fraction) -> Fraction {
+  require other.sign() > 0
+  claim result.equals(
+    @numerator.value() * other.denominator.value(),
+    @denominator.value() * other.numerator.value(),
+  )
+
+  reduced(@numerator.mul(other.denominator), @denominator.mul(other.numerator))
+}
+
+// ## As text
+
+const max_places = 9
+const max_input_size = 32
+
+// It's written as 100, 12.5 or, if nine decimal places can't hold it, 100/3.
+pub Fraction is Shown {
+  fn text(self) -> Text {
+    if @denominator.to_int() == 1 { return @numerator.decimal() }
+    scaled = @times(Fraction.whole(10.pow(max_places)))
+    if scaled.denominator.to_int() != 1 { return "{@numerator}/{@denominator}" }
+    copy with_point(scaled.numerator, max_places).trim_end_chars("0")
+  }
+}
+
+pub Fraction is FromText {
+  is_number = true
+  misfit = "must be a number such as 100, 12.5 or \"1/3\", of up to 32 characters"
+
+  fn read(text: Str) -> Fraction? {
+    if text.size <= max_input_size { parse(text) } else { none }
+  }
+
+  fn read_saved(text: Str) -> Fraction? { parse(text) }
+}
+
+// Writes a count of tenths, hundredths or the like as a decimal.
+pub fn with_point(units: Integer, places: Size) -> Text {
+  digits = units.magnitude.decimal().pad_start(places + 1, '0')
+  point = digits.size - places
+  sign = if units.negative { "-" } else { "" }
+  "{sign}{digits[..point]}.{digits[point..]}"
+}
+
+fn parse(text: Str) -> Fraction? {
+  if text.cut('/') is (above, some(below)) {
+    denominator = try parse_integer(below)
+    if denominator.sign() <= 0 { return none }
+    return reduced(try parse_integer(above), denominator)
+  }
+
+  (whole, after_point) = text.cut('.')
+  decimals = after_point else ""
+  if not decimals.bytes.all(c => c.is_digit()) { return none }
+  denominator = Integer.from_int(10).pow(decimals.size)
+  reduced(try parse_integer("{whole}{decimals}"), denominator)
+}
+
+fn parse_integer(text: Str) -> Integer? { Integer.parse_decimal(text, text.size) }
