@@ -48,7 +48,7 @@ pub fn Fraction.negated(self) -> Fraction {
 
 pub fn Fraction.plus(self, other: Fraction) -> Fraction {
   if @denominator == other.denominator {
-    return reduced(@numerator.add(other.numerator), @denominator)
+    return reduced(@numerator.add(other.numerator), copy @denominator)
   }
 
   numerator = @numerator.mul(other.denominator).add(other.numerator.mul(@denominator))

@@ -4,7 +4,8 @@ import ./fraction { Fraction }
 
 pub data Money { cents: Integer }
 
-pub spec fn Money.value(self) -> Int { @cents.value() }
+// The number of cents, for claims.
+pub spec fn Money.exact(self) -> Int { @cents.value() }
 
 pub fn Money.zero() -> Money { Money { cents: Integer.from_int(0) } }
 pub fn Money.is_zero(self) -> Bool { @cents.is_zero() }
@@ -14,7 +15,7 @@ pub fn Money.minus(self, other: Money) -> Money { Money { cents: @cents.sub(othe
 // What some shares are worth at a price, to the nearest cent. Shares that are owed are negative.
 pub fn worth(shares: Fraction, price: Fraction) -> Money {
   claim big.is_rounded_quotient(
-    result.value(),
+    result.exact(),
     100 * shares.numerator.value() * price.numerator.value(),
     shares.denominator.value() * price.denominator.value(),
     :half_even,
