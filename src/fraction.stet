@@ -8,8 +8,16 @@ pub type Fraction { pub readonly numerator: Integer, pub readonly denominator: I
 
 pub Fraction is Equal
 
-pub spec fn Fraction.equals(self, numerator: Int, denominator: Int) -> Bool {
+spec fn Fraction.equals(self, numerator: Int, denominator: Int) -> Bool {
   @numerator.value() * denominator == numerator * @denominator.value()
+}
+
+pub spec fn Fraction.is_product(self, a: Fraction, b: Fraction) -> Bool {
+  @equals(a.numerator.value() * b.numerator.value(), a.denominator.value() * b.denominator.value())
+}
+
+pub spec fn Fraction.is_quotient(self, a: Fraction, b: Fraction) -> Bool {
+  @equals(a.numerator.value() * b.denominator.value(), a.denominator.value() * b.numerator.value())
 }
 
 pub fn Fraction.whole(n: Int) -> Fraction {
@@ -56,20 +64,14 @@ pub fn Fraction.plus(self, other: Fraction) -> Fraction {
 }
 
 pub fn Fraction.times(self, other: Fraction) -> Fraction {
-  claim result.equals(
-    @numerator.value() * other.numerator.value(),
-    @denominator.value() * other.denominator.value(),
-  )
+  claim result.is_product(self, other)
 
   reduced(@numerator.mul(other.numerator), @denominator.mul(other.denominator))
 }
 
 pub fn Fraction.divided_by(self, other: Fraction) -> Fraction {
   require other.sign() > 0
-  claim result.equals(
-    @numerator.value() * other.denominator.value(),
-    @denominator.value() * other.numerator.value(),
-  )
+  claim result.is_quotient(self, other)
 
   reduced(@numerator.mul(other.denominator), @denominator.mul(other.numerator))
 }

@@ -57,7 +57,7 @@ fn close_oldest(edit lots: Deque<Lot>, shares: Fraction) -> (Fraction, Money) {
 
 // Turns each share into `ratio` shares. Every lot keeps its cost and its place in the queue.
 pub fn Holding.split(edit self, ratio: Fraction) {
-  claim @shares == (old @shares).times(ratio)
+  claim @shares.is_product(old @shares, ratio)
   claim @cash == old @cash and @realized == old @realized
 
   @lots = Deque.of(@lots.map(lot => Lot { ..lot, shares: lot.shares.times(ratio) }))
@@ -82,4 +82,30 @@ pub fn Holding.balance(self, price: Fraction?) -> Balance {
 
   value = if price is some(close) { worth(@shares, close) } else { cost }
   Balance(@realized, value.minus(cost), @cash, value)
+}
+
+// This is only here to be proved: splitting any holding, and dividing its price by the same ratio,
+// changes neither its profit nor its value.
+pub fn split_makes_no_profit(
+  take holding: Holding,
+  price: Fraction?,
+  ratio: Fraction,
+) -> ProofOnly<Bool> {
+  require ratio.sign() > 0
+  claim result
+
+  spec shares = holding.shares
+  before = holding.balance(price)
+  holding.split(ratio)
+  new_price = price.map(close => close.divided_by(ratio))
+  after = holding.balance(new_price)
+  if price is some(close) and new_price is some(lower) {
+    proof money.worth_survives_split(shares, close, ratio, holding.shares, lower)
+  }
+
+  proof_only(
+    after.realized.exact() == before.realized.exact()
+      and after.unrealized.exact() == before.unrealized.exact()
+      and after.value.exact() == before.value.exact()
+  )
 }
