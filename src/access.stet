@@ -1,4 +1,5 @@
 // Who may do what. Handlers don't test a caller's role themselves.
+import error
 import server/http
 import server/store
 
@@ -16,6 +17,12 @@ pub fn Roles.remove(edit self, user_id: Str) { @by_user.remove(user_id) }
 
 pub fn Roles.is_same_as(self, before: Roles) -> Bool {
   @by_user.all_changes(before.by_user, (_, _, _) => false)
+}
+
+pub fn Roles.is_system(self, user_id: Str) -> Bool { @by_user.get(user_id) is some(:system) }
+
+pub fn Roles.check_is_system(self, user_id: Str) {
+  if not @is_system(user_id) { fail error.forbidden("only a system may post") }
 }
 
 // A trader isn't told which other desks there are.

@@ -1,8 +1,11 @@
 // The bank's books. The tables are private, so everything that reads or changes them is here.
+part books_posting
+
 import error
-import time { Date }
+import time { Date, TimeOfDay }
 import server/store
 import ./calendar { Day }
+import ./fraction { Fraction }
 
 // The name of a desk or an instrument, or a trade's id. It can be used in a URL as it is.
 pub type Name = Text
@@ -20,7 +23,11 @@ fn is_name(text: Str) -> Bool {
 
 pub data Desk { first_day: Date }
 
-pub type Books { desks: store.Table<Text, Desk> = store.Table() }
+pub type Books {
+  desks: store.Table<Text, Desk> = store.Table(),
+  trades: store.Table<Text, Trade, store.InMemory, TradeIndexes> = store.Table(),  // by id
+}
+
 pub Books is store.Tables { may edit }
 
 pub fn Books.new() -> Books { Books {} }

@@ -5,3 +5,6 @@ import time { Date }
 pub type Day = Date where 1 <= it.year <= 9998
 
 pub fn is_weekday(date: Date) -> Bool { date.weekday() <= 5 }
+
+// Whether it's that date yet anywhere. The first time zone is 14 hours ahead of UTC.
+pub fn has_begun(date: Date, now: Moment) -> Bool { date.start_of_day() - 14h <= now }

@@ -76,6 +76,12 @@ pub fn Fraction.divided_by(self, other: Fraction) -> Fraction {
   reduced(@numerator.mul(other.denominator), @denominator.mul(other.numerator))
 }
 
+// Whether it has up to nine decimal places, or a small denominator. A sum of any number of such
+// fractions has a denominator of bounded size, so taking only these keeps arithmetic quick.
+pub fn Fraction.is_ordinary(self) -> Bool {
+  @denominator.to_int() is some(below) and (below <= 10_000 or 10.pow(max_places) % below == 0)
+}
+
 // ## As text
 
 const max_places = 9

@@ -11,11 +11,13 @@ import server/saved_state
 import ./access
 import ./accounts
 import ./desks
+import ./postings
 import ./state { database }
 
 fn add_routes(edit router: http.Router<Text>) {
   accounts.add_routes(edit router)
   desks.add_routes(edit router)
+  postings.add_routes(edit router)
   router.health("/healthz", () => true)
 }
 
@@ -29,6 +31,7 @@ fn main() {
   port = settings.port("PORT") else 8080
   http_config = http.Config {
     max_body: 65_536,
+    accepts_quoted_numbers: true,
     staff_role: access.admin_role,
     logged_params: ["desk", "id"],
   }

@@ -1,7 +1,7 @@
 // These tests run the real server on a simulated network, disk and clock. The clock starts on
 // Monday 2027-03-01.
 import json
-import server/scenarios { TestClient, anonymous, as_user }
+import server/scenarios { Reply, TestClient, anonymous, as_user }
 
 with scenarios
 
@@ -100,5 +100,74 @@ test "a user replaces the password that the admin gave them" {
     expect open_bank().trader.post("/password", change).text_at("desk") == "rates"
     expect anonymous().post("/login", "name=tom&password=tom+password", :form).status() == 401
     expect anonymous().post("/login", "name=tom&password=only+tom+knows", :form).status() == 200
+  })
+}
+
+// ## Posting
+
+// A trade in ACME on the rates desk. A negative quantity is a sale.
+fn trade(id: Str, date: Str, quantity: Str, price: Str, desk: Str = "rates") -> Text {
+  json.object()
+    .put("id", id)
+    .put("desk", desk)
+    .put("instrument", "ACME")
+    .put("side", if quantity.starts_with("-") { "sell" } else { "buy" })
+    .put("quantity", quantity.trim_prefix("-"))
+    .put("price", price)
+    .put("date", date)
+    .finish()
+}
+
+fn cancellation(id: Str) -> Text { json.object().put("id", id).finish() }
+
+fn Bank.send(self, kind: Str, items: [Text]) -> Reply {
+  @system.post("/{kind}", "\{\"{kind}\":[{items.join(",")}]}")
+}
+
+fn Bank.post(self, kind: Str, items: [Text]) { expect @send(kind, items).status() == 200 }
+
+test "a trade or a cancellation that's sent again is recorded once" {
+  with_server(() => {
+    bank = open_bank()
+    purchase = trade("t1", "2027-02-22", "100", "10")
+    expect bank.send("trades", [purchase, purchase]).body == `{"recorded":1,"already_known":1}`
+    expect bank.send("trades", [trade("t1", "2027-02-22", "100", "10.00")]).int_at("recorded") == 0
+    expect bank.send("trades", [trade("t1", "2027-02-22", "100", "11")]).status() == 409
+
+    expect bank.send("cancellations", [cancellation("t1")]).int_at("recorded") == 1
+    expect bank.send("cancellations", [cancellation("t1")]).int_at("recorded") == 0
+    expect bank.send("trades", [purchase]).int_at("recorded") == 0
+    expect bank.send("cancellations", [cancellation("t2")]).status() == 404
+  })
+}
+
+test "one bad trade stops its whole batch, and is named" {
+  with_server(() => {
+    bank = open_bank()
+    good = trade("t1", "2027-03-01", "100", "10")
+    for (bad, field) in [
+      (trade("t2", "2027-03-01", "100", "10", desk: "nowhere"), "desk"),
+      (trade("t2", "2027-03-02", "100", "10"), "date"),
+      (trade("t2", "2027-02-30", "100", "10"), "date"),
+      (trade("t2", "2027-03-01", "0", "10"), "quantity"),
+      (trade("t2", "2027-03-01", "1/10001", "10"), "quantity"),
+      (trade("t2", "2027-03-01", "100", "-1"), "price"),
+    ] {
+      refusal = bank.send("trades", [good, bad])
+      expect refusal.status() == 400 and refusal.text_at("field") == "trades[1].{field}"
+    }
+
+    expect bank.send("trades", List.filled(1_001, good)).text_at("field") == "trades"
+    expect bank.send("trades", [good]).int_at("recorded") == 1
+  })
+}
+
+test "only a system may post" {
+  with_server(() => {
+    bank = open_bank()
+    for client in [bank.admin, bank.controller, bank.trader] {
+      reply = Bank { ..bank, system: client }.send("trades", [trade("t1", "2027-02-22", "1", "1")])
+      expect reply.status() == 403
+    }
   })
 }

@@ -1,0 +1,69 @@
+// What systems post. Posting the same thing again changes nothing, so a retry is always safe.
+part of books
+
+pub type Quantity = Fraction
+  where it.sign() > 0 and it.is_ordinary(),
+    "must be over 0, with up to 9 decimal places or a denominator of up to 10,000"
+
+pub type Price = Fraction
+  where it.sign() >= 0 and it.is_ordinary(),
+    "must be 0 or more, with up to 9 decimal places or a denominator of up to 10,000"
+
+pub type Side = buy | sell
+
+pub data Terms {
+  desk: Name,
+  instrument: Name,
+  side: Side,
+  quantity: Quantity,
+  price: Price,
+  date: Day,
+  time: TimeOfDay? = none,
+}
+
+// `sequence` counts trades in the order that they arrived. A cancelled trade stays, so that its id
+// can't be used again.
+pub data Trade { terms: Terms, sequence: Int, posted_at: Moment, cancelled_at: Moment? = none }
+
+// By desk and instrument, and then in the order that trades are matched.
+data TradeIndexes { in_order: store.Index<(Text, Text, Date, Int, Int)> }
+
+TradeIndexes is store.Indexes<Text, Trade> {
+  fn add_keys(edit self, _id: Text, trade: Trade) {
+    terms = trade.terms
+    end_of_day = 24h.ms()
+    ms = terms.time?.ms_since_midnight() else end_of_day
+    @in_order.add((terms.desk, terms.instrument, terms.date, ms, trade.sequence))
+  }
+}
+
+// Each of these returns whether the posting was news.
+
+pub fn Books.post_trade(edit self, id: Str, terms: Terms, now: Moment) -> Bool {
+  if @trades.get(id) is some(earlier) {
+    if earlier.terms == terms { return false }
+    fail error.with_field(error.conflict("belongs to another trade", code: "id_taken"), "id")
+  }
+
+  if not @desks.has(terms.desk) {
+    fail error.with_field(error.bad_request("must name a desk"), "desk")
+  }
+
+  check_has_begun(terms.date, now)
+  @trades.insert(id, Trade { terms, sequence: @trades.size(), posted_at: now })
+  true
+}
+
+pub fn Books.cancel_trade(edit self, id: Str, now: Moment) -> Bool {
+  trade = @trades.get(id) else fail error.with_field(error.not_found("must name a trade"), "id")
+  if trade.cancelled_at is not none { return false }
+  @trades.put(id, Trade { ..trade, cancelled_at: now })
+  true
+}
+
+// A trade or a price with a mistyped year would otherwise be missing from every report.
+fn check_has_begun(date: Date, now: Moment) {
+  if not calendar.has_begun(date, now) {
+    fail error.with_field(error.bad_request("can't be in the future"), "date")
+  }
+}

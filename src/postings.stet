@@ -1,0 +1,64 @@
+// The routes that systems post to. Each takes a batch, and saves all of it or none.
+import error
+import format { Flat }
+import json { Json }
+import server/http { Request, Response, SignedIn }
+import server/verbs { Verbs }
+import ./books { Books, Name, Terms }
+import ./state { database }
+
+const max_batch_size = 1_000
+
+pub fn add_routes(edit router: http.Router<Text>) {
+  router.with(http.Options { max_body: 1 << 20 }, group => {
+    group.write("POST /trades", post_trades)
+    group.write("POST /cancellations", post_cancellations)
+  })
+}
+
+data NewTrade { id: Name, terms: Flat<Terms> }
+data Trades is Json { trades: List<NewTrade> }
+
+fn post_trades(caller: SignedIn<Text>, request: Request, body: Trades) -> Response {
+  post_all(caller, request, "trades", body.trades, (ledger, trade, now) => {
+    ledger.post_trade(trade.id, trade.terms.value, now)
+  })
+}
+
+data Cancellation { id: Name }
+data Cancellations is Json { cancellations: List<Cancellation> }
+
+fn post_cancellations(caller: SignedIn<Text>, request: Request, body: Cancellations) -> Response {
+  post_all(caller, request, "cancellations", body.cancellations, (ledger, cancellation, now) => {
+    ledger.cancel_trade(cancellation.id, now)
+  })
+}
+
+data Receipt is Json { recorded: Int, already_known: Int }
+
+// `field` is the batch's name in the request, for an error to say which item is at fault.
+fn post_all<T>(
+  caller: SignedIn<Text>,
+  request: Request,
+  field: Str,
+  items: [T],
+  post: pure fn(edit Books, T, Moment) -> Bool fails error.Error,
+) -> Response {
+  if items.size > max_batch_size {
+    fail error.with_field(error.bad_request("can have up to {max_batch_size} items"), field)
+  }
+
+  database.write(request, caller, (state, tx) => {
+    state.roles.check_is_system(tx.user_id)
+    var recorded = 0
+    for at, item in items {
+      is_news = post(edit state.books, item, tx.now) catch e {
+        fail error.with_field(e, "{field}[{at}].{error.field_of(e)}")
+      }
+
+      if is_news { recorded += 1 }
+    }
+
+    http.json_of(200, Receipt { recorded, already_known: items.size - recorded })
+  })
+}
