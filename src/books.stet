@@ -26,6 +26,8 @@ pub data Desk { first_day: Date }
 pub type Books {
   desks: store.Table<Text, Desk> = store.Table(),
   trades: store.Table<Text, Trade, store.InMemory, TradeIndexes> = store.Table(),  // by id
+  closes: store.Table<(Text, Date), Price> = store.Table(),  // by instrument and date
+  splits: store.Table<(Text, Date), Quantity> = store.Table(),  // the new shares for each old one
 }
 
 pub Books is store.Tables { may edit }

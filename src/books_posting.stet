@@ -61,6 +61,22 @@ pub fn Books.cancel_trade(edit self, id: Str, now: Moment) -> Bool {
   true
 }
 
+// It replaces any other close for that instrument and date.
+pub fn Books.post_close(edit self, instrument: Str, date: Day, price: Price, now: Moment) -> Bool {
+  check_has_begun(date, now)
+  if @closes.get((instrument, date)) == price { return false }
+  @closes.put((instrument, date), price)
+  true
+}
+
+// A split takes effect at the start of its date, which may be in the future. It replaces any other
+// for that instrument and date, so a ratio of 1 withdraws a mistake.
+pub fn Books.post_split(edit self, instrument: Str, date: Day, ratio: Quantity) -> Bool {
+  if (@splits.get((instrument, date)) else Fraction.whole(1)) == ratio { return false }
+  @splits.put((instrument, date), ratio)
+  true
+}
+
 // A trade or a price with a mistyped year would otherwise be missing from every report.
 fn check_has_begun(date: Date, now: Moment) {
   if not calendar.has_begun(date, now) {

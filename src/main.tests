@@ -1,7 +1,7 @@
 // These tests run the real server on a simulated network, disk and clock. The clock starts on
 // Monday 2027-03-01.
 import json
-import server/scenarios { Reply, TestClient, anonymous, as_user }
+import server/scenarios { Reply, TestClient, anonymous, as_user, wait }
 
 with scenarios
 
@@ -120,6 +120,14 @@ fn trade(id: Str, date: Str, quantity: Str, price: Str, desk: Str = "rates") -> 
 
 fn cancellation(id: Str) -> Text { json.object().put("id", id).finish() }
 
+fn close(date: Str, price: Str) -> Text {
+  json.object().put("instrument", "ACME").put("date", date).put("price", price).finish()
+}
+
+fn split(date: Str, ratio: Str) -> Text {
+  json.object().put("instrument", "ACME").put("date", date).put("ratio", ratio).finish()
+}
+
 fn Bank.send(self, kind: Str, items: [Text]) -> Reply {
   @system.post("/{kind}", "\{\"{kind}\":[{items.join(",")}]}")
 }
@@ -159,6 +167,27 @@ test "one bad trade stops its whole batch, and is named" {
 
     expect bank.send("trades", List.filled(1_001, good)).text_at("field") == "trades"
     expect bank.send("trades", [good]).int_at("recorded") == 1
+  })
+}
+
+test "a close or a split is news only if it differs from what's known" {
+  with_server(() => {
+    bank = open_bank()
+    closes = ["10", "10.0", "11"].map(price => close("2027-02-22", price))
+    expect bank.send("prices", closes).body == `{"recorded":2,"already_known":1}`
+    splits = ["1", "3/2", "1.5", "1"].map(ratio => split("2027-02-22", ratio))
+    expect bank.send("splits", splits).body == `{"recorded":2,"already_known":2}`
+  })
+}
+
+test "a split can be posted ahead of its date, but a close can't" {
+  with_server(() => {
+    bank = open_bank()
+    expect bank.send("splits", [split("2027-04-01", "2")]).status() == 200
+    expect bank.send("splits", [split("2027-04-01", "0")]).status() == 400
+    expect bank.send("prices", [close("2027-03-02", "10")]).status() == 400
+    wait(1h)  // It's 10:00 UTC, so Tuesday has begun in the first time zone.
+    expect bank.send("prices", [close("2027-03-02", "10")]).status() == 200
   })
 }
 

@@ -4,7 +4,8 @@ import format { Flat }
 import json { Json }
 import server/http { Request, Response, SignedIn }
 import server/verbs { Verbs }
-import ./books { Books, Name, Terms }
+import ./books { Books, Name, Price, Quantity, Terms }
+import ./calendar { Day }
 import ./state { database }
 
 const max_batch_size = 1_000
@@ -13,6 +14,8 @@ pub fn add_routes(edit router: http.Router<Text>) {
   router.with(http.Options { max_body: 1 << 20 }, group => {
     group.write("POST /trades", post_trades)
     group.write("POST /cancellations", post_cancellations)
+    group.write("POST /prices", post_prices)
+    group.write("POST /splits", post_splits)
   })
 }
 
@@ -31,6 +34,24 @@ data Cancellations is Json { cancellations: List<Cancellation> }
 fn post_cancellations(caller: SignedIn<Text>, request: Request, body: Cancellations) -> Response {
   post_all(caller, request, "cancellations", body.cancellations, (ledger, cancellation, now) => {
     ledger.cancel_trade(cancellation.id, now)
+  })
+}
+
+data Close { instrument: Name, date: Day, price: Price }
+data Closes is Json { prices: List<Close> }
+
+fn post_prices(caller: SignedIn<Text>, request: Request, body: Closes) -> Response {
+  post_all(caller, request, "prices", body.prices, (ledger, close, now) => {
+    ledger.post_close(close.instrument, close.date, close.price, now)
+  })
+}
+
+data Split { instrument: Name, date: Day, ratio: Quantity }
+data Splits is Json { splits: List<Split> }
+
+fn post_splits(caller: SignedIn<Text>, request: Request, body: Splits) -> Response {
+  post_all(caller, request, "splits", body.splits, (ledger, split, _) => {
+    ledger.post_split(split.instrument, split.date, split.ratio)
   })
 }
 
