@@ -1,4 +1,6 @@
 // Where a position or a desk stands, counting from its first trade.
+import json { Json }
+import server/store
 import ./money { Money }
 
 // `cash` is what sales brought in less what purchases cost, and `value` is what the open positions
@@ -31,5 +33,21 @@ pub fn Balance.plus(self, other: Balance) -> Balance {
     unrealized: @unrealized.plus(other.unrealized),
     cash: @cash.plus(other.cash),
     value: @value.plus(other.value),
+  }
+}
+
+data Amounts { realized: Money, unrealized: Money, cash: Money, value: Money }
+pub Amounts is Json, store.Row
+
+// This is how it's sent and saved. Amounts that don't balance aren't read back.
+pub Balance is StandIn {
+  fn stand_in(self) -> Amounts {
+    Amounts { realized: @realized, unrealized: @unrealized, cash: @cash, value: @value }
+  }
+
+  fn from_stand_in(take amounts: Amounts) -> Balance? {
+    Amounts { realized, unrealized, cash, value } = take amounts
+    if not realized.plus(unrealized).minus(cash).minus(value).is_zero() { return none }
+    Balance { realized, unrealized, cash, value }
   }
 }
