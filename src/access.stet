@@ -25,6 +25,22 @@ pub fn Roles.check_is_system(self, user_id: Str) {
   if not @is_system(user_id) { fail error.forbidden("only a system may post") }
 }
 
+// The right to read one desk's books. Only `desk_reader` makes one.
+pub check DeskReader { pub readonly desk: Text }
+
+// Another desk gets 403 whether or not there is one.
+pub fn Roles.desk_reader(self, caller: http.SignedIn<Text>, desk: Str) -> DeskReader {
+  claim succeeds
+    == (@by_user.row(caller.id) is some(:controller) or @by_user.row(caller.id) == :trader(desk))
+  claim if succeeds { result.desk == desk }
+
+  match @by_user.get(caller.id) {
+    some(:controller) => DeskReader { desk }
+    some(:trader(own)) if own == desk => DeskReader { desk }
+    else => fail error.forbidden("only a desk's traders and the controllers may read its books")
+  }
+}
+
 // A trader isn't told which other desks there are.
 pub fn Roles.may_list_desk(self, caller: http.SignedIn<Text>, desk: Str) -> Bool {
   match @by_user.get(caller.id) {

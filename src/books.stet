@@ -1,11 +1,15 @@
 // The bank's books. The tables are private, so everything that reads or changes them is here.
-part books_posting
+part books_posting, books_reporting
 
 import error
 import time { Date, TimeOfDay }
 import server/store
+import ./access { DeskReader }
+import ./balance { Balance }
 import ./calendar { Day }
 import ./fraction { Fraction }
+import ./holding { Holding }
+import ./report { Mark, Movement, Report }
 
 // The name of a desk or an instrument, or a trade's id. It can be used in a URL as it is.
 pub type Name = Text
@@ -23,9 +27,13 @@ fn is_name(text: Str) -> Bool {
 
 pub data Desk { first_day: Date }
 
+// A desk has one for each instrument that it has ever traded.
+data Position {}
+
 pub type Books {
   desks: store.Table<Text, Desk> = store.Table(),
   trades: store.Table<Text, Trade, store.InMemory, TradeIndexes> = store.Table(),  // by id
+  positions: store.Table<(Text, Text), Position> = store.Table(),  // by desk and instrument
   closes: store.Table<(Text, Date), Price> = store.Table(),  // by instrument and date
   splits: store.Table<(Text, Date), Quantity> = store.Table(),  // the new shares for each old one
 }

@@ -50,6 +50,8 @@ pub fn Books.post_trade(edit self, id: Str, terms: Terms, now: Moment) -> Bool {
   }
 
   check_has_begun(terms.date, now)
+  position = (terms.desk, terms.instrument)
+  if not @positions.has(position) { @positions.insert(position, Position {}) }
   @trades.insert(id, Trade { terms, sequence: @trades.size(), posted_at: now })
   true
 }

@@ -200,3 +200,95 @@ test "only a system may post" {
     }
   })
 }
+
+// ## Reports
+
+fn Bank.day(self, date: Str) -> Reply { @controller.get("/desks/rates/days/{date}") }
+
+// The rates desk's profit, as "market + trading + corrections = total".
+fn Bank.profit(self, date: Str) -> Text {
+  reply = @day(date)
+  parts = ["market", "trading", "corrections"].map(part => reply.text_at("profit.{part}"))
+  "{parts.join(" + ")} = {reply.text_at("profit.total")}"
+}
+
+// The desk buys 100 at 10 on Monday, which closes at 11, and sells 150 at 12 on Tuesday, which
+// closes at 13.
+fn bank_with_two_days() -> Bank {
+  bank = open_bank()
+  bank.post("trades", [
+    trade("t1", "2027-02-22", "100", "10"),
+    trade("t2", "2027-02-23", "-150", "12"),
+  ])
+  bank.post("prices", [close("2027-02-22", "11"), close("2027-02-23", "13")])
+  bank
+}
+
+test "a report explains a day on which the desk swings from owning to owing" {
+  with_server(() => {
+    bank = bank_with_two_days()
+    expect bank.profit("2027-02-22") == "0.00 + 100.00 + 0.00 = 100.00"
+    expect bank.profit("2027-02-23") == "200.00 + -150.00 + 0.00 = 50.00"
+    tuesday = bank.day("2027-02-23")
+    expect tuesday.text_at("lines.0.shares") == "-50"
+    expect tuesday.json_at("to_date")
+      == `{"realized":"200.00","unrealized":"-50.00","cash":"800.00","value":"-650.00"}`
+  })
+}
+
+test "a split alone makes no profit, with or without a new close" {
+  with_server(() => {
+    bank = bank_with_two_days()
+    bank.post("splits", [split("2027-02-24", "3"), split("2027-02-25", "1/21")])
+    bank.post("prices", [close("2027-02-25", "91")])
+    for (date, shares, price) in [("2027-02-24", "-150", "13/3"), ("2027-02-25", "-50/7", "91")] {
+      expect bank.profit(date) == "0.00 + 0.00 + 0.00 = 0.00"
+      expect bank.day(date).text_at("lines.0.shares") == shares
+      expect bank.day(date).text_at("lines.0.mark.price") == price
+    }
+  })
+}
+
+test "trades are matched by date, then by time, and then as they arrived" {
+  with_server(() => {
+    bank = open_bank()
+    at_nine = trade("t4", "2027-02-23", "1", "20").replace("}", `,"time":"09:00:00"}`)
+    bank.post("trades", [
+      trade("t2", "2027-02-23", "1", "300"),
+      trade("t1", "2027-02-23", "1", "4000"),
+    ])
+    bank.post("trades", [
+      trade("t3", "2027-02-24", "-3", "0"),
+      at_nine,
+      trade("t5", "2027-02-22", "1", "1"),
+    ])
+    expect bank.day("2027-02-24").text_at("to_date.realized") == "-321.00"
+  })
+}
+
+test "a weekend is in Monday's report, and trades from before the first day are corrections" {
+  with_server(() => {
+    bank = open_bank()
+    bank.post("trades", [
+      trade("t1", "2027-02-19", "100", "10"),
+      trade("t2", "2027-02-20", "1", "5"),
+    ])
+    bank.post("prices", [close("2027-02-19", "13"), close("2027-02-21", "14")])
+    expect bank.profit("2027-02-22") == "100.00 + 9.00 + 300.00 = 409.00"
+    expect bank.day("2027-02-19").status() == 404 and bank.day("2027-02-27").status() == 404
+  })
+}
+
+test "a report is for the desk's own traders and the controllers" {
+  with_server(() => {
+    bank = bank_with_two_days()
+    expect bank.trader.get("/desks/rates/days/2027-02-22").body == bank.day("2027-02-22").body
+    expect bank.controller.get("/desks/metals/days/2027-02-22").int_at("lines.size") == 0
+    expect bank.controller.get("/desks/nowhere/days/2027-02-22").status() == 404
+    for client in [bank.trader, bank.system, bank.admin] {
+      for desk in ["metals", "nowhere"] {
+        expect client.get("/desks/{desk}/days/2027-02-22").status() == 403
+      }
+    }
+  })
+}

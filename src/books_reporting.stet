@@ -1,0 +1,72 @@
+// Working out a day's report from what has been posted.
+part of books
+
+pub fn Books.report(self, reader: DeskReader, day: Day) -> Report {
+  desk = error.found(@desks.get(reader.desk))
+  if day < desk.first_day { fail error.not_found("that's before the desk's first day") }
+  if not calendar.is_weekday(day) { fail error.not_found("a weekend is in Monday's report") }
+  @work_out(reader.desk, desk, day)
+}
+
+// A report covers all that's dated after the weekday before it.
+fn Books.work_out(self, name: Str, desk: Desk, day: Date) -> Report {
+  eve = calendar.previous_weekday(day)
+  var report = Report()
+  for (_, instrument) in @positions.all().under(name).keys() {
+    var holding = Holding()
+    @replay(edit holding, name, instrument, calendar.before_all, eve)
+    opening = holding.balance(@mark(instrument, eve)?.price)
+    held_shares = holding.shares.times(@split_ratio(instrument, eve, day))
+
+    @replay(edit holding, name, instrument, eve, day)
+    mark = @mark(instrument, day)
+    movement = Movement {
+      reported: if day == desk.first_day { Balance.zero() } else { opening },
+      opening,
+      held_shares,
+      closing_price: mark?.price,
+      closing: holding.balance(mark?.price),
+    }
+
+    report.add(instrument, holding.shares, mark, movement)
+  }
+
+  report
+}
+
+// Brings a holding from the end of `start` to the end of `end`. A day's split comes before its
+// trades.
+fn Books.replay(self, edit holding: Holding, desk: Str, instrument: Str, start: Date, end: Date) {
+  var splits =
+    Deque.of(@splits.all().after((instrument, start)).through((instrument, end)).to_list())
+  in_order = @trades.all_by(it => it.in_order)
+  for row in in_order.after((desk, instrument, start)).through((desk, instrument, end)) {
+    Trade { terms, cancelled_at, .. } = row.value()
+    if cancelled_at is not none { continue }
+    while splits.first() is some(((_, date), ratio)) and date <= terms.date {
+      holding.split(ratio)
+      splits.pop_front()
+    }
+
+    shares = if terms.side is :buy { terms.quantity } else { terms.quantity.negated() }
+    holding.trade(shares, terms.price)
+  }
+
+  for (_, ratio) in splits { holding.split(ratio) }
+}
+
+// How many shares there are at the end of `end` for each one at the end of `start`.
+fn Books.split_ratio(self, instrument: Str, start: Date, end: Date) -> Fraction {
+  var ratio = Fraction.whole(1)
+  for row in @splits.all().after((instrument, start)).through((instrument, end)) {
+    ratio = ratio.times(row.value())
+  }
+
+  ratio
+}
+
+fn Books.mark(self, instrument: Str, day: Date) -> Mark? {
+  latest = @closes.all().under(instrument).through((instrument, day)).reversed().limit(1).to_list()
+  ((_, date), price) = try latest.first()
+  Mark { price: price.divided_by(@split_ratio(instrument, date, day)), date }
+}
