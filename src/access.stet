@@ -25,6 +25,14 @@ pub fn Roles.check_is_system(self, user_id: Str) {
   if not @is_system(user_id) { fail error.forbidden("only a system may post") }
 }
 
+pub fn Roles.is_controller(self, user_id: Str) -> Bool {
+  @by_user.get(user_id) is some(:controller)
+}
+
+pub fn Roles.check_is_controller(self, user_id: Str) {
+  if not @is_controller(user_id) { fail error.forbidden("only a controller may do that") }
+}
+
 // The right to read one desk's books. Only `desk_reader` makes one.
 pub check DeskReader { pub readonly desk: Text }
 

@@ -1,5 +1,5 @@
 // The bank's books. The tables are private, so everything that reads or changes them is here.
-part books_posting, books_reporting
+part books_posting, books_reporting, books_signing
 
 import error
 import time { Date, TimeOfDay }
@@ -9,7 +9,7 @@ import ./balance { Balance }
 import ./calendar { Day }
 import ./fraction { Fraction }
 import ./holding { Holding }
-import ./report { Mark, Movement, Report }
+import ./report { Mark, Movement, Profit, Report }
 
 // The name of a desk or an instrument, or a trade's id. It can be used in a URL as it is.
 pub type Name = Text
@@ -25,17 +25,28 @@ fn is_name(text: Str) -> Bool {
     and text.bytes.all(c => name_characters.has(c))
 }
 
-pub data Desk { first_day: Date }
+// `open_day` is the first day that isn't signed off. `revision` goes up whenever that day's report
+// may have changed.
+pub data Desk { first_day: Date, open_day: Date, revision: Int }
 
-// A desk has one for each instrument that it has ever traded.
-data Position {}
+// A desk has one for each instrument that it has ever traded. `signed` is its balance in the last
+// report that was signed off, which corrections are measured from.
+data Position { signed: Balance }
+
+data PositionIndexes { instrument: store.Index<Text> }
+
+PositionIndexes is store.Indexes<(Text, Text), Position> {
+  fn add_keys(edit self, key: (Text, Text), _position: Position) { @instrument.add(key.1) }
+}
 
 pub type Books {
   desks: store.Table<Text, Desk> = store.Table(),
   trades: store.Table<Text, Trade, store.InMemory, TradeIndexes> = store.Table(),  // by id
-  positions: store.Table<(Text, Text), Position> = store.Table(),  // by desk and instrument
+  // by desk and instrument
+  positions: store.Table<(Text, Text), Position, store.InMemory, PositionIndexes> = store.Table(),
   closes: store.Table<(Text, Date), Price> = store.Table(),  // by instrument and date
   splits: store.Table<(Text, Date), Quantity> = store.Table(),  // the new shares for each old one
+  signed_days: store.Table<(Text, Date), SignedDay> = store.Table(),  // by desk and day
 }
 
 pub Books is store.Tables { may edit }
@@ -45,13 +56,22 @@ pub fn Books.new() -> Books { Books {} }
 pub fn Books.has_desk(self, name: Str) -> Bool { @desks.has(name) }
 pub fn Books.all_desks(self) -> List<(Text, Desk)> { @desks.all().to_list() }
 
-// Adds a desk, or moves the first day of one that's there.
+// Adds a desk, or moves the first day of one that has nothing signed off.
 pub fn Books.set_up_desk(edit self, name: Str, first_day: Day) -> Desk {
   if not calendar.is_weekday(first_day) {
     fail error.with_field(error.bad_request("must be a weekday"), "first_day")
   }
 
-  desk = Desk { first_day }
+  var desk = Desk { first_day, open_day: first_day, revision: 0 }
+  if @desks.get(name) is some(earlier) {
+    if earlier.first_day == first_day { return earlier }
+    if earlier.open_day != earlier.first_day {
+      fail error.conflict("the desk's first day is signed off", code: "already_signed_off")
+    }
+
+    desk.revision = earlier.revision + 1
+  }
+
   @desks.put(name, desk)
   desk
 }

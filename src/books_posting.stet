@@ -51,8 +51,12 @@ pub fn Books.post_trade(edit self, id: Str, terms: Terms, now: Moment) -> Bool {
 
   check_has_begun(terms.date, now)
   position = (terms.desk, terms.instrument)
-  if not @positions.has(position) { @positions.insert(position, Position {}) }
+  if not @positions.has(position) {
+    @positions.insert(position, Position { signed: Balance.zero() })
+  }
+
   @trades.insert(id, Trade { terms, sequence: @trades.size(), posted_at: now })
+  @note_change(terms.desk, terms.date)
   true
 }
 
@@ -60,6 +64,7 @@ pub fn Books.cancel_trade(edit self, id: Str, now: Moment) -> Bool {
   trade = @trades.get(id) else fail error.with_field(error.not_found("must name a trade"), "id")
   if trade.cancelled_at is not none { return false }
   @trades.put(id, Trade { ..trade, cancelled_at: now })
+  @note_change(trade.terms.desk, trade.terms.date)
   true
 }
 
@@ -68,6 +73,7 @@ pub fn Books.post_close(edit self, instrument: Str, date: Day, price: Price, now
   check_has_begun(date, now)
   if @closes.get((instrument, date)) == price { return false }
   @closes.put((instrument, date), price)
+  for (desk, _) in @positions_in(instrument) { @note_change(desk, date) }
   true
 }
 
@@ -76,7 +82,20 @@ pub fn Books.post_close(edit self, instrument: Str, date: Day, price: Price, now
 pub fn Books.post_split(edit self, instrument: Str, date: Day, ratio: Quantity) -> Bool {
   if (@splits.get((instrument, date)) else Fraction.whole(1)) == ratio { return false }
   @splits.put((instrument, date), ratio)
+  for (desk, _) in @positions_in(instrument) { @note_change(desk, date) }
   true
+}
+
+fn Books.positions_in(self, instrument: Str) -> List<(Text, Text)> {
+  @positions.all_with_key(it => it.instrument, instrument).keys()
+}
+
+// Postings for later days leave the revision alone, so that they don't get in a sign-off's way.
+fn Books.note_change(edit self, name: Str, date: Date) {
+  desk = @desks.get(name) else panic("no desk is ever removed")
+  if date <= desk.open_day {
+    @desks.put(name, Desk { ..desk, revision: desk.revision + 1 })
+  }
 }
 
 // A trade or a price with a mistyped year would otherwise be missing from every report.

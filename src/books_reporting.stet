@@ -1,18 +1,36 @@
 // Working out a day's report from what has been posted.
 part of books
 
-pub fn Books.report(self, reader: DeskReader, day: Day) -> Report {
+// Only the day to sign off next has a revision.
+pub data DeskDay { report: Report, signature: Signature? = none, revision: Int? = none }
+
+pub fn Books.day(self, reader: DeskReader, day: Day) -> DeskDay {
+  claim if @signed_days.row((reader.desk, day)) is some(signed) {
+    succeeds and result == DeskDay { report: signed.report, signature: signed.signature }
+  }
+
+  if @signed_days.get((reader.desk, day)) is some(signed) {
+    return DeskDay { report: signed.report, signature: signed.signature }
+  }
+
   desk = error.found(@desks.get(reader.desk))
   if day < desk.first_day { fail error.not_found("that's before the desk's first day") }
   if not calendar.is_weekday(day) { fail error.not_found("a weekend is in Monday's report") }
-  @work_out(reader.desk, desk, day)
+  DeskDay {
+    report: @work_out(reader.desk, desk, day).report,
+    revision: if day == desk.open_day { desk.revision } else { none },
+  }
 }
 
+// An open day's report at one revision, with the positions that signing it off would change.
+pub type Draft { revision: Int, report: Report, positions: List<(Text, Position)> }
+
 // A report covers all that's dated after the weekday before it.
-fn Books.work_out(self, name: Str, desk: Desk, day: Date) -> Report {
+fn Books.work_out(self, name: Str, desk: Desk, day: Date) -> Draft {
   eve = calendar.previous_weekday(day)
-  var report = Report()
-  for (_, instrument) in @positions.all().under(name).keys() {
+  var draft = Draft { revision: desk.revision, report: Report(), positions: [] }
+  for row in @positions.all().under(name) {
+    ((_, instrument), position) = (row.key(), row.value())
     var holding = Holding()
     @replay(edit holding, name, instrument, calendar.before_all, eve)
     opening = holding.balance(@mark(instrument, eve)?.price)
@@ -21,17 +39,20 @@ fn Books.work_out(self, name: Str, desk: Desk, day: Date) -> Report {
     @replay(edit holding, name, instrument, eve, day)
     mark = @mark(instrument, day)
     movement = Movement {
-      reported: if day == desk.first_day { Balance.zero() } else { opening },
+      // Corrections belong to the first open day alone.
+      reported: if day == desk.open_day { position.signed } else { opening },
       opening,
       held_shares,
       closing_price: mark?.price,
       closing: holding.balance(mark?.price),
     }
 
-    report.add(instrument, holding.shares, mark, movement)
+    draft.report.add(instrument, holding.shares, mark, movement)
+    carried = Position { signed: movement.closing }
+    if carried != position { draft.positions.push((instrument, carried)) }
   }
 
-  report
+  draft
 }
 
 // Brings a holding from the end of `start` to the end of `end`. A day's split comes before its

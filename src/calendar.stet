@@ -13,5 +13,9 @@ pub fn previous_weekday(weekday: Date) -> Date {
   weekday.plus_days(if weekday.weekday() == 1 { -3 } else { -1 }) else panic("a Day has neighbors")
 }
 
+pub fn next_weekday(weekday: Date) -> Date {
+  weekday.plus_days(if weekday.weekday() == 5 { 3 } else { 1 }) else panic("a Day has neighbors")
+}
+
 // Whether it's that date yet anywhere. The first time zone is 14 hours ahead of UTC.
 pub fn has_begun(date: Date, now: Moment) -> Bool { date.start_of_day() - 14h <= now }

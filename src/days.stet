@@ -1,23 +1,63 @@
-// The routes for a day's reports.
+// The routes for reading a day's report and signing it off.
 import format { Flat }
 import json { Json }
 import time { Date }
-import server/http { Request, SignedIn }
+import server/http { Request, Response, SignedIn }
 import server/verbs { Verbs }
-import ./books { Name }
+import ./books { Name, Signature }
 import ./calendar { Day }
-import ./report { Report }
+import ./report { Profit, Report }
 import ./state { database }
 
 pub fn add_routes(edit router: http.Router<Text>) {
   router.read("GET /desks/:desk/days/:day", show)
+  router.write("POST /desks/:desk/days/:day/sign-off", sign_off)
 }
 
-data DayReply is Json { desk: Text, day: Date, report: Flat<Report> }
+data DayReply is Json {
+  desk: Text,
+  day: Date,
+  sign_off: Signature?,
+  revision: Int?,
+  report: Flat<Report>,
+}
 
 fn show(caller: SignedIn<Text>, request: Request, desk: Name, day: Day) -> DayReply {
   database.read(request, state => {
-    reader = state.roles.desk_reader(caller, desk)
-    DayReply { desk, day, report: Flat(state.books.report(reader, day)) }
+    found = state.books.day(state.roles.desk_reader(caller, desk), day)
+    DayReply {
+      desk,
+      day,
+      sign_off: found.signature,
+      revision: found.revision,
+      report: Flat(found.report),
+    }
+  })
+}
+
+// An empty revision is refused, since skipping the check would sign what nobody has seen.
+data Seen { revision: Int? }
+Seen is http.Query { null_is_none = false }
+
+data SignOffReply is Json { desk: Text, day: Date, sign_off: Signature, profit: Profit }
+
+fn sign_off(
+  caller: SignedIn<Text>,
+  request: Request,
+  desk: Name,
+  day: Day,
+  seen: Seen,
+) -> Response {
+  draft = database.read(request, state => {
+    state.roles.check_is_controller(caller.id)
+    state.books.draft_to_sign(state.roles.desk_reader(caller, desk), day)
+  })
+
+  database.write(request, caller, (state, tx) => {
+    state.roles.check_is_controller(tx.user_id)
+    controller = tx.members.get(tx.user_id) else panic("a removed member's change doesn't run")
+    signature = Signature { signed_by: controller.name, signed_at: tx.now }
+    profit = state.books.sign_off(desk, day, draft, seen.revision, signature)
+    http.json_of(201, SignOffReply { desk, day, sign_off: signature, profit })
   })
 }

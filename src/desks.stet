@@ -13,10 +13,12 @@ pub fn add_routes(edit router: http.Router<Text>) {
 }
 
 data DeskSetUp is Json { first_day: Day }
-data DeskReply is Json { name: Text, first_day: Date }
+data DeskReply is Json { name: Text, first_day: Date, open_day: Date }
 data DesksReply is Json { desks: List<DeskReply> }
 
-fn desk_reply(name: Str, desk: Desk) -> DeskReply { DeskReply { name, first_day: desk.first_day } }
+fn desk_reply(name: Str, desk: Desk) -> DeskReply {
+  DeskReply { name, first_day: desk.first_day, open_day: desk.open_day }
+}
 
 fn list(caller: SignedIn<Text>, request: Request) -> DesksReply {
   database.read(request, state => {

@@ -35,7 +35,7 @@ fn main() {
     max_body: 65_536,
     accepts_quoted_numbers: true,
     staff_role: access.admin_role,
-    logged_params: ["desk", "id"],
+    logged_params: ["desk", "day", "id"],
   }
 
   // Check the settings first, since opening the data may upgrade it, and that can't be undone.

@@ -1,6 +1,7 @@
 // These tests run the real server on a simulated network, disk and clock. The clock starts on
 // Monday 2027-03-01.
 import json
+import tasks
 import server/scenarios { Reply, TestClient, anonymous, as_user, wait }
 
 with scenarios
@@ -290,5 +291,120 @@ test "a report is for the desk's own traders and the controllers" {
         expect client.get("/desks/{desk}/days/2027-02-22").status() == 403
       }
     }
+  })
+}
+
+// ## Signing off
+
+fn Bank.sign_off(self, date: Str, query: Str = "") -> Reply {
+  @controller.post("/desks/rates/days/{date}/sign-off{query}", "")
+}
+
+test "what's learned about a signed-off day is a correction on the next open day" {
+  // At Monday's close of 11, the desk had made 100 on its 100 shares.
+  (kind, late, corrections) = each(
+    ("trades", trade("t3", "2027-02-22", "10", "9"), "20.00"),
+    ("cancellations", cancellation("t1"), "-100.00"),
+    ("prices", close("2027-02-22", "11.5"), "50.00"),
+    ("splits", split("2027-02-22", "2"), "0.00"),
+  )
+
+  with_server(() => {
+    bank = bank_with_two_days()
+    expect bank.sign_off("2027-02-22").text_at("sign_off.signed_by") == "cora"
+    monday = bank.day("2027-02-22").body
+    bank.post(kind, [late])
+    expect bank.day("2027-02-22").body == monday
+    expect bank.day("2027-02-23").text_at("profit.corrections") == corrections
+    expect bank.profit("2027-02-24") == "0.00 + 0.00 + 0.00 = 0.00"
+
+    expect bank.sign_off("2027-02-23").text_at("profit.corrections") == corrections
+    expect bank.profit("2027-02-24") == "0.00 + 0.00 + 0.00 = 0.00"
+  })
+}
+
+test "a missed split corrects the loss that its price made" {
+  with_server(() => {
+    bank = open_bank()
+    bank.post("trades", [trade("t1", "2027-02-22", "100", "10")])
+    bank.post("prices", [close("2027-02-22", "10"), close("2027-02-23", "5")])
+    expect bank.sign_off("2027-02-22").status() == 201
+    expect bank.sign_off("2027-02-23").text_at("profit.market") == "-500.00"
+    bank.post("splits", [split("2027-02-23", "2")])
+    expect bank.profit("2027-02-24") == "0.00 + 0.00 + 500.00 = 500.00"
+  })
+}
+
+test "days are signed off once, in order, by a controller, and not ahead of time" {
+  with_server(() => {
+    bank = bank_with_two_days()
+    for client in [bank.admin, bank.system, bank.trader] {
+      expect Bank { ..bank, controller: client }.sign_off("2027-02-22").status() == 403
+    }
+
+    expect bank.sign_off("2027-02-23").text_at("error") == "not_open_day"
+    for date in 22..=26 { expect bank.sign_off("2027-02-{date}").status() == 201 }
+    expect bank.sign_off("2027-02-26").text_at("error") == "already_signed_off"
+    expect bank.trader.get("/desks").text_at("desks.0.open_day") == "2027-03-01"
+    expect bank.sign_off("2027-03-01").status() == 201
+    expect bank.sign_off("2027-03-02").text_at("error") == "too_early"
+  })
+}
+
+test "a controller who names a revision signs off only what they saw" {
+  (kind, late) = each(
+    ("trades", trade("t3", "2027-02-22", "10", "9")),
+    ("cancellations", cancellation("t1")),
+    ("prices", close("2027-02-22", "11.5")),
+    ("splits", split("2027-02-22", "2")),
+  )
+
+  with_server(() => {
+    bank = bank_with_two_days()
+    seen = bank.day("2027-02-22").int_at("revision")
+    bank.post(kind, [late])
+    expect bank.sign_off("2027-02-22", "?revision={seen}").text_at("error") == "report_changed"
+    expect bank.sign_off("2027-02-22", "?revision=").status() == 400
+
+    // Other days and other desks don't get in the way.
+    latest = bank.day("2027-02-22").int_at("revision")
+    bank.post("trades", [
+      trade("t4", "2027-02-23", "1", "9"),
+      trade("t5", "2027-02-22", "1", "9", desk: "metals"),
+    ])
+    expect bank.sign_off("2027-02-22", "?revision={latest}").status() == 201
+  })
+}
+
+test "a desk's first day can be moved until it's signed off" {
+  with_server(() => {
+    bank = bank_with_two_days()
+    tuesday = `{"first_day":"2027-02-23"}`
+    expect bank.admin.put("/desks/rates", tuesday).text_at("open_day") == "2027-02-23"
+    expect bank.sign_off("2027-02-23").text_at("profit.corrections") == "100.00"
+    expect bank.admin.put("/desks/rates", tuesday).text_at("open_day") == "2027-02-24"
+    expect bank.admin.put("/desks/rates", `{"first_day":"2027-02-22"}`).status() == 409
+  })
+}
+
+test "when two sign-offs race a late trade, the day is signed once and the trade counts once" {
+  with_server(() => {
+    bank = bank_with_two_days()
+    late = trade("t3", "2027-02-22", "10", "9")
+    statuses = simulate(only: [], () => tasks.map_index(3, i => {
+      if i == 0 {
+        bank.send("trades", [late]).status()
+      } else {
+        bank.sign_off("2027-02-22").status()
+      }
+    }))
+
+    // Both sign-offs lose if the trade arrives while they work out the report.
+    expect statuses[0] == 200 and statuses[1..].sorted() is [201, 409] | [409, 409]
+    expect (bank.sign_off("2027-02-22").status() == 201) != statuses.has(201)
+    expect (bank.profit("2027-02-22"), bank.day("2027-02-23").text_at("profit.corrections")) is (
+      "0.00 + 120.00 + 0.00 = 120.00",
+      "0.00",
+    ) | ("0.00 + 100.00 + 0.00 = 100.00", "20.00")
   })
 }

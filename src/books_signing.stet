@@ -1,0 +1,54 @@
+// Signing off a day. The report is worked out in a read, since a change holds up every other
+// writer, and it's saved only if the desk's revision is still the same.
+part of books
+
+pub data Signature { signed_by: Text, signed_at: Moment }
+data SignedDay { report: Report, signature: Signature }
+
+// Returns none unless `day` is the one to sign off next.
+pub fn Books.draft_to_sign(self, reader: DeskReader, day: Date) -> Draft? {
+  desk = try @desks.get(reader.desk)
+  if day == desk.open_day { @work_out(reader.desk, desk, day) } else { none }
+}
+
+// `seen` is the revision that the controller looked at, if they said.
+pub fn Books.sign_off(
+  edit self,
+  name: Str,
+  day: Date,
+  draft: Draft?,
+  seen: Int?,
+  signature: Signature,
+) -> Profit {
+  desk = error.found(@desks.get(name))
+  if @signed_days.has((name, day)) {
+    fail error.conflict("that day is already signed off", code: "already_signed_off")
+  }
+
+  if day != desk.open_day {
+    fail error.conflict("the day to sign off next is the desk's open_day", code: "not_open_day")
+  }
+
+  if day.start_of_day() > signature.signed_at {
+    fail error.conflict("that day hasn't begun", code: "too_early")
+  }
+
+  current = draft else fail report_changed()
+  if current.revision != desk.revision or (seen is some(revision) and revision != desk.revision) {
+    fail report_changed()
+  }
+
+  @signed_days.insert((name, day), SignedDay { report: current.report, signature })
+  for (instrument, position) in current.positions { @positions.put((name, instrument), position) }
+  @desks.put(name, Desk {
+    ..desk,
+    open_day: calendar.next_weekday(day),
+    revision: desk.revision + 1,
+  })
+
+  current.report.profit
+}
+
+fn report_changed() -> error.Error {
+  error.conflict("something new was posted, so look at the report again", code: "report_changed")
+}
