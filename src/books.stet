@@ -1,5 +1,5 @@
 // The bank's books. The tables are private, so everything that reads or changes them is here.
-part books_posting, books_reporting, books_signing
+part books_posting, books_reporting, books_rules, books_signing
 
 import error
 import time { Date, TimeOfDay }

@@ -13,7 +13,22 @@ pub State is saved_state.Stored {
   keeps_members = true
 
   fn rules(before: State, after: State, edit tx: Tx) {
-    State { roles, books: _ } = after
+    State { roles, books: ledger } = after
+
+    are_final =
+      tx.keeps_rule("a signed-off day never changes", ledger.keeps_signed_days(before.books))
+    proved require are_final
+
+    may_sign = before.roles.is_controller(tx.user_id) or ledger.signs_nothing(before.books)
+    by_controller = tx.keeps_rule("only a controller signs off a day", may_sign)
+    proved require by_controller
+
+    may_post = before.roles.is_system(tx.user_id) or ledger.posts_nothing(before.books)
+    by_system = tx.keeps_rule("only a system posts", may_post)
+    proved require by_system
+
+    tx.guard_rule("a trade is never altered or removed", ledger.keeps_trades(before.books))
+
     is_admin = tx.role >= admin_role
     tx.guard_rule("only an admin gives out roles", is_admin or roles.is_same_as(before.roles))
   }
