@@ -15,11 +15,15 @@ pub fn Books.day(self, reader: DeskReader, day: Day) -> DeskDay {
 
   desk = error.found(@desks.get(reader.desk))
   if day < desk.first_day { fail error.not_found("that's before the desk's first day") }
-  if not calendar.is_weekday(day) { fail error.not_found("a weekend is in Monday's report") }
+  check_has_report(day)
   DeskDay {
     report: @work_out(reader.desk, desk, day).report,
     revision: if day == desk.open_day { desk.revision } else { none },
   }
+}
+
+pub fn check_has_report(day: Date) {
+  if not calendar.is_weekday(day) { fail error.not_found("a weekend is in Monday's report") }
 }
 
 // An open day's report at one revision, with the positions that signing it off would change.

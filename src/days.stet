@@ -1,4 +1,4 @@
-// The routes for reading a day's report and signing it off.
+// The routes for reading a day's report, finding its stale prices and signing it off.
 import format { Flat }
 import json { Json }
 import time { Date }
@@ -6,21 +6,20 @@ import server/http { Request, Response, SignedIn }
 import server/verbs { Verbs }
 import ./books { Name, Signature }
 import ./calendar { Day }
-import ./report { Profit, Report }
+import ./fraction { Fraction }
+import ./money { Money }
+import ./report { Mark, Profit, Report }
 import ./state { database }
 
 pub fn add_routes(edit router: http.Router<Text>) {
   router.read("GET /desks/:desk/days/:day", show)
   router.write("POST /desks/:desk/days/:day/sign-off", sign_off)
+  router.read("GET /days/:day/stale-prices", list_stale)
 }
 
-data DayReply is Json {
-  desk: Text,
-  day: Date,
-  sign_off: Signature?,
-  revision: Int?,
-  report: Flat<Report>,
-}
+data DayReply { desk: Text, day: Date, sign_off: Signature?, revision: Int?, report: Flat<Report> }
+
+DayReply is Json { writes_null = true }
 
 fn show(caller: SignedIn<Text>, request: Request, desk: Name, day: Day) -> DayReply {
   database.read(request, state => {
@@ -59,5 +58,49 @@ fn sign_off(
     signature = Signature { signed_by: controller.name, signed_at: tx.now }
     profit = state.books.sign_off(desk, day, draft, seen.revision, signature)
     http.json_of(201, SignOffReply { desk, day, sign_off: signature, profit })
+  })
+}
+
+data Desks { desk: Name? }
+Desks is http.Query
+
+// An instrument that has never had a close has no mark and no age.
+data StalePosition {
+  desk: Text,
+  instrument: Text,
+  shares: Fraction,
+  value: Money,
+  mark: Mark?,
+  age_in_days: Int?,
+}
+
+StalePosition is Json { writes_null = true }
+
+data StaleReply is Json { day: Date, positions: List<StalePosition> }
+
+fn list_stale(caller: SignedIn<Text>, request: Request, day: Day, wanted: Desks) -> StaleReply {
+  database.read(request, state => {
+    state.roles.check_is_controller(caller.id)
+    books.check_has_report(day)
+    started = state.books.all_desks().filter(((_, desk)) => desk.first_day <= day)
+    names: List<Text> = if wanted.desk is some(name) {
+      [name]
+    } else {
+      started.map(((name, _)) => name)
+    }
+
+    positions = names.flat_map(name => {
+      found = state.books.day(state.roles.desk_reader(caller, name), day)
+      found.report.lines.filter(line => line.is_stale(day)).map(line => StalePosition {
+        desk: name,
+        instrument: line.instrument,
+        shares: line.shares,
+        value: line.to_date.value,
+        mark: line.mark,
+        age_in_days: line.mark.map(mark => time.days_between(mark.date, day)),
+      })
+    })
+
+    StaleReply { day, positions }
   })
 }

@@ -408,3 +408,41 @@ test "when two sign-offs race a late trade, the day is signed once and the trade
     ) | ("0.00 + 100.00 + 0.00 = 100.00", "20.00")
   })
 }
+
+// ## Stale prices
+
+fn Bank.stale(self, date: Str, query: Str = "") -> Reply {
+  @controller.get("/days/{date}/stale-prices{query}")
+}
+
+test "an open position is stale unless it has that day's close" {
+  with_server(() => {
+    bank = bank_with_two_days()
+    bank.post("trades", [trade("m1", "2027-02-24", "7", "13", desk: "metals")])
+    expect bank.stale("2027-02-23").int_at("positions.size") == 0
+    expect bank.stale("2027-02-25").int_at("positions.size") == 2
+    expect bank.stale("2027-02-25", "?desk=rates").json_at("positions")
+      == `[{"desk":"rates","instrument":"ACME","shares":"-50","value":"-650.00",`
+        + `"mark":{"price":"13","date":"2027-02-23"},"age_in_days":2}]`
+
+    bank.post("trades", [trade("t3", "2027-02-25", "50", "14")])
+    expect bank.stale("2027-02-25", "?desk=rates").int_at("positions.size") == 0
+    expect bank.stale("2027-02-19").int_at("positions.size") == 0
+    expect bank.stale("2027-02-27").status() == 404
+    expect bank.stale("2027-02-25", "?desk=nowhere").status() == 404
+    expect bank.trader.get("/days/2027-02-25/stale-prices?desk=rates").status() == 403
+  })
+}
+
+test "a signed-off day still shows that it rested on no price, once the price has come" {
+  with_server(() => {
+    bank = open_bank()
+    bank.post("trades", [trade("t1", "2027-02-22", "100", "10")])
+    expect bank.sign_off("2027-02-22").status() == 201
+    bank.post("prices", [close("2027-02-22", "11")])
+    stale = bank.stale("2027-02-22")
+    expect stale.json_at("positions.0.mark") == "null"
+      and stale.text_at("positions.0.value") == "1000.00"
+    expect bank.profit("2027-02-23") == "0.00 + 0.00 + 100.00 = 100.00"
+  })
+}

@@ -59,11 +59,11 @@ pub fn Movement.profit(self) -> Profit {
 pub data Mark { price: Fraction, date: Date }
 
 pub data Line { instrument: Text, shares: Fraction, mark: Mark?, profit: Profit, to_date: Balance }
+pub Line is Json { writes_null = true }
 
 // `closed_earlier` adds up the instruments that have no line, since they're closed and nothing
 // happened to them on this day. With the lines, it adds up to `to_date`.
 pub data Report { profit: Profit, to_date: Balance, closed_earlier: Balance, lines: List<Line> }
-pub Report is Json { writes_null = true }
 
 pub fn Report.new() -> Report {
   Report {
@@ -90,3 +90,6 @@ pub fn Report.add(edit self, instrument: Str, shares: Fraction, mark: Mark?, mov
     @lines.push(Line { instrument, shares, mark, profit, to_date: movement.closing })
   }
 }
+
+// Whether the position is open, and valued at anything but that day's own close.
+pub fn Line.is_stale(self, day: Date) -> Bool { not @shares.is_zero() and @mark?.date != day }
