@@ -26,6 +26,20 @@ pub fn check_has_report(day: Date) {
   if not calendar.is_weekday(day) { fail error.not_found("a weekend is in Monday's report") }
 }
 
+// A page of a desk's trades, with the cancelled ones, by instrument and then in matching order.
+pub fn Books.list_trades(
+  self,
+  reader: DeskReader,
+  instrument: Str?,
+  cursor: Str,
+  limit: Int,
+) -> store.Page<(Text, Trade)> {
+  if not @desks.has(reader.desk) { fail error.not_found() }
+  var rows = @trades.all_by(it => it.in_order).under(reader.desk)
+  if instrument is some(only) { rows = rows.under((reader.desk, only)) }
+  rows.page(cursor, limit, (id, trade) => (id, trade))
+}
+
 // An open day's report at one revision, with the positions that signing it off would change.
 pub type Draft { revision: Int, report: Report, positions: List<(Text, Position)> }
 

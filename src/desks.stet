@@ -1,15 +1,17 @@
-// The routes that set up and list desks.
+// The routes that set up desks, and list them and their trades.
+import format { Flat }
 import json { Json }
 import time { Date }
 import server/http { Request, Response, SignedIn, Staff }
 import server/verbs { Verbs }
-import ./books { Desk, Name }
+import ./books { Desk, Name, Terms, Trade }
 import ./calendar { Day }
 import ./state { database }
 
 pub fn add_routes(edit router: http.Router<Text>) {
   router.read("GET /desks", list)
   router.write("PUT /desks/:desk", set_up)
+  router.read("GET /desks/:desk/trades", list_trades)
 }
 
 data DeskSetUp is Json { first_day: Day }
@@ -31,5 +33,31 @@ fn set_up(admin: Staff<Text>, request: Request, desk: Name, body: DeskSetUp) -> 
   database.write(request, admin, (state, _) => {
     saved = state.books.set_up_desk(desk, body.first_day)
     http.json_of(200, desk_reply(desk, saved))
+  })
+}
+
+type PageSize = Int where 1 <= it <= 1_000
+data Wanted is http.Query { instrument: Name?, from: Text = "", limit: PageSize = 100 }
+
+data TradeReply { id: Text, terms: Flat<Terms>, posted_at: Moment, cancelled_at: Moment? }
+TradeReply is Json { writes_null = true }
+
+data TradesReply { trades: List<TradeReply>, next: Text? }
+TradesReply is Json { writes_null = true }
+
+fn list_trades(
+  caller: SignedIn<Text>,
+  request: Request,
+  desk: Name,
+  wanted: Wanted,
+) -> TradesReply {
+  database.read(request, state => {
+    reader = state.roles.desk_reader(caller, desk)
+    page = state.books.list_trades(reader, wanted.instrument, wanted.from, wanted.limit)
+    trades = page.items.map(((id, Trade { terms, posted_at, cancelled_at, .. })) => {
+      TradeReply { id, terms: Flat(terms), posted_at, cancelled_at }
+    })
+
+    TradesReply { trades, next: page.next }
   })
 }

@@ -294,6 +294,28 @@ test "a report is for the desk's own traders and the controllers" {
   })
 }
 
+test "a trader pages through the trades behind their desk's reports" {
+  with_server(() => {
+    bank = bank_with_two_days()
+    bank.post("trades", [trade("m1", "2027-02-22", "1", "1", desk: "metals")])
+    bank.post("trades", [trade("z1", "2027-02-22", "1", "1").replace("ACME", "ZINC")])
+    bank.post("cancellations", [cancellation("t2")])
+    first = bank.trader.get("/desks/rates/trades?limit=2")
+    expect first.text_at("trades.0.id") == "t1" and first.json_at("trades.0.cancelled_at") == "null"
+    expect first.text_at("trades.1.cancelled_at").starts_with("2027-03-01")
+
+    rest = bank.trader.get("/desks/rates/trades?from={first.text_at("next")}")
+    expect rest.int_at("trades.size") == 1 and rest.text_at("trades.0.id") == "z1"
+    expect bank.trader.get("/desks/rates/trades?instrument=ACME").int_at("trades.size") == 2
+    expect bank.trader.get("/desks/metals/trades").status() == 403
+
+    // A cursor from another desk's list doesn't lead there.
+    bank.post("trades", [trade("m2", "2027-02-22", "1", "1", desk: "metals")])
+    foreign = bank.controller.get("/desks/metals/trades?limit=1").text_at("next")
+    expect not bank.trader.get("/desks/rates/trades?from={foreign}").contains("metals")
+  })
+}
+
 // ## Signing off
 
 fn Bank.sign_off(self, date: Str, query: Str = "") -> Reply {
