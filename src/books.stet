@@ -29,9 +29,15 @@ fn is_name(text: Str) -> Bool {
 // may have changed.
 pub data Desk { first_day: Date, open_day: Date, revision: Int }
 
+// What's dated on or before this is too late for its own day's report.
+fn Desk.last_closed_day(self) -> Date { calendar.previous_weekday(@open_day) }
+
 // A desk has one for each instrument that it has ever traded. `signed` is its balance in the last
 // report that was signed off, which corrections are measured from.
-data Position { signed: Balance }
+//
+// `carried` saves replaying old trades. It's the holding at the end of the last signed-off day, and
+// is dropped when a trade, a cancellation or a split is dated on or before that day.
+data Position { signed: Balance, carried: Holding? = none }
 
 data PositionIndexes { instrument: store.Index<Text> }
 

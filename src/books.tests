@@ -179,3 +179,22 @@ test "whatever is posted and signed off, every open day agrees with the model" (
     for at in world.days_signed + 1..weekdays.size { world.compare(at) }
   }
 }
+
+test "a holding that a sign-off has no room for isn't carried, but its balance is saved" {
+  var holding = Holding()
+  holding.trade(Fraction.whole(1), Fraction.whole(1))
+  (was, position) = (
+    Position { signed: Balance.zero() },
+    Position { signed: holding.balance(none), carried: holding },
+  )
+  var draft = Draft {
+    revision: 0,
+    report: Report(),
+    positions: [],
+    lots_to_save: max_lots_to_save - 1,
+  }
+
+  for instrument in ["A", "B"] { draft.carry(instrument, was, position) }
+  expect draft.positions.map(((_, saved)) => saved)
+    == [position, Position { signed: position.signed }]
+}

@@ -56,7 +56,7 @@ pub fn Books.post_trade(edit self, id: Str, terms: Terms, now: Moment) -> Bool {
   }
 
   @trades.insert(id, Trade { terms, sequence: @trades.size(), posted_at: now })
-  @note_change(terms.desk, terms.date)
+  @note_change_of_shares(terms.desk, terms.instrument, terms.date)
   true
 }
 
@@ -64,7 +64,7 @@ pub fn Books.cancel_trade(edit self, id: Str, now: Moment) -> Bool {
   trade = @trades.get(id) else fail error.with_field(error.not_found("must name a trade"), "id")
   if trade.cancelled_at is not none { return false }
   @trades.put(id, Trade { ..trade, cancelled_at: now })
-  @note_change(trade.terms.desk, trade.terms.date)
+  @note_change_of_shares(trade.terms.desk, trade.terms.instrument, trade.terms.date)
   true
 }
 
@@ -82,7 +82,7 @@ pub fn Books.post_close(edit self, instrument: Str, date: Day, price: Price, now
 pub fn Books.post_split(edit self, instrument: Str, date: Day, ratio: Quantity) -> Bool {
   if (@splits.get((instrument, date)) else Fraction.whole(1)) == ratio { return false }
   @splits.put((instrument, date), ratio)
-  for (desk, _) in @positions_in(instrument) { @note_change(desk, date) }
+  for (desk, _) in @positions_in(instrument) { @note_change_of_shares(desk, instrument, date) }
   true
 }
 
@@ -95,6 +95,14 @@ fn Books.note_change(edit self, name: Str, date: Date) {
   desk = @desks.get(name) else panic("no desk is ever removed")
   if date <= desk.open_day {
     @desks.put(name, Desk { ..desk, revision: desk.revision + 1 })
+  }
+}
+
+fn Books.note_change_of_shares(edit self, name: Str, instrument: Str, date: Date) {
+  @note_change(name, date)
+  desk = @desks.get(name) else panic("no desk is ever removed")
+  if date <= desk.last_closed_day() {
+    _ = @positions.update((name, instrument), position => { position.carried = none })
   }
 }
 

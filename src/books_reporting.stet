@@ -41,16 +41,38 @@ pub fn Books.list_trades(
 }
 
 // An open day's report at one revision, with the positions that signing it off would change.
-pub type Draft { revision: Int, report: Report, positions: List<(Text, Position)> }
+pub type Draft {
+  revision: Int,
+  report: Report,
+  positions: List<(Text, Position)>,
+  lots_to_save: Int = 0,
+}
 
-// A report covers all that's dated after the weekday before it.
+// This keeps a sign-off within the limits on one change. A holding that doesn't fit isn't carried,
+// and is replayed from its first trade until a later sign-off has room for it.
+const max_lots_to_save = 200_000
+
+fn Draft.carry(edit self, instrument: Str, was: Position, take position: Position) {
+  if position == was { return }
+  lots = position.carried?.lot_count() else 0
+  if @lots_to_save + lots <= max_lots_to_save {
+    @lots_to_save += lots
+  } else {
+    position.carried = none
+  }
+
+  @positions.push((instrument, position))
+}
+
+// The day has to be open. Its report covers all that's dated after the weekday before it.
 fn Books.work_out(self, name: Str, desk: Desk, day: Date) -> Draft {
   eve = calendar.previous_weekday(day)
   var draft = Draft { revision: desk.revision, report: Report(), positions: [] }
   for row in @positions.all().under(name) {
     ((_, instrument), position) = (row.key(), row.value())
-    var holding = Holding()
-    @replay(edit holding, name, instrument, calendar.before_all, eve)
+    var holding = position.carried else Holding()
+    start = if position.carried is none { calendar.before_all } else { desk.last_closed_day() }
+    @replay(edit holding, name, instrument, start, eve)
     opening = holding.balance(@mark(instrument, eve)?.price)
     held_shares = holding.shares.times(@split_ratio(instrument, eve, day))
 
@@ -66,8 +88,7 @@ fn Books.work_out(self, name: Str, desk: Desk, day: Date) -> Draft {
     }
 
     draft.report.add(instrument, holding.shares, mark, movement)
-    carried = Position { signed: movement.closing }
-    if carried != position { draft.positions.push((instrument, carried)) }
+    draft.carry(instrument, position, Position { signed: movement.closing, carried: holding })
   }
 
   draft

@@ -12,9 +12,13 @@ import ./report { Mark, Profit, Report }
 import ./state { database }
 
 pub fn add_routes(edit router: http.Router<Text>) {
-  router.read("GET /desks/:desk/days/:day", show)
   router.write("POST /desks/:desk/days/:day/sign-off", sign_off)
-  router.read("GET /days/:day/stale-prices", list_stale)
+
+  // A busy day's trades can take a second or two to replay.
+  router.with(http.Options { slow: :finish }, group => {
+    group.read("GET /desks/:desk/days/:day", show)
+    group.read("GET /days/:day/stale-prices", list_stale)
+  })
 }
 
 data DayReply { desk: Text, day: Date, sign_off: Signature?, revision: Int?, report: Flat<Report> }

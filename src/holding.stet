@@ -1,4 +1,5 @@
 // One desk's holding of one instrument, in which each trade closes the oldest lots first.
+import server/store
 import ./balance { Balance }
 import ./fraction { Fraction }
 import ./money { Money, worth }
@@ -73,15 +74,40 @@ pub fn Holding.balance(self, price: Fraction?) -> Balance {
     result.unrealized.exact() == 0
   }
 
+  cost = total_cost(@lots)
+  value = if price is some(close) { worth(@shares, close) } else { copy cost }
+  Balance(@realized, value.minus(cost), @cash, value)
+}
+
+fn total_cost(lots: Deque<Lot>) -> Money {
+  claim result.exact() == lots.items().sum(lot => lot.cost.exact())
+
   var cost = Money.zero()
-  for at, lot in @lots {
-    invariant cost.exact() == @lots.items()[..at].sum(each => each.cost.exact())
+  for at, lot in lots {
+    invariant cost.exact() == lots.items()[..at].sum(each => each.cost.exact())
 
     cost = cost.plus(lot.cost)
   }
 
-  value = if price is some(close) { worth(@shares, close) } else { cost }
-  Balance(@realized, value.minus(cost), @cash, value)
+  cost
+}
+
+pub fn Holding.lot_count(self) -> Size { @lots.size }
+
+data SavedHolding { lots: Deque<Lot>, shares: Fraction, cash: Money, realized: Money }
+pub SavedHolding is store.Row
+
+// A saved holding that doesn't balance isn't read back.
+pub Holding is StandIn {
+  fn stand_in(self) -> SavedHolding {
+    SavedHolding { lots: @lots, shares: @shares, cash: @cash, realized: @realized }
+  }
+
+  fn from_stand_in(take saved: SavedHolding) -> Holding? {
+    SavedHolding { lots, shares, cash, realized } = take saved
+    if not realized.minus(cash).minus(total_cost(lots)).is_zero() { return none }
+    Holding { lots, shares, cash, realized }
+  }
 }
 
 // This is only here to be proved: splitting any holding, and dividing its price by the same ratio,
