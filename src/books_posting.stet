@@ -50,11 +50,7 @@ pub fn Books.post_trade(edit self, id: Str, terms: Terms, now: Moment) -> Bool {
   }
 
   check_has_begun(terms.date, now)
-  position = (terms.desk, terms.instrument)
-  if not @positions.has(position) {
-    @positions.insert(position, Position { signed: Balance.zero() })
-  }
-
+  @open_position(terms.desk, terms.instrument)
   @trades.insert(id, Trade { terms, sequence: @trades.size(), posted_at: now })
   @note_change_of_shares(terms.desk, terms.instrument, terms.date)
   true
@@ -84,6 +80,22 @@ pub fn Books.post_split(edit self, instrument: Str, date: Day, ratio: Quantity) 
   @splits.put((instrument, date), ratio)
   for (desk, _) in @positions_in(instrument) { @note_change_of_shares(desk, instrument, date) }
   true
+}
+
+// A day's report is saved in one change, so a desk without a limit could outgrow signing off.
+const max_instruments_per_desk = 20_000
+
+fn Books.open_position(edit self, desk: Str, instrument: Str) {
+  if @positions.has((desk, instrument)) { return }
+  if @positions.count_under(desk) >= max_instruments_per_desk {
+    refusal = error.conflict(
+      "a desk can trade up to {max_instruments_per_desk} instruments",
+      code: "too_many_instruments",
+    )
+    fail error.with_field(refusal, "instrument")
+  }
+
+  @positions.insert((desk, instrument), Position { signed: Balance.zero() })
 }
 
 fn Books.positions_in(self, instrument: Str) -> List<(Text, Text)> {

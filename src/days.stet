@@ -12,11 +12,10 @@ import ./report { Mark, Profit, Report }
 import ./state { database }
 
 pub fn add_routes(edit router: http.Router<Text>) {
-  router.write("POST /desks/:desk/days/:day/sign-off", sign_off)
-
-  // A busy day's trades can take a second or two to replay.
-  router.with(http.Options { slow: :finish }, group => {
+  // Replaying a million trades takes about a second, and 200 MB if all their lots stay open.
+  router.with(http.Options { slow: :finish, memory: 2 << 30 }, group => {
     group.read("GET /desks/:desk/days/:day", show)
+    group.write("POST /desks/:desk/days/:day/sign-off", sign_off)
     group.read("GET /days/:day/stale-prices", list_stale)
   })
 }

@@ -1,0 +1,131 @@
+#!/usr/bin/env python3
+"""Runs the built server at its limits: full batches, a desk with all the instruments that it may
+have, a sign-off while trades pour in, and awkward fractions. Then it kills the server, and checks
+that the reports are unchanged."""
+import http.client
+import json
+import os
+import subprocess
+import threading
+from decimal import Decimal
+
+INSTRUMENTS = 20_000
+BATCH = 1_000
+MONDAY, TUESDAY = "2026-01-05", "2026-01-06"
+
+
+def start():
+    settings = dict(os.environ, ADMIN_NAME="admin", ADMIN_PASSWORD="admin password")
+    server = subprocess.Popen([os.environ["PROGRAM"]], env=settings, stdout=subprocess.PIPE)
+    assert server.stdout.readline(), "the server didn't start"
+    return server
+
+
+def call(token, method, path, body=None, status=200):
+    connection = http.client.HTTPConnection("127.0.0.1", int(os.environ["PORT"]), timeout=120)
+    headers = {"content-type": "application/json"}
+    if token:
+        headers["authorization"] = f"Bearer {token}"
+    connection.request(method, path, body and json.dumps(body), headers)
+    reply = connection.getresponse()
+    text = reply.read()
+    assert reply.status == status, (method, path, reply.status, text[:300])
+    return json.loads(text)
+
+
+def log_in(name):
+    return call(None, "POST", "/login", {"name": name, "password": f"{name} password"})["token"]
+
+
+def post(system, kind, items):
+    for at in range(0, len(items), BATCH):
+        call(system, "POST", f"/{kind}", {kind: items[at:at + BATCH]})
+
+
+def name(number):
+    return f"{number:064}"
+
+
+def trade(number, desk, instrument, date, side="buy", quantity=3, price=10):
+    return dict(id=name(number), desk=desk, instrument=name(instrument), date=date, side=side,
+                quantity=quantity, price=price, time="09:30:00.125")
+
+
+def balances(report):
+    amounts = {part: int(amount.replace(".", "")) for part, amount in report["to_date"].items()}
+    return amounts["realized"] + amounts["unrealized"] == amounts["cash"] + amounts["value"]
+
+
+def widest_desk(system, controller):
+    count = 10 * INSTRUMENTS
+    post(system, "trades", [trade(i, "wide", i % INSTRUMENTS, MONDAY) for i in range(count)])
+    one_more = {"trades": [trade(count, "wide", INSTRUMENTS, MONDAY)]}
+    assert call(system, "POST", "/trades", one_more, 409)["error"] == "too_many_instruments"
+    closes = [dict(instrument=name(i), date=MONDAY, price=11) for i in range(INSTRUMENTS)]
+    post(system, "prices", closes)
+
+    # These trades are for Tuesday, at Monday's close, so they make no profit.
+    later = [trade(count + i, "wide", i, TUESDAY, price=11) for i in range(INSTRUMENTS)]
+    poster = threading.Thread(target=post, args=(system, "trades", later))
+    poster.start()
+    signed = call(controller, "POST", f"/desks/wide/days/{MONDAY}/sign-off", status=201)
+    poster.join()
+    assert Decimal(signed["profit"]["trading"]) == 3 * count
+
+    splits = [dict(instrument=name(i), date=TUESDAY, ratio=1.5) for i in range(INSTRUMENTS)]
+    post(system, "splits", splits)
+    post(system, "cancellations", [{"id": each["id"]} for each in later])
+    post(system, "cancellations", [{"id": name(i)} for i in range(BATCH)])
+    tuesday = call(controller, "GET", f"/desks/wide/days/{TUESDAY}")
+    assert tuesday["profit"] == dict(market="0.00", trading="0.00", corrections="-3000.00",
+                                     total="-3000.00"), tuesday["profit"]
+    assert balances(tuesday)
+    assert len(call(controller, "GET", f"/days/{TUESDAY}/stale-prices")["positions"]) == INSTRUMENTS
+    assert len(call(controller, "GET", f"/desks/wide/trades?limit={BATCH}")["trades"]) == BATCH
+
+
+def awkward_numbers(system, controller):
+    huge = "9" * 32
+    trades = [
+        trade(1_000_000 + i, "odd", 99_999, MONDAY, "sell" if i % 3 == 0 else "buy",
+              f"{huge[:26]}/{10_000 - i}", huge)
+        for i in range(BATCH)
+    ]
+    post(system, "trades", trades)
+    post(system, "prices", [dict(instrument=name(99_999), date=MONDAY, price="1/9973")])
+    post(system, "splits", [dict(instrument=name(99_999), date=TUESDAY, ratio=huge)])
+    call(controller, "POST", f"/desks/odd/days/{MONDAY}/sign-off", status=201)
+    tuesday = call(controller, "GET", f"/desks/odd/days/{TUESDAY}")
+    assert tuesday["profit"]["total"] == "0.00" and balances(tuesday)
+
+
+def reports(controller):
+    return [call(controller, "GET", f"/desks/{desk}/days/{day}")
+            for desk in ["wide", "odd"] for day in [MONDAY, TUESDAY]]
+
+
+def main():
+    server = start()
+    try:
+        admin = log_in("admin")
+        for desk in ["wide", "odd"]:
+            call(admin, "PUT", f"/desks/{desk}", {"first_day": MONDAY})
+        for role in ["system", "controller"]:
+            user = {"name": role, "password": f"{role} password", "role": role}
+            call(admin, "POST", "/users", user, 201)
+        system, controller = log_in("system"), log_in("controller")
+        widest_desk(system, controller)
+        awkward_numbers(system, controller)
+
+        before = reports(controller)
+        server.kill()
+        server.wait()
+        server = start()
+        assert reports(controller) == before
+        server.terminate()
+        assert server.wait(60) == 0
+    finally:
+        server.kill()
+
+
+main()
