@@ -2,7 +2,9 @@
 // Monday 2027-03-01.
 import json
 import tasks
-import server/scenarios { Reply, TestClient, anonymous, as_user, wait }
+import server/access_test { Customer }
+import server/request_search
+import server/scenarios { Reply, TestClient, anonymous, as_user, power_loss, start, wait }
 
 with scenarios
 
@@ -467,4 +469,95 @@ test "a signed-off day still shows that it rested on no price, once the price ha
       and stale.text_at("positions.0.value") == "1000.00"
     expect bank.profit("2027-02-23") == "0.00 + 0.00 + 100.00 = 100.00"
   })
+}
+
+// ## Failures
+
+// This runs many times, with a crash, a power loss, a full disk or a failed sync at each write.
+test "whatever fails, what was acknowledged is kept and a retry counts once" {
+  with_server(() => {
+    bank = bank_with_two_days()
+    late = trade("t3", "2027-02-22", "10", "9")
+    retrying = Bank { ..bank, controller: bank.controller.with_header("idempotency-key", "monday") }
+    (signed, posted) =
+      simulate(() => (retrying.sign_off("2027-02-22"), bank.send("trades", [late])))
+
+    if signed.end is :status(201) {
+      expect bank.day("2027-02-22").json_at("sign_off") == signed.json_at("sign_off")
+      expect bank.profit("2027-02-22") == "0.00 + 100.00 + 0.00 = 100.00"
+    }
+
+    expect retrying.sign_off("2027-02-22").status() == 201
+    recorded_again = bank.send("trades", [late]).int_at("recorded")
+    if posted.end is :status(200) { expect recorded_again == 0 }
+
+    power_loss()
+    start([])
+    expect bank.day("2027-02-23").text_at("lines.0.shares") == "-40"
+    expect (bank.profit("2027-02-22"), bank.day("2027-02-23").text_at("profit.corrections")) is (
+      "0.00 + 120.00 + 0.00 = 120.00",
+      "0.00",
+    ) | ("0.00 + 100.00 + 0.00 = 100.00", "20.00")
+  })
+}
+
+// ## Every route
+// These find the routes by themselves, including any that are added later.
+
+// A desk, with a trader and a trade of its own. The staff serve every desk.
+fn set_up_desk(name: Str) -> Customer {
+  admin = log_in("admin")
+  expect admin.put("/desks/{name}", `{"first_day":"2027-02-22"}`).status() == 200
+  _ = add_user(admin, "{name}-feed", "system")
+  _ = add_user(admin, "{name}-controller", "controller")
+  _ = add_user(admin, name, "trader", name)
+  spare_id = add_user(admin, "{name}-spare", "trader", name)
+  expect admin.put(
+    "/users/{spare_id}/role",
+    json.object().put("role", "trader").put("desk", name).finish(),
+  ).status() == 200
+  bank = Bank {
+    admin,
+    system: log_in("{name}-feed"),
+    controller: log_in("{name}-controller"),
+    trader: log_in(name),
+  }
+
+  for (kind, item) in [
+    ("trades", trade("{name}-1", "2027-02-22", "100", "10", desk: name)),
+    ("trades", trade("{name}-2", "2027-02-23", "-150", "12", desk: name)),
+    ("prices", close("2027-02-22", "11")),
+    ("splits", split("2027-02-23", "2")),
+    ("cancellations", cancellation("{name}-1")),
+  ] {
+    bank.post(kind, [item.replace("ACME", "{name}-shares")])
+  }
+
+  expect bank.controller.post("/desks/{name}/days/2027-02-22/sign-off", "").status() == 201
+  expect bank.trader.get("/desks/{name}/days/2027-02-23").status() == 200
+  Customer {
+    people: [bank.trader],
+    staff: [admin, bank.controller, bank.system],
+    staff_only: [
+      "/users/*",
+      "PUT /desks/:desk",
+      "/desks/:desk/days/:day/sign-off",
+      "/days/*",
+      "/trades",
+      "/cancellations",
+      "/prices",
+      "/splits",
+    ],
+    leavers: [(log_in("{name}-spare"), admin.new_request("DELETE", "/users/{spare_id}", ""))],
+  }
+}
+
+test "each route keeps desks apart" {
+  set_time_limit(5m)
+  access_test.run(with_server, set_up_desk)
+}
+
+test "no sequence of requests breaks a rule, panics or gets a 500" (seed: request_search.Seed) {
+  set_time_limit(5m)
+  request_search.run(with_server, seed, set_up_desk)
 }
