@@ -89,6 +89,16 @@ test "a user who is moved or removed loses their access" {
   })
 }
 
+test "only an admin adds users" {
+  with_server(() => {
+    bank = open_bank()
+    body = `{"name":"al","password":"a long password","role":"controller"}`
+    for client in [bank.trader, bank.controller, bank.system] {
+      expect client.post("/users", body).status() == 403
+    }
+  })
+}
+
 test "an admin can't take another role" {
   with_server(() => {
     admin = log_in("admin")
@@ -120,6 +130,8 @@ fn trade(id: Str, date: Str, quantity: Str, price: Str, desk: Str = "rates") -> 
     .put("date", date)
     .finish()
 }
+
+fn at_nine(untimed: Str) -> Text { untimed.replace("}", `,"time":"09:00:00"}`) }
 
 fn cancellation(id: Str) -> Text { json.object().put("id", id).finish() }
 
@@ -255,14 +267,14 @@ test "a split alone makes no profit, with or without a new close" {
 test "trades are matched by date, then by time, and then as they arrived" {
   with_server(() => {
     bank = open_bank()
-    at_nine = trade("t4", "2027-02-23", "1", "20").replace("}", `,"time":"09:00:00"}`)
+    early = at_nine(trade("t4", "2027-02-23", "1", "20"))
     bank.post("trades", [
       trade("t2", "2027-02-23", "1", "300"),
       trade("t1", "2027-02-23", "1", "4000"),
     ])
     bank.post("trades", [
       trade("t3", "2027-02-24", "-3", "0"),
-      at_nine,
+      early,
       trade("t5", "2027-02-22", "1", "1"),
     ])
     expect bank.day("2027-02-24").text_at("to_date.realized") == "-321.00"
@@ -512,10 +524,14 @@ fn set_up_desk(name: Str) -> Customer {
   _ = add_user(admin, "{name}-controller", "controller")
   _ = add_user(admin, name, "trader", name)
   spare_id = add_user(admin, "{name}-spare", "trader", name)
-  expect admin.put(
-    "/users/{spare_id}/role",
-    json.object().put("role", "trader").put("desk", name).finish(),
-  ).status() == 200
+  for role in [
+    `{"role":"controller"}`,
+    `{"role":"system"}`,
+    `{"role":"trader","desk":"` + name + `"}`,
+  ] {
+    expect admin.put("/users/{spare_id}/role", role).status() == 200
+  }
+
   bank = Bank {
     admin,
     system: log_in("{name}-feed"),
@@ -525,7 +541,7 @@ fn set_up_desk(name: Str) -> Customer {
 
   for (kind, item) in [
     ("trades", trade("{name}-1", "2027-02-22", "100", "10", desk: name)),
-    ("trades", trade("{name}-2", "2027-02-23", "-150", "12", desk: name)),
+    ("trades", at_nine(trade("{name}-2", "2027-02-23", "-150", "12", desk: name))),
     ("prices", close("2027-02-22", "11")),
     ("splits", split("2027-02-23", "2")),
     ("cancellations", cancellation("{name}-1")),
