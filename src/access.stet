@@ -19,13 +19,19 @@ pub fn Roles.is_same_as(self, before: Roles) -> Bool {
   @by_user.all_changes(before.by_user, (_, _, _) => false)
 }
 
-pub fn Roles.is_system(self, user_id: Str) -> Bool { @by_user.get(user_id) is some(:system) }
+pub fn Roles.is_system(self, user_id: Str) -> Bool {
+  claim result == (@by_user.row(user_id) == :system)
+
+  @by_user.get(user_id) is some(:system)
+}
 
 pub fn Roles.check_is_system(self, user_id: Str) {
   if not @is_system(user_id) { fail error.forbidden("only a system may post") }
 }
 
 pub fn Roles.is_controller(self, user_id: Str) -> Bool {
+  claim result == (@by_user.row(user_id) == :controller)
+
   @by_user.get(user_id) is some(:controller)
 }
 

@@ -25,7 +25,11 @@ pub fn Balance.zero() -> Balance {
   Balance(Money.zero(), Money.zero(), Money.zero(), Money.zero())
 }
 
-pub fn Balance.profit(self) -> Money { @realized.plus(@unrealized) }
+pub fn Balance.profit(self) -> Money {
+  claim result.exact() == @realized.exact() + @unrealized.exact()
+
+  @realized.plus(@unrealized)
+}
 
 pub fn Balance.plus(self, other: Balance) -> Balance {
   Balance {
