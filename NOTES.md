@@ -23,3 +23,28 @@ SPEC.md leaves these open. Each says what the service does today.
 5. A sale is matched to my oldest purchases, and a purchase to my oldest short sales.
 6. A trade that was accepted counts once, however often it's sent and whatever crashes.
 7. A trader sees only their own desk. Only a system posts, and only a controller signs off.
+
+## Other rules
+- Trades are matched by date, then by time, and then in the order that they arrived. One with no
+  time comes after those that have one.
+- A trade's id is unique across the bank. Other terms under a used id get 409, so to amend a trade,
+  cancel it and post a new one. A cancelled trade stays cancelled if it's posted again.
+- A cancelled trade is treated as if it had never happened. Cancelling an unknown one gets 404.
+- A split takes effect at the start of its date, so that date's trades and close are in new shares.
+  An older close is divided by the ratio.
+- A close or a split replaces any other for its instrument and date. A ratio of 1 withdraws a split.
+- A trade or a close is refused until its date has begun in some time zone. A split may be posted
+  ahead. A day can be signed off once it has begun in UTC.
+- Something backdated to a day that's still open changes that day, and isn't a correction.
+- A desk starts on a weekday, which can be moved until it's signed off. Earlier trades make up its
+  opening positions, and their profit until then is a correction on its first day.
+- A sign-off gets 409 `report_changed` if something for that day arrives while it's worked out.
+- A signed-off day's stale prices are those that it was signed with.
+- Each trade's cash, each position's value and the cost left in a part-sold lot are rounded to the
+  nearest cent, with ties going to the even one.
+- A quantity or a ratio is over 0, and a price is 0 or more. Each has up to 32 characters, and up to
+  9 decimal places or a denominator of up to 10,000.
+- A desk's name, an instrument and a trade's id have up to 64 letters, digits and `-_.:`, and case
+  matters. A desk can trade 20,000 instruments in all.
+- A user has one role, and changing it signs them out. The admin can't read books, post or sign off,
+  but chooses each new user's first password.

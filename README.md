@@ -1,3 +1,107 @@
 # Explaining a desk's profit
 
-An HTTP service that explains each trading desk's daily profit. SPEC.md has the brief.
+An HTTP service that builds each trading desk's positions from trades, splits and closing prices,
+and splits each day's profit three ways:
+
+- **Market movement** is what the desk would have made that day without trading.
+- **New trading** is what the day's trades added to that, with what's left open valued at the close.
+- **Corrections** are what has since been learned about signed-off days. They appear once, on the
+  desk's first open day.
+
+SPEC.md is the brief, and NOTES.md has what was decided where it's silent.
+
+## Running it
+
+    stet build
+    ADMIN_NAME=admin ADMIN_PASSWORD='change this one' tmp/main
+
+It listens on `HOST` and `PORT` (127.0.0.1:8080), and keeps its data in the folder `DATA` (data).
+With curl and python3, in another shell:
+
+```sh
+api() { curl -s "127.0.0.1:8080$3" -X "$2" -H "Authorization: Bearer $1" \
+  -H 'Content-Type: application/json' -d "$4"; echo; }
+log_in() { curl -s 127.0.0.1:8080/login -d "name=$1&password=$2" |
+  python3 -c 'import json, sys; print(json.load(sys.stdin)["token"])'; }
+
+admin=$(log_in admin 'change this one')
+api $admin PUT /desks/equities '{"first_day": "2027-01-04"}'
+api $admin POST /users '{"name": "feed", "password": "feed secret", "role": "system"}'
+api $admin POST /users '{"name": "cora", "password": "cora secret", "role": "controller"}'
+feed=$(log_in feed 'feed secret') cora=$(log_in cora 'cora secret')
+
+# Buy 100 at 10 on Monday, which closes at 11. Monday is signed off with a profit of 100.00.
+api $feed POST /trades '{"trades": [{"id": "t1", "desk": "equities", "instrument": "ACME",
+  "side": "buy", "quantity": 100, "price": 10, "date": "2027-01-04"}]}'
+api $feed POST /prices '{"prices": [{"instrument": "ACME", "date": "2027-01-04", "price": 11}]}'
+api $cora POST /desks/equities/days/2027-01-04/sign-off
+
+# Monday's close was really 10.50. Tuesday shows 150.00 of market movement and -50.00 of corrections.
+api $feed POST /prices '{"prices": [{"instrument": "ACME", "date": "2027-01-04", "price": 10.5},
+  {"instrument": "ACME", "date": "2027-01-05", "price": 12}]}'
+api $cora GET /desks/equities/days/2027-01-05
+api $cora GET /days/2027-01-06/stale-prices
+```
+
+## The API
+
+| Route | Who | What it takes |
+|-|-|-|
+| `POST /login` | anyone | `name`, `password`. It gives a bearer token that lasts 30 days |
+| `POST /logout`, `POST /password` | any user | nothing; `password`, `new_password` |
+| `POST /users` | admin | `name`, `password`, `role` (`trader`, `controller` or `system`), and a trader's `desk` |
+| `GET /users`, `PUT /users/:id/role`, `DELETE /users/:id` | admin | `role` and `desk`, for the PUT |
+| `PUT /desks/:desk` | admin | `first_day` |
+| `GET /desks` | any user | It gives each desk's `open_day`, the one to sign off next. A trader sees only their own |
+| `POST /trades` | system | `trades`: `id`, `desk`, `instrument`, `side` (`buy` or `sell`), `quantity`, `price`, `date`, and optionally `time` |
+| `POST /cancellations` | system | `cancellations`: a trade's `id` |
+| `POST /prices` | system | `prices`: `instrument`, `date`, `price` |
+| `POST /splits` | system | `splits`: `instrument`, `date`, `ratio` (new shares for each old one) |
+| `GET /desks/:desk/days/:day` | its traders, controller | It gives the day's report |
+| `GET /desks/:desk/trades` | its traders, controller | optionally `?instrument=`, `?limit=`, and a page's `next` as `?from=` |
+| `POST /desks/:desk/days/:day/sign-off` | controller | optionally the report's `?revision=`, to get 409 if it may have changed since |
+| `GET /days/:day/stale-prices` | controller | optionally `?desk=` |
+| `GET /healthz` | anyone | |
+
+A posting is a batch of up to 1,000 items, and is saved whole or not at all. Sending it again
+changes nothing. An error has an `error` code, a `message`, and if one is at fault a `field`, such
+as `trades[3].desk`.
+
+Quantities, prices and ratios are exact: `100`, `"12.5"` or `"1/3"`. Replies give them as strings,
+and money too, as in `"-650.00"`.
+
+A report has the day's `profit` (`market`, `trading`, `corrections`, `total`) and the balance
+`to_date` (`realized`, `unrealized`, `cash`, `value`). Its `lines` have the same for each
+instrument, with its `shares` and the `mark` that values them. `closed_earlier` is the balance of
+the instruments that are closed and have no line. `sign_off` is null while the day is open.
+
+## What's proved
+
+- In every balance, of a position or a desk, realized plus unrealized profit equals net cash plus
+  the value of what's open, to the cent.
+- A trade moves a holding's cash by its shares times its price, and a holding that has a price is
+  valued at its shares times that price, each to the nearest cent.
+- Splitting a holding, and dividing its price by the same ratio, changes neither its realized
+  profit, its unrealized profit nor its value. Finding which splits apply to a holding and to a
+  price is only tested.
+- A position's market movement, new trading and corrections add up to its total, which is the change
+  from the balance already reported, and adding it to a report keeps the desk's three adding up.
+  How much goes to each, and which balance counts as already reported, is only tested.
+- No route alters or removes a signed-off day, and looking that day up gives the saved report.
+- Only a controller signs off a day, and only a system changes trades, closes or splits.
+- The permission that's needed to read a desk's reports and trades is given to its traders and the
+  controllers, and to nobody else. That a reply holds only that desk's rows is only tested.
+
+**Checked on every change:** a trade's terms are never altered, it's never removed or un-cancelled,
+and only an admin gives out roles.
+
+**Only tested:** matching the oldest lots, share counts, the choice of prices, and corrections, all
+against a plain model under random backdating and sign-offs; stale prices; retries, races, crashes
+and disk failures; and the built server at its limits.
+
+## Size
+
+The data is held in memory. On four cores, a million trades in 5,000 instruments took 12 s to post
+and under 200 MB. Their day took about 1 s to report or sign off, the next day 0.05 s, and a restart
+2 s. A backdated trade or split replays that position from its first trade, at about a million
+trades a second.
