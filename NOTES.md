@@ -48,3 +48,4 @@ SPEC.md leaves these open. Each says what the service does today.
   matters. A desk can trade 20,000 instruments in all.
 - A user has one role, and changing it signs them out. The admin can't read books, post or sign off,
   but chooses each new user's first password.
+- A report or a list of stale prices that takes over 60 s to work out is stopped, with an error.

@@ -13,7 +13,9 @@ import ./state { database }
 
 pub fn add_routes(edit router: http.Router<Text>) {
   // Replaying a million trades takes about a second, and 200 MB if all their lots stay open.
-  router.with(http.Options { slow: :finish, memory: 2 << 30 }, group => {
+  // With a time limit, the CPU limit is on each stretch that holds the core, and not on the total.
+  // A read shares the core, so the long replies are turned into JSON inside it.
+  router.with(http.Options { time_limit: 60s, memory: 2 << 30 }, group => {
     group.read("GET /desks/:desk/days/:day", show)
     group.write("POST /desks/:desk/days/:day/sign-off", sign_off)
     group.read("GET /days/:day/stale-prices", list_stale)
@@ -24,16 +26,16 @@ data DayReply { desk: Text, day: Date, sign_off: Signature?, revision: Int?, rep
 
 DayReply is Json { writes_null = true }
 
-fn show(caller: SignedIn<Text>, request: Request, desk: Name, day: Day) -> DayReply {
+fn show(caller: SignedIn<Text>, request: Request, desk: Name, day: Day) -> Response {
   database.read(request, state => {
     found = state.books.day(state.roles.desk_reader(caller, desk), day)
-    DayReply {
+    http.json_of(200, DayReply {
       desk,
       day,
       sign_off: found.signature,
       revision: found.revision,
       report: Flat(found.report),
-    }
+    })
   })
 }
 
@@ -81,7 +83,7 @@ StalePosition is Json { writes_null = true }
 
 data StaleReply is Json { day: Date, positions: List<StalePosition> }
 
-fn list_stale(caller: SignedIn<Text>, request: Request, day: Day, wanted: Desks) -> StaleReply {
+fn list_stale(caller: SignedIn<Text>, request: Request, day: Day, wanted: Desks) -> Response {
   database.read(request, state => {
     state.roles.check_is_controller(caller.id)
     books.check_has_report(day)
@@ -104,6 +106,6 @@ fn list_stale(caller: SignedIn<Text>, request: Request, day: Day, wanted: Desks)
       })
     })
 
-    StaleReply { day, positions }
+    http.json_of(200, StaleReply { day, positions })
   })
 }

@@ -1,17 +1,20 @@
 #!/usr/bin/env python3
 """Runs the built server at its limits: full batches, a desk with all the instruments that it may
-have, a sign-off while trades pour in, and awkward fractions. Then it kills the server, and checks
-that the reports are unchanged."""
+have, a sign-off while trades pour in, awkward fractions and long replies. Then it kills the server,
+and checks that the reports are unchanged."""
 import http.client
 import json
 import os
 import subprocess
 import threading
+from concurrent.futures import ThreadPoolExecutor
 from decimal import Decimal
 
 INSTRUMENTS = 20_000
 BATCH = 1_000
-MONDAY, TUESDAY = "2026-01-05", "2026-01-06"
+THURSDAY, FRIDAY, MONDAY, TUESDAY = "2026-01-01", "2026-01-02", "2026-01-05", "2026-01-06"
+HUGE_DESKS = ["huge-1", "huge-2"]
+READERS = 4
 
 
 def start():
@@ -99,6 +102,35 @@ def awkward_numbers(system, controller):
     assert tuesday["profit"]["total"] == "0.00" and balances(tuesday)
 
 
+def growing_replies(system, controller):
+    """Replies grow by a quarter at a time, and several are asked for at once, so that whatever the
+    machine's speed, some request is likely to reach the CPU limit just as it has read the books."""
+    huge = "9" * 32
+    post(system, "prices", [dict(instrument=name(100_000 + i), date=THURSDAY, price="7" * 32)
+                            for i in range(INSTRUMENTS)])
+    trades = [
+        trade(2_000_000 + number * INSTRUMENTS + i, desk, 100_000 + i, THURSDAY, "buy", huge, huge)
+        for number, desk in enumerate(HUGE_DESKS) for i in range(INSTRUMENTS)
+    ]
+    thursday = f"/desks/{HUGE_DESKS[0]}/days/{THURSDAY}"
+    friday = f"/days/{FRIDAY}/stale-prices"
+    count = 0
+    while count < len(trades):
+        more = trades[count:count + max(count // 4, BATCH)]
+        post(system, "trades", more)
+        count += len(more)
+        with ThreadPoolExecutor(2 * READERS) as pool:
+            days = [pool.submit(call, controller, "GET", thursday) for _ in range(READERS)]
+            stale = [pool.submit(call, controller, "GET", friday) for _ in range(READERS)]
+        assert all(len(each.result()["lines"]) == min(count, INSTRUMENTS) for each in days)
+        assert all(len(each.result()["positions"]) == count for each in stale)
+
+    lines = days[0].result()["lines"]
+    assert all(map(balances, lines))
+    call(controller, "POST", f"{thursday}/sign-off", status=201)
+    assert call(controller, "GET", thursday)["lines"] == lines
+
+
 def reports(controller):
     return [call(controller, "GET", f"/desks/{desk}/days/{day}")
             for desk in ["wide", "odd"] for day in [MONDAY, TUESDAY]]
@@ -110,12 +142,15 @@ def main():
         admin = log_in("admin")
         for desk in ["wide", "odd"]:
             call(admin, "PUT", f"/desks/{desk}", {"first_day": MONDAY})
+        for desk in HUGE_DESKS:
+            call(admin, "PUT", f"/desks/{desk}", {"first_day": THURSDAY})
         for role in ["system", "controller"]:
             user = {"name": role, "password": f"{role} password", "role": role}
             call(admin, "POST", "/users", user, 201)
         system, controller = log_in("system"), log_in("controller")
         widest_desk(system, controller)
         awkward_numbers(system, controller)
+        growing_replies(system, controller)
 
         before = reports(controller)
         server.kill()
