@@ -22,13 +22,16 @@ SPEC.md leaves these open. Each says what the service does today.
    day's profit, and whatever is learned about a signed-off day is a correction on the next open one.
 5. A sale is matched to my oldest purchases, and a purchase to my oldest short sales.
 6. A trade that was accepted counts once, however often it's sent and whatever crashes.
-7. A trader sees only their own desk. Only a system posts, and only a controller signs off.
+7. A trader sees only their own desk, and nothing that they're sent depends on what other desks do.
+   Only a system posts, and only a controller signs off.
 
 ## Other rules
 - Trades are matched by date, then by time, and then in the order that they arrived. One with no
   time comes after those that have one.
 - A trade's id is unique across the bank. Other terms under a used id get 409, so to amend a trade,
   cancel it and post a new one. A cancelled trade stays cancelled if it's posted again.
+- A page of trades has the id of its last trade as `next`. A `from` that isn't in that list gets the
+  first page.
 - A cancelled trade is treated as if it had never happened. Cancelling an unknown one gets 404.
 - A split takes effect at the start of its date, so that date's trades and close are in new shares.
   An older close is divided by the ratio.

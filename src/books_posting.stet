@@ -21,20 +21,23 @@ pub data Terms {
   time: TimeOfDay? = none,
 }
 
-// `sequence` counts trades in the order that they arrived. A cancelled trade stays, so that its id
-// can't be used again.
+// `sequence` counts the whole bank's trades in the order that they arrived, so no reply may show
+// it. A cancelled trade stays, so that its id can't be used again.
 pub data Trade { terms: Terms, sequence: Int, posted_at: Moment, cancelled_at: Moment? = none }
 
 // By desk and instrument, and then in the order that trades are matched.
-data TradeIndexes { in_order: store.Index<(Text, Text, Date, Int, Int)> }
+type Place = (Text, Text, Date, Int, Int)
+
+fn Trade.place_in_order(self) -> Place {
+  end_of_day = 24h.ms()
+  ms = @terms.time?.ms_since_midnight() else end_of_day
+  (@terms.desk, @terms.instrument, @terms.date, ms, @sequence)
+}
+
+data TradeIndexes { in_order: store.Index<Place> }
 
 TradeIndexes is store.Indexes<Text, Trade> {
-  fn add_keys(edit self, _id: Text, trade: Trade) {
-    terms = trade.terms
-    end_of_day = 24h.ms()
-    ms = terms.time?.ms_since_midnight() else end_of_day
-    @in_order.add((terms.desk, terms.instrument, terms.date, ms, trade.sequence))
-  }
+  fn add_keys(edit self, _id: Text, trade: Trade) { @in_order.add(trade.place_in_order()) }
 }
 
 // Each of these returns whether the posting was news.

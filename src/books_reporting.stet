@@ -26,18 +26,45 @@ pub fn check_has_report(day: Date) {
   if not calendar.is_weekday(day) { fail error.not_found("a weekend is in Monday's report") }
 }
 
+pub type PageSize = Int where 1 <= it <= 1_000
+
 // A page of a desk's trades, with the cancelled ones, by instrument and then in matching order.
+//
+// The cursor is the id of the last trade on the page before. The store's own cursor would show that
+// trade's sequence, which counts the other desks' trades too.
 pub fn Books.list_trades(
   self,
   reader: DeskReader,
   instrument: Str?,
   cursor: Str,
-  limit: Int,
+  limit: PageSize,
 ) -> store.Page<(Text, Trade)> {
+  claim succeeds == (@desks.row(reader.desk) is not none)
+  claim if succeeds {
+    every (id, trade) in result.items {
+      trade.terms.desk == reader.desk and @trades.row(id) == trade
+    }
+  }
+
   if not @desks.has(reader.desk) { fail error.not_found() }
-  var rows = @trades.all_by(it => it.in_order).under(reader.desk)
+  var rows = @trades.all_by(it => it.in_order)
   if instrument is some(only) { rows = rows.under((reader.desk, only)) }
-  rows.page(cursor, limit, (id, trade) => (id, trade))
+  start = @place_of_cursor(reader.desk, instrument, cursor)
+  var items = rows.after(start).under(reader.desk).limit(limit + 1).to_list()
+  prove every (id, trade) in items { trade.terms.desk == reader.desk and @trades.row(id) == trade }
+  next: Text? = if items.size > limit { items[limit - 1].0 } else { none }
+  items.truncate(limit)
+  store.Page { items, next }
+}
+
+// A trade that isn't in this list is treated as an unknown one, and gets the first page.
+fn Books.place_of_cursor(self, desk: Str, instrument: Str?, cursor: Str) -> Place? {
+  claim if @trades.row(cursor)?.terms.desk != desk { result is none }
+
+  last = try @trades.get(cursor)
+  is_listed =
+    last.terms.desk == desk and (instrument is none or instrument == last.terms.instrument)
+  if is_listed { last.place_in_order() } else { none }
 }
 
 // An open day's report at one revision, with the positions that signing it off would change.

@@ -4,7 +4,7 @@ import json { Json }
 import time { Date }
 import server/http { Request, Response, SignedIn, Staff }
 import server/verbs { Verbs }
-import ./books { Desk, Name, Terms, Trade }
+import ./books { Desk, Name, PageSize, Terms, Trade }
 import ./calendar { Day }
 import ./state { database }
 
@@ -36,7 +36,6 @@ fn set_up(admin: Staff<Text>, request: Request, desk: Name, body: DeskSetUp) -> 
   })
 }
 
-type PageSize = Int where 1 <= it <= 1_000
 data Wanted is http.Query { instrument: Name?, from: Text = "", limit: PageSize = 100 }
 
 data TradeReply { id: Text, terms: Flat<Terms>, posted_at: Moment, cancelled_at: Moment? }

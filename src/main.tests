@@ -5,6 +5,7 @@ import tasks
 import server/access_test { Customer }
 import server/request_search
 import server/scenarios { Reply, TestClient, anonymous, as_user, power_loss, start, wait }
+import server/two_worlds
 
 with scenarios
 
@@ -330,6 +331,36 @@ test "a trader pages through the trades behind their desk's reports" {
   })
 }
 
+test "pages have each trade once and in order, even when they differ only in when they arrived" {
+  with_server(() => {
+    bank = open_bank()
+    bank.post("trades", [trade("zinc", "2027-02-22", "1", "1").replace("ACME", "ZINC")])
+    bank.post("trades", ["c", "a", "b"].map(id => trade(id, "2027-02-22", "1", "1")))
+    bank.post("trades", [at_nine(trade("timed", "2027-02-22", "1", "1"))])
+    for (filter, wanted) in [("", "timed c a b zinc"), ("ACME", "timed c a b"), ("ZINC", "zinc")] {
+      for limit in 1..=5 {
+        var ids = List<Text>(), cursor = ""
+        loop {
+          page =
+            bank.trader.get("/desks/rates/trades?instrument={filter}&limit={limit}&from={cursor}")
+          size = page.int_at("trades.size")
+          for at in 0..size { ids.push(page.text_at("trades.{at}.id")) }
+          expect 1 <= size <= limit and ids.size <= 5
+          if page.json_at("next") == "null" { break }
+          expect size == limit
+          cursor = page.text_at("next")
+        }
+
+        expect ids.join(" ") == wanted
+      }
+    }
+
+    // A cursor from another list gets the first page.
+    expect bank.trader.get("/desks/rates/trades?instrument=ACME&from=zinc").int_at("trades.size")
+      == 4
+  })
+}
+
 // ## Signing off
 
 fn Bank.sign_off(self, date: Str, query: Str = "") -> Reply {
@@ -510,6 +541,53 @@ test "whatever fails, what was acknowledged is kept and a retry counts once" {
       "0.00 + 120.00 + 0.00 = 120.00",
       "0.00",
     ) | ("0.00 + 100.00 + 0.00 = 100.00", "20.00")
+  })
+}
+
+// ## What a trader can learn
+
+// Another desk trades the same instrument at the same time, and is signed off. It all happens
+// before some of the rates desk's own trades, so that a counter which they shared would show.
+fn Bank.work_on_other_desks(self) -> Reply {
+  expect @admin.put("/desks/rates2", `{"first_day":"2027-02-22"}`).status() == 200
+  _ = add_user(@admin, "rita", "trader", "rates2")
+  for desk in ["metals", "rates2"] {
+    @post("trades", [
+      trade("{desk}-1", "2027-02-22", "7", "10", desk),
+      trade("{desk}-2", "2027-02-23", "-9", "12", desk),
+      trade("{desk}-3", "2027-02-22", "5", "3", desk).replace("ACME", "ZINC"),
+    ])
+    expect @controller.post("/desks/{desk}/days/2027-02-22/sign-off", "").status() == 201
+    @post("cancellations", [cancellation("{desk}-1")])
+  }
+
+  @controller.get("/desks/metals/trades?limit=1")
+}
+
+test "nothing that a trader is sent depends on what other desks do" {
+  set_time_limit(5m)
+  two_worlds.run(with_server, worlds => {
+    bank = bank_with_two_days()
+    foreign = worlds.secretly(
+      owner: bank.controller,
+      outsiders: [bank.trader, anonymous()],
+      () => bank.work_on_other_desks(),
+    )
+
+    bank.post("trades", ["t3", "t4"].map(id => trade(id, "2027-02-22", "10", "9")))
+    bank.post("prices", [close("2027-02-22", "4").replace("ACME", "ZINC")])
+    bank.post("splits", [split("2027-02-22", "2").replace("ACME", "ZINC")])
+    expect bank.trader.get("/desks/rates/days/2027-02-22").status() == 200
+    expect bank.sign_off("2027-02-22").status() == 201
+    worlds.also_get([
+      "/desks/rates/days/2027-02-23",
+      "/desks/rates/trades?limit=1",
+      "/desks/rates/trades?limit=2",
+      "/desks/rates/trades?limit=3&instrument=ACME",
+      "/desks/rates/trades?instrument=ZINC",
+      "/desks/rates/trades?from={foreign.text_at("next")}",
+      "/desks/rates/trades?from=rates2-2",
+    ])
   })
 }
 
