@@ -1,12 +1,18 @@
 // Exact numbers for shares and prices. A 1-for-3 split leaves a third of a share and a 3-for-1 a
 // third of a price, and rounding either would make a profit out of nothing.
 import big { Integer }
+import ./rational { Rational }
 
 // It's always in lowest terms, so `==` compares values.
 pub type Fraction { pub readonly numerator: Integer, pub readonly denominator: Integer }
   claim @denominator.value() > 0
 
 pub Fraction is Equal
+
+// Its value, for claims.
+pub spec fn Fraction.exact(self) -> Rational {
+  rational.ratio(@numerator.value(), @denominator.value())
+}
 
 spec fn Fraction.equals(self, numerator: Int, denominator: Int) -> Bool {
   @numerator.value() * denominator == numerator * @denominator.value()
@@ -21,6 +27,8 @@ pub spec fn Fraction.is_quotient(self, a: Fraction, b: Fraction) -> Bool {
 }
 
 pub fn Fraction.whole(n: Int) -> Fraction {
+  claim result.exact() == rational.ratio(n, 1)
+
   Fraction { numerator: Integer.from_int(n), denominator: Integer.from_int(1) }
 }
 
@@ -33,6 +41,14 @@ pub fn Fraction.ratio(numerator: Int, denominator: Int) -> Fraction {
 fn reduced(take numerator: Integer, take denominator: Integer) -> Fraction {
   proved require denominator.value() > 0
   claim result.equals(numerator.value(), denominator.value())
+  claim result.exact() == rational.ratio(numerator.value(), denominator.value()) by {
+    rational.equal_ratios(
+      result.numerator.value(),
+      result.denominator.value(),
+      numerator.value(),
+      denominator.value(),
+    )
+  }
 
   if denominator.to_int() == 1 { return Fraction { numerator, denominator } }
   common = numerator.magnitude.gcd(denominator.magnitude).to_integer()
@@ -47,15 +63,32 @@ fn divided(number: Integer, factor: Integer) -> Integer {
   division.quotient
 }
 
-pub fn Fraction.sign(self) -> Int { @numerator.sign() }
-pub fn Fraction.is_zero(self) -> Bool { @numerator.is_zero() }
+pub fn Fraction.sign(self) -> Int {
+  claim result == @exact().sign()
+
+  @numerator.sign()
+}
+
+pub fn Fraction.is_zero(self) -> Bool {
+  claim result == (@exact().sign() == 0)
+
+  @numerator.is_zero()
+}
 
 pub fn Fraction.negated(self) -> Fraction {
+  claim result.equals(-@numerator.value(), @denominator.value())
+
   Fraction { numerator: @numerator.neg(), denominator: @denominator }
 }
 
 pub fn Fraction.plus(self, other: Fraction) -> Fraction {
+  claim result.exact() == @exact().plus(other.exact())
+
+  spec (a, b) = (@numerator.value(), @denominator.value())
+  spec (c, d) = (other.numerator.value(), other.denominator.value())
+  proof rational.ratios_add(a, b, c, d)
   if @denominator == other.denominator {
+    proof rational.equal_ratios(a + c, b, a * d + c * b, b * d)
     return reduced(@numerator.add(other.numerator), copy @denominator)
   }
 
@@ -65,7 +98,14 @@ pub fn Fraction.plus(self, other: Fraction) -> Fraction {
 
 pub fn Fraction.times(self, other: Fraction) -> Fraction {
   claim result.is_product(self, other)
+  claim result.exact() == @exact().times(other.exact())
 
+  proof rational.ratios_multiply(
+    @numerator.value(),
+    @denominator.value(),
+    other.numerator.value(),
+    other.denominator.value(),
+  )
   reduced(@numerator.mul(other.numerator), @denominator.mul(other.denominator))
 }
 

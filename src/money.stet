@@ -27,9 +27,21 @@ pub fn worth(shares: Fraction, price: Fraction) -> Money {
   )
 }
 
+// Whether this is the share of `amount` that `part` is of `whole`, to the nearest cent.
+pub spec fn Money.is_portion(self, amount: Money, part: Fraction, whole: Fraction) -> Bool {
+  above = amount.exact() * part.numerator.value() * whole.denominator.value()
+  below = part.denominator.value() * whole.numerator.value()
+  if below < 0 {
+    big.is_rounded_quotient(@exact(), -above, -below, :half_even)
+  } else {
+    big.is_rounded_quotient(@exact(), above, below, :half_even)
+  }
+}
+
 // The share of this amount that `part` is of `whole`, to the nearest cent.
 pub fn Money.portion(self, part: Fraction, whole: Fraction) -> Money {
   require not whole.is_zero()
+  claim result.is_portion(self, part, whole)
 
   rounded(@cents.mul(part.numerator).mul(whole.denominator), part.denominator.mul(whole.numerator))
 }
