@@ -122,6 +122,51 @@ pub fn Fraction.is_ordinary(self) -> Bool {
   @denominator.to_int() is some(below) and (below <= 10_000 or 10.pow(max_places) % below == 0)
 }
 
+// ## Long sums
+
+// A running total that isn't kept in lowest terms. Reducing it after each term takes seconds when
+// there are thousands of different denominators.
+pub type Total { numerator: Integer, denominator: Integer }
+  claim @denominator.value() > 0
+
+pub spec fn Total.exact(self) -> Rational {
+  rational.ratio(@numerator.value(), @denominator.value())
+}
+
+pub fn Total.new() -> Total {
+  claim result.exact() == rational.zero()
+
+  Total { numerator: Integer.from_int(0), denominator: Integer.from_int(1) }
+}
+
+pub fn Total.add(edit self, term: Fraction) {
+  claim @exact() == (old self).exact().plus(term.exact())
+
+  spec (a, b) = (@numerator.value(), @denominator.value())
+  spec (c, d) = (term.numerator.value(), term.denominator.value())
+  proof rational.ratios_add(a, b, c, d)
+  division = @denominator.div_rem_floor(term.denominator) else panic("a denominator isn't 0")
+  if division.remainder.is_zero() {
+    @numerator = @numerator.add(term.numerator.mul(division.quotient))
+  } else {
+    common = division.remainder.magnitude.gcd(term.denominator.magnitude).to_integer()
+    scale = divided(term.denominator, common)
+    @numerator = @numerator.mul(scale).add(term.numerator.mul(divided(@denominator, common)))
+    @denominator = @denominator.mul(scale)
+  }
+
+  proof rational.equal_ratios(@numerator.value(), @denominator.value(), a * d + c * b, b * d)
+}
+
+pub fn Total.is_equal_to(self, other: Fraction) -> Bool {
+  claim result == (@exact() == other.exact())
+
+  spec (a, b) = (@numerator.value(), @denominator.value())
+  spec (c, d) = (other.numerator.value(), other.denominator.value())
+  prove if a * d == c * b { @exact() == other.exact() } by { rational.equal_ratios(a, b, c, d) }
+  @numerator.mul(other.denominator).sub(other.numerator.mul(@denominator)).is_zero()
+}
+
 // ## As text
 
 const max_places = 9

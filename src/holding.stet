@@ -1,8 +1,11 @@
 // One desk's holding of one instrument, in which each trade closes the oldest lots first.
+part proofs/holding
+
 import server/store
 import ./balance { Balance }
 import ./fraction { Fraction }
 import ./money { Money, worth }
+import ./rational { Rational }
 
 // What's still open of one trade. For a short sale, both numbers are negative.
 data Lot { shares: Fraction, cost: Money }
@@ -10,8 +13,20 @@ data Lot { shares: Fraction, cost: Money }
 // The lots are oldest first, are all owned or all owed, and add up to `shares`.
 pub type Holding { lots: Deque<Lot>, pub readonly shares: Fraction, cash: Money, realized: Money }
   claim @realized.exact() == @cash.exact() + @lots.items().sum(lot => lot.cost.exact())
+  claim are_on_side(@lots.items(), @shares.exact().sign())
+  claim shares_in(@lots.items()) == @shares.exact()
 
 pub Holding is Equal
+
+// Whether the lots are all owned, if `side` is 1, or all owed, if it's -1. No lot is empty.
+spec fn are_on_side(lots: [Lot], side: Int) -> Bool {
+  every lot in lots { lot.shares.exact().sign() == side and side != 0 }
+}
+
+spec fn shares_in(lots: [Lot]) -> Rational {
+  oldest = lots.first() else return rational.zero()
+  oldest.shares.exact().plus(shares_in(lots[1..]))
+}
 
 pub fn Holding.new() -> Holding {
   Holding { lots: Deque(), shares: Fraction.whole(0), cash: Money.zero(), realized: Money.zero() }
@@ -21,12 +36,21 @@ pub fn Holding.new() -> Holding {
 // opens a new lot, so one trade can swing the holding from owning to owing.
 pub fn Holding.trade(edit self, shares: Fraction, price: Fraction) {
   claim @cash.exact() == (old @cash).exact() - worth(shares, price).exact()
+  claim @shares.exact() == (old @shares).exact().plus(shares.exact())
 
   paid = worth(shares, price)
-  (left, closed_cost) = close_oldest(edit @lots, shares)
+  spec side = @shares.exact().sign()
+  (left, closed_cost) = close_oldest(edit @lots, shares, proof_only(side))
+  spec rest = @lots.items()
   opened = Lot { shares: left, cost: worth(left, price) }
   paid_to_close = paid.minus(opened.cost)
+  spec newest = opened
+  proof after_closing(rest, side, newest)
   if not left.is_zero() { @lots.push_back(opened) }
+  prove if left.is_zero() { newest.cost.exact() == 0 }
+  prove @lots.items() == if left.is_zero() { rest } else { rest + [newest] }
+  prove @lots.items().sum(lot => lot.cost.exact())
+    == rest.sum(lot => lot.cost.exact()) + newest.cost.exact()
   @shares = @shares.plus(shares)
   @cash = @cash.minus(paid)
   @realized = @realized.minus(paid_to_close).minus(closed_cost)
@@ -34,22 +58,39 @@ pub fn Holding.trade(edit self, shares: Fraction, price: Fraction) {
 
 // Sets a trade's shares against the oldest lots on the other side. Returns the shares that are left
 // over, and the cost of those that were closed.
-fn close_oldest(edit lots: Deque<Lot>, shares: Fraction) -> (Fraction, Money) {
+fn close_oldest(
+  edit lots: Deque<Lot>,
+  shares: Fraction,
+  side: ProofOnly<Int>,
+) -> (Fraction, Money) {
+  proved require are_on_side(lots.items(), side)
+  claim are_on_side(lots.items(), side)
+  claim shares_in(lots.items()).plus(result.0.exact())
+    == shares_in((old lots).items()).plus(shares.exact())
+  claim lots.items().size == 0 or result.0.exact().sign() * side >= 0
   claim result.1.exact() + lots.items().sum(lot => lot.cost.exact())
     == (old lots).items().sum(lot => lot.cost.exact())
 
   var left = shares, closed_cost = Money.zero()
   while lots.first() is some(oldest) and oldest.shares.sign() * left.sign() < 0 {
+    invariant are_on_side(lots.items(), side)
+    invariant shares_in(lots.items()).plus(left.exact())
+      == shares_in((old lots).items()).plus(shares.exact())
+
+    spec newer = lots.items()[1..]
+    proof netting_keeps_total(oldest.shares.exact(), shares_in(newer), left.exact())
     net = oldest.shares.plus(left)
     if net.sign() == oldest.shares.sign() {
       kept = Lot { shares: net, cost: oldest.cost.portion(net, oldest.shares) }
       closed_cost = closed_cost.plus(oldest.cost).minus(kept.cost)
       lots.set(0, kept)
+      prove lots.items()[1..] == newer
       return (Fraction.whole(0), closed_cost)
     }
 
     closed_cost = closed_cost.plus(oldest.cost)
     lots.pop_front()
+    prove lots.items() == newer
     left = net
   }
 
@@ -58,11 +99,40 @@ fn close_oldest(edit lots: Deque<Lot>, shares: Fraction) -> (Fraction, Money) {
 
 // Turns each share into `ratio` shares. Every lot keeps its cost and its place in the queue.
 pub fn Holding.split(edit self, ratio: Fraction) {
+  require ratio.sign() > 0
   claim @shares.is_product(old @shares, ratio)
   claim @cash == old @cash and @realized == old @realized
+  claim are_split(@lots.items(), (old @lots).items(), ratio.exact())
 
-  @lots = Deque.of(@lots.map(lot => Lot { ..lot, shares: lot.shares.times(ratio) }))
+  spec before = @lots.items()
+  split_lots(edit @lots, ratio)
+  proof splitting_scales(before, @lots.items(), ratio.exact(), @shares.exact().sign())
+  proof rational.sign_of_product(@shares.exact(), ratio.exact())
   @shares = @shares.times(ratio)
+}
+
+// Whether these are the same lots in the same order, each with `ratio` times the shares.
+spec fn are_split(after: [Lot], before: [Lot], ratio: Rational) -> Bool {
+  after.size == before.size and every at in 0..before.size {
+    after[at].cost == before[at].cost
+      and after[at].shares.exact() == before[at].shares.exact().times(ratio)
+  }
+}
+
+fn split_lots(edit lots: Deque<Lot>, ratio: Fraction) {
+  claim are_split(lots.items(), (old lots).items(), ratio.exact())
+
+  spec before = lots.items()
+  for done in 0..lots.size {
+    invariant lots.items().size == before.size
+    invariant every at in done..before.size { lots.items()[at] == before[at] }
+    invariant every at in 0..done {
+      lots.items()[at].cost == before[at].cost
+        and lots.items()[at].shares.exact() == before[at].shares.exact().times(ratio.exact())
+    }
+
+    lots.set(done, Lot { ..lots[done], shares: lots[done].shares.times(ratio) })
+  }
 }
 
 // Values the holding at a price, or at its cost if there has never been one.
@@ -92,20 +162,43 @@ fn total_cost(lots: Deque<Lot>) -> Money {
   cost
 }
 
+fn total_shares(lots: Deque<Lot>) -> fraction.Total {
+  claim result.exact() == shares_in(lots.items())
+
+  var shares = fraction.Total()
+  for at, lot in lots {
+    invariant shares.exact() == shares_in(lots.items()[..at])
+
+    proof adding_a_lot(lots.items()[..at], lot)
+    prove lots.items()[..at + 1] == lots.items()[..at] + [lot]
+    shares.add(lot.shares)
+  }
+
+  shares
+}
+
 pub fn Holding.lot_count(self) -> Size { @lots.size }
 
 data SavedHolding { lots: Deque<Lot>, shares: Fraction, cash: Money, realized: Money }
 pub SavedHolding is store.Row
 
-// A saved holding that doesn't balance isn't read back.
+// A saved holding isn't read back unless it balances, and its lots are on one side and add up.
 pub Holding is StandIn {
   fn stand_in(self) -> SavedHolding {
     SavedHolding { lots: @lots, shares: @shares, cash: @cash, realized: @realized }
   }
 
   fn from_stand_in(take saved: SavedHolding) -> Holding? {
+    claim (result is not none)
+      == (saved.realized.exact()
+          == saved.cash.exact() + saved.lots.items().sum(lot => lot.cost.exact())
+        and are_on_side(saved.lots.items(), saved.shares.exact().sign())
+        and shares_in(saved.lots.items()) == saved.shares.exact())
+
     SavedHolding { lots, shares, cash, realized } = take saved
     if not realized.minus(cash).minus(total_cost(lots)).is_zero() { return none }
+    if not lots.all(lot => lot.shares.sign() * shares.sign() > 0) { return none }
+    if not total_shares(lots).is_equal_to(shares) { return none }
     Holding { lots, shares, cash, realized }
   }
 }

@@ -66,5 +66,30 @@ test "the lots are on one side and add up to the holding" (steps: List<Step>) {
     }
 
     expect total == holding.shares
+    expect Holding.from_stand_in(holding.stand_in()) == holding
   }
+}
+
+// Whether a holding that was saved with these lots and this many shares is read back.
+fn reads_back(lots: List<Text>, shares: Str) -> Bool {
+  zero = Money.zero()
+  saved = SavedHolding {
+    lots: Deque.of(lots.map(each_lot => Lot { shares: number(each_lot), cost: zero })),
+    shares: number(shares),
+    cash: zero,
+    realized: zero,
+  }
+
+  Holding.from_stand_in(saved) is not none
+}
+
+test reads_back {
+  [], "0"                       => true
+  ["1/4", "1/6", "7/12"], "1"   => true
+  ["-2", "-0.5"], "-2.5"        => true
+  [], "1"                       => false
+  ["1/4", "1/6"], "0.416666667" => false
+  ["3", "-1"], "2"              => false
+  ["1", "-1"], "0"              => false
+  ["2", "0"], "2"               => false
 }

@@ -102,6 +102,14 @@ def awkward_numbers(system, controller):
     assert tuesday["profit"]["total"] == "0.00" and balances(tuesday)
 
 
+def many_denominators(system, controller):
+    """The sign-off adds up these lots' shares as it saves them, within the CPU limit on a change."""
+    trades = [trade(3_000_000 + i, "parts", 0, MONDAY, quantity=f"1/{1 + i % 10_000}")
+              for i in range(20_000)]
+    post(system, "trades", trades)
+    call(controller, "POST", f"/desks/parts/days/{MONDAY}/sign-off", status=201)
+
+
 def growing_replies(system, controller):
     """Replies grow by a quarter at a time, and several are asked for at once, so that whatever the
     machine's speed, some request is likely to reach the CPU limit just as it has read the books."""
@@ -133,14 +141,14 @@ def growing_replies(system, controller):
 
 def reports(controller):
     return [call(controller, "GET", f"/desks/{desk}/days/{day}")
-            for desk in ["wide", "odd"] for day in [MONDAY, TUESDAY]]
+            for desk in ["wide", "odd", "parts"] for day in [MONDAY, TUESDAY]]
 
 
 def main():
     server = start()
     try:
         admin = log_in("admin")
-        for desk in ["wide", "odd"]:
+        for desk in ["wide", "odd", "parts"]:
             call(admin, "PUT", f"/desks/{desk}", {"first_day": MONDAY})
         for desk in HUGE_DESKS:
             call(admin, "PUT", f"/desks/{desk}", {"first_day": THURSDAY})
@@ -150,6 +158,7 @@ def main():
         system, controller = log_in("system"), log_in("controller")
         widest_desk(system, controller)
         awkward_numbers(system, controller)
+        many_denominators(system, controller)
         growing_replies(system, controller)
 
         before = reports(controller)
