@@ -4,7 +4,7 @@ part proofs/holding
 import server/store
 import ./balance { Balance }
 import ./fraction { Fraction }
-import ./money { Money, worth }
+import ./money { Money, exact_worth, worth }
 import ./rational { Rational }
 
 // What's still open of one trade. For a short sale, both numbers are negative.
@@ -38,14 +38,35 @@ pub fn Holding.trade(edit self, shares: Fraction, price: Fraction) {
   claim @cash.exact() == (old @cash).exact() - worth(shares, price).exact()
   claim @shares.exact() == (old @shares).exact().plus(shares.exact())
 
+  // Adding to a holding puts a lot at the back, and leaves the others alone.
+  claim if shares.sign() != 0 and (old @shares).sign() != -shares.sign() {
+    @lots.items() == (old @lots).items() + [Lot { shares, cost: worth(shares, price) }]
+  }
+
+  // Reducing it takes from the oldest lots.
+  claim if shares.sign() == 0 or @shares.sign() != shares.sign() {
+    are_newest_of(@lots.items(), (old @lots).items())
+  }
+
+  // Swinging it closes every lot, and opens one at the trade's price.
+  claim if @shares.sign() * (old @shares).sign() < 0 {
+    @lots.items().size == 1
+      and @lots.items()[0].cost.exact() == exact_worth(@shares.exact(), price.exact())
+  }
+
   paid = worth(shares, price)
   spec side = @shares.exact().sign()
+  proof total_is_on_side(@lots.items(), side)
+  proof rational.sign_of_sum(@shares.exact(), shares.exact())
+  proof rational.only_zero_has_no_sign(shares.exact())
+  proof rational.adding_zero(@shares.exact())
   (left, closed_cost) = close_oldest(edit @lots, shares, proof_only(side))
   spec rest = @lots.items()
   opened = Lot { shares: left, cost: worth(left, price) }
   paid_to_close = paid.minus(opened.cost)
   spec newest = opened
   proof after_closing(rest, side, newest)
+  proof rational.adding_zero(left.exact())
   if not left.is_zero() { @lots.push_back(opened) }
   prove if left.is_zero() { newest.cost.exact() == 0 }
   prove @lots.items() == if left.is_zero() { rest } else { rest + [newest] }
@@ -54,6 +75,21 @@ pub fn Holding.trade(edit self, shares: Fraction, price: Fraction) {
   @shares = @shares.plus(shares)
   @cash = @cash.minus(paid)
   @realized = @realized.minus(paid_to_close).minus(closed_cost)
+}
+
+// Whether `left` is `lots` without some of the oldest. Only the oldest that's left may have been
+// part closed, and then it has kept its share of the cost.
+spec fn are_newest_of(left: [Lot], lots: [Lot]) -> Bool {
+  closed = lots.size - left.size
+  oldest = left.first() else return true
+  closed >= 0
+    and left[1..] == lots[closed + 1..]
+    and (oldest == lots[closed] or oldest.is_part_of(lots[closed]))
+}
+
+spec fn Lot.is_part_of(self, whole: Lot) -> Bool {
+  @shares.exact().is_between(rational.zero(), whole.shares.exact())
+    and @cost.is_portion(whole.cost, @shares, whole.shares)
 }
 
 // Sets a trade's shares against the oldest lots on the other side. Returns the shares that are left
@@ -67,6 +103,12 @@ fn close_oldest(
   claim are_on_side(lots.items(), side)
   claim shares_in(lots.items()).plus(result.0.exact())
     == shares_in((old lots).items()).plus(shares.exact())
+  claim are_newest_of(lots.items(), (old lots).items())
+  claim result.0.exact().sign() == 0 or result.0.exact().sign() == shares.exact().sign()
+  claim if shares.exact().sign() * side >= 0 or (old lots).items().size == 0 {
+    lots.items() == (old lots).items() and result.0 == shares
+  }
+
   claim lots.items().size == 0 or result.0.exact().sign() * side >= 0
   claim result.1.exact() + lots.items().sum(lot => lot.cost.exact())
     == (old lots).items().sum(lot => lot.cost.exact())
@@ -74,11 +116,19 @@ fn close_oldest(
   var left = shares, closed_cost = Money.zero()
   while lots.first() is some(oldest) and oldest.shares.sign() * left.sign() < 0 {
     invariant are_on_side(lots.items(), side)
+    invariant lots.items().size <= (old lots).items().size
+      and lots.items() == (old lots).items()[(old lots).items().size - lots.items().size..]
+    invariant left.exact().sign() == 0 or left.exact().sign() == shares.exact().sign()
+    invariant if shares.exact().sign() * side >= 0 or (old lots).items().size == 0 {
+      lots.items() == (old lots).items() and left == shares
+    }
+
     invariant shares_in(lots.items()).plus(left.exact())
       == shares_in((old lots).items()).plus(shares.exact())
 
     spec newer = lots.items()[1..]
     proof netting_keeps_total(oldest.shares.exact(), shares_in(newer), left.exact())
+    proof rational.sum_of_opposites(oldest.shares.exact(), left.exact())
     net = oldest.shares.plus(left)
     if net.sign() == oldest.shares.sign() {
       kept = Lot { shares: net, cost: oldest.cost.portion(net, oldest.shares) }

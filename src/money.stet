@@ -1,6 +1,7 @@
 // Amounts of money, in whole cents and of any size, so that no total can overflow.
 import big { Integer }
 import ./fraction { Fraction }
+import ./rational { Rational }
 
 pub data Money { cents: Integer }
 
@@ -12,6 +13,23 @@ pub fn Money.is_zero(self) -> Bool { @cents.is_zero() }
 pub fn Money.plus(self, other: Money) -> Money { Money { cents: @cents.add(other.cents) } }
 pub fn Money.minus(self, other: Money) -> Money { Money { cents: @cents.sub(other.cents) } }
 
+// `worth` in cents, for claims.
+pub spec fn exact_worth(shares: Rational, price: Rational) -> Int { in_cents(shares.times(price)) }
+
+spec fn in_cents(amount: Rational) -> Int {
+  opaque
+
+  claim big.is_rounded_quotient(result, 100 * amount.above, amount.below, :half_even)
+
+  down = (100 * amount.above).floor_div(amount.below)
+  twice_left = 2 * (100 * amount.above - down * amount.below)
+  if twice_left < amount.below or (twice_left == amount.below and down % 2 == 0) {
+    down
+  } else {
+    down + 1
+  }
+}
+
 // What some shares are worth at a price, to the nearest cent. Shares that are owed are negative.
 pub fn worth(shares: Fraction, price: Fraction) -> Money {
   claim big.is_rounded_quotient(
@@ -20,6 +38,9 @@ pub fn worth(shares: Fraction, price: Fraction) -> Money {
     shares.denominator.value() * price.denominator.value(),
     :half_even,
   )
+  claim result.exact() == exact_worth(shares.exact(), price.exact()) by {
+    worth_goes_by_value(result.exact(), shares, price)
+  }
 
   rounded(
     shares.numerator.mul(price.numerator).mul_int(100),
@@ -96,6 +117,26 @@ pub proof fn worth_survives_split(
     worth(more, lower).exact(),
     100 * more.numerator.value() * lower.numerator.value(),
     more.denominator.value() * lower.denominator.value(),
+  )
+}
+
+proof fn worth_goes_by_value(cents: Int, shares: Fraction, price: Fraction) {
+  spec (a, b) = (shares.numerator.value(), shares.denominator.value())
+  spec (c, d) = (price.numerator.value(), price.denominator.value())
+
+  require big.is_rounded_quotient(cents, 100 * a * c, b * d, :half_even)
+
+  claim cents == exact_worth(shares.exact(), price.exact())
+
+  rational.product_of_ratios(shares.exact(), a, b, price.exact(), c, d)
+  amount = shares.exact().times(price.exact())
+  equal_fractions_round_alike(
+    cents,
+    100 * a * c,
+    b * d,
+    in_cents(amount),
+    100 * amount.above,
+    amount.below,
   )
 }
 

@@ -28,6 +28,15 @@ pub spec fn Rational.sign(self) -> Int {
   if @above > 0 { 1 } else if @above < 0 { -1 } else { 0 }
 }
 
+spec fn Rational.is_below(self, other: Rational) -> Bool {
+  @above * other.below < other.above * @below
+}
+
+// Whether it's strictly between the two, which may be in either order.
+pub spec fn Rational.is_between(self, a: Rational, b: Rational) -> Bool {
+  (a.is_below(self) and @is_below(b)) or (b.is_below(self) and @is_below(a))
+}
+
 pub spec fn Rational.plus(self, other: Rational) -> Rational {
   opaque
   ratio(@above * other.below + other.above * @below, @below * other.below)
@@ -145,6 +154,13 @@ pub proof fn product_distributes(x: Rational, y: Rational, z: Rational) {
 
 pub proof fn sign_of_sum(x: Rational, y: Rational) {
   claim if x.sign() == y.sign() { x.plus(y).sign() == x.sign() }
+
+  sum_of_ratios(x, x.above, x.below, y, y.above, y.below)
+}
+
+pub proof fn sum_of_opposites(x: Rational, y: Rational) {
+  require x.sign() * y.sign() < 0
+  claim if x.plus(y).sign() == x.sign() { x.plus(y).is_between(zero(), x) }
 
   sum_of_ratios(x, x.above, x.below, y, y.above, y.below)
 }
