@@ -25,13 +25,24 @@ pub fn Balance.zero() -> Balance {
   Balance(Money.zero(), Money.zero(), Money.zero(), Money.zero())
 }
 
+pub spec fn Balance.exact_profit(self) -> Int { @realized.exact() + @unrealized.exact() }
+
 pub fn Balance.profit(self) -> Money {
-  claim result.exact() == @realized.exact() + @unrealized.exact()
+  claim result.exact() == @exact_profit()
 
   @realized.plus(@unrealized)
 }
 
+pub spec fn Balance.is_sum(self, a: Balance, b: Balance) -> Bool {
+  @realized.exact() == a.realized.exact() + b.realized.exact()
+    and @unrealized.exact() == a.unrealized.exact() + b.unrealized.exact()
+    and @cash.exact() == a.cash.exact() + b.cash.exact()
+    and @value.exact() == a.value.exact() + b.value.exact()
+}
+
 pub fn Balance.plus(self, other: Balance) -> Balance {
+  claim result.is_sum(self, other)
+
   Balance {
     realized: @realized.plus(other.realized),
     unrealized: @unrealized.plus(other.unrealized),

@@ -9,7 +9,8 @@ import ./balance { Balance }
 import ./calendar { Day }
 import ./fraction { Fraction }
 import ./holding { Holding }
-import ./report { Mark, Movement, Profit, Report }
+import ./movement { Movement }
+import ./report { Mark, Profit, Report }
 
 // The name of a desk or an instrument, or a trade's id. It can be used in a URL as it is.
 pub type Name = Text

@@ -21,6 +21,14 @@ pub data Terms {
   time: TimeOfDay? = none,
 }
 
+// The shares that it adds to a holding.
+fn Terms.signed_quantity(self) -> Fraction {
+  claim result.exact()
+    == if @side is :sell { @quantity.exact().negated() } else { @quantity.exact() }
+
+  if @side is :buy { @quantity } else { @quantity.negated() }
+}
+
 // `sequence` counts the whole bank's trades in the order that they arrived, so no reply may show
 // it. A cancelled trade stays, so that its id can't be used again.
 pub data Trade { terms: Terms, sequence: Int, posted_at: Moment, cancelled_at: Moment? = none }

@@ -97,63 +97,99 @@ fn Books.work_out(self, name: Str, desk: Desk, day: Date) -> Draft {
   var draft = Draft { revision: desk.revision, report: Report(), positions: [] }
   for row in @positions.all().under(name) {
     ((_, instrument), position) = (row.key(), row.value())
-    var holding = position.carried else Holding()
-    start = if position.carried is none { calendar.before_all } else { desk.last_closed_day() }
-    @replay(edit holding, name, instrument, start, eve)
-    opening = holding.balance(@mark(instrument, eve)?.price)
-    held_shares = holding.shares.times(@split_ratio(instrument, eve, day))
 
-    @replay(edit holding, name, instrument, eve, day)
-    mark = @mark(instrument, day)
-    movement = Movement {
-      // Corrections belong to the first open day alone.
-      reported: if day == desk.open_day { position.signed } else { opening },
-      opening,
-      held_shares,
-      closing_price: mark?.price,
-      closing: holding.balance(mark?.price),
-    }
+    // Corrections belong to the first open day alone.
+    reported: Balance? = if day == desk.open_day { position.signed } else { none }
+    (holding, mark) = @standing(name, desk, instrument, position, eve)
+    var movement = Movement(holding, mark, reported)
+    @replay(edit movement, name, instrument, eve, day)
 
-    draft.report.add(instrument, holding.shares, mark, movement)
-    draft.carry(instrument, position, Position { signed: movement.closing, carried: holding })
+    line = movement.line(instrument)
+    draft.report.add(line, movement.reported)
+    draft.carry(instrument, position, Position { signed: line.to_date, carried: movement.holding })
   }
 
   draft
 }
 
-// Brings a holding from the end of `start` to the end of `end`. A day's split comes before its
+// A position's holding and mark at the end of `end`, which isn't before the last signed-off day.
+fn Books.standing(
+  self,
+  name: Str,
+  desk: Desk,
+  instrument: Str,
+  position: Position,
+  end: Date,
+) -> (Holding, Mark?) {
+  start = if position.carried is none { calendar.before_all } else { desk.last_closed_day() }
+  (holding, mark) = (position.carried else Holding(), @mark(instrument, start))
+  if start == end { return (holding, mark) }
+
+  var past = Movement(holding, mark, none)
+  @replay(edit past, name, instrument, start, end)
+  (past.holding, past.mark)
+}
+
+// Brings a position from the end of `start` to the end of `end`. A day's split comes before its
 // trades.
-fn Books.replay(self, edit holding: Holding, desk: Str, instrument: Str, start: Date, end: Date) {
-  var splits =
-    Deque.of(@splits.all().after((instrument, start)).through((instrument, end)).to_list())
+fn Books.replay(self, edit movement: Movement, desk: Str, instrument: Str, start: Date, end: Date) {
+  claim movement.counted() == (old movement).counted()
+  claim movement.corrections() == (old movement).corrections()
+
+  // However many splits there are, it takes a trade or a close to make a profit.
+  claim if Movement.trade.calls.size == 0 and Movement.close_at.calls.size == 0 {
+    movement.has_figures_of(old movement)
+  }
+
+  var news = Deque.of(@market_news(instrument, start, end))
   in_order = @trades.all_by(it => it.in_order)
   for row in in_order.after((desk, instrument, start)).through((desk, instrument, end)) {
     Trade { terms, cancelled_at, .. } = row.value()
     if cancelled_at is not none { continue }
-    while splits.first() is some(((_, date), ratio)) and date <= terms.date {
-      holding.split(ratio)
-      splits.pop_front()
+    while news.first() is some((date, item)) and date <= terms.date {
+      apply(edit movement, date, item)
+      news.pop_front()
     }
 
-    shares = if terms.side is :buy { terms.quantity } else { terms.quantity.negated() }
-    holding.trade(shares, terms.price)
+    movement.trade(terms.signed_quantity(), terms.price)
   }
 
-  for (_, ratio) in splits { holding.split(ratio) }
+  for (date, item) in news { apply(edit movement, date, item) }
 }
 
-// How many shares there are at the end of `end` for each one at the end of `start`.
-fn Books.split_ratio(self, instrument: Str, start: Date, end: Date) -> Fraction {
-  var ratio = Fraction.whole(1)
-  for row in @splits.all().after((instrument, start)).through((instrument, end)) {
-    ratio = ratio.times(row.value())
+type News = split(Quantity) | close(Price)
+
+fn apply(edit movement: Movement, date: Date, news: News) {
+  match news {
+    :split(ratio) => movement.split(ratio)
+    :close(price) => movement.close_at(date, price)
+  }
+}
+
+// The splits and the last close that are dated after `start`, up to `end`, in order. A day's close
+// is in new shares, so it comes after that day's split.
+fn Books.market_news(self, instrument: Str, start: Date, end: Date) -> List<(Date, News)> {
+  splits = @splits.all().after((instrument, start)).through((instrument, end))
+  var news = splits.map(row => (row.key().1, News.split(row.value())))
+  if @latest_close(instrument, end) is some((date, price)) and date > start {
+    news.insert(news.count(((split_on, _)) => split_on <= date), (date, :close(price)))
   }
 
-  ratio
+  news
+}
+
+fn Books.latest_close(self, instrument: Str, day: Date) -> (Date, Price)? {
+  latest = @closes.all().under(instrument).through((instrument, day)).reversed().limit(1).to_list()
+  ((_, date), price) = try latest.first()
+  (date, price)
 }
 
 fn Books.mark(self, instrument: Str, day: Date) -> Mark? {
-  latest = @closes.all().under(instrument).through((instrument, day)).reversed().limit(1).to_list()
-  ((_, date), price) = try latest.first()
-  Mark { price: price.divided_by(@split_ratio(instrument, date, day)), date }
+  (date, price) = try @latest_close(instrument, day)
+  var mark = Mark { price, date }
+  for row in @splits.all().after((instrument, date)).through((instrument, day)) {
+    mark.split(row.value())
+  }
+
+  mark
 }

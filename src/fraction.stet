@@ -18,14 +18,6 @@ spec fn Fraction.equals(self, numerator: Int, denominator: Int) -> Bool {
   @numerator.value() * denominator == numerator * @denominator.value()
 }
 
-pub spec fn Fraction.is_product(self, a: Fraction, b: Fraction) -> Bool {
-  @equals(a.numerator.value() * b.numerator.value(), a.denominator.value() * b.denominator.value())
-}
-
-pub spec fn Fraction.is_quotient(self, a: Fraction, b: Fraction) -> Bool {
-  @equals(a.numerator.value() * b.denominator.value(), a.denominator.value() * b.numerator.value())
-}
-
 pub fn Fraction.whole(n: Int) -> Fraction {
   claim result.exact() == rational.ratio(n, 1)
 
@@ -76,8 +68,14 @@ pub fn Fraction.is_zero(self) -> Bool {
 }
 
 pub fn Fraction.negated(self) -> Fraction {
-  claim result.equals(-@numerator.value(), @denominator.value())
+  claim result.exact() == @exact().negated()
 
+  proof rational.equal_ratios(
+    -@numerator.value(),
+    @denominator.value(),
+    -@exact().above,
+    @exact().below,
+  )
   Fraction { numerator: @numerator.neg(), denominator: @denominator }
 }
 
@@ -97,7 +95,6 @@ pub fn Fraction.plus(self, other: Fraction) -> Fraction {
 }
 
 pub fn Fraction.times(self, other: Fraction) -> Fraction {
-  claim result.is_product(self, other)
   claim result.exact() == @exact().times(other.exact())
 
   proof rational.ratios_multiply(
@@ -111,8 +108,12 @@ pub fn Fraction.times(self, other: Fraction) -> Fraction {
 
 pub fn Fraction.divided_by(self, other: Fraction) -> Fraction {
   require other.sign() > 0
-  claim result.is_quotient(self, other)
+  claim result.exact().times(other.exact()) == @exact()
 
+  spec (a, b) = (@numerator.value(), @denominator.value())
+  spec (c, d) = (other.numerator.value(), other.denominator.value())
+  proof rational.ratios_multiply(a * d, b * c, c, d)
+  proof rational.equal_ratios(a * d * c, b * c * d, a, b)
   reduced(@numerator.mul(other.denominator), @denominator.mul(other.numerator))
 }
 

@@ -18,6 +18,9 @@ pub type Holding { lots: Deque<Lot>, pub readonly shares: Fraction, cash: Money,
 
 pub Holding is Equal
 
+pub spec fn Holding.exact_cash(self) -> Int { @cash.exact() }
+pub spec fn Holding.exact_realized(self) -> Int { @realized.exact() }
+
 // Whether the lots are all owned, if `side` is 1, or all owed, if it's -1. No lot is empty.
 spec fn are_on_side(lots: [Lot], side: Int) -> Bool {
   every lot in lots { lot.shares.exact().sign() == side and side != 0 }
@@ -35,7 +38,7 @@ pub fn Holding.new() -> Holding {
 // Buys shares, or sells them if they're negative. What's left once the opposite lots are closed
 // opens a new lot, so one trade can swing the holding from owning to owing.
 pub fn Holding.trade(edit self, shares: Fraction, price: Fraction) {
-  claim @cash.exact() == (old @cash).exact() - worth(shares, price).exact()
+  claim @cash.exact() == (old @cash).exact() - exact_worth(shares.exact(), price.exact())
   claim @shares.exact() == (old @shares).exact().plus(shares.exact())
 
   // Adding to a holding puts a lot at the back, and leaves the others alone.
@@ -150,7 +153,7 @@ fn close_oldest(
 // Turns each share into `ratio` shares. Every lot keeps its cost and its place in the queue.
 pub fn Holding.split(edit self, ratio: Fraction) {
   require ratio.sign() > 0
-  claim @shares.is_product(old @shares, ratio)
+  claim @shares.exact() == (old @shares).exact().times(ratio.exact())
   claim @cash == old @cash and @realized == old @realized
   claim are_split(@lots.items(), (old @lots).items(), ratio.exact())
 
@@ -189,7 +192,7 @@ fn split_lots(edit lots: Deque<Lot>, ratio: Fraction) {
 pub fn Holding.balance(self, price: Fraction?) -> Balance {
   claim result.realized == @realized and result.cash == @cash
   claim if price is some(close) {
-    result.value.exact() == worth(@shares, close).exact()
+    result.value.exact() == exact_worth(@shares.exact(), close.exact())
   } else {
     result.unrealized.exact() == 0
   }
@@ -251,30 +254,4 @@ pub Holding is StandIn {
     if not total_shares(lots).is_equal_to(shares) { return none }
     Holding { lots, shares, cash, realized }
   }
-}
-
-// This is only here to be proved: splitting any holding, and dividing its price by the same ratio,
-// changes neither its profit nor its value.
-pub fn split_makes_no_profit(
-  take holding: Holding,
-  price: Fraction?,
-  ratio: Fraction,
-) -> ProofOnly<Bool> {
-  require ratio.sign() > 0
-  claim result
-
-  spec shares = holding.shares
-  before = holding.balance(price)
-  holding.split(ratio)
-  new_price = price.map(close => close.divided_by(ratio))
-  after = holding.balance(new_price)
-  if price is some(close) and new_price is some(lower) {
-    proof money.worth_survives_split(shares, close, ratio, holding.shares, lower)
-  }
-
-  proof_only(
-    after.realized.exact() == before.realized.exact()
-      and after.unrealized.exact() == before.unrealized.exact()
-      and after.value.exact() == before.value.exact()
-  )
 }

@@ -86,40 +86,6 @@ pub Money is FromText {
 
 // ## Proofs
 
-// More shares at a price that's lower by the same ratio are worth the same, to the cent.
-pub proof fn worth_survives_split(
-  shares: Fraction,
-  price: Fraction,
-  ratio: Fraction,
-  more: Fraction,
-  lower: Fraction,
-) {
-  require ratio.numerator.value() > 0
-  require more.is_product(shares, ratio), lower.is_quotient(price, ratio)
-  claim worth(more, lower).exact() == worth(shares, price).exact()
-
-  ratio_cancels(
-    shares.numerator.value(),
-    shares.denominator.value(),
-    price.numerator.value(),
-    price.denominator.value(),
-    ratio.numerator.value(),
-    ratio.denominator.value(),
-    more.numerator.value(),
-    more.denominator.value(),
-    lower.numerator.value(),
-    lower.denominator.value(),
-  )
-  equal_fractions_round_alike(
-    worth(shares, price).exact(),
-    100 * shares.numerator.value() * price.numerator.value(),
-    shares.denominator.value() * price.denominator.value(),
-    worth(more, lower).exact(),
-    100 * more.numerator.value() * lower.numerator.value(),
-    more.denominator.value() * lower.denominator.value(),
-  )
-}
-
 proof fn worth_goes_by_value(cents: Int, shares: Fraction, price: Fraction) {
   spec (a, b) = (shares.numerator.value(), shares.denominator.value())
   spec (c, d) = (price.numerator.value(), price.denominator.value())
@@ -138,23 +104,6 @@ proof fn worth_goes_by_value(cents: Int, shares: Fraction, price: Fraction) {
     100 * amount.above,
     amount.below,
   )
-}
-
-// If g/h is a/b times e/f, and i/j is c/d divided by e/f, then g/h times i/j is a/b times c/d.
-proof fn ratio_cancels(
-  a: Int,
-  b: Int,
-  c: Int,
-  d: Int,
-  e: Int,
-  f: Int,
-  g: Int,
-  h: Int,
-  i: Int,
-  j: Int,
-) {
-  require e > 0, f > 0, g * (b * f) == (a * e) * h, i * (d * e) == (c * f) * j
-  claim (100 * a * c) * (h * j) == (100 * g * i) * (b * d)
 }
 
 // `x` is a/b rounded, and `y` is c/d rounded.

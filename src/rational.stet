@@ -37,6 +37,8 @@ pub spec fn Rational.is_between(self, a: Rational, b: Rational) -> Bool {
   (a.is_below(self) and @is_below(b)) or (b.is_below(self) and @is_below(a))
 }
 
+pub spec fn Rational.negated(self) -> Rational { ratio(-@above, @below) }
+
 pub spec fn Rational.plus(self, other: Rational) -> Rational {
   opaque
   ratio(@above * other.below + other.above * @below, @below * other.below)
@@ -150,6 +152,18 @@ pub proof fn product_distributes(x: Rational, y: Rational, z: Rational) {
   product_of_ratios(y, c, d, z, e, f)
   sum_of_ratios(x.times(z), a * e, b * f, y.times(z), c * e, d * f)
   same_value(x.plus(y).times(z), x.times(z).plus(y.times(z)), (a * d + c * b) * e, b * d * f)
+}
+
+// More shares at one price come to the same as the old shares at a price that's as much higher.
+pub proof fn ratio_moves_over(x: Rational, y: Rational, z: Rational) {
+  claim x.times(y).times(z) == x.times(z.times(y))
+
+  (a, b, c, d, e, f) = (x.above, x.below, y.above, y.below, z.above, z.below)
+  product_of_ratios(x, a, b, y, c, d)
+  product_of_ratios(x.times(y), a * c, b * d, z, e, f)
+  product_of_ratios(z, e, f, y, c, d)
+  product_of_ratios(x, a, b, z.times(y), e * c, f * d)
+  same_value(x.times(y).times(z), x.times(z.times(y)), a * c * e, b * d * f)
 }
 
 pub proof fn sign_of_sum(x: Rational, y: Rational) {

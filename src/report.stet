@@ -1,14 +1,21 @@
-// A desk's report for one day, and the arithmetic that splits its profit by cause.
+// A desk's report for one day.
 import json { Json }
 import time { Date }
 import ./balance { Balance }
 import ./fraction { Fraction }
-import ./money { Money, worth }
+import ./money { Money }
 
 pub data Profit { market: Money, trading: Money, corrections: Money, total: Money }
 
-spec fn Profit.adds_up(self) -> Bool {
+pub spec fn Profit.adds_up(self) -> Bool {
   @market.exact() + @trading.exact() + @corrections.exact() == @total.exact()
+}
+
+pub spec fn Profit.is_sum(self, a: Profit, b: Profit) -> Bool {
+  @market.exact() == a.market.exact() + b.market.exact()
+    and @trading.exact() == a.trading.exact() + b.trading.exact()
+    and @corrections.exact() == a.corrections.exact() + b.corrections.exact()
+    and @total.exact() == a.total.exact() + b.total.exact()
 }
 
 fn Profit.zero() -> Profit {
@@ -25,38 +32,15 @@ fn Profit.plus(self, other: Profit) -> Profit {
   }
 }
 
-// What happened to one position in a day.
-pub data Movement {
-  reported: Balance,      // where the reports of earlier days left it
-  opening: Balance,       // where they would have left it, had they known all that's known now
-  held_shares: Fraction,  // the opening shares, after any split during the day
-  closing_price: Fraction?,
-  closing: Balance,
-}
-
-// Market movement is what the desk would have made without trading. New trading is what the day's
-// trades added to that, in cash and in shares at the closing price.
-pub fn Movement.profit(self) -> Profit {
-  claim result.adds_up()
-  claim result.total.exact() == @closing.profit().exact() - @reported.profit().exact()
-  claim if @opening == @reported { result.corrections.exact() == 0 }
-
-  held_value = if @closing_price is some(price) {
-    worth(@held_shares, price)
-  } else {
-    @opening.value
-  }
-
-  Profit {
-    market: held_value.minus(@opening.value),
-    trading: @closing.value.minus(held_value).plus(@closing.cash).minus(@opening.cash),
-    corrections: @opening.profit().minus(@reported.profit()),
-    total: @closing.profit().minus(@reported.profit()),
-  }
-}
-
 // The latest close of an instrument, divided by the ratio of any splits since its date.
 pub data Mark { price: Fraction, date: Date }
+
+pub fn Mark.split(edit self, ratio: Fraction) {
+  require ratio.sign() > 0
+  claim @price.exact().times(ratio.exact()) == (old @price).exact() and @date == old @date
+
+  @price = @price.divided_by(ratio)
+}
 
 pub data Line { instrument: Text, shares: Fraction, mark: Mark?, profit: Profit, to_date: Balance }
 pub Line is Json { writes_null = true }
@@ -74,20 +58,16 @@ pub fn Report.new() -> Report {
   }
 }
 
-pub fn Report.add(edit self, instrument: Str, shares: Fraction, mark: Mark?, movement: Movement) {
-  claim if (old @profit).adds_up() { @profit.adds_up() }
-  claim @profit.total.exact()
-    == (old @profit).total.exact()
-      + movement.closing.profit().exact()
-      - movement.reported.profit().exact()
+// `reported` is the position's balance where the reports of earlier days left it.
+pub fn Report.add(edit self, line: Line, reported: Balance) {
+  claim @profit.is_sum(old @profit, line.profit) and @to_date.is_sum(old @to_date, line.to_date)
 
-  profit = movement.profit()
-  @profit = @profit.plus(profit)
-  @to_date = @to_date.plus(movement.closing)
-  if shares.is_zero() and profit == Profit.zero() and movement.closing == movement.reported {
-    @closed_earlier = @closed_earlier.plus(movement.closing)
+  @profit = @profit.plus(line.profit)
+  @to_date = @to_date.plus(line.to_date)
+  if line.shares.is_zero() and line.profit == Profit.zero() and line.to_date == reported {
+    @closed_earlier = @closed_earlier.plus(line.to_date)
   } else {
-    @lines.push(Line { instrument, shares, mark, profit, to_date: movement.closing })
+    @lines.push(line)
   }
 }
 
