@@ -1,8 +1,9 @@
 import random
 import server/saved_state
 import ./access { Roles }
-import ./model { Figures, Model, ModelTrade }
+import ./model { Figures, Model, ModelMark, ModelTrade }
 import ./money { Money }
+import ./report { StalePosition }
 import ./state { State }
 
 const monday = Date { year: 2027, month: 2, day: 22 }
@@ -79,31 +80,52 @@ fn date_of(day: Int) -> Date { monday.plus_days(day - 3) else panic("it's near M
 const weekdays = [0, 3, 4, 5, 6, 7, 10, 11, 12]
 const instruments: List<Text> = ["ACME", "ACME.B"]
 
+// The first and last times of a day are here, since a trade with no time has to come after both.
+const times: List<Int?> = [none, none, 0, 34_200_000, 34_200_001, 86_399_999]
+const nothing = Figures { realized: 0, unrealized: 0, cash: 0, value: 0 }
+
 // The books, and a model of each of the rates desk's positions.
 type World {
   ledger: Books = Books(),
   models: List<Model> = [Model {}, Model {}],
-  days_signed: Int = 0,
-  profit_signed: Int = 0,
+  signed_figures: List<Figures> = [nothing, nothing],  // each model's, at the last sign-off
+  signed_reports: List<Report> = [],
+  which: Int = 0,  // the instrument and the day of the last posting
+  day: Int = 0,
 }
 
 fn World.post_something(edit self, edit rng: random.Rng) {
-  (which, day, mills) = (rng.below(2), rng.below(model.last_day + 1), rng.below(20_000))
+  // Postings often share a day and an instrument, so that their order within the day matters.
+  if rng.below(3) > 0 {
+    @which = rng.below(2)
+    @day = rng.below(model.last_day + 1)
+  }
+
+  (which, day, mills) = (@which, @day, rng.below(20_000))
   (instrument, date, price) = (instruments[which], date_of(day), Fraction.ratio(mills, 1000))
   edit plain = @models[which]
   match rng.below(10) {
     0..=4 => {
-      (size, is_sale) = (1 + rng.below(9), rng.below(2) == 0)
-      side: Side = if is_sale { :sell } else { :buy }
-      terms = Terms { desk: "rates", instrument, side, quantity: Fraction.whole(size), price, date }
-      id = "{which}-{plain.trades.size}"
+      size = (1 + rng.below(9)) * if rng.below(2) == 0 { 6 } else { 1 }
+      (is_sale, time) = (rng.below(2) == 0, times[rng.below(times.size)])
+      terms = Terms {
+        desk: "rates",
+        instrument,
+        side: if is_sale { :sell } else { :buy },
+        quantity: Fraction.ratio(size, 6),
+        price,
+        date,
+        time: time.map(ms => TimeOfDay.from_ms_since_midnight(ms)),
+      }
+
+      id = trade_id(which, plain.trades.size)
       _ = @ledger.post_trade(id, terms, now)
       _ = @ledger.post_trade("other-{id}", Terms { ..terms, desk: "rates2" }, now)
-      plain.trades.push(ModelTrade { day, shares: if is_sale { -size } else { size }, mills })
+      plain.trades.push(ModelTrade { day, time, sixths: if is_sale { -size } else { size }, mills })
     }
     5 => if not plain.trades.is_empty() {
       at = rng.below(plain.trades.size)
-      _ = @ledger.cancel_trade("{which}-{at}", now)
+      _ = @ledger.cancel_trade(trade_id(which, at), now)
       plain.trades[at].is_cancelled = true
     }
     6 => {
@@ -118,14 +140,22 @@ fn World.post_something(edit self, edit rng: random.Rng) {
   }
 }
 
+// Ids don't sort in the order that trades arrive.
+fn trade_id(which: Int, number: Int) -> Text { "{which}-{number * 7 % 10}-{number}" }
+
 fn World.desk(self) -> Desk { @ledger.desks.get("rates") else panic("it was set up") }
 fn World.draft(self, day: Date) -> Draft { @ledger.work_out("rates", @desk(), day) }
 
+fn World.days_signed(self) -> Int { @signed_reports.size }
+
 fn World.sign_off(edit self) {
-  day = @desk().open_day
-  signature = Signature { signed_by: "cora", signed_at: now }
-  @profit_signed += cents(@ledger.sign_off("rates", day, @draft(day), none, signature).total)
-  @days_signed += 1
+  (date, day) = (@desk().open_day, weekdays[@days_signed() + 1])
+  (draft, signature) = (@draft(date), Signature { signed_by: "cora", signed_at: now })
+  expect @ledger.sign_off("rates", date, draft, none, signature) == draft.report.profit
+  @signed_reports.push(draft.report)
+  @signed_figures = @models.map(plain => plain.figures(day, day))
+  expect @signed_reports.sum(signed => cents(signed.profit.total))
+    == @signed_figures.sum(figures => figures.profit())
 }
 
 fn cents(amount: Money) -> Int {
@@ -141,43 +171,78 @@ fn figures_of(balance: Balance) -> Figures {
   }
 }
 
+// Market movement, new trading, corrections and their total.
+fn causes_of(profit: Profit) -> List<Int> {
+  [profit.market, profit.trading, profit.corrections, profit.total].map(amount => cents(amount))
+}
+
+fn mark_of(plain: ModelMark) -> Mark {
+  Mark { price: Fraction.ratio(plain.above, plain.below), date: date_of(plain.day) }
+}
+
 // Compares the report of an open day, given by its place in `weekdays`.
 fn World.compare(self, at: Int) {
   (eve, day) = (weekdays[at - 1], weekdays[at])
-  before = @models.sum(plain => plain.figures(eve, eve).profit())
-  without_trading = @models.sum(plain => plain.figures(day, eve).profit())
-  after = @models.sum(plain => plain.figures(day, day).profit())
-  corrections = if at == @days_signed + 1 { before - @profit_signed } else { 0 }
-
   found = @draft(date_of(day)).report
-  expect cents(found.profit.market) == without_trading - before
-  expect cents(found.profit.trading) == after - without_trading
-  expect cents(found.profit.corrections) == corrections
-  expect cents(found.profit.total) == after - before + corrections
-  expect cents(found.to_date.profit()) == after
+  var totals = [0; 4], to_date = 0, listed = List<Text>(), stale = List<StalePosition>()
+  for which, plain in @models {
+    (opening, closing) = (plain.figures(eve, eve), plain.figures(day, day))
+    reported = if at == @days_signed() + 1 { @signed_figures[which] } else { opening }
+    without_trading = plain.figures(day, eve).profit()
+    causes: List<Int> = [
+      without_trading - opening.profit(),
+      closing.profit() - without_trading,
+      opening.profit() - reported.profit(),
+      closing.profit() - reported.profit(),
+    ]
 
-  var listed = found.closed_earlier
-  for line in found.lines {
-    plain = @models[instruments.find(line.instrument) else panic("only those are traded")]
-    expect figures_of(line.to_date) == plain.figures(day, day)
-    listed = listed.plus(line.to_date)
+    for cause, amount in causes { totals[cause] += amount }
+    to_date += closing.profit()
+    (above, below) = plain.shares(day)
+    if above == 0 and causes.all(amount => amount == 0) and closing == reported { continue }
+
+    line = found.lines.get(listed.size) else panic("the report has too few lines")
+    listed.push(instruments[which])
+    expect line.shares == Fraction.ratio(above, below)
+    expect line.mark == plain.mark(day).map(mark => mark_of(mark))
+    expect causes_of(line.profit) == causes
+    expect figures_of(line.to_date) == closing
+    if plain.is_stale(day) {
+      stale.push(StalePosition {
+        desk: "rates",
+        instrument: instruments[which],
+        shares: line.shares,
+        value: line.to_date.value,
+        mark: line.mark,
+        age_in_days: plain.mark(day).map(mark => day - mark.day),
+      })
+    }
   }
 
-  expect listed == found.to_date
-  expect found.lines.sum(line => cents(line.profit.total)) == cents(found.profit.total)
+  expect found.lines.map(line => line.instrument) == listed
+  expect causes_of(found.profit) == totals
+  expect cents(found.to_date.profit()) == to_date
+  expect found.stale_positions("rates", date_of(day)) == stale
+
+  var added_up = found.closed_earlier
+  for line in found.lines { added_up = added_up.plus(line.to_date) }
+  expect added_up == found.to_date
 }
 
 test "whatever is posted and signed off, every open day agrees with the model" (seed: u32) {
   set_time_limit(120s)
   var rng = random.new(seed), world = World {}
   for desk in ["rates", "rates2"] { _ = world.ledger.set_up_desk(desk, monday) }
-  while world.days_signed < weekdays.size - 1 {
+  while world.days_signed() < weekdays.size - 1 {
     desk = world.desk()
     seen = world.draft(desk.open_day).report
     if rng.below(6) == 0 { world.sign_off() } else { world.post_something(edit rng) }
     if world.desk().revision == desk.revision { expect world.draft(desk.open_day).report == seen }
-    for at in world.days_signed + 1..weekdays.size { world.compare(at) }
+    for at in world.days_signed() + 1..weekdays.size { world.compare(at) }
   }
+
+  expect world.ledger.signed_days.all().values().map(signed => signed.report)
+    == world.signed_reports
 }
 
 test "a holding that a sign-off has no room for isn't carried, but its balance is saved" {

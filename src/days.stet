@@ -6,9 +6,7 @@ import server/http { Request, Response, SignedIn }
 import server/verbs { Verbs }
 import ./books { Name, Signature }
 import ./calendar { Day }
-import ./fraction { Fraction }
-import ./money { Money }
-import ./report { Mark, Profit, Report }
+import ./report { Profit, Report, StalePosition }
 import ./state { database }
 
 pub fn add_routes(edit router: http.Router<Text>) {
@@ -69,18 +67,6 @@ fn sign_off(
 data Desks { desk: Name? }
 Desks is http.Query
 
-// An instrument that has never had a close has no mark and no age.
-data StalePosition {
-  desk: Text,
-  instrument: Text,
-  shares: Fraction,
-  value: Money,
-  mark: Mark?,
-  age_in_days: Int?,
-}
-
-StalePosition is Json { writes_null = true }
-
 data StaleReply is Json { day: Date, positions: List<StalePosition> }
 
 fn list_stale(caller: SignedIn<Text>, request: Request, day: Day, wanted: Desks) -> Response {
@@ -96,14 +82,7 @@ fn list_stale(caller: SignedIn<Text>, request: Request, day: Day, wanted: Desks)
 
     positions = names.flat_map(name => {
       found = state.books.day(state.roles.desk_reader(caller, name), day)
-      found.report.lines.filter(line => line.is_stale(day)).map(line => StalePosition {
-        desk: name,
-        instrument: line.instrument,
-        shares: line.shares,
-        value: line.to_date.value,
-        mark: line.mark,
-        age_in_days: line.mark.map(mark => time.days_between(mark.date, day)),
-      })
+      found.report.stale_positions(name, day)
     })
 
     http.json_of(200, StaleReply { day, positions })

@@ -71,5 +71,27 @@ pub fn Report.add(edit self, line: Line, reported: Balance) {
   }
 }
 
-// Whether the position is open, and valued at anything but that day's own close.
-pub fn Line.is_stale(self, day: Date) -> Bool { not @shares.is_zero() and @mark?.date != day }
+// An instrument that has never had a close has no mark and no age.
+pub data StalePosition {
+  desk: Text,
+  instrument: Text,
+  shares: Fraction,
+  value: Money,
+  mark: Mark?,
+  age_in_days: Int?,
+}
+
+pub StalePosition is Json { writes_null = true }
+
+// The positions that are open, and valued at anything but that day's own close.
+pub fn Report.stale_positions(self, desk: Str, day: Date) -> List<StalePosition> {
+  stale = @lines.filter(line => not line.shares.is_zero() and line.mark?.date != day)
+  stale.map(line => StalePosition {
+    desk,
+    instrument: line.instrument,
+    shares: line.shares,
+    value: line.to_date.value,
+    mark: line.mark,
+    age_in_days: line.mark.map(mark => time.days_between(mark.date, day)),
+  })
+}
