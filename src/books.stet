@@ -1,5 +1,5 @@
 // The bank's books. The tables are private, so everything that reads or changes them is here.
-part books_posting, books_reporting, books_rules, books_signing
+part books_posting, books_reporting, books_rules, books_signing, proofs/books
 
 import error
 import time { Date, TimeOfDay }
@@ -81,4 +81,18 @@ pub fn Books.set_up_desk(edit self, name: Str, first_day: Day) -> Desk {
 
   @desks.put(name, desk)
   desk
+}
+
+fn Books.put_position(edit self, key: (Text, Text), take position: Position) {
+  claim identical(self, Books { ..old self, positions: @positions })
+  claim every desk: Text {
+    @signed_balances(desk) - (old self).signed_balances(desk)
+      == if desk == key.0 {
+        (old position).signed.exact_profit() - (old self).signed_balance(key)
+      } else {
+        0
+      }
+  }
+
+  @positions.put(key, position)
 }

@@ -246,20 +246,36 @@ test "whatever is posted and signed off, every open day agrees with the model" (
 }
 
 test "a holding that a sign-off has no room for isn't carried, but its balance is saved" {
-  var holding = Holding()
-  holding.trade(Fraction.whole(1), Fraction.whole(1))
-  (was, position) = (
-    Position { signed: Balance.zero() },
-    Position { signed: holding.balance(none), carried: holding },
-  )
+  var movement = Movement(Holding(), none, none)
+  movement.trade(Fraction.whole(1), Fraction.whole(1))
+  position = Position { signed: movement.holding.balance(none), carried: movement.holding }
   var draft = Draft {
     revision: 0,
     report: Report(),
-    positions: [],
+    changes: [],
     lots_to_save: max_lots_to_save - 1,
   }
 
-  for instrument in ["A", "B"] { draft.carry(instrument, was, position) }
-  expect draft.positions.map(((_, saved)) => saved)
+  for instrument in ["A", "B"] {
+    draft.add(instrument, Position { signed: Balance.zero() }, movement)
+  }
+
+  expect draft.changes.map(change => change.position)
     == [position, Position { signed: position.signed }]
+}
+
+test "a draft isn't signed off over other balances than those it was worked out from" {
+  var world = World {}
+  _ = world.ledger.set_up_desk("rates", monday)
+  _ = world.ledger.post_trade("t1", purchase(), now)
+  draft = world.draft(monday)
+  _ = world.ledger.positions.update(("rates", "ACME"), saved => {
+    saved.signed = draft.report.to_date
+  })
+
+  signature = Signature { signed_by: "cora", signed_at: now }
+  expect world.ledger.sign_off("rates", monday, draft, none, signature) fails error.Error {
+    status: 409,
+    ..,
+  }
 }

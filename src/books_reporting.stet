@@ -9,6 +9,19 @@ pub fn Books.day(self, reader: DeskReader, day: Day) -> DeskDay {
     succeeds and result == DeskDay { report: signed.report, signature: signed.signature }
   }
 
+  // No profit is lost or counted twice. With the signed-off days, the first open day makes up the
+  // whole profit to date, and no later day has corrections.
+  claim if succeeds and result.signature is none {
+    result.report.adds_up()
+      and if @desks.row(reader.desk)?.open_day == day {
+        not @carries_totals_forward()
+          or @signed_totals(reader.desk) + result.report.profit.total.exact()
+            == result.report.to_date.exact_profit()
+      } else {
+        result.report.profit.corrections.exact() == 0
+      }
+  }
+
   if @signed_days.get((reader.desk, day)) is some(signed) {
     return DeskDay { report: signed.report, signature: signed.signature }
   }
@@ -16,10 +29,9 @@ pub fn Books.day(self, reader: DeskReader, day: Day) -> DeskDay {
   desk = error.found(@desks.get(reader.desk))
   if day < desk.first_day { fail error.not_found("that's before the desk's first day") }
   check_has_report(day)
-  DeskDay {
-    report: @work_out(reader.desk, desk, day).report,
-    revision: if day == desk.open_day { desk.revision } else { none },
-  }
+  draft = @work_out(reader.desk, desk, day)
+  Draft { report, revision, .. } = take draft
+  DeskDay { report, revision }
 }
 
 pub fn check_has_report(day: Date) {
@@ -67,49 +79,98 @@ fn Books.place_of_cursor(self, desk: Str, instrument: Str?, cursor: Str) -> Plac
   if is_listed { last.place_in_order() } else { none }
 }
 
-// An open day's report at one revision, with the positions that signing it off would change.
+// An open day's report, with the positions that signing it off would change. Only the day to sign
+// off next has a revision, and its total is exactly what those changes add to the signed balances.
 pub type Draft {
-  revision: Int,
+  revision: Int?,
   report: Report,
-  positions: List<(Text, Position)>,
+  changes: List<PositionChange>,
   lots_to_save: Int = 0,
+}
+  claim @revision is none or @report.profit.total.exact() == @changes.sum(change => change.gain())
+
+data PositionChange { instrument: Text, was_signed: Balance, position: Position }
+
+spec fn PositionChange.gain(self) -> Int {
+  @position.signed.exact_profit() - @was_signed.exact_profit()
 }
 
 // This keeps a sign-off within the limits on one change. A holding that doesn't fit isn't carried,
 // and is replayed from its first trade until a later sign-off has room for it.
 const max_lots_to_save = 200_000
 
-fn Draft.carry(edit self, instrument: Str, was: Position, take position: Position) {
+fn Draft.add(edit self, instrument: Str, was: Position, movement: Movement) {
+  proved require @revision is none or movement.counted() == was.signed.exact_profit()
+  claim @revision == old @revision
+  claim if (old @report).adds_up() { @report.adds_up() }
+  claim @report.to_date.exact_profit() == (old @report).to_date.exact_profit() + movement.to_date()
+  claim @report.profit.total.exact()
+    == (old @report).profit.total.exact() + movement.to_date() - movement.counted()
+  claim @report.profit.corrections.exact()
+    == (old @report).profit.corrections.exact() + movement.corrections()
+
+  line = movement.line(instrument)
+  @report.add(line, movement.reported)
+  var position = Position { signed: line.to_date, carried: movement.holding }
   if position == was { return }
-  lots = position.carried?.lot_count() else 0
+  lots = movement.holding.lot_count()
   if @lots_to_save + lots <= max_lots_to_save {
     @lots_to_save += lots
   } else {
     position.carried = none
   }
 
-  @positions.push((instrument, position))
+  @changes.push(PositionChange { instrument, was_signed: was.signed, position })
 }
 
 // The day has to be open. Its report covers all that's dated after the weekday before it.
 fn Books.work_out(self, name: Str, desk: Desk, day: Date) -> Draft {
+  claim result.report.adds_up()
+  claim if day == desk.open_day {
+    result.revision == desk.revision
+      and result.report.profit.total.exact()
+        == result.report.to_date.exact_profit() - @signed_balances(name)
+  } else {
+    result.revision is none and result.report.profit.corrections.exact() == 0
+  }
+
+  // Corrections belong to the first open day alone.
+  is_next = day == desk.open_day
   eve = calendar.previous_weekday(day)
-  var draft = Draft { revision: desk.revision, report: Report(), positions: [] }
-  for row in @positions.all().under(name) {
-    ((_, instrument), position) = (row.key(), row.value())
+  revision: Int? = if is_next { desk.revision } else { none }
+  var draft = Draft { revision, report: Report(), changes: [] }
+  keys = @position_keys(name)
+  for done, key in keys {
+    invariant draft.revision == revision and draft.report.adds_up()
+    invariant if is_next {
+      draft.report.to_date.exact_profit() - draft.report.profit.total.exact()
+        == keys[..done].sum(each => @signed_balance(each))
+    } else {
+      draft.report.profit.corrections.exact() == 0
+    }
 
-    // Corrections belong to the first open day alone.
-    reported: Balance? = if day == desk.open_day { position.signed } else { none }
+    (instrument, position) = (key.1, @positions.get(key) else panic("its key was just listed"))
     (holding, mark) = @standing(name, desk, instrument, position, eve)
-    var movement = Movement(holding, mark, reported)
+    var movement = Movement(holding, mark, if is_next { position.signed } else { none })
     @replay(edit movement, name, instrument, eve, day)
-
-    line = movement.line(instrument)
-    draft.report.add(line, movement.reported)
-    draft.carry(instrument, position, Position { signed: line.to_date, carried: movement.holding })
+    prove @signed_balance(key) == position.signed.exact_profit()
+    prove keys[..done + 1] == keys[..done] + [key]
+    prove keys[..done + 1].sum(each => @signed_balance(each))
+      == keys[..done].sum(each => @signed_balance(each)) + @signed_balance(key)
+    draft.add(instrument, position, movement)
   }
 
   draft
+}
+
+// Each of the desk's positions, once.
+fn Books.position_keys(self, desk: Str) -> List<(Text, Text)> {
+  claim result.sum(key => @signed_balance(key)) == @signed_balances(desk)
+
+  keys = @positions.all().under(desk).keys()
+  prove @positions.entries().all_distinct(row => row.0)
+  proof keys_cover_rows(self, desk, @positions.entries(), keys)
+  keys
 }
 
 // A position's holding and mark at the end of `end`, which isn't before the last signed-off day.

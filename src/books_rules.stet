@@ -24,3 +24,29 @@ pub fn Books.keeps_trades(self, before: Books) -> Bool {
       was.cancelled_at is none and trade.terms == was.terms and trade.sequence == was.sequence
   })
 }
+
+// The profit that a desk's signed-off days have reported, in cents.
+spec fn Books.signed_totals(self, desk: Str) -> Int {
+  @signed_days.entries()
+    .sum(row => if row.0.0 == desk { row.1.report.profit.total.exact() } else { 0 })
+}
+
+// The profit in the balances that its next day is measured from.
+spec fn Books.signed_balances(self, desk: Str) -> Int {
+  @positions.entries().sum(row => if row.0.0 == desk { row.1.signed.exact_profit() } else { 0 })
+}
+
+spec fn Books.signed_balance(self, key: (Text, Text)) -> Int {
+  if @positions.row(key) is some(position) { position.signed.exact_profit() } else { 0 }
+}
+
+// Whether each desk's next day starts from exactly the profit that has been signed off.
+pub spec fn Books.carries_totals_forward(self) -> Bool {
+  every desk: Text { @signed_totals(desk) == @signed_balances(desk) }
+}
+
+pub proof fn new_books_carry_totals_forward() {
+  claim Books {}.carries_totals_forward()
+
+  prove Books {}.positions.entries().size == 0 and Books {}.signed_days.entries().size == 0
+}

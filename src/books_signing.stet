@@ -20,6 +20,14 @@ pub fn Books.sign_off(
   seen: Int?,
   signature: Signature,
 ) -> Profit {
+  claim if succeeds {
+    draft is some(signed)
+      and @signed_days.row((name, day)) == SignedDay { report: signed.report, signature }
+      and result == signed.report.profit
+  }
+
+  claim if succeeds and (old self).carries_totals_forward() { @carries_totals_forward() }
+
   desk = error.found(@desks.get(name))
   if @signed_days.has((name, day)) {
     fail error.conflict("that day is already signed off", code: "already_signed_off")
@@ -39,7 +47,7 @@ pub fn Books.sign_off(
   }
 
   @signed_days.insert((name, day), SignedDay { report: current.report, signature })
-  for (instrument, position) in current.positions { @positions.put((name, instrument), position) }
+  @save_positions(name, current.changes)
   @desks.put(name, Desk {
     ..desk,
     open_day: calendar.next_weekday(day),
@@ -47,6 +55,34 @@ pub fn Books.sign_off(
   })
 
   current.report.profit
+}
+
+// The revision has already shown that the draft is current. Comparing the balances as well lets the
+// proof that no profit is lost stand without it.
+fn Books.save_positions(edit self, name: Str, changes: [PositionChange]) {
+  claim identical(self, Books { ..old self, positions: @positions })
+  claim if succeeds {
+    every desk: Text {
+      @signed_balances(desk) - (old self).signed_balances(desk)
+        == if desk == name { changes.sum(change => change.gain()) } else { 0 }
+    }
+  }
+
+  for done, change in changes {
+    invariant every desk: Text {
+      @signed_balances(desk) - (old self).signed_balances(desk)
+        == if desk == name { changes[..done].sum(each => each.gain()) } else { 0 }
+    }
+
+    key = (copy name, change.instrument)
+    if @positions.read(key, saved => copy saved.signed) != change.was_signed {
+      fail report_changed()
+    }
+
+    prove @signed_balance(key) == change.was_signed.exact_profit()
+    prove changes[..done + 1] == changes[..done] + [change]
+    @put_position(key, change.position)
+  }
 }
 
 fn report_changed() -> error.Error {

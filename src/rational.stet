@@ -10,12 +10,13 @@ pub spec fn Rational.is_ratio(self, above: Int, below: Int) -> Bool {
   below > 0 and @above * below == above * @below
 }
 
+// It has no `require`, since the prover then learns nothing of a table whose rows' claims call it.
 pub spec fn ratio(above: Int, below: Int) -> Rational {
   opaque
 
-  require below > 0
-  claim result.is_ratio(above, below)
+  claim if below > 0 { result.is_ratio(above, below) }
 
+  if below <= 0 { return Rational { above: 0, below: 1 } }
   factor = common_factor(above, below)
   proof factor_divides(above, below)
   proof factor_scales(above / factor, below / factor, factor)

@@ -49,7 +49,21 @@ pub Line is Json { writes_null = true }
 // happened to them on this day. With the lines, it adds up to `to_date`.
 pub data Report { profit: Profit, to_date: Balance, closed_earlier: Balance, lines: List<Line> }
 
+// Whether every line's three causes add up, and the desk's figures are the sums of its lines'.
+pub spec fn Report.adds_up(self) -> Bool {
+  @profit.adds_up()
+    and (every line in @lines { line.profit.adds_up() })
+    and @profit.market.exact() == @lines.sum(line => line.profit.market.exact())
+    and @profit.trading.exact() == @lines.sum(line => line.profit.trading.exact())
+    and @profit.corrections.exact() == @lines.sum(line => line.profit.corrections.exact())
+    and @to_date.exact_profit()
+      == @closed_earlier.exact_profit() + @lines.sum(line => line.to_date.exact_profit())
+}
+
 pub fn Report.new() -> Report {
+  claim result.adds_up() and result.lines.size == 0
+  claim result.profit.total.exact() == 0 and result.to_date.exact_profit() == 0
+
   Report {
     profit: Profit.zero(),
     to_date: Balance.zero(),
@@ -61,6 +75,10 @@ pub fn Report.new() -> Report {
 // `reported` is the position's balance where the reports of earlier days left it.
 pub fn Report.add(edit self, line: Line, reported: Balance) {
   claim @profit.is_sum(old @profit, line.profit) and @to_date.is_sum(old @to_date, line.to_date)
+  claim if (old self).adds_up() and line.profit.adds_up() { @adds_up() }
+
+  // An open position always has a line.
+  claim if line.shares.exact().sign() != 0 { @lines == old @lines + [line] }
 
   @profit = @profit.plus(line.profit)
   @to_date = @to_date.plus(line.to_date)

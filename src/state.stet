@@ -31,5 +31,10 @@ pub State is saved_state.Stored {
 
     is_admin = tx.role >= admin_role
     tx.guard_rule("only an admin gives out roles", is_admin or roles.is_same_as(before.roles))
+
+    // This one is only proved, since testing it would read all of the books.
+    if not tx.skips_proof {
+      proved require if before.books.carries_totals_forward() { ledger.carries_totals_forward() }
+    }
   }
 }
