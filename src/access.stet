@@ -57,6 +57,8 @@ pub fn Roles.desk_reader(self, caller: http.SignedIn<Text>, desk: Str) -> DeskRe
 
 // A trader isn't told which other desks there are.
 pub fn Roles.may_list_desk(self, caller: http.SignedIn<Text>, desk: Str) -> Bool {
+  claim if @by_user.row(caller.id) is some(:trader(own)) { result == (own == desk) }
+
   match @by_user.get(caller.id) {
     some(:trader(own)) => own == desk
     some(:controller | :system) => true

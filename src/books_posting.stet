@@ -51,6 +51,28 @@ TradeIndexes is store.Indexes<Text, Trade> {
 // Each of these returns whether the posting was news.
 
 pub fn Books.post_trade(edit self, id: Str, terms: Terms, now: Moment) -> Bool {
+  claim if succeeds { @trades.row(id)?.terms == terms }
+  claim if (old self).carries_totals_forward() { @carries_totals_forward() }
+
+  // However often it's sent, it counts once.
+  claim if (old @trades).row(id) is some(earlier) {
+    identical(self, old self) and succeeds == (earlier.terms == terms) and (fails or not result)
+  } else {
+    fails or (result and @trades.row(id)?.cancelled_at is none)
+  }
+
+  // A new trade is refused only for its desk, its date or the limit on instruments.
+  claim if (old @trades).row(id) is none
+      and (old @desks).row(terms.desk) is not none
+      and calendar.has_begun(terms.date, now)
+      and ((old @positions).row((terms.desk, terms.instrument)) is not none
+        or (old @positions).count_under(terms.desk) < 20_000) {
+    succeeds
+  }
+
+  // A report goes through the desk's positions, so a trade without one would be missed.
+  claim if succeeds and result { @positions.row((terms.desk, terms.instrument)) is not none }
+
   if @trades.get(id) is some(earlier) {
     if earlier.terms == terms { return false }
     fail error.with_field(error.conflict("belongs to another trade", code: "id_taken"), "id")
@@ -68,6 +90,9 @@ pub fn Books.post_trade(edit self, id: Str, terms: Terms, now: Moment) -> Bool {
 }
 
 pub fn Books.cancel_trade(edit self, id: Str, now: Moment) -> Bool {
+  claim succeeds == ((old @trades).row(id) is not none)
+  claim if succeeds { @trades.row(id)?.cancelled_at is not none }
+
   trade = @trades.get(id) else fail error.with_field(error.not_found("must name a trade"), "id")
   if trade.cancelled_at is not none { return false }
   @trades.put(id, Trade { ..trade, cancelled_at: now })

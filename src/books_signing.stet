@@ -26,6 +26,16 @@ pub fn Books.sign_off(
       and result == signed.report.profit
   }
 
+  // Days are signed off once and in order, and only at the revision that was worked out and seen.
+  claim if succeeds {
+    (old @desks).row(name) is some(was)
+      and was.open_day == day
+      and (old @signed_days).row((name, day)) is none
+      and draft?.revision == was.revision
+      and (seen is none or seen == was.revision)
+      and @desks.row(name)?.open_day == calendar.next_weekday(day)
+  }
+
   claim if succeeds and (old self).carries_totals_forward() { @carries_totals_forward() }
 
   desk = error.found(@desks.get(name))

@@ -9,11 +9,22 @@ pub const before_all = Date { year: 0, month: 1, day: 1 }
 
 pub fn is_weekday(date: Date) -> Bool { date.weekday() <= 5 }
 
+// Whether they're weekdays with none between them, so that their reports neither overlap nor leave
+// a gap.
+spec fn are_consecutive(first: Date, second: Date) -> Bool {
+  days = time.days_between(first, second)
+  is_weekday(first) and is_weekday(second) and days == if first.weekday() == 5 { 3 } else { 1 }
+}
+
 pub fn previous_weekday(weekday: Date) -> Date {
+  claim if is_weekday(weekday) { are_consecutive(result, weekday) }
+
   weekday.plus_days(if weekday.weekday() == 1 { -3 } else { -1 }) else panic("a Day has neighbors")
 }
 
 pub fn next_weekday(weekday: Date) -> Date {
+  claim if is_weekday(weekday) { are_consecutive(weekday, result) }
+
   weekday.plus_days(if weekday.weekday() == 5 { 3 } else { 1 }) else panic("a Day has neighbors")
 }
 

@@ -27,10 +27,14 @@ pub State is saved_state.Stored {
     by_system = tx.keeps_rule("only a system posts", may_post)
     proved require by_system
 
-    tx.guard_rule("a trade is never altered or removed", ledger.keeps_trades(before.books))
+    are_kept =
+      tx.keeps_rule("a trade is never altered or removed", ledger.keeps_trades(before.books))
+    proved require are_kept
 
     is_admin = tx.role >= admin_role
-    tx.guard_rule("only an admin gives out roles", is_admin or roles.is_same_as(before.roles))
+    by_admin =
+      tx.keeps_rule("only an admin gives out roles", is_admin or roles.is_same_as(before.roles))
+    proved require by_admin
 
     // This one is only proved, since testing it would read all of the books.
     if not tx.skips_proof {
