@@ -92,6 +92,7 @@ pub fn Books.post_trade(edit self, id: Str, terms: Terms, now: Moment) -> Bool {
 pub fn Books.cancel_trade(edit self, id: Str, now: Moment) -> Bool {
   claim succeeds == ((old @trades).row(id) is not none)
   claim if succeeds { @trades.row(id)?.cancelled_at is not none }
+  claim if (old self).carries_totals_forward() { @carries_totals_forward() }
 
   trade = @trades.get(id) else fail error.with_field(error.not_found("must name a trade"), "id")
   if trade.cancelled_at is not none { return false }
@@ -112,9 +113,17 @@ pub fn Books.post_close(edit self, instrument: Str, date: Day, price: Price, now
 // A split takes effect at the start of its date, which may be in the future. It replaces any other
 // for that instrument and date, so a ratio of 1 withdraws a mistake.
 pub fn Books.post_split(edit self, instrument: Str, date: Day, ratio: Quantity) -> Bool {
+  claim if (old self).carries_totals_forward() { @carries_totals_forward() }
+
   if (@splits.get((instrument, date)) else Fraction.whole(1)) == ratio { return false }
   @splits.put((instrument, date), ratio)
-  for (desk, _) in @positions_in(instrument) { @note_change_of_shares(desk, instrument, date) }
+  for (desk, _) in @positions_in(instrument) {
+    // This keeps the proof of every route from depending on a long search.
+    invariant if (old self).carries_totals_forward() { @carries_totals_forward() }
+
+    @note_change_of_shares(desk, instrument, date)
+  }
+
   true
 }
 
@@ -122,6 +131,8 @@ pub fn Books.post_split(edit self, instrument: Str, date: Day, ratio: Quantity) 
 const max_instruments_per_desk = 20_000
 
 fn Books.open_position(edit self, desk: Str, instrument: Str) {
+  claim if (old self).carries_totals_forward() { @carries_totals_forward() }
+
   if @positions.has((desk, instrument)) { return }
   if @positions.count_under(desk) >= max_instruments_per_desk {
     refusal = error.conflict(
@@ -147,6 +158,8 @@ fn Books.note_change(edit self, name: Str, date: Date) {
 }
 
 fn Books.note_change_of_shares(edit self, name: Str, instrument: Str, date: Date) {
+  claim if (old self).carries_totals_forward() { @carries_totals_forward() }
+
   @note_change(name, date)
   desk = @desks.get(name) else panic("no desk is ever removed")
   if date <= desk.last_closed_day() {

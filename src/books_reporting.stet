@@ -59,14 +59,32 @@ pub fn Books.list_trades(
   }
 
   if not @desks.has(reader.desk) { fail error.not_found() }
-  var rows = @trades.all_by(it => it.in_order)
-  if instrument is some(only) { rows = rows.under((reader.desk, only)) }
   start = @place_of_cursor(reader.desk, instrument, cursor)
-  var items = rows.after(start).under(reader.desk).limit(limit + 1).to_list()
-  prove every (id, trade) in items { trade.terms.desk == reader.desk and @trades.row(id) == trade }
-  next: Text? = if items.size > limit { items[limit - 1].0 } else { none }
-  items.truncate(limit)
-  store.Page { items, next }
+  ids = @trade_ids_after(reader.desk, instrument, start, limit + 1)
+  var items = List<(Text, Trade)>()
+  for id in ids.first_items(limit) {
+    invariant every (listed, trade) in items {
+      trade.terms.desk == reader.desk and @trades.row(listed) == trade
+    }
+
+    items.push((id, @trades.get(id) else panic("its id was just listed")))
+  }
+
+  store.Page { items, next: if ids.size > limit { ids[limit - 1] } else { none } }
+}
+
+fn Books.trade_ids_after(
+  self,
+  desk: Str,
+  instrument: Str?,
+  start: Place?,
+  limit: Int,
+) -> List<Text> {
+  claim every id in result { @trades.row(id) is some(trade) and trade.terms.desk == desk }
+
+  var rows = @trades.all_by(it => it.in_order)
+  if instrument is some(only) { rows = rows.under((desk, only)) }
+  rows.after(start).under(desk).limit(limit).keys()
 }
 
 // A trade that isn't in this list is treated as an unknown one, and gets the first page.

@@ -118,6 +118,9 @@ fn close_oldest(
 
   var left = shares, closed_cost = Money.zero()
   while lots.first() is some(oldest) and oldest.shares.sign() * left.sign() < 0 {
+    // The prover can find this one, but only by a long search.
+    invariant closed_cost.exact() + lots.items().sum(lot => lot.cost.exact())
+      == (old lots).items().sum(lot => lot.cost.exact())
     invariant are_on_side(lots.items(), side)
     invariant lots.items().size <= (old lots).items().size
       and lots.items() == (old lots).items()[(old lots).items().size - lots.items().size..]
