@@ -63,10 +63,6 @@ pub fn Books.list_trades(
   ids = @trade_ids_after(reader.desk, instrument, start, limit + 1)
   var items = List<(Text, Trade)>()
   for id in ids.first_items(limit) {
-    invariant every (listed, trade) in items {
-      trade.terms.desk == reader.desk and @trades.row(listed) == trade
-    }
-
     items.push((id, @trades.get(id) else panic("its id was just listed")))
   }
 
@@ -159,7 +155,6 @@ fn Books.work_out(self, name: Str, desk: Desk, day: Date) -> Draft {
   var draft = Draft { revision, report: Report(), changes: [] }
   keys = @position_keys(name)
   for done, key in keys {
-    invariant draft.revision == revision and draft.report.adds_up()
     invariant if is_next {
       draft.report.to_date.exact_profit() - draft.report.profit.total.exact()
         == keys[..done].sum(each => @signed_balance(each))
@@ -171,10 +166,6 @@ fn Books.work_out(self, name: Str, desk: Desk, day: Date) -> Draft {
     (holding, mark) = @standing(name, desk, instrument, position, eve)
     var movement = Movement(holding, mark, if is_next { position.signed } else { none })
     @replay(edit movement, name, instrument, eve, day)
-    prove @signed_balance(key) == position.signed.exact_profit()
-    prove keys[..done + 1] == keys[..done] + [key]
-    prove keys[..done + 1].sum(each => @signed_balance(each))
-      == keys[..done].sum(each => @signed_balance(each)) + @signed_balance(key)
     draft.add(instrument, position, movement)
   }
 

@@ -45,8 +45,4 @@ pub spec fn Books.carries_totals_forward(self) -> Bool {
   every desk: Text { @signed_totals(desk) == @signed_balances(desk) }
 }
 
-pub proof fn new_books_carry_totals_forward() {
-  claim Books {}.carries_totals_forward()
-
-  prove Books {}.positions.entries().size == 0 and Books {}.signed_days.entries().size == 0
-}
+pub proof fn new_books_carry_totals_forward() { claim Books {}.carries_totals_forward() }

@@ -89,8 +89,6 @@ fn Books.save_positions(edit self, name: Str, changes: [PositionChange]) {
       fail report_changed()
     }
 
-    prove @signed_balance(key) == change.was_signed.exact_profit()
-    prove changes[..done + 1] == changes[..done] + [change]
     @put_position(key, change.position)
   }
 }

@@ -59,10 +59,7 @@ pub fn Holding.trade(edit self, shares: Fraction, price: Fraction) {
 
   paid = worth(shares, price)
   spec side = @shares.exact().sign()
-  proof total_is_on_side(@lots.items(), side)
   proof rational.sign_of_sum(@shares.exact(), shares.exact())
-  proof rational.only_zero_has_no_sign(shares.exact())
-  proof rational.adding_zero(@shares.exact())
   (left, closed_cost) = close_oldest(edit @lots, shares, proof_only(side))
   spec rest = @lots.items()
   opened = Lot { shares: left, cost: worth(left, price) }
@@ -73,8 +70,6 @@ pub fn Holding.trade(edit self, shares: Fraction, price: Fraction) {
   if not left.is_zero() { @lots.push_back(opened) }
   prove if left.is_zero() { newest.cost.exact() == 0 }
   prove @lots.items() == if left.is_zero() { rest } else { rest + [newest] }
-  prove @lots.items().sum(lot => lot.cost.exact())
-    == rest.sum(lot => lot.cost.exact()) + newest.cost.exact()
   @shares = @shares.plus(shares)
   @cash = @cash.minus(paid)
   @realized = @realized.minus(paid_to_close).minus(closed_cost)
@@ -121,14 +116,10 @@ fn close_oldest(
     // The prover can find this one, but only by a long search.
     invariant closed_cost.exact() + lots.items().sum(lot => lot.cost.exact())
       == (old lots).items().sum(lot => lot.cost.exact())
-    invariant are_on_side(lots.items(), side)
+
+    // So far, only whole lots have been closed, and all from the front.
     invariant lots.items().size <= (old lots).items().size
       and lots.items() == (old lots).items()[(old lots).items().size - lots.items().size..]
-    invariant left.exact().sign() == 0 or left.exact().sign() == shares.exact().sign()
-    invariant if shares.exact().sign() * side >= 0 or (old lots).items().size == 0 {
-      lots.items() == (old lots).items() and left == shares
-    }
-
     invariant shares_in(lots.items()).plus(left.exact())
       == shares_in((old lots).items()).plus(shares.exact())
 
@@ -146,7 +137,6 @@ fn close_oldest(
 
     closed_cost = closed_cost.plus(oldest.cost)
     lots.pop_front()
-    prove lots.items() == newer
     left = net
   }
 
@@ -180,7 +170,6 @@ fn split_lots(edit lots: Deque<Lot>, ratio: Fraction) {
 
   spec before = lots.items()
   for done in 0..lots.size {
-    invariant lots.items().size == before.size
     invariant every at in done..before.size { lots.items()[at] == before[at] }
     invariant every at in 0..done {
       lots.items()[at].cost == before[at].cost
@@ -226,7 +215,6 @@ fn total_shares(lots: Deque<Lot>) -> fraction.Total {
     invariant shares.exact() == shares_in(lots.items()[..at])
 
     proof adding_a_lot(lots.items()[..at], lot)
-    prove lots.items()[..at + 1] == lots.items()[..at] + [lot]
     shares.add(lot.shares)
   }
 

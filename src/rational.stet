@@ -81,8 +81,6 @@ pub proof fn same_value(x: Rational, y: Rational, above: Int, below: Int) {
   require x.is_ratio(above, below), y.is_ratio(above, below)
   claim x == y
 
-  prove y.below * x.above == x.below * y.above
-
   factor_scales(x.above, x.below, y.below)
   factor_scales(y.above, y.below, x.below)
 }
@@ -125,20 +123,14 @@ pub proof fn ratios_multiply(a: Int, b: Int, c: Int, d: Int) {
 pub proof fn adding_zero(x: Rational) {
   claim x.plus(zero()) == x and zero().plus(x) == x
 
-  sum_of_ratios(x, x.above, x.below, zero(), 0, 1)
   same_value(x.plus(zero()), x, x.above, x.below)
-  sum_commutes(x, zero())
 }
-
-pub proof fn sum_commutes(x: Rational, y: Rational) { claim x.plus(y) == y.plus(x) }
 
 pub proof fn sum_regroups(x: Rational, y: Rational, z: Rational) {
   claim x.plus(y).plus(z) == x.plus(y.plus(z))
 
   (a, b, c, d, e, f) = (x.above, x.below, y.above, y.below, z.above, z.below)
-  sum_of_ratios(x, a, b, y, c, d)
   sum_of_ratios(x.plus(y), a * d + c * b, b * d, z, e, f)
-  sum_of_ratios(y, c, d, z, e, f)
   sum_of_ratios(x, a, b, y.plus(z), c * f + e * d, d * f)
   same_value(x.plus(y).plus(z), x.plus(y.plus(z)), (a * d + c * b) * f + e * (b * d), b * d * f)
 }
@@ -147,10 +139,7 @@ pub proof fn product_distributes(x: Rational, y: Rational, z: Rational) {
   claim x.plus(y).times(z) == x.times(z).plus(y.times(z))
 
   (a, b, c, d, e, f) = (x.above, x.below, y.above, y.below, z.above, z.below)
-  sum_of_ratios(x, a, b, y, c, d)
   product_of_ratios(x.plus(y), a * d + c * b, b * d, z, e, f)
-  product_of_ratios(x, a, b, z, e, f)
-  product_of_ratios(y, c, d, z, e, f)
   sum_of_ratios(x.times(z), a * e, b * f, y.times(z), c * e, d * f)
   same_value(x.plus(y).times(z), x.times(z).plus(y.times(z)), (a * d + c * b) * e, b * d * f)
 }
@@ -160,34 +149,22 @@ pub proof fn ratio_moves_over(x: Rational, y: Rational, z: Rational) {
   claim x.times(y).times(z) == x.times(z.times(y))
 
   (a, b, c, d, e, f) = (x.above, x.below, y.above, y.below, z.above, z.below)
-  product_of_ratios(x, a, b, y, c, d)
   product_of_ratios(x.times(y), a * c, b * d, z, e, f)
-  product_of_ratios(z, e, f, y, c, d)
   product_of_ratios(x, a, b, z.times(y), e * c, f * d)
   same_value(x.times(y).times(z), x.times(z.times(y)), a * c * e, b * d * f)
 }
 
 pub proof fn sign_of_sum(x: Rational, y: Rational) {
   claim if x.sign() == y.sign() { x.plus(y).sign() == x.sign() }
-
-  sum_of_ratios(x, x.above, x.below, y, y.above, y.below)
 }
 
 pub proof fn sum_of_opposites(x: Rational, y: Rational) {
   require x.sign() * y.sign() < 0
   claim if x.plus(y).sign() == x.sign() { x.plus(y).is_between(zero(), x) }
-
-  sum_of_ratios(x, x.above, x.below, y, y.above, y.below)
 }
 
 pub proof fn sign_of_product(x: Rational, y: Rational) {
   claim x.times(y).sign() == x.sign() * y.sign()
-
-  product_of_ratios(x, x.above, x.below, y, y.above, y.below)
 }
 
-pub proof fn only_zero_has_no_sign(x: Rational) {
-  claim (x.sign() == 0) == (x == zero())
-
-  if x.sign() == 0 { same_value(x, zero(), 0, 1) }
-}
+pub proof fn only_zero_has_no_sign(x: Rational) { claim (x.sign() == 0) == (x == zero()) }

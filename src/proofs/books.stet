@@ -21,12 +21,9 @@ proof fn keys_cover_rows(
 
   if rows.first() is some(first) {
     if keys.find(first.0) is some(at) {
-      distinct_without(keys, at, key => key)
       keys_cover_rows(ledger, desk, rows[1..], keys.without(at))
     } else {
       keys_cover_rows(ledger, desk, rows[1..], keys)
     }
-  } else {
-    prove keys.size == 0
   }
 }

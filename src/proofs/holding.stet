@@ -6,7 +6,6 @@ proof fn adding_a_lot(lots: [Lot], lot: Lot) {
 
   rational.adding_zero(lot.shares.exact())
   if lots.first() is some(oldest) {
-    prove (lots + [lot])[1..] == lots[1..] + [lot]
     adding_a_lot(lots[1..], lot)
     rational.sum_regroups(oldest.shares.exact(), shares_in(lots[1..]), lot.shares.exact())
   }
@@ -29,8 +28,6 @@ proof fn netting_keeps_total(oldest: Rational, newer: Rational, trade: Rational)
   claim oldest.plus(trade).plus(newer).plus(rational.zero()) == oldest.plus(newer).plus(trade)
 
   rational.sum_regroups(newer, oldest, trade)
-  rational.sum_commutes(oldest, newer)
-  rational.sum_commutes(oldest.plus(trade), newer)
   rational.adding_zero(oldest.plus(trade).plus(newer))
 }
 
@@ -64,8 +61,5 @@ proof fn splitting_scales(before: [Lot], after: [Lot], ratio: Rational, side: In
   if before.first() is some(oldest) {
     splitting_scales(before[1..], after[1..], ratio, side)
     rational.product_distributes(oldest.shares.exact(), shares_in(before[1..]), ratio)
-  } else {
-    rational.sign_of_product(rational.zero(), ratio)
-    rational.only_zero_has_no_sign(rational.zero().times(ratio))
   }
 }
