@@ -101,6 +101,7 @@ pub type Draft {
   changes: List<PositionChange>,
   lots_to_save: Int = 0,
 }
+  claim @report.adds_up()
   claim @revision is none or @report.profit.total.exact() == @changes.sum(change => change.gain())
 
 data PositionChange { instrument: Text, was_signed: Balance, position: Position }
@@ -116,10 +117,10 @@ const max_lots_to_save = 200_000
 fn Draft.add(edit self, instrument: Str, was: Position, movement: Movement) {
   proved require @revision is none or movement.counted() == was.signed.exact_profit()
   claim @revision == old @revision
-  claim if (old @report).adds_up() { @report.adds_up() }
   claim @report.to_date.exact_profit() == (old @report).to_date.exact_profit() + movement.to_date()
   claim @report.profit.total.exact()
     == (old @report).profit.total.exact() + movement.to_date() - movement.counted()
+  claim @report.profit.market.exact() == (old @report).profit.market.exact() + movement.market()
   claim @report.profit.corrections.exact()
     == (old @report).profit.corrections.exact() + movement.corrections()
 
@@ -139,7 +140,6 @@ fn Draft.add(edit self, instrument: Str, was: Position, movement: Movement) {
 
 // The day has to be open. Its report covers all that's dated after the weekday before it.
 fn Books.work_out(self, name: Str, desk: Desk, day: Date) -> Draft {
-  claim result.report.adds_up()
   claim if day == desk.open_day {
     result.revision == desk.revision
       and result.report.profit.total.exact()

@@ -74,7 +74,7 @@ pub fn Movement.new(take holding: Holding, take mark: Mark?, reported: Balance?)
 // Buys shares, or sells them if they're negative.
 pub fn Movement.trade(edit self, shares: Fraction, price: Fraction) {
   claim @holding.shares.exact() == (old @holding).shares.exact().plus(shares.exact())
-  claim @mark == old @mark and @counted() == (old self).counted()
+  claim identical(self, Movement { ..old self, holding: @holding })
 
   // All that it makes is new trading: what it adds to the position's value, less what it cost.
   claim @market() == (old self).market() and @corrections() == (old self).corrections()
@@ -89,7 +89,8 @@ pub fn Movement.split(edit self, ratio: Fraction) {
   require ratio.sign() > 0
 
   // A split makes no profit and no loss.
-  claim @has_figures_of(old self) and @counted() == (old self).counted()
+  claim @has_figures_of(old self)
+  claim @opening == old @opening and @reported == old @reported
   claim @holding.shares.exact() == (old @holding).shares.exact().times(ratio.exact())
   claim @held_shares.exact() == (old @held_shares).exact().times(ratio.exact())
   claim @mark?.date == (old @mark)?.date
@@ -106,8 +107,7 @@ pub fn Movement.split(edit self, ratio: Fraction) {
 }
 
 pub fn Movement.close_at(edit self, date: Date, price: Fraction) {
-  claim @mark == Mark { price, date } and identical(@holding, old @holding)
-  claim @corrections() == (old self).corrections() and @counted() == (old self).counted()
+  claim identical(self, Movement { ..old self, mark: Mark { price, date } })
   claim if (old self).is_untraded() { @is_untraded() }
 
   @mark = Mark { price, date }
