@@ -77,27 +77,60 @@ the instruments that are closed and have no line. `sign_off` is null while the d
 
 ## What's proved
 
+The proofs take the store's tables at their word. They stop at the figures, so reading and writing
+numbers as text is only tested.
+
+**A holding**
+
 - In every balance, of a position or a desk, realized plus unrealized profit equals net cash plus
   the value of what's open, to the cent.
-- A trade moves a holding's cash by its shares times its price, and a holding that has a price is
-  valued at its shares times that price, each to the nearest cent.
-- Splitting a holding, and dividing its price by the same ratio, changes neither its realized
-  profit, its unrealized profit nor its value. Finding which splits apply to a holding and to a
-  price is only tested.
-- A position's market movement, new trading and corrections add up to its total, which is the change
-  from the balance already reported, and adding it to a report keeps the desk's three adding up.
-  How much goes to each, and which balance counts as already reported, is only tested.
-- No route alters or removes a signed-off day, and looking that day up gives the saved report.
-- Only a controller signs off a day, and only a system changes trades, closes or splits.
+- A trade moves a holding's shares by exactly its quantity, and its cash by that times its price. A
+  holding that has a price is valued at its shares times that price. Both are to the nearest cent.
+- A holding's lots are all owned or all owed, and add up to its shares.
+- A trade closes the oldest lots first. A lot that's part closed keeps its share of the cost, and a
+  trade that swings a holding closes them all and opens one at its own price. Putting the trades in
+  order, by date, time and arrival, is only tested.
+
+**A day's report**
+
+- Applying a split to a position's holding, opening shares and mark changes neither its balance nor
+  any part of its profit. Nor does replaying any number of splits with no trade or close among them.
+- A line's market movement is its opening shares, after any splits, at the day's mark, less its
+  opening value. Its correction is the opening profit as it's now known, less what was reported.
+  New trading is the rest, and is 0 if the position wasn't traded.
+- The three add up to the total, on each line and for the desk, whose three are its lines' sums.
+- No profit is lost or counted twice: the totals of a desk's signed-off days and of its first open
+  day add up to that day's profit to date, and no later day has corrections. This is proved of new
+  books and of every change to them, so it's assumed of data that an earlier version saved.
+- Finding which trades, splits and closes belong to a position and a day is only tested. So is
+  whether a holding that a sign-off carried forward is still up to date.
+
+**Changes and access**
+
+- No route alters or removes a signed-off day, and looking that day up gives the saved report. A
+  sign-off is only for the desk's open day, at its current revision. That the revision goes up
+  whenever the report changes is only tested.
+- No route alters a trade's terms, removes it or brings back a cancelled one. Posting it again
+  changes nothing. The books refuse a new one only for its desk, its date or the limit on
+  instruments.
+- Only a controller signs off a day, only a system changes trades, closes or splits, and only an
+  admin gives out roles.
 - The permission that's needed to read a desk's reports and trades is given to its traders and the
-  controllers, and to nobody else. That a reply holds only that desk's rows is only tested.
+  controllers, and to nobody else. A page of trades holds only that desk's.
 
-**Checked on every change:** a trade's terms are never altered, it's never removed or un-cancelled,
-and only an admin gives out roles.
+**Checked as it runs:** the rules on what a route may change are checked again at every change. A
+saved balance or holding that breaks its rules isn't read back. That a fraction's common factor
+divides it is checked on every call.
 
-**Only tested:** matching the oldest lots, share counts, the choice of prices, and corrections, all
-against a plain model under random backdating and sign-offs; stale prices; retries, races, crashes
-and disk failures; and the built server at its limits.
+**Only tested:**
+
+- Each line's shares, mark, balance and three causes, and the stale prices, against a plain model,
+  with random times, fractional quantities, backdating and sign-offs.
+- That nothing a trader is sent depends on what other desks do, by comparing their replies on every
+  route with and without that activity. A proof can't compare two walks of a table. How long a reply
+  takes isn't compared.
+- That a valid sign-off is accepted; retries, races, crashes and disk failures; and the built server
+  at its limits.
 
 ## Size
 

@@ -103,7 +103,7 @@ def awkward_numbers(system, controller):
 
 
 def many_denominators(system, controller):
-    """The sign-off adds up these lots' shares as it saves them, within the CPU limit on a change."""
+    """Saving these lots adds up their shares, which has to fit the CPU limit on a change."""
     trades = [trade(3_000_000 + i, "parts", 0, MONDAY, quantity=f"1/{1 + i % 10_000}")
               for i in range(20_000)]
     post(system, "trades", trades)
