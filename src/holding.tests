@@ -35,6 +35,12 @@ test "no cent is left behind when a lot is sold in parts" {
   expect holding.at("99") == "0 shares, realized 2.00, unrealized 0.00"
 }
 
+test "a lot that's sold in many small fills realizes what one sale would" {
+  var holding = after([("10000", "10.004")])
+  for _ in 0..5_000 { holding.trade(number("-1"), number("11")) }
+  expect holding.at("10.004") == "5000 shares, realized 4980.00, unrealized 0.00"
+}
+
 test "a holding that has never had a price is worth what it cost" {
   expect after([("100", "10"), ("-40", "11")]).at("none")
     == "60 shares, realized 40.00, unrealized 0.00"
