@@ -56,6 +56,22 @@ test "a split keeps each lot's cost, and its fraction of a share can be sold" {
 
 type Step = trade(shares: i8, mills: u16) | split(new: u8, old: u8)
 
+test "what's left of a lot costs what those shares were traded for" (
+  hundreds: i8,
+  mills: u16,
+  fills: List<u8>,
+) {
+  (price, side) = (Fraction.ratio(mills, 1000), Int(hundreds).sign())
+  var holding = Holding(), left = 100 * Int(hundreds)
+  holding.trade(Fraction.whole(left), price)
+  for fill in fills {
+    closed = side * min(Int(fill), left.abs())
+    holding.trade(Fraction.whole(-closed), Fraction.whole(11))
+    left -= closed
+    expect holding.balance(price).unrealized.is_zero()
+  }
+}
+
 test "the lots are on one side and add up to the holding" (steps: List<Step>) {
   var holding = Holding()
   for step in steps {

@@ -28,11 +28,8 @@ fn Model.parts_per_share(self, day: Int) -> Int {
 }
 
 fn Model.cents(self, parts: Int, mills: Int, day: Int) -> Int {
-  scaled(parts, mills, 10 * @parts_per_share(day))
-}
-
-fn scaled(amount: Int, part: Int, whole: Int) -> Int {
-  amount.mul_div(part, whole, :half_even) else panic("the model's numbers are small")
+  parts.mul_div(mills, 10 * @parts_per_share(day), :half_even)
+    else panic("the model's numbers are small")
 }
 
 fn Model.parts_in(self, trade: ModelTrade) -> Int {
@@ -72,27 +69,30 @@ pub fn Model.mark(self, day: Int) -> ModelMark? {
 
 pub fn Model.is_stale(self, day: Int) -> Bool { @shares(day).0 != 0 and not @closes.has(day) }
 
+// What's still open of a trade.
+data ModelLot { parts: Int, trade: ModelTrade }
+
 // Where the position stands at the end of `day`, if the desk stops trading after
 // `last_trading_day`.
 pub fn Model.figures(self, day: Int, last_trading_day: Int) -> Figures {
-  var lots = List<(Int, Int)>(), cash = 0  // Each lot has its parts and its cost.
+  var lots = List<ModelLot>(), cash = 0
   for trade in @trades_through(last_trading_day) {
     var parts = @parts_in(trade)
     cash -= @cents(parts, trade.mills, trade.day)
     for edit lot in lots {
-      if lot.0.sign() * parts.sign() >= 0 { continue }
-      closed = min(lot.0.abs(), parts.abs())
-      lot = (lot.0 - closed * lot.0.sign(), scaled(lot.1, lot.0.abs() - closed, lot.0.abs()))
+      if lot.parts.sign() * parts.sign() >= 0 { continue }
+      closed = min(lot.parts.abs(), parts.abs())
+      lot.parts -= closed * lot.parts.sign()
       parts -= closed * parts.sign()
     }
 
-    lots.push((parts, @cents(parts, trade.mills, trade.day)))
+    lots.push(ModelLot { parts, trade })
   }
 
-  cost = lots.sum(lot => lot.1)
+  cost = lots.sum(lot => @cents(lot.parts, lot.trade.mills, lot.trade.day))
   var value = cost
   for date in 0..=day {
-    if @closes.get(date) is some(mills) { value = @cents(lots.sum(lot => lot.0), mills, date) }
+    if @closes.get(date) is some(mills) { value = @cents(lots.sum(lot => lot.parts), mills, date) }
   }
 
   Figures { realized: cash + cost, unrealized: value - cost, cash, value }
