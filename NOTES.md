@@ -43,8 +43,8 @@ SPEC.md leaves these open. Each says what the service does today.
   opening positions, and their profit until then is a correction on its first day.
 - A sign-off gets 409 `report_changed` if something for that day arrives while it's worked out.
 - A signed-off day's stale prices are those that it was signed with.
-- Each trade's cash, each position's value and the cost left in a part-sold lot are rounded to the
-  nearest cent, with ties going to the even one.
+- Each trade's cash, each position's value and each open lot's cost are shares times a price, rounded
+  once to the nearest cent, with ties going to the even one.
 - A quantity or a ratio is over 0, and a price is 0 or more. Each has up to 32 characters, and up to
   9 decimal places or a denominator of up to 10,000.
 - A desk's name, an instrument and a trade's id have up to 64 letters, digits and `-_.:`, and case

@@ -87,9 +87,10 @@ numbers as text is only tested.
 - A trade moves a holding's shares by exactly its quantity, and its cash by that times its price. A
   holding that has a price is valued at its shares times that price. Both are to the nearest cent.
 - A holding's lots are all owned or all owed, and add up to its shares.
-- A trade closes the oldest lots first. A lot that's part closed keeps its share of the cost, and a
-  trade that swings a holding closes them all and opens one at its own price. Putting the trades in
-  order, by date, time and arrival, is only tested.
+- A trade closes the oldest lots first, and one that swings a holding closes them all and opens one
+  at its own price. Putting the trades in order, by date, time and arrival, is only tested.
+- What's left of a lot costs its shares times the price that it was traded at, after any splits, to
+  the nearest cent. That holds however many fills it's closed in.
 
 **A day's report**
 

@@ -40,6 +40,12 @@ fn Desk.last_closed_day(self) -> Date { calendar.previous_weekday(@open_day) }
 // is dropped when a trade, a cancellation or a split is dated on or before that day.
 data Position { signed: Balance, carried: Holding? = none }
 
+// Lots that were saved as "carried" have no prices, so they're skipped and their trades replayed.
+Position is store.Row {
+  carried as "holding"
+  removed = ["carried"]
+}
+
 data PositionIndexes { instrument: store.Index<Text> }
 
 PositionIndexes is store.Indexes<(Text, Text), Position> {

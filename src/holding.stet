@@ -7,12 +7,23 @@ import ./fraction { Fraction }
 import ./money { Money, exact_worth, worth }
 import ./rational { Rational }
 
-// What's still open of one trade. For a short sale, both numbers are negative.
-data Lot { shares: Fraction, cost: Money }
+// What's still open of one trade, and its price after any splits. A short sale's shares are
+// negative.
+data Lot { shares: Fraction, price: Fraction }
+
+spec fn Lot.exact_cost(self) -> Int { exact_worth(@shares.exact(), @price.exact()) }
+
+// It's rounded from the exact price each time, so that no error builds up as a lot is sold in
+// parts.
+fn Lot.cost(self) -> Money {
+  claim result.exact() == @exact_cost()
+
+  worth(@shares, @price)
+}
 
 // The lots are oldest first, are all owned or all owed, and add up to `shares`.
 pub type Holding { lots: Deque<Lot>, pub readonly shares: Fraction, cash: Money, realized: Money }
-  claim @realized.exact() == @cash.exact() + @lots.items().sum(lot => lot.cost.exact())
+  claim @realized.exact() == @cash.exact() + @lots.items().sum(lot => lot.exact_cost())
   claim are_on_side(@lots.items(), @shares.exact().sign())
   claim shares_in(@lots.items()) == @shares.exact()
 
@@ -43,7 +54,7 @@ pub fn Holding.trade(edit self, shares: Fraction, price: Fraction) {
 
   // Adding to a holding puts a lot at the back, and leaves the others alone.
   claim if shares.sign() != 0 and (old @shares).sign() != -shares.sign() {
-    @lots.items() == (old @lots).items() + [Lot { shares, cost: worth(shares, price) }]
+    @lots.items() == (old @lots).items() + [Lot { shares, price }]
   }
 
   // Reducing it takes from the oldest lots.
@@ -53,8 +64,7 @@ pub fn Holding.trade(edit self, shares: Fraction, price: Fraction) {
 
   // Swinging it closes every lot, and opens one at the trade's price.
   claim if @shares.sign() * (old @shares).sign() < 0 {
-    @lots.items().size == 1
-      and @lots.items()[0].cost.exact() == exact_worth(@shares.exact(), price.exact())
+    @lots.items().size == 1 and @lots.items()[0].price == price
   }
 
   paid = worth(shares, price)
@@ -62,13 +72,13 @@ pub fn Holding.trade(edit self, shares: Fraction, price: Fraction) {
   proof rational.sign_of_sum(@shares.exact(), shares.exact())
   (left, closed_cost) = close_oldest(edit @lots, shares, proof_only(side))
   spec rest = @lots.items()
-  opened = Lot { shares: left, cost: worth(left, price) }
-  paid_to_close = paid.minus(opened.cost)
+  opened = Lot { shares: left, price }
+  paid_to_close = paid.minus(opened.cost())
   spec newest = opened
   proof after_closing(rest, side, newest)
   proof rational.adding_zero(left.exact())
   if not left.is_zero() { @lots.push_back(opened) }
-  prove if left.is_zero() { newest.cost.exact() == 0 }
+  prove if left.is_zero() { newest.exact_cost() == 0 }
   prove @lots.items() == if left.is_zero() { rest } else { rest + [newest] }
   @shares = @shares.plus(shares)
   @cash = @cash.minus(paid)
@@ -76,7 +86,7 @@ pub fn Holding.trade(edit self, shares: Fraction, price: Fraction) {
 }
 
 // Whether `left` is `lots` without some of the oldest. Only the oldest that's left may have been
-// part closed, and then it has kept its share of the cost.
+// part closed, and then it has kept its price.
 spec fn are_newest_of(left: [Lot], lots: [Lot]) -> Bool {
   closed = lots.size - left.size
   oldest = left.first() else return true
@@ -86,8 +96,7 @@ spec fn are_newest_of(left: [Lot], lots: [Lot]) -> Bool {
 }
 
 spec fn Lot.is_part_of(self, whole: Lot) -> Bool {
-  @shares.exact().is_between(rational.zero(), whole.shares.exact())
-    and @cost.is_portion(whole.cost, @shares, whole.shares)
+  @shares.exact().is_between(rational.zero(), whole.shares.exact()) and @price == whole.price
 }
 
 // Sets a trade's shares against the oldest lots on the other side. Returns the shares that are left
@@ -108,14 +117,14 @@ fn close_oldest(
   }
 
   claim lots.items().size == 0 or result.0.exact().sign() * side >= 0
-  claim result.1.exact() + lots.items().sum(lot => lot.cost.exact())
-    == (old lots).items().sum(lot => lot.cost.exact())
+  claim result.1.exact() + lots.items().sum(lot => lot.exact_cost())
+    == (old lots).items().sum(lot => lot.exact_cost())
 
   var left = shares, closed_cost = Money.zero()
   while lots.first() is some(oldest) and oldest.shares.sign() * left.sign() < 0 {
     // The prover can find this one, but only by a long search.
-    invariant closed_cost.exact() + lots.items().sum(lot => lot.cost.exact())
-      == (old lots).items().sum(lot => lot.cost.exact())
+    invariant closed_cost.exact() + lots.items().sum(lot => lot.exact_cost())
+      == (old lots).items().sum(lot => lot.exact_cost())
 
     // So far, only whole lots have been closed, and all from the front.
     invariant lots.items().size <= (old lots).items().size
@@ -128,14 +137,14 @@ fn close_oldest(
     proof rational.sum_of_opposites(oldest.shares.exact(), left.exact())
     net = oldest.shares.plus(left)
     if net.sign() == oldest.shares.sign() {
-      kept = Lot { shares: net, cost: oldest.cost.portion(net, oldest.shares) }
-      closed_cost = closed_cost.plus(oldest.cost).minus(kept.cost)
+      kept = Lot { ..oldest, shares: net }
+      closed_cost = closed_cost.plus(oldest.cost()).minus(kept.cost())
       lots.set(0, kept)
       prove lots.items()[1..] == newer
       return (Fraction.whole(0), closed_cost)
     }
 
-    closed_cost = closed_cost.plus(oldest.cost)
+    closed_cost = closed_cost.plus(oldest.cost())
     lots.pop_front()
     left = net
   }
@@ -157,26 +166,38 @@ pub fn Holding.split(edit self, ratio: Fraction) {
   @shares = @shares.times(ratio)
 }
 
-// Whether these are the same lots in the same order, each with `ratio` times the shares.
+// Whether these are the same lots in the same order, each with `ratio` times the shares, and a
+// price that's as much lower.
 spec fn are_split(after: [Lot], before: [Lot], ratio: Rational) -> Bool {
-  after.size == before.size and every at in 0..before.size {
-    after[at].cost == before[at].cost
-      and after[at].shares.exact() == before[at].shares.exact().times(ratio)
-  }
+  after.size == before.size
+    and every at in 0..before.size { after[at].is_split_of(before[at], ratio) }
+}
+
+spec fn Lot.is_split_of(self, before: Lot, ratio: Rational) -> Bool {
+  @shares.exact() == before.shares.exact().times(ratio)
+    and @price.exact().times(ratio) == before.price.exact()
+    and @exact_cost() == before.exact_cost()
+}
+
+fn Lot.split(self, ratio: Fraction) -> Lot {
+  require ratio.sign() > 0
+  claim result.is_split_of(self, ratio.exact())
+
+  price = @price.divided_by(ratio)
+  proof rational.ratio_moves_over(@shares.exact(), ratio.exact(), price.exact())
+  Lot { shares: @shares.times(ratio), price }
 }
 
 fn split_lots(edit lots: Deque<Lot>, ratio: Fraction) {
+  require ratio.sign() > 0
   claim are_split(lots.items(), (old lots).items(), ratio.exact())
 
   spec before = lots.items()
   for done in 0..lots.size {
     invariant every at in done..before.size { lots.items()[at] == before[at] }
-    invariant every at in 0..done {
-      lots.items()[at].cost == before[at].cost
-        and lots.items()[at].shares.exact() == before[at].shares.exact().times(ratio.exact())
-    }
+    invariant every at in 0..done { lots.items()[at].is_split_of(before[at], ratio.exact()) }
 
-    lots.set(done, Lot { ..lots[done], shares: lots[done].shares.times(ratio) })
+    lots.set(done, lots[done].split(ratio))
   }
 }
 
@@ -189,19 +210,19 @@ pub fn Holding.balance(self, price: Fraction?) -> Balance {
     result.unrealized.exact() == 0
   }
 
-  cost = total_cost(@lots)
+  cost = @realized.minus(@cash)  // This is the open lots' cost, by the type's first claim.
   value = if price is some(close) { worth(@shares, close) } else { copy cost }
   Balance(@realized, value.minus(cost), @cash, value)
 }
 
 fn total_cost(lots: Deque<Lot>) -> Money {
-  claim result.exact() == lots.items().sum(lot => lot.cost.exact())
+  claim result.exact() == lots.items().sum(lot => lot.exact_cost())
 
   var cost = Money.zero()
   for at, lot in lots {
-    invariant cost.exact() == lots.items()[..at].sum(each => each.cost.exact())
+    invariant cost.exact() == lots.items()[..at].sum(each => each.exact_cost())
 
-    cost = cost.plus(lot.cost)
+    cost = cost.plus(lot.cost())
   }
 
   cost
@@ -235,7 +256,7 @@ pub Holding is StandIn {
   fn from_stand_in(take saved: SavedHolding) -> Holding? {
     claim (result is not none)
       == (saved.realized.exact()
-          == saved.cash.exact() + saved.lots.items().sum(lot => lot.cost.exact())
+          == saved.cash.exact() + saved.lots.items().sum(lot => lot.exact_cost())
         and are_on_side(saved.lots.items(), saved.shares.exact().sign())
         and shares_in(saved.lots.items()) == saved.shares.exact())
 

@@ -46,6 +46,10 @@ test "a holding that has never had a price is worth what it cost" {
     == "60 shares, realized 40.00, unrealized 0.00"
 }
 
+test "what's left of a short sale has a negative cost" {
+  expect after([("-3", "10/3"), ("2", "4")]).lots.map(lot => "{lot.cost()}") == ["-3.33"]
+}
+
 test "a split keeps each lot's cost, and its fraction of a share can be sold" {
   var holding = after([("100", "10"), ("100", "20")])
   holding.split(number("1/3"))
@@ -83,7 +87,7 @@ test "the lots are on one side and add up to the holding" (steps: List<Step>) {
     var total = Fraction.whole(0)
     for lot in holding.lots {
       expect lot.shares.sign() == holding.shares.sign() and not lot.shares.is_zero()
-      expect lot.cost.cents.sign() != -lot.shares.sign()
+      expect lot.cost().cents.sign() != -lot.shares.sign()
       total = total.plus(lot.shares)
     }
 
@@ -96,7 +100,7 @@ test "the lots are on one side and add up to the holding" (steps: List<Step>) {
 fn reads_back(lots: List<Text>, shares: Str) -> Bool {
   zero = Money.zero()
   saved = SavedHolding {
-    lots: Deque.of(lots.map(each_lot => Lot { shares: number(each_lot), cost: zero })),
+    lots: Deque.of(lots.map(each_lot => Lot { shares: number(each_lot), price: number("0") })),
     shares: number(shares),
     cash: zero,
     realized: zero,

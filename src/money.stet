@@ -42,33 +42,9 @@ pub fn worth(shares: Fraction, price: Fraction) -> Money {
     worth_goes_by_value(result.exact(), shares, price)
   }
 
-  rounded(
-    shares.numerator.mul(price.numerator).mul_int(100),
-    shares.denominator.mul(price.denominator),
-  )
-}
-
-// Whether this is the share of `amount` that `part` is of `whole`, to the nearest cent.
-pub spec fn Money.is_portion(self, amount: Money, part: Fraction, whole: Fraction) -> Bool {
-  above = amount.exact() * part.numerator.value() * whole.denominator.value()
-  below = part.denominator.value() * whole.numerator.value()
-  if below < 0 {
-    big.is_rounded_quotient(@exact(), -above, -below, :half_even)
-  } else {
-    big.is_rounded_quotient(@exact(), above, below, :half_even)
-  }
-}
-
-// The share of this amount that `part` is of `whole`, to the nearest cent.
-pub fn Money.portion(self, part: Fraction, whole: Fraction) -> Money {
-  require not whole.is_zero()
-  claim result.is_portion(self, part, whole)
-
-  rounded(@cents.mul(part.numerator).mul(whole.denominator), part.denominator.mul(whole.numerator))
-}
-
-fn rounded(cents: Integer, divisor: Integer) -> Money {
-  Money { cents: cents.div_rounded(divisor, :half_even) else panic("no caller divides by 0") }
+  cents = shares.numerator.mul(price.numerator).mul_int(100)
+  divisor = shares.denominator.mul(price.denominator)
+  Money { cents: cents.div_rounded(divisor, :half_even) else panic("a denominator isn't 0") }
 }
 
 pub Money is Shown {

@@ -17,8 +17,3 @@ test "an amount reads back as it was saved" (cents: Int) {
   amount = Money { cents: Integer.from_int(cents) }
   expect Money.read("{amount}") == amount
 }
-
-test "a portion of a short sale's cost is negative too" {
-  cost = worth(number("-3"), number("10/3"))
-  expect "{cost.portion(number("-1"), number("-3"))}" == "-3.33"
-}
