@@ -132,7 +132,8 @@ fn trade(id: Str, date: Str, quantity: Str, price: Str, desk: Str = "rates") -> 
     .finish()
 }
 
-fn at_nine(untimed: Str) -> Text { untimed.replace("}", `,"time":"09:00:00"}`) }
+fn at_time(untimed: Str, time: Str) -> Text { untimed.replace("}", `,"time":"` + time + `"}`) }
+fn at_nine(untimed: Str) -> Text { at_time(untimed, "09:00:00") }
 
 fn cancellation(id: Str) -> Text { json.object().put("id", id).finish() }
 
@@ -279,6 +280,18 @@ test "trades are matched by date, then by time, and then as they arrived" {
       trade("t5", "2027-02-22", "1", "1"),
     ])
     expect bank.day("2027-02-24").text_at("to_date.realized") == "-321.00"
+  })
+}
+
+test "trades in the same millisecond are matched by their times" {
+  with_server(() => {
+    bank = open_bank()
+    bank.post("trades", [
+      at_time(trade("later", "2027-02-22", "1", "20"), "09:30:00.000900"),
+      at_time(trade("earlier", "2027-02-22", "1", "10"), "09:30:00.000100"),
+      trade("sale", "2027-02-22", "-1", "30"),
+    ])
+    expect bank.day("2027-02-22").text_at("to_date.realized") == "20.00"
   })
 }
 
