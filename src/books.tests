@@ -1,3 +1,4 @@
+import json { Json }
 import random
 import server/saved_state
 import ./access { Roles }
@@ -70,6 +71,43 @@ test "a trade is never altered, removed or brought back" {
   expect not is_allowed("feed", it => {
     _ = it.trades.update("cancelled", trade => { trade.cancelled_at = none })
   })
+}
+
+// ## A trade's time
+
+type Nanosecond = Int where 0 <= it < 86_400_000_000_000
+data Posted is Json { terms: Terms }
+
+fn clock_text(at: Nanosecond) -> Text {
+  second = at / 1_000_000_000
+  whole = [second / 3600, second / 60 % 60, second % 60].map(part => part.zero_pad(2)).join(":")
+  "{whole}.{(at % 1_000_000_000).zero_pad(9)}"
+}
+
+// The time is read from JSON, as a request's is.
+fn purchase_at(time: Str) -> Terms {
+  untimed = json.encode(Posted { terms: purchase() })
+  json.decode<Posted>(untimed.replace("}}", `,"time":"` + time + `"}}`)).terms
+}
+
+test "times that differ at all are other terms, and decide the order" (
+  a: Nanosecond,
+  b: Nanosecond,
+) {
+  var ledger = Books()
+  _ = ledger.set_up_desk("rates", monday)
+  (first, second) = (purchase_at(clock_text(a)), purchase_at(clock_text(b)))
+  for (id, terms) in [("untimed", purchase()), ("a", first), ("b", second)] {
+    _ = ledger.post_trade(id, terms, now)
+  }
+
+  expect ledger.trade_ids_after("rates", none, none, 3).join(" ")
+    == if a <= b { "a b untimed" } else { "b a untimed" }
+  expect json.decode<Posted>(json.encode(Posted { terms: first })).terms == first
+  expect not ledger.post_trade("a", first, now)
+  if a != b {
+    expect ledger.post_trade("a", second, now) fails error.Error { status: 409, .. }
+  }
 }
 
 // ## Against a plain model
