@@ -28,6 +28,8 @@ SPEC.md leaves these open. Each says what the service does today.
 ## Other rules
 - Trades are matched by date, then by time, and then in the order that they arrived. One with no
   time comes after those that have one.
+- A time has no zone, and its seconds have up to 9 decimal places. A trade that an earlier version
+  saved has only 3, and is compared to that precision if it's posted again.
 - A trade's id is unique across the bank. Other terms under a used id get 409, so to amend a trade,
   cancel it and post a new one. A cancelled trade stays cancelled if it's posted again.
 - A page of trades has the id of its last trade as `next`. A `from` that isn't in that list gets the

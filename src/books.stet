@@ -11,6 +11,7 @@ import ./fraction { Fraction }
 import ./holding { Holding }
 import ./movement { Movement }
 import ./report { Mark, Profit, Report }
+import ./trade_time { TradeTime }
 
 // The name of a desk or an instrument, or a trade's id. It can be used in a URL as it is.
 pub type Name = Text

@@ -84,6 +84,10 @@ fn clock_text(at: Nanosecond) -> Text {
   "{whole}.{(at % 1_000_000_000).zero_pad(9)}"
 }
 
+fn time_of(at: Nanosecond) -> TradeTime {
+  TradeTime.read(clock_text(at)) else panic("that's a time")
+}
+
 // The time is read from JSON, as a request's is.
 fn purchase_at(time: Str) -> Terms {
   untimed = json.encode(Posted { terms: purchase() })
@@ -110,6 +114,21 @@ test "times that differ at all are other terms, and decide the order" (
   }
 }
 
+test "a trade that was saved to the millisecond is known when its feed sends it again" {
+  var ledger = Books()
+  ledger.trades.insert("t1", Trade {
+    terms: purchase_at("09:30:00.123"),
+    sequence: 0,
+    posted_at: now,
+  })
+
+  expect not ledger.post_trade("t1", purchase_at("09:30:00.123456"), now)
+  expect ledger.post_trade("t1", purchase_at("09:30:00.124"), now) fails error.Error {
+    status: 409,
+    ..,
+  }
+}
+
 // ## Against a plain model
 
 // The model's day 0 is the Friday before the desk's first day.
@@ -119,7 +138,16 @@ const weekdays = [0, 3, 4, 5, 6, 7, 10, 11, 12]
 const instruments: List<Text> = ["ACME", "ACME.B"]
 
 // The first and last times of a day are here, since a trade with no time has to come after both.
-const times: List<Int?> = [none, none, 0, 34_200_000, 34_200_001, 86_399_999]
+const times: List<Nanosecond?> = [
+  none,
+  none,
+  0,
+  34_200_000_000_000,
+  34_200_000_000_001,
+  34_200_001_000_000,
+  86_399_999_999_999,
+]
+
 const nothing = Figures { realized: 0, unrealized: 0, cash: 0, value: 0 }
 
 // The books, and a model of each of the rates desk's positions.
@@ -153,7 +181,7 @@ fn World.post_something(edit self, edit rng: random.Rng) {
         quantity: Fraction.ratio(size, 6),
         price,
         date,
-        time: time.map(ms => TimeOfDay.from_ms_since_midnight(ms)),
+        time: time.map(at => time_of(at)),
       }
 
       id = trade_id(which, plain.trades.size)

@@ -18,8 +18,35 @@ pub data Terms {
   quantity: Quantity,
   price: Price,
   date: Day,
+  time: TradeTime? = none,
+}
+
+pub Terms is store.Row {
+  version = 2
+  fn upgrade(take old: TermsV1) -> Terms {
+    Terms {
+      desk: old.desk,
+      instrument: old.instrument,
+      side: old.side,
+      quantity: old.quantity,
+      price: old.price,
+      date: old.date,
+      time: old.time.map(time => TradeTime(time)),
+    }
+  }
+}
+
+data TermsV1 {
+  desk: Name,
+  instrument: Name,
+  side: Side,
+  quantity: Quantity,
+  price: Price,
+  date: Day,
   time: TimeOfDay? = none,
 }
+
+pub TermsV1 is store.Row
 
 // The shares that it adds to a holding.
 fn Terms.signed_quantity(self) -> Fraction {
@@ -31,15 +58,28 @@ fn Terms.signed_quantity(self) -> Fraction {
 
 // `sequence` counts the whole bank's trades in the order that they arrived, so no reply may show
 // it. A cancelled trade stays, so that its id can't be used again.
-pub data Trade { terms: Terms, sequence: Int, posted_at: Moment, cancelled_at: Moment? = none }
+pub data Trade {
+  terms: Terms,
+  sequence: Int,
+  posted_at: Moment,
+  cancelled_at: Moment? = none,
+  is_time_exact: Bool = false,  // One that was saved with TermsV1 kept only the milliseconds.
+}
+
+fn Trade.was_posted_with(self, terms: Terms) -> Bool {
+  claim if @is_time_exact { result == (@terms == terms) }
+  claim if result { @terms == Terms { ..terms, time: @terms.time } }
+
+  if @is_time_exact { return @terms == terms }
+  @terms == Terms { ..terms, time: terms.time.map(time => time.to_the_millisecond()) }
+}
 
 // By desk and instrument, and then in the order that trades are matched.
 type Place = (Text, Text, Date, Int, Int)
 
 fn Trade.place_in_order(self) -> Place {
-  end_of_day = 24h.ms()
-  ms = @terms.time?.ms_since_midnight() else end_of_day
-  (@terms.desk, @terms.instrument, @terms.date, ms, @sequence)
+  nanoseconds = @terms.time?.nanoseconds else trade_time.nanoseconds_per_day
+  (@terms.desk, @terms.instrument, @terms.date, nanoseconds, @sequence)
 }
 
 data TradeIndexes { in_order: store.Index<Place> }
@@ -51,14 +91,23 @@ TradeIndexes is store.Indexes<Text, Trade> {
 // Each of these returns whether the posting was news.
 
 pub fn Books.post_trade(edit self, id: Str, terms: Terms, now: Moment) -> Bool {
-  claim if succeeds { @trades.row(id)?.terms == terms }
+  claim if succeeds {
+    @trades.row(id) is some(trade) and trade.was_posted_with(terms)
+  }
+
   claim if (old self).carries_totals_forward() { @carries_totals_forward() }
 
   // However often it's sent, it counts once.
   claim if (old @trades).row(id) is some(earlier) {
-    identical(self, old self) and succeeds == (earlier.terms == terms) and (fails or not result)
+    identical(self, old self)
+      and succeeds == earlier.was_posted_with(terms)
+      and (fails or not result)
   } else {
-    fails or (result and @trades.row(id)?.cancelled_at is none)
+    fails
+      or (result
+        and @trades.row(id) is some(new)
+        and new.is_time_exact
+        and new.cancelled_at is none)
   }
 
   // A new trade is refused only for its desk, its date or the limit on instruments.
@@ -74,7 +123,7 @@ pub fn Books.post_trade(edit self, id: Str, terms: Terms, now: Moment) -> Bool {
   claim if succeeds and result { @positions.row((terms.desk, terms.instrument)) is not none }
 
   if @trades.get(id) is some(earlier) {
-    if earlier.terms == terms { return false }
+    if earlier.was_posted_with(terms) { return false }
     fail error.with_field(error.conflict("belongs to another trade", code: "id_taken"), "id")
   }
 
@@ -84,7 +133,7 @@ pub fn Books.post_trade(edit self, id: Str, terms: Terms, now: Moment) -> Bool {
 
   check_has_begun(terms.date, now)
   @open_position(terms.desk, terms.instrument)
-  @trades.insert(id, Trade { terms, sequence: @trades.size(), posted_at: now })
+  @trades.insert(id, Trade { terms, sequence: @trades.size(), posted_at: now, is_time_exact: true })
   @note_change_of_shares(terms.desk, terms.instrument, terms.date)
   true
 }

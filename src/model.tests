@@ -1,7 +1,7 @@
 // A slow, plain version of one position, for books.tests to compare with. It's written from the
 // spec's words and shares no code with the service. Days are small numbers, and money is in cents.
 
-// The quantity is in sixths of a share, and a sale's is negative. The time is in milliseconds.
+// The quantity is in sixths of a share, and a sale's is negative. The time is in nanoseconds.
 pub data ModelTrade { day: Int, time: Int?, sixths: Int, mills: Int, is_cancelled: Bool = false }
 
 pub data Model {
