@@ -266,6 +266,18 @@ test "a split alone makes no profit, with or without a new close" {
   })
 }
 
+test "what a split leaves of a fractional holding can be sold" {
+  with_server(() => {
+    bank = open_bank()
+    bank.post("trades", [trade("t1", "2027-02-22", "10.0001", "10")])
+    bank.post("splits", [split("2027-02-23", "1/3")])
+    shares = bank.day("2027-02-23").text_at("lines.0.shares")
+    expect shares == "100001/30000"
+    bank.post("trades", [trade("t2", "2027-02-23", "-{shares}", "30")])
+    expect bank.day("2027-02-24").int_at("lines.size") == 0
+  })
+}
+
 test "trades are matched by date, then by time, and then as they arrived" {
   with_server(() => {
     bank = open_bank()
