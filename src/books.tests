@@ -129,6 +129,41 @@ test "a trade that was saved to the millisecond is known when its feed sends it 
   }
 }
 
+// ## What splits leave
+
+type Units = Int where 1 <= it <= 1_000_000_000_000
+type Denominator = Int where 1 <= it <= 10_000
+
+// Any number that may be posted.
+type Ordinary = billionths(Units) | ratio(Units, Denominator)
+type Ratios = List<Ordinary> where it.size <= 4
+
+fn Ordinary.value(self) -> Fraction {
+  match self {
+    :billionths(units) => Fraction.ratio(units, 1_000_000_000)
+    :ratio(above, below) => Fraction.ratio(above, below)
+  }
+}
+
+fn World.shares(self, day: Date) -> Fraction {
+  @draft(day).report.lines.first()?.shares else Fraction.whole(0)
+}
+
+test "whatever splits make of a purchase, it can be sold" (bought: Ordinary, ratios: Ratios) {
+  var world = World {}
+  _ = world.ledger.set_up_desk("rates", monday)
+  _ = world.ledger.post_trade("bought", Terms { ..purchase(), quantity: bought.value() }, now)
+  for at, ratio in ratios {
+    _ = world.ledger.post_split("ACME", date_of(4 + at), ratio.value())
+  }
+
+  friday = date_of(7)
+  quantity = Quantity.of(world.shares(friday)) else panic("those shares can't be posted")
+  sale = Terms { ..purchase(), side: :sell, quantity, date: friday }
+  expect world.ledger.post_trade("sold", sale, now)
+  expect world.shares(friday).is_zero()
+}
+
 // ## Against a plain model
 
 // The model's day 0 is the Friday before the desk's first day.
