@@ -49,6 +49,8 @@ SPEC.md leaves these open. Each says what the service does today.
   once to the nearest cent, with ties going to the even one.
 - A quantity or a ratio is over 0, and a price is 0 or more. Each has up to 32 characters, and up to
   9 decimal places or a denominator of up to 10,000.
+- A quantity may be finer by the denominators of its instrument's splits up to its date, so that what
+  they leave can be sold. The split has to be posted before that sale.
 - A desk's name, an instrument and a trade's id have up to 64 letters, digits and `-_.:`, and case
   matters. A desk can trade 20,000 instruments in all.
 - A user has one role, and changing it signs them out. The admin can't read books, post or sign off,

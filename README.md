@@ -112,8 +112,8 @@ numbers as text is only tested.
   sign-off is only for the desk's open day, at its current revision. That the revision goes up
   whenever the report changes is only tested.
 - No route alters a trade's terms, removes it or brings back a cancelled one. Posting it again
-  changes nothing. The books refuse a new one only for its desk, its date or the limit on
-  instruments.
+  changes nothing. The books refuse a new one only for its desk, its date, too fine a quantity or
+  the limit on instruments. That the finer fraction which a split leaves can be sold is only tested.
 - Only a controller signs off a day, only a system changes trades, closes or splits, and only an
   admin gives out roles.
 - The permission that's needed to read a desk's reports and trades is given to its traders and the

@@ -59,7 +59,7 @@ pub type Books {
   // by desk and instrument
   positions: store.Table<(Text, Text), Position, store.InMemory, PositionIndexes> = store.Table(),
   closes: store.Table<(Text, Date), Price> = store.Table(),  // by instrument and date
-  splits: store.Table<(Text, Date), Quantity> = store.Table(),  // the new shares for each old one
+  splits: store.Table<(Text, Date), Ratio> = store.Table(),  // the new shares for each old one
   signed_days: store.Table<(Text, Date), SignedDay> = store.Table(),  // by desk and day
 }
 

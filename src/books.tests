@@ -158,10 +158,27 @@ test "whatever splits make of a purchase, it can be sold" (bought: Ordinary, rat
   }
 
   friday = date_of(7)
-  quantity = Quantity.of(world.shares(friday)) else panic("those shares can't be posted")
-  sale = Terms { ..purchase(), side: :sell, quantity, date: friday }
+  sale = Terms { ..purchase(), side: :sell, quantity: world.shares(friday), date: friday }
   expect world.ledger.post_trade("sold", sale, now)
   expect world.shares(friday).is_zero()
+}
+
+// Whether it can be traded on that day, if ACME has a 1-for-3 split on day 4.
+fn is_tradable(instrument: Name, quantity: Str, day: Int) -> Bool {
+  var ledger = Books()
+  _ = ledger.set_up_desk("rates", monday)
+  _ = ledger.post_split("ACME", date_of(4), Fraction.ratio(1, 3))
+  shares = Fraction.read(quantity) else panic("that's a number")
+  terms = Terms { ..purchase(), instrument, quantity: shares, date: date_of(day) }
+  ledger.post_trade("t1", terms, now) catch error.Error { status: 400, .. } { false }
+}
+
+test is_tradable {
+  "ACME", "1/30000", 4             => true
+  "ACME", "1/30000", 3             => false
+  "ACME.B", "1/30000", 4           => false
+  "ACME", "1/90000", 4             => false
+  "ACME", "0.30000000000000004", 4 => false
 }
 
 // ## Against a plain model

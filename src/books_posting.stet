@@ -1,7 +1,10 @@
 // What systems post. Posting the same thing again changes nothing, so a retry is always safe.
 part of books
 
-pub type Quantity = Fraction
+// How fine it may be depends on the instrument's splits, so `check_quantity` tests that.
+pub type Quantity = Fraction where it.sign() > 0, "must be over 0"
+
+pub type Ratio = Fraction
   where it.sign() > 0 and it.is_ordinary(),
     "must be over 0, with up to 9 decimal places or a denominator of up to 10,000"
 
@@ -110,10 +113,12 @@ pub fn Books.post_trade(edit self, id: Str, terms: Terms, now: Moment) -> Bool {
         and new.cancelled_at is none)
   }
 
-  // A new trade is refused only for its desk, its date or the limit on instruments.
+  // A new trade is refused only for its desk, its date, too fine a quantity or the limit on
+  // instruments.
   claim if (old @trades).row(id) is none
       and (old @desks).row(terms.desk) is not none
       and calendar.has_begun(terms.date, now)
+      and terms.quantity.is_ordinary()
       and ((old @positions).row((terms.desk, terms.instrument)) is not none
         or (old @positions).count_under(terms.desk) < 20_000) {
     succeeds
@@ -132,6 +137,7 @@ pub fn Books.post_trade(edit self, id: Str, terms: Terms, now: Moment) -> Bool {
   }
 
   check_has_begun(terms.date, now)
+  @check_quantity(terms)
   @open_position(terms.desk, terms.instrument)
   @trades.insert(id, Trade { terms, sequence: @trades.size(), posted_at: now, is_time_exact: true })
   @note_change_of_shares(terms.desk, terms.instrument, terms.date)
@@ -161,7 +167,7 @@ pub fn Books.post_close(edit self, instrument: Str, date: Day, price: Price, now
 
 // A split takes effect at the start of its date, which may be in the future. It replaces any other
 // for that instrument and date, so a ratio of 1 withdraws a mistake.
-pub fn Books.post_split(edit self, instrument: Str, date: Day, ratio: Quantity) -> Bool {
+pub fn Books.post_split(edit self, instrument: Str, date: Day, ratio: Ratio) -> Bool {
   claim if (old self).carries_totals_forward() { @carries_totals_forward() }
 
   if (@splits.get((instrument, date)) else Fraction.whole(1)) == ratio { return false }
@@ -174,6 +180,25 @@ pub fn Books.post_split(edit self, instrument: Str, date: Day, ratio: Quantity) 
   }
 
   true
+}
+
+// Splits can leave a finer fraction than any that was bought, and that has to be sold too. So a
+// quantity is tested with their denominators multiplied out.
+fn Books.check_quantity(self, terms: Terms) {
+  claim if terms.quantity.is_ordinary() { succeeds }
+
+  if terms.quantity.is_ordinary() { return }
+  splits = @splits.all().under(terms.instrument).through((terms.instrument, terms.date))
+  var scaled: Fraction = terms.quantity
+  for row in splits.reversed() {
+    scaled = scaled.times_denominator_of(row.value())
+    if scaled.is_ordinary() { return }
+  }
+
+  refusal = error.bad_request(
+    "must have up to 9 decimal places or a denominator of up to 10,000, unless a split made it finer"
+  )
+  fail error.with_field(refusal, "quantity")
 }
 
 // A day's report is saved in one change, so a desk without a limit could outgrow signing off.

@@ -227,7 +227,7 @@ fn Books.replay(self, edit movement: Movement, desk: Str, instrument: Str, start
   for (date, item) in news { apply(edit movement, date, item) }
 }
 
-type News = split(Quantity) | close(Price)
+type News = split(Ratio) | close(Price)
 
 fn apply(edit movement: Movement, date: Date, news: News) {
   match news {

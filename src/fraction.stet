@@ -117,6 +117,10 @@ pub fn Fraction.divided_by(self, other: Fraction) -> Fraction {
   reduced(@numerator.mul(other.denominator), @denominator.mul(other.numerator))
 }
 
+pub fn Fraction.times_denominator_of(self, other: Fraction) -> Fraction {
+  reduced(@numerator.mul(other.denominator), copy @denominator)
+}
+
 // Whether it has up to nine decimal places, or a small denominator. A sum of any number of such
 // fractions has a denominator of bounded size, so taking only these keeps arithmetic quick.
 pub fn Fraction.is_ordinary(self) -> Bool {

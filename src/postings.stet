@@ -4,7 +4,7 @@ import format { Flat }
 import json { Json }
 import server/http { Request, Response, SignedIn }
 import server/verbs { Verbs }
-import ./books { Books, Name, Price, Quantity, Terms }
+import ./books { Books, Name, Price, Ratio, Terms }
 import ./calendar { Day }
 import ./state { database }
 
@@ -46,7 +46,7 @@ fn post_prices(caller: SignedIn<Text>, request: Request, body: Closes) -> Respon
   })
 }
 
-data Split { instrument: Name, date: Day, ratio: Quantity }
+data Split { instrument: Name, date: Day, ratio: Ratio }
 data Splits is Json { splits: List<Split> }
 
 fn post_splits(caller: SignedIn<Text>, request: Request, body: Splits) -> Response {
