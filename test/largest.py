@@ -110,6 +110,14 @@ def many_denominators(system, controller):
     call(controller, "POST", f"/desks/parts/days/{MONDAY}/sign-off", status=201)
 
 
+def busy_day_of_fractions(system, controller):
+    """The shares come to a fraction with over 4,000 digits, to which every trade is added."""
+    trades = [trade(4_000_000 + i, "busy", 0, MONDAY, quantity=f"1/{1 + i % 10_000}")
+              for i in range(400_000)]
+    post(system, "trades", trades)
+    call(controller, "POST", f"/desks/busy/days/{MONDAY}/sign-off", status=201)
+
+
 def growing_replies(system, controller):
     """Replies grow by a quarter at a time, and several are asked for at once, so that whatever the
     machine's speed, some request is likely to reach the CPU limit just as it has read the books."""
@@ -148,7 +156,7 @@ def main():
     server = start()
     try:
         admin = log_in("admin")
-        for desk in ["wide", "odd", "parts"]:
+        for desk in ["wide", "odd", "parts", "busy"]:
             call(admin, "PUT", f"/desks/{desk}", {"first_day": MONDAY})
         for desk in HUGE_DESKS:
             call(admin, "PUT", f"/desks/{desk}", {"first_day": THURSDAY})
@@ -159,6 +167,7 @@ def main():
         widest_desk(system, controller)
         awkward_numbers(system, controller)
         many_denominators(system, controller)
+        busy_day_of_fractions(system, controller)
         growing_replies(system, controller)
 
         before = reports(controller)
