@@ -7,6 +7,7 @@ import json
 import os
 import subprocess
 import threading
+import time
 from concurrent.futures import ThreadPoolExecutor
 from decimal import Decimal
 
@@ -15,6 +16,7 @@ BATCH = 1_000
 THURSDAY, FRIDAY, MONDAY, TUESDAY = "2026-01-01", "2026-01-02", "2026-01-05", "2026-01-06"
 HUGE_DESKS = ["huge-1", "huge-2"]
 READERS = 4
+MAX_SLOWDOWN = 50
 
 
 def start():
@@ -118,6 +120,39 @@ def busy_day_of_fractions(system, controller):
     call(controller, "POST", f"/desks/busy/days/{MONDAY}/sign-off", status=201)
 
 
+def fractions_keep_pace(admin, system, controller):
+    """However a desk trades, odd fractions take a bounded multiple of the time that halves do."""
+    count = 20_000
+    ways = {
+        "buying": lambda i: ("buy", 1),
+        "selling-short": lambda i: ("sell", 1),
+        "turning-over": lambda i: ("sell", 1) if i % 3 == 2 else ("buy", 1),
+        "closing-all-at-once": lambda i: ("sell", 10**9) if i == count - 1 else ("buy", 1),
+        "nibbling-one-lot": lambda i: ("buy", 10**9) if i == 0 else ("sell", 1),
+    }
+
+    def seconds_to_report(desk, way, denominator):
+        call(admin, "PUT", f"/desks/{desk}", {"first_day": MONDAY})
+        trades = [
+            dict(trade(i, desk, 0, MONDAY, side, f"{size}/{denominator(i)}"), id=f"{desk}-{i}")
+            for i, (side, size) in enumerate(map(way, range(count)))
+        ]
+        post(system, "trades", trades)
+        times = []
+        for _ in range(3):
+            started = time.monotonic()
+            call(controller, "GET", f"/desks/{desk}/days/{MONDAY}")
+            times.append(time.monotonic() - started)
+        return min(times)
+
+    slowdowns = {
+        label: round(seconds_to_report(f"{label}-odd", way, lambda i: 10_000 - i % 9_999)
+                     / seconds_to_report(f"{label}-halves", way, lambda i: 2))
+        for label, way in ways.items()
+    }
+    assert max(slowdowns.values()) <= MAX_SLOWDOWN, slowdowns
+
+
 def growing_replies(system, controller):
     """Replies grow by a quarter at a time, and several are asked for at once, so that whatever the
     machine's speed, some request is likely to reach the CPU limit just as it has read the books."""
@@ -167,6 +202,7 @@ def main():
         widest_desk(system, controller)
         awkward_numbers(system, controller)
         many_denominators(system, controller)
+        fractions_keep_pace(admin, system, controller)
         busy_day_of_fractions(system, controller)
         growing_replies(system, controller)
 
