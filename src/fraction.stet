@@ -90,8 +90,20 @@ pub fn Fraction.plus(self, other: Fraction) -> Fraction {
     return reduced(@numerator.add(other.numerator), copy @denominator)
   }
 
-  numerator = @numerator.mul(other.denominator).add(other.numerator.mul(@denominator))
-  reduced(numerator, @denominator.mul(other.denominator))
+  // Both are in lowest terms, so only a factor that their denominators share can cancel. A
+  // holding's denominator may have thousands of digits, and reducing by all of it would be slow.
+  common = @denominator.magnitude.gcd(other.denominator.magnitude).to_integer()
+  (own_rest, other_rest) = (divided(@denominator, common), divided(other.denominator, common))
+  top = @numerator.mul(other_rest).add(other.numerator.mul(own_rest))
+  over_common = reduced(top, common)
+  denominator = over_common.denominator.mul(own_rest).mul(other_rest)
+  proof rational.equal_ratios(
+    over_common.numerator.value(),
+    denominator.value(),
+    a * d + c * b,
+    b * d,
+  )
+  Fraction { numerator: over_common.numerator, denominator }
 }
 
 pub fn Fraction.times(self, other: Fraction) -> Fraction {
