@@ -64,8 +64,9 @@ api $cora GET /days/2027-01-06/stale-prices
 | `GET /healthz` | anyone | |
 
 A posting is a batch of up to 1,000 items, and is saved whole or not at all. Sending it again
-changes nothing. An error has an `error` code, a `message`, and if one is at fault a `field`, such
-as `trades[3].desk`.
+changes nothing, unless a close or a split in it has since been replaced, when the older one comes
+back. To rule that out, give each batch an `Idempotency-Key` header. An error has an `error` code, a
+`message`, and if one is at fault a `field`, such as `trades[3].desk`.
 
 Quantities, prices and ratios are exact: `100`, `"12.5"` or `"1/3"`. Replies give them as strings,
 and money too, as in `"-650.00"`.
@@ -114,6 +115,8 @@ numbers as text is only tested.
 - No route alters a trade's terms, removes it or brings back a cancelled one. Posting it again
   changes nothing. The books refuse a new one only for its desk, its date, too fine a quantity or
   the limit on instruments. That the finer fraction which a split leaves can be sold is only tested.
+- A close or a split that's accepted is recorded, and posting the one that's on record changes
+  nothing.
 - Only a controller signs off a day, only a system changes trades, closes or splits, and only an
   admin gives out roles.
 - The permission that's needed to read a desk's reports and trades is given to its traders and the

@@ -1,4 +1,4 @@
-// What systems post. Posting the same thing again changes nothing, so a retry is always safe.
+// What systems post. Posting what the books already hold changes nothing.
 part of books
 
 // How fine it may be depends on the instrument's splits, so `check_quantity` tests that.
@@ -158,6 +158,10 @@ pub fn Books.cancel_trade(edit self, id: Str, now: Moment) -> Bool {
 
 // It replaces any other close for that instrument and date.
 pub fn Books.post_close(edit self, instrument: Str, date: Day, price: Price, now: Moment) -> Bool {
+  claim succeeds == calendar.has_begun(date, now)
+  claim if succeeds { @closes.row((instrument, date)) == price }
+  claim if (old @closes).row((instrument, date)) == price { identical(self, old self) }
+
   check_has_begun(date, now)
   if @closes.get((instrument, date)) == price { return false }
   @closes.put((instrument, date), price)
@@ -168,6 +172,8 @@ pub fn Books.post_close(edit self, instrument: Str, date: Day, price: Price, now
 // A split takes effect at the start of its date, which may be in the future. It replaces any other
 // for that instrument and date, so a ratio of 1 withdraws a mistake.
 pub fn Books.post_split(edit self, instrument: Str, date: Day, ratio: Ratio) -> Bool {
+  claim (@splits.row((instrument, date)) else Fraction.whole(1)) == ratio
+  claim if (old @splits).row((instrument, date)) == ratio { identical(self, old self) }
   claim if (old self).carries_totals_forward() { @carries_totals_forward() }
 
   if (@splits.get((instrument, date)) else Fraction.whole(1)) == ratio { return false }

@@ -197,6 +197,20 @@ test "a close or a split is news only if it differs from what's known" {
   })
 }
 
+test "a late retry of a close undoes its correction, unless it has an idempotency key" {
+  (has_key, price) = each((false, "10"), (true, "11"))
+  with_server(() => {
+    bank = open_bank()
+    keyed = Bank { ..bank, system: bank.system.with_header("idempotency-key", "first close") }
+    retrying = if has_key { keyed } else { bank }
+    bank.post("trades", [trade("t1", "2027-02-22", "1", "10")])
+    retrying.post("prices", [close("2027-02-22", "10")])
+    bank.post("prices", [close("2027-02-22", "11")])
+    retrying.post("prices", [close("2027-02-22", "10")])
+    expect bank.day("2027-02-22").text_at("lines.0.mark.price") == price
+  })
+}
+
 test "a split can be posted ahead of its date, but a close can't" {
   with_server(() => {
     bank = open_bank()
