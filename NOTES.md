@@ -12,6 +12,18 @@ SPEC.md leaves these open. Each says what the service does today.
 - **What about the fraction of a share that a split leaves?** It's kept exactly. Cash in lieu is
   posted as a sale of that fraction.
 - **Currencies, fees and dividends?** There's one currency, and there are no fees or dividends.
+- **Must a sign-off name the revision that was seen?** No. So if `?revision=` is misspelled or sent
+  in the body, it's ignored, and the day is signed as it stands. Requiring it would prevent that.
+- **Should the admin be kept from the books?** Only the admin's own account is. They choose each new
+  user's first password, so they can add a controller and log in as one.
+- **Which of two closes or splits for one date wins?** The last to arrive, even if it's a late retry
+  with no idempotency key. A close can be replaced, but not withdrawn.
+- **What about a cancellation that arrives before its trade?** It gets 404, with its whole batch,
+  and has to be sent again. The alternative is to hold it until the trade comes.
+- **May a number have an exponent?** No, so `5e-05` gets 400, though that's how some JSON libraries
+  write 0.00005.
+- **Are trades' ids secret?** No. If a feed numbers them across the bank, a trader can tell the
+  bank's volume from their own.
 
 ## What must always hold
 1. My realized plus unrealized profit is my net cash plus the value of my open positions, to the
@@ -34,7 +46,7 @@ SPEC.md leaves these open. Each says what the service does today.
   cancel it and post a new one. A cancelled trade stays cancelled if it's posted again.
 - A page of trades has the id of its last trade as `next`. A `from` that isn't in that list gets the
   first page.
-- A cancelled trade is treated as if it had never happened. Cancelling an unknown one gets 404.
+- A cancelled trade is treated as if it had never happened.
 - A split takes effect at the start of its date, so that date's trades and close are in new shares.
   An older close is divided by the ratio.
 - A close or a split replaces any other for its instrument and date. A ratio of 1 withdraws a split.
@@ -45,14 +57,13 @@ SPEC.md leaves these open. Each says what the service does today.
   opening positions, and their profit until then is a correction on its first day.
 - A sign-off gets 409 `report_changed` if something for that day arrives while it's worked out.
 - A signed-off day's stale prices are those that it was signed with.
-- Each trade's cash, each position's value and each open lot's cost are shares times a price, rounded
-  once to the nearest cent, with ties going to the even one.
+- Each trade's cash, each position's value and each open lot's cost are shares times a price,
+  rounded once to the nearest cent, with ties going to the even one.
 - A quantity or a ratio is over 0, and a price is 0 or more. Each has up to 32 characters, and up to
   9 decimal places or a denominator of up to 10,000.
-- A quantity may be finer by the denominators of its instrument's splits up to its date, so that what
-  they leave can be sold. The split has to be posted before that sale.
+- A quantity may be finer by the denominators of its instrument's splits up to its date, so that
+  what they leave can be sold. The split has to be posted before that sale.
 - A desk's name, an instrument and a trade's id have up to 64 letters, digits and `-_.:`, and case
-  matters. A desk can trade 20,000 instruments in all.
-- A user has one role, and changing it signs them out. The admin can't read books, post or sign off,
-  but chooses each new user's first password.
+  matters. A desk can trade 20,000 instruments in all, counting those that are closed or cancelled.
+- A user has one role, and changing it signs them out. The admin can't read books, post or sign off.
 - A report or a list of stale prices that takes over 60 s to work out is stopped, with an error.

@@ -141,4 +141,4 @@ divides it is checked on every call.
 The data is held in memory. On four cores, a million trades in 5,000 instruments took 12 s to post
 and under 200 MB. Their day took about 1 s to report or sign off, the next day 0.05 s, and a restart
 2 s. A backdated trade or split replays that position from its first trade, at about a million
-trades a second.
+trades a second, or a fifth of that if its quantities have thousands of different denominators.
