@@ -69,14 +69,12 @@ pub fn Holding.trade(edit self, shares: Fraction, price: Fraction) {
 
   paid = worth(shares, price)
   spec side = @shares.exact().sign()
-  proof rational.sign_of_sum(@shares.exact(), shares.exact())
   (left, closed_cost) = close_oldest(edit @lots, shares, proof_only(side))
   spec rest = @lots.items()
   opened = Lot { shares: left, price }
   paid_to_close = paid.minus(opened.cost())
   spec newest = opened
   proof after_closing(rest, side, newest)
-  proof rational.adding_zero(left.exact())
   if not left.is_zero() { @lots.push_back(opened) }
   prove if left.is_zero() { newest.exact_cost() == 0 }
   prove @lots.items() == if left.is_zero() { rest } else { rest + [newest] }
