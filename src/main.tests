@@ -482,6 +482,31 @@ test "a controller who names a revision signs off only what they saw" {
   })
 }
 
+test "a sign-off without ?revision= is refused, and signs nothing" {
+  with_server(() => {
+    bank = open_bank()
+    bank.post("trades", [trade("t1", "2027-02-22", "100", "10")])
+    bank.post("prices", [close("2027-02-22", "11")])
+    report = bank.day("2027-02-22")
+    expect report.text_at("profit.total") == "100.00"
+    bank.post("prices", [close("2027-02-22", "110")])
+
+    (path, seen) = ("/desks/rates/days/2027-02-22/sign-off", report.int_at("revision"))
+    for (query, body) in [("", ""), ("?revison={seen}", ""), ("", "\{\"revision\":{seen}}")] {
+      refusal = bank.controller.post("{path}{query}", body)
+      expect refusal.status() == 400 and refusal.text_at("field") == "revision"
+      expect bank.trader.post("{path}{query}", body).status() == 403
+    }
+
+    outdated = bank.controller.post("{path}?revision={seen}", "")
+    expect outdated.status() == 409 and outdated.text_at("error") == "report_changed"
+    fresh = bank.day("2027-02-22")
+    expect fresh.json_at("sign_off") == "null"
+    signed = bank.controller.post("{path}?revision={fresh.int_at("revision")}", "")
+    expect signed.status() == 201 and signed.text_at("profit.total") == "10000.00"
+  })
+}
+
 test "a desk's first day can be moved until it's signed off" {
   with_server(() => {
     bank = bank_with_two_days()
