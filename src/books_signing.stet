@@ -32,7 +32,7 @@ pub fn Books.sign_off(
       and was.open_day == day
       and (old @signed_days).row((name, day)) is none
       and draft?.revision == was.revision
-      and (seen is none or seen == was.revision)
+      and seen == was.revision
       and @desks.row(name)?.open_day == calendar.next_weekday(day)
   }
 

@@ -507,6 +507,29 @@ test "a sign-off without ?revision= is refused, and signs nothing" {
   })
 }
 
+// Where a client may put a revision, rightly or not.
+type Slot = query | misspelled | capitalized | body | header
+
+test "however a sign-off is sent, only the current ?revision= signs the day" {
+  (slot, offset) = (each(Slot.all), each(-1, 0, 1))
+  with_server(() => {
+    bank = bank_with_two_days()
+    path = "/desks/rates/days/2027-02-22/sign-off"
+    named = bank.day("2027-02-22").int_at("revision") + offset
+    reply = match slot {
+      :query => bank.controller.post("{path}?revision={named}", "")
+      :misspelled => bank.controller.post("{path}?rev={named}", "")
+      :capitalized => bank.controller.post("{path}?Revision={named}", "")
+      :body => bank.controller.post(path, json.object().put("revision", named).finish())
+      :header => bank.controller.with_header("revision", "{named}").post(path, "")
+    }
+
+    status = if slot is not :query { 400 } else if offset == 0 { 201 } else { 409 }
+    expect reply.status() == status
+    expect (bank.day("2027-02-22").json_at("sign_off") != "null") == (status == 201)
+  })
+}
+
 test "a desk's first day can be moved until it's signed off" {
   with_server(() => {
     bank = bank_with_two_days()
