@@ -12,8 +12,6 @@ SPEC.md leaves these open. Each says what the service does today.
 - **What about the fraction of a share that a split leaves?** It's kept exactly. Cash in lieu is
   posted as a sale of that fraction.
 - **Currencies, fees and dividends?** There's one currency, and there are no fees or dividends.
-- **Must a sign-off name the revision that was seen?** No. So if `?revision=` is misspelled or sent
-  in the body, it's ignored, and the day is signed as it stands. Requiring it would prevent that.
 - **Should the admin be kept from the books?** Only the admin's own account is. They choose each new
   user's first password, so they can add a controller and log in as one.
 - **Which of two closes or splits for one date wins?** The last to arrive, even if it's a late retry
@@ -36,6 +34,7 @@ SPEC.md leaves these open. Each says what the service does today.
 6. A trade that was accepted counts once, however often it's sent and whatever crashes.
 7. A trader sees only their own desk, and nothing that they're sent depends on what other desks do.
    Only a system posts, and only a controller signs off.
+8. A day is signed off only with the figures of the revision that the controller named.
 
 ## Other rules
 - Trades are matched by date, then by time, and then in the order that they arrived. One with no
@@ -55,7 +54,9 @@ SPEC.md leaves these open. Each says what the service does today.
 - Something backdated to a day that's still open changes that day, and isn't a correction.
 - A desk starts on a weekday, which can be moved until it's signed off. Earlier trades make up its
   opening positions, and their profit until then is a correction on its first day.
-- A sign-off gets 409 `report_changed` if something for that day arrives while it's worked out.
+- A sign-off without `?revision=` gets 400 with the field `revision`, or 403 if it isn't a
+  controller's. It gets 409 `report_changed` if something for that day has arrived since that
+  revision, even while the sign-off is worked out.
 - A signed-off day's stale prices are those that it was signed with.
 - Each trade's cash, each position's value and each open lot's cost are shares times a price,
   rounded once to the nearest cent, with ties going to the even one.

@@ -21,8 +21,8 @@ With curl and python3, in another shell:
 ```sh
 api() { curl -s "127.0.0.1:8080$3" -X "$2" -H "Authorization: Bearer $1" \
   -H 'Content-Type: application/json' -d "$4"; echo; }
-log_in() { curl -s 127.0.0.1:8080/login -d "name=$1&password=$2" |
-  python3 -c 'import json, sys; print(json.load(sys.stdin)["token"])'; }
+field() { python3 -c 'import json, sys; print(json.load(sys.stdin)[sys.argv[1]])' "$1"; }
+log_in() { curl -s 127.0.0.1:8080/login -d "name=$1&password=$2" | field token; }
 
 admin=$(log_in admin 'change this one')
 api $admin PUT /desks/equities '{"first_day": "2027-01-04"}'
@@ -34,7 +34,8 @@ feed=$(log_in feed 'feed secret') cora=$(log_in cora 'cora secret')
 api $feed POST /trades '{"trades": [{"id": "t1", "desk": "equities", "instrument": "ACME",
   "side": "buy", "quantity": 100, "price": 10, "date": "2027-01-04"}]}'
 api $feed POST /prices '{"prices": [{"instrument": "ACME", "date": "2027-01-04", "price": 11}]}'
-api $cora POST /desks/equities/days/2027-01-04/sign-off
+revision=$(api $cora GET /desks/equities/days/2027-01-04 | field revision)
+api $cora POST "/desks/equities/days/2027-01-04/sign-off?revision=$revision"
 
 # Monday's close was really 10.50. Tuesday shows 150.00 of market movement and -50.00 of corrections.
 api $feed POST /prices '{"prices": [{"instrument": "ACME", "date": "2027-01-04", "price": 10.5},
@@ -59,7 +60,7 @@ api $cora GET /days/2027-01-06/stale-prices
 | `POST /splits` | system | `splits`: `instrument`, `date`, `ratio` (new shares for each old one) |
 | `GET /desks/:desk/days/:day` | its traders, controller | It gives the day's report |
 | `GET /desks/:desk/trades` | its traders, controller | optionally `?instrument=`, `?limit=`, and a page's `next` as `?from=` |
-| `POST /desks/:desk/days/:day/sign-off` | controller | optionally the report's `?revision=`, to get 409 if it may have changed since |
+| `POST /desks/:desk/days/:day/sign-off` | controller | the report's `revision`, as `?revision=`. It gets 400 without that, and 409 if the report may have changed since |
 | `GET /days/:day/stale-prices` | controller | optionally `?desk=` |
 | `GET /healthz` | anyone | |
 
@@ -110,8 +111,8 @@ numbers as text is only tested.
 **Changes and access**
 
 - No route alters or removes a signed-off day, and looking that day up gives the saved report. A
-  sign-off is only for the desk's open day, at its current revision. That the revision goes up
-  whenever the report changes is only tested.
+  sign-off is only for the desk's open day, and only if the revision that it names is the current
+  one. That the revision goes up whenever the report changes is only tested.
 - No route alters a trade's terms, removes it or brings back a cancelled one. Posting it again
   changes nothing. The books refuse a new one only for its desk, its date, too fine a quantity or
   the limit on instruments. That the finer fraction which a split leaves can be sold is only tested.

@@ -269,7 +269,7 @@ fn World.days_signed(self) -> Int { @signed_reports.size }
 fn World.sign_off(edit self) {
   (date, day) = (@desk().open_day, weekdays[@days_signed() + 1])
   (draft, signature) = (@draft(date), Signature { signed_by: "cora", signed_at: now })
-  expect @ledger.sign_off("rates", date, draft, none, signature) == draft.report.profit
+  expect @ledger.sign_off("rates", date, draft, @desk().revision, signature) == draft.report.profit
   @signed_reports.push(draft.report)
   @signed_figures = @models.map(plain => plain.figures(day, day))
   expect @signed_reports.sum(signed => cents(signed.profit.total))
@@ -392,7 +392,8 @@ test "a draft isn't signed off over other balances than those it was worked out 
   })
 
   signature = Signature { signed_by: "cora", signed_at: now }
-  expect world.ledger.sign_off("rates", monday, draft, none, signature) fails error.Error {
+  seen = world.desk().revision
+  expect world.ledger.sign_off("rates", monday, draft, seen, signature) fails error.Error {
     status: 409,
     ..,
   }

@@ -11,13 +11,13 @@ pub fn Books.draft_to_sign(self, reader: DeskReader, day: Date) -> Draft? {
   if day == desk.open_day { @work_out(reader.desk, desk, day) } else { none }
 }
 
-// `seen` is the revision that the controller looked at, if they said.
+// `seen` is the revision that the controller looked at.
 pub fn Books.sign_off(
   edit self,
   name: Str,
   day: Date,
   draft: Draft?,
-  seen: Int?,
+  seen: Int,
   signature: Signature,
 ) -> Profit {
   claim if succeeds {
@@ -52,9 +52,7 @@ pub fn Books.sign_off(
   }
 
   current = draft else fail report_changed()
-  if current.revision != desk.revision or (seen is some(revision) and revision != desk.revision) {
-    fail report_changed()
-  }
+  if current.revision != desk.revision or seen != desk.revision { fail report_changed() }
 
   @signed_days.insert((name, day), SignedDay { report: current.report, signature })
   @save_positions(name, current.changes)

@@ -1,4 +1,5 @@
 // The routes for reading a day's report, finding its stale prices and signing it off.
+import error
 import format { Flat }
 import json { Json }
 import time { Date }
@@ -37,7 +38,7 @@ fn show(caller: SignedIn<Text>, request: Request, desk: Name, day: Day) -> Respo
   })
 }
 
-// An empty revision is refused, since skipping the check would sign what nobody has seen.
+// The handler requires the revision, so that someone who may not sign off gets 403 first.
 data Seen { revision: Int? }
 Seen is http.Query { null_is_none = false }
 
@@ -50,16 +51,17 @@ fn sign_off(
   day: Day,
   seen: Seen,
 ) -> Response {
-  draft = database.read(request, state => {
+  (revision, draft) = database.read(request, state => {
     state.roles.check_is_controller(caller.id)
-    state.books.draft_to_sign(state.roles.desk_reader(caller, desk), day)
+    named = error.check_field("revision", seen.revision, "must be in the query, as ?revision=")
+    (named, state.books.draft_to_sign(state.roles.desk_reader(caller, desk), day))
   })
 
   database.write(request, caller, (state, tx) => {
     state.roles.check_is_controller(tx.user_id)
     controller = tx.members.get(tx.user_id) else panic("a removed member's change doesn't run")
     signature = Signature { signed_by: controller.name, signed_at: tx.now }
-    profit = state.books.sign_off(desk, day, draft, seen.revision, signature)
+    profit = state.books.sign_off(desk, day, draft, revision, signature)
     http.json_of(201, SignOffReply { desk, day, sign_off: signature, profit })
   })
 }

@@ -234,7 +234,9 @@ test "only a system may post" {
 
 // ## Reports
 
-fn Bank.day(self, date: Str) -> Reply { @controller.get("/desks/rates/days/{date}") }
+fn Bank.day(self, date: Str, desk: Str = "rates") -> Reply {
+  @controller.get("/desks/{desk}/days/{date}")
+}
 
 // The rates desk's profit, as "market + trading + corrections = total".
 fn Bank.profit(self, date: Str) -> Text {
@@ -402,8 +404,17 @@ test "pages have each trade once and in order, even when they differ only in whe
 
 // ## Signing off
 
-fn Bank.sign_off(self, date: Str, query: Str = "") -> Reply {
-  @controller.post("/desks/rates/days/{date}/sign-off{query}", "")
+fn Bank.revision(self, date: Str, desk: Str = "rates") -> Int {
+  @day(date, desk).int_at("revision")
+}
+
+fn Bank.sign_off_at(self, date: Str, revision: Int, desk: Str = "rates") -> Reply {
+  @controller.post("/desks/{desk}/days/{date}/sign-off?revision={revision}", "")
+}
+
+// Reads the report, and signs off what it read.
+fn Bank.sign_off(self, date: Str, desk: Str = "rates") -> Reply {
+  @sign_off_at(date, @revision(date, desk), desk)
 }
 
 test "what's learned about a signed-off day is a correction on the next open day" {
@@ -444,20 +455,22 @@ test "a missed split corrects the loss that its price made" {
 test "days are signed off once, in order, by a controller, and not ahead of time" {
   with_server(() => {
     bank = bank_with_two_days()
+    first = bank.revision("2027-02-22")
     for client in [bank.admin, bank.system, bank.trader] {
-      expect Bank { ..bank, controller: client }.sign_off("2027-02-22").status() == 403
+      expect Bank { ..bank, controller: client }.sign_off_at("2027-02-22", first).status() == 403
     }
 
-    expect bank.sign_off("2027-02-23").text_at("error") == "not_open_day"
+    expect bank.sign_off_at("2027-02-23", first).text_at("error") == "not_open_day"
     for date in 22..=26 { expect bank.sign_off("2027-02-{date}").status() == 201 }
-    expect bank.sign_off("2027-02-26").text_at("error") == "already_signed_off"
+    latest = bank.revision("2027-03-01")
+    expect bank.sign_off_at("2027-02-26", latest).text_at("error") == "already_signed_off"
     expect bank.trader.get("/desks").text_at("desks.0.open_day") == "2027-03-01"
     expect bank.sign_off("2027-03-01").status() == 201
     expect bank.sign_off("2027-03-02").text_at("error") == "too_early"
   })
 }
 
-test "a controller who names a revision signs off only what they saw" {
+test "a controller signs off only what they saw" {
   (kind, late) = each(
     ("trades", trade("t3", "2027-02-22", "10", "9")),
     ("cancellations", cancellation("t1")),
@@ -467,18 +480,19 @@ test "a controller who names a revision signs off only what they saw" {
 
   with_server(() => {
     bank = bank_with_two_days()
-    seen = bank.day("2027-02-22").int_at("revision")
+    seen = bank.revision("2027-02-22")
     bank.post(kind, [late])
-    expect bank.sign_off("2027-02-22", "?revision={seen}").text_at("error") == "report_changed"
-    expect bank.sign_off("2027-02-22", "?revision=").status() == 400
+    expect bank.sign_off_at("2027-02-22", seen).text_at("error") == "report_changed"
+    expect bank.controller.post("/desks/rates/days/2027-02-22/sign-off?revision=", "").status()
+      == 400
 
     // Other days and other desks don't get in the way.
-    latest = bank.day("2027-02-22").int_at("revision")
+    latest = bank.revision("2027-02-22")
     bank.post("trades", [
       trade("t4", "2027-02-23", "1", "9"),
       trade("t5", "2027-02-22", "1", "9", desk: "metals"),
     ])
-    expect bank.sign_off("2027-02-22", "?revision={latest}").status() == 201
+    expect bank.sign_off_at("2027-02-22", latest).status() == 201
   })
 }
 
@@ -515,7 +529,7 @@ test "however a sign-off is sent, only the current ?revision= signs the day" {
   with_server(() => {
     bank = bank_with_two_days()
     path = "/desks/rates/days/2027-02-22/sign-off"
-    named = bank.day("2027-02-22").int_at("revision") + offset
+    named = bank.revision("2027-02-22") + offset
     reply = match slot {
       :query => bank.controller.post("{path}?revision={named}", "")
       :misspelled => bank.controller.post("{path}?rev={named}", "")
@@ -541,25 +555,32 @@ test "a desk's first day can be moved until it's signed off" {
   })
 }
 
+// Buying 10 more at 9 on Monday makes 20.00, either in Monday's profit or as Tuesday's correction.
+fn Bank.expect_late_trade(self, is_correction: Bool) {
+  (monday, corrections) = if is_correction { ("100.00", "20.00") } else { ("120.00", "0.00") }
+  expect @profit("2027-02-22") == "0.00 + {monday} + 0.00 = {monday}"
+  expect @day("2027-02-23").text_at("profit.corrections") == corrections
+}
+
 test "when two sign-offs race a late trade, the day is signed once and the trade counts once" {
   with_server(() => {
     bank = bank_with_two_days()
     late = trade("t3", "2027-02-22", "10", "9")
+    seen = bank.revision("2027-02-22")
     statuses = simulate(only: [], () => tasks.map_index(3, i => {
       if i == 0 {
         bank.send("trades", [late]).status()
       } else {
-        bank.sign_off("2027-02-22").status()
+        bank.sign_off_at("2027-02-22", seen).status()
       }
     }))
 
-    // Both sign-offs lose if the trade arrives while they work out the report.
+    // Both sign-offs lose if the trade arrives before either is saved.
     expect statuses[0] == 200 and statuses[1..].sorted() is [201, 409] | [409, 409]
-    expect (bank.sign_off("2027-02-22").status() == 201) != statuses.has(201)
-    expect (bank.profit("2027-02-22"), bank.day("2027-02-23").text_at("profit.corrections")) is (
-      "0.00 + 120.00 + 0.00 = 120.00",
-      "0.00",
-    ) | ("0.00 + 100.00 + 0.00 = 100.00", "20.00")
+    expect bank.sign_off_at("2027-02-22", seen).text_at("error")
+      == if statuses.has(201) { "already_signed_off" } else { "report_changed" }
+    if not statuses.has(201) { expect bank.sign_off("2027-02-22").status() == 201 }
+    bank.expect_late_trade(is_correction: statuses.has(201))
   })
 }
 
@@ -609,25 +630,32 @@ test "whatever fails, what was acknowledged is kept and a retry counts once" {
     bank = bank_with_two_days()
     late = trade("t3", "2027-02-22", "10", "9")
     retrying = Bank { ..bank, controller: bank.controller.with_header("idempotency-key", "monday") }
+    seen = bank.revision("2027-02-22")
     (signed, posted) =
-      simulate(() => (retrying.sign_off("2027-02-22"), bank.send("trades", [late])))
+      simulate(() => (retrying.sign_off_at("2027-02-22", seen), bank.send("trades", [late])))
 
     if signed.end is :status(201) {
       expect bank.day("2027-02-22").json_at("sign_off") == signed.json_at("sign_off")
       expect bank.profit("2027-02-22") == "0.00 + 100.00 + 0.00 = 100.00"
     }
 
-    expect retrying.sign_off("2027-02-22").status() == 201
+    // If the trade was saved and the sign-off wasn't, the controller has to look again.
+    is_outdated = bank.day("2027-02-22").text_at("profit.total") == "120.00"
+    retried = retrying.sign_off_at("2027-02-22", seen)
+    if is_outdated {
+      expect retried.text_at("error") == "report_changed"
+      expect bank.sign_off("2027-02-22").status() == 201
+    } else {
+      expect retried.status() == 201
+    }
+
     recorded_again = bank.send("trades", [late]).int_at("recorded")
     if posted.end is :status(200) { expect recorded_again == 0 }
 
     power_loss()
     start([])
     expect bank.day("2027-02-23").text_at("lines.0.shares") == "-40"
-    expect (bank.profit("2027-02-22"), bank.day("2027-02-23").text_at("profit.corrections")) is (
-      "0.00 + 120.00 + 0.00 = 120.00",
-      "0.00",
-    ) | ("0.00 + 100.00 + 0.00 = 100.00", "20.00")
+    bank.expect_late_trade(is_correction: not is_outdated)
   })
 }
 
@@ -644,7 +672,7 @@ fn Bank.work_on_other_desks(self) -> Reply {
       trade("{desk}-2", "2027-02-23", "-9", "12", desk),
       trade("{desk}-3", "2027-02-22", "5", "3", desk).replace("ACME", "ZINC"),
     ])
-    expect @controller.post("/desks/{desk}/days/2027-02-22/sign-off", "").status() == 201
+    expect @sign_off("2027-02-22", desk).status() == 201
     @post("cancellations", [cancellation("{desk}-1")])
   }
 
@@ -714,7 +742,7 @@ fn set_up_desk(name: Str) -> Customer {
     bank.post(kind, [item.replace("ACME", "{name}-shares")])
   }
 
-  expect bank.controller.post("/desks/{name}/days/2027-02-22/sign-off", "").status() == 201
+  expect bank.sign_off("2027-02-22", name).status() == 201
   expect bank.trader.get("/desks/{name}/days/2027-02-23").status() == 200
   Customer {
     people: [bank.trader],

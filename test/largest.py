@@ -47,6 +47,13 @@ def post(system, kind, items):
         call(system, "POST", f"/{kind}", {kind: items[at:at + BATCH]})
 
 
+def sign_off(controller, desk, day, before_signing=lambda: None):
+    path = f"/desks/{desk}/days/{day}"
+    revision = call(controller, "GET", path)["revision"]
+    before_signing()
+    return call(controller, "POST", f"{path}/sign-off?revision={revision}", status=201)
+
+
 def name(number):
     return f"{number:064}"
 
@@ -72,8 +79,7 @@ def widest_desk(system, controller):
     # These trades are for Tuesday, at Monday's close, so they make no profit.
     later = [trade(count + i, "wide", i, TUESDAY, price=11) for i in range(INSTRUMENTS)]
     poster = threading.Thread(target=post, args=(system, "trades", later))
-    poster.start()
-    signed = call(controller, "POST", f"/desks/wide/days/{MONDAY}/sign-off", status=201)
+    signed = sign_off(controller, "wide", MONDAY, before_signing=poster.start)
     poster.join()
     assert Decimal(signed["profit"]["trading"]) == 3 * count
 
@@ -99,7 +105,7 @@ def awkward_numbers(system, controller):
     post(system, "trades", trades)
     post(system, "prices", [dict(instrument=name(99_999), date=MONDAY, price="1/9973")])
     post(system, "splits", [dict(instrument=name(99_999), date=TUESDAY, ratio=huge)])
-    call(controller, "POST", f"/desks/odd/days/{MONDAY}/sign-off", status=201)
+    sign_off(controller, "odd", MONDAY)
     tuesday = call(controller, "GET", f"/desks/odd/days/{TUESDAY}")
     assert tuesday["profit"]["total"] == "0.00" and balances(tuesday)
 
@@ -109,7 +115,7 @@ def many_denominators(system, controller):
     trades = [trade(3_000_000 + i, "parts", 0, MONDAY, quantity=f"1/{1 + i % 10_000}")
               for i in range(20_000)]
     post(system, "trades", trades)
-    call(controller, "POST", f"/desks/parts/days/{MONDAY}/sign-off", status=201)
+    sign_off(controller, "parts", MONDAY)
 
 
 def busy_day_of_fractions(system, controller):
@@ -117,7 +123,7 @@ def busy_day_of_fractions(system, controller):
     trades = [trade(4_000_000 + i, "busy", 0, MONDAY, quantity=f"1/{1 + i % 10_000}")
               for i in range(400_000)]
     post(system, "trades", trades)
-    call(controller, "POST", f"/desks/busy/days/{MONDAY}/sign-off", status=201)
+    sign_off(controller, "busy", MONDAY)
 
 
 def fractions_keep_pace(admin, system, controller):
@@ -178,7 +184,7 @@ def growing_replies(system, controller):
 
     lines = days[0].result()["lines"]
     assert all(map(balances, lines))
-    call(controller, "POST", f"{thursday}/sign-off", status=201)
+    sign_off(controller, HUGE_DESKS[0], THURSDAY)
     assert call(controller, "GET", thursday)["lines"] == lines
 
 
