@@ -402,6 +402,40 @@ test "pages have each trade once and in order, even when they differ only in whe
   })
 }
 
+// ## Exponents
+
+// These take JSON, so a value is a number unless it has quotes of its own.
+fn json_purchase(quantity: Str, price: Str) -> Text {
+  trade("t1", "2027-02-22", "Q", "P").replace(`"Q"`, quantity).replace(`"P"`, price)
+}
+
+fn json_close(price: Str) -> Text { close("2027-02-22", "P").replace(`"P"`, price) }
+
+test "a trade is the same with or without exponents" {
+  with_server(() => {
+    bank = open_bank()
+    bank.post("trades", [json_purchase("1E3", "5e-05")])
+    listed = bank.trader.get("/desks/rates/trades")
+    expect listed.json_at("trades.0.quantity") == `"1000"`
+    expect listed.json_at("trades.0.price") == `"0.00005"`
+    expect bank.day("2027-02-22").text_at("to_date.cash") == "-0.05"
+    for again in [json_purchase("1000", "0.00005"), json_purchase(`"0.1e+4"`, `"50E-6"`)] {
+      expect bank.send("trades", [again]).body == `{"recorded":0,"already_known":1}`
+    }
+  })
+}
+
+test "a close with an exponent has the limits of its plain decimal" {
+  with_server(() => {
+    bank = open_bank()
+    for price in ["1e-9", "1e31"] { bank.post("prices", [json_close(price)]) }
+    for price in ["1e-10", "1e32", "1e999999999", "1e-999999999", `"1e"`, `"1e2/3"`] {
+      refusal = bank.send("prices", [json_close(price)])
+      expect refusal.status() == 400 and refusal.text_at("field") == "prices[0].price"
+    }
+  })
+}
+
 // ## Signing off
 
 fn Bank.revision(self, date: Str, desk: Str = "rates") -> Int {
