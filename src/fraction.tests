@@ -1,3 +1,5 @@
+import json
+
 fn reread(text: Str) -> Text { Fraction.read(text).map(number => "{number}") else "refused" }
 
 test reread {
@@ -31,4 +33,41 @@ test "sums and products are exact and in lowest terms" (a: i16, b: u8, c: i16, d
   expect x.times(y) == Fraction.ratio(Int(a) * c, below_a * below_c)
   expect x.plus(x.negated()) == Fraction.whole(0)
   if c > 0 { expect x.times(y).divided_by(y) == x }
+}
+
+// ## Exponents
+
+type Significant = Int where it >= 1 and it % 10 != 0
+type Shift = Int where -12 <= it <= 12
+
+// The shortest plain decimal for `digits` times 10 to the `power`, such as 500, 1.5 or .05.
+fn written_out(digits: Significant, power: Int) -> Text {
+  if power >= 0 { return "{digits}{"0".repeat(power)}" }
+  padded = digits.zero_pad(-power)
+  "{padded[..padded.size + power]}.{padded[padded.size + power..]}"
+}
+
+// The same number, with its point `shift` places from the end of its digits.
+fn with_exponent(digits: Significant, power: Int, shift: Shift, is_padded: Bool) -> Text {
+  (decimal, exponent) = (written_out(digits, shift), power - shift)
+  if not is_padded { return "{decimal}e{exponent}" }
+  (before, after) =
+    (if decimal.starts_with(".") { "0" } else { "" }, if shift < 0 { "0" } else { ".0" })
+  "{before}{decimal}{after}E{if exponent < 0 { "-" } else { "+" }}{exponent.abs().zero_pad(2)}"
+}
+
+test "a number means the same wherever its point is" (
+  digits: Significant,
+  shift: Shift,
+  is_padded: Bool,
+) {
+  for power in -40..=40 {
+    text = with_exponent(digits, power, shift, is_padded)
+    plain = if text.size <= 32 { Fraction.read(written_out(digits, power)) } else { none }
+    expect Fraction.read(text) == plain
+    expect json.try_decode<Fraction>(json.quote(text)) == plain
+
+    // JSON's own numbers need a digit before the point.
+    if not text.starts_with(".") { expect json.try_decode<Fraction>(text) == plain }
+  }
 }
