@@ -18,8 +18,6 @@ SPEC.md leaves these open. Each says what the service does today.
   with no idempotency key. A close can be replaced, but not withdrawn.
 - **What about a cancellation that arrives before its trade?** It gets 404, with its whole batch,
   and has to be sent again. The alternative is to hold it until the trade comes.
-- **May a number have an exponent?** No, so `5e-05` gets 400, though that's how some JSON libraries
-  write 0.00005.
 - **Are trades' ids secret?** No. If a feed numbers them across the bank, a trader can tell the
   bank's volume from their own.
 
@@ -35,6 +33,7 @@ SPEC.md leaves these open. Each says what the service does today.
 7. A trader sees only their own desk, and nothing that they're sent depends on what other desks do.
    Only a system posts, and only a controller signs off.
 8. A day is signed off only with the figures of the revision that the controller named.
+9. A number means the same however it's written.
 
 ## Other rules
 - Trades are matched by date, then by time, and then in the order that they arrived. One with no
@@ -62,6 +61,9 @@ SPEC.md leaves these open. Each says what the service does today.
   rounded once to the nearest cent, with ties going to the even one.
 - A quantity or a ratio is over 0, and a price is 0 or more. Each has up to 32 characters, and up to
   9 decimal places or a denominator of up to 10,000.
+- A decimal may have an exponent, but a fraction may not. It's accepted just when its own text has
+  up to 32 characters and its shortest plain decimal would be accepted. That has no 0 before its
+  point, as in `.5`, and for zero it's `0`, however large the exponent.
 - A quantity may be finer by the denominators of its instrument's splits up to its date, so that
   what they leave can be sold. The split has to be posted before that sale.
 - A desk's name, an instrument and a trade's id have up to 64 letters, digits and `-_.:`, and case

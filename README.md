@@ -69,8 +69,8 @@ changes nothing, unless a close or a split in it has since been replaced, when t
 back. To rule that out, give each batch an `Idempotency-Key` header. An error has an `error` code, a
 `message`, and if one is at fault a `field`, such as `trades[3].desk`.
 
-Quantities, prices and ratios are exact: `100`, `"12.5"` or `"1/3"`. Replies give them as strings,
-and money too, as in `"-650.00"`.
+Quantities, prices and ratios are exact: `100`, `"12.5"`, `5e-05` or `"1/3"`. Replies give them as
+strings with no exponent, and money too, as in `"-650.00"`.
 
 A report has the day's `profit` (`market`, `trading`, `corrections`, `total`) and the balance
 `to_date` (`realized`, `unrealized`, `cash`, `value`). Its `lines` have the same for each
@@ -131,6 +131,7 @@ divides it is checked on every call.
 
 - Each line's shares, mark, balance and three causes, and the stale prices, against a plain model,
   with random times, fractional quantities, backdating and sign-offs.
+- That a number with an exponent means the same as its plain decimal, and has the same limits.
 - That nothing a trader is sent depends on what other desks do, by comparing their replies on every
   route with and without that activity. A proof can't compare two walks of a table. How long a reply
   takes isn't compared.

@@ -188,6 +188,10 @@ pub fn Total.is_equal_to(self, other: Fraction) -> Bool {
 
 const max_places = 9
 const max_input_size = 32
+const exponent_marks = ascii_set("eE")
+
+// With a larger one, any input but 0 is too long when it's written out.
+type Exponent = Int where -2 * max_input_size <= it <= 2 * max_input_size
 
 // It's written as 100, 12.5 or, if nine decimal places can't hold it, 100/3.
 pub Fraction is Shown {
@@ -204,7 +208,10 @@ pub Fraction is FromText {
   misfit = "must be a number such as 100, 12.5 or \"1/3\", of up to 32 characters"
 
   fn read(text: Str) -> Fraction? {
-    if text.size <= max_input_size { parse(text) } else { none }
+    if text.size > max_input_size { return none }
+    mark = text.bytes.find_in(exponent_marks) else return parse(text)
+    plain = try shortest_decimal(text[..mark], text[mark + 1..])
+    if plain.size <= max_input_size { parse(plain) } else { none }
   }
 
   fn read_saved(text: Str) -> Fraction? { parse(text) }
@@ -218,6 +225,16 @@ pub fn with_point(units: Integer, places: Size) -> Text {
   "{sign}{digits[..point]}.{digits[point..]}"
 }
 
+// Writes out a decimal times a power of ten with no spare characters, as 1000 or .00005.
+fn shortest_decimal(decimal: Str, exponent: Str) -> Text? {
+  (units, places) = try parse_units(decimal)
+  power = try parse_integer(exponent)
+  if units.is_zero() { return "0" }
+  shift = (try Exponent.of(try power.to_int())) - places
+  scaled = units.mul(Integer.from_int(10).pow(max(shift, 0)))
+  copy with_point(scaled, max(-shift, 0)).trim_chars("0").trim_suffix(".")
+}
+
 fn parse(text: Str) -> Fraction? {
   if text.cut('/') is (above, some(below)) {
     denominator = try parse_integer(below)
@@ -225,11 +242,16 @@ fn parse(text: Str) -> Fraction? {
     return reduced(try parse_integer(above), denominator)
   }
 
+  (units, places) = try parse_units(text)
+  reduced(units, Integer.from_int(10).pow(places))
+}
+
+// Reads a decimal as a count of tenths, hundredths or the like, and its number of places.
+fn parse_units(text: Str) -> (Integer, Size)? {
   (whole, after_point) = text.cut('.')
   decimals = after_point else ""
   if not decimals.bytes.all(c => c.is_digit()) { return none }
-  denominator = Integer.from_int(10).pow(decimals.size)
-  reduced(try parse_integer("{whole}{decimals}"), denominator)
+  (try parse_integer("{whole}{decimals}"), decimals.size)
 }
 
 fn parse_integer(text: Str) -> Integer? { Integer.parse_decimal(text, text.size) }

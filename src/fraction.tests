@@ -15,7 +15,6 @@ test reread {
   ".-5"                               => "refused"
   "1/0"                               => "refused"
   "1/-3"                              => "refused"
-  "1e3"                               => "refused"
   "123456789012345678901234567890123" => "refused"
 }
 
@@ -36,6 +35,32 @@ test "sums and products are exact and in lowest terms" (a: i16, b: u8, c: i16, d
 }
 
 // ## Exponents
+
+test reread {
+  "1e3"                               => "1000"
+  "-2.50E+1"                          => "-25"
+  "1.e1"                              => "10"
+  "1e00000000000000000000000000001"   => "10"
+  "1e0000000000000000000000000000001" => "refused"
+  "0.000000000000000000000000001e58"  => "10000000000000000000000000000000"
+  "0.000000000000000000000000001e59"  => "refused"
+  "1000000000000000000000000000e-58"  => "1/10000000000000000000000000000000"
+  "1000000000000000000000000000e-59"  => "refused"
+  "0e999999999"                       => "0"
+  "0.0e-99999999999999999999"         => "0"
+  "1e99999999999999999999"            => "refused"
+  "1.5e-9223372036854775808"          => "refused"
+  "e3"                                => "refused"
+  ".e3"                               => "refused"
+  "0e"                                => "refused"
+  "1e+"                               => "refused"
+  "1e+-3"                             => "refused"
+  "1e 3"                              => "refused"
+  "1e1.0"                             => "refused"
+  "1e1e1"                             => "refused"
+  "1/2e3"                             => "refused"
+  "1e2/3"                             => "refused"
+}
 
 type Significant = Int where it >= 1 and it % 10 != 0
 type Shift = Int where -12 <= it <= 12

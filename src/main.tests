@@ -436,6 +436,13 @@ test "a close with an exponent has the limits of its plain decimal" {
   })
 }
 
+test "a split is the same with or without an exponent" {
+  with_server(() => {
+    splits = ["15e-1", "3/2", "0.015E2"].map(ratio => split("2027-02-22", ratio))
+    expect open_bank().send("splits", splits).body == `{"recorded":1,"already_known":2}`
+  })
+}
+
 // ## Signing off
 
 fn Bank.revision(self, date: Str, desk: Str = "rates") -> Int {

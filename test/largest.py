@@ -110,6 +110,18 @@ def awkward_numbers(system, controller):
     assert tuesday["profit"]["total"] == "0.00" and balances(tuesday)
 
 
+def exponents(system):
+    """Python writes these floats with exponents. A huge one is refused without being worked out."""
+    closes = [dict(instrument=name(200_000 + i), date=MONDAY, price=[5e-05, 1e31][i % 2])
+              for i in range(BATCH)]
+    assert call(system, "POST", "/prices", {"prices": closes})["recorded"] == BATCH
+    for price in ["1e999999999", "1e-999999999", "1e" + "9" * 30]:
+        huge = {"prices": [dict(close, price=price) for close in closes]}
+        started = time.monotonic()
+        assert call(system, "POST", "/prices", huge, 400)["field"] == "prices[0].price"
+        assert time.monotonic() - started < 1
+
+
 def many_denominators(system, controller):
     """Saving these lots adds up their shares, which has to fit the CPU limit on a change."""
     trades = [trade(3_000_000 + i, "parts", 0, MONDAY, quantity=f"1/{1 + i % 10_000}")
@@ -207,6 +219,7 @@ def main():
         system, controller = log_in("system"), log_in("controller")
         widest_desk(system, controller)
         awkward_numbers(system, controller)
+        exponents(system)
         many_denominators(system, controller)
         fractions_keep_pace(admin, system, controller)
         busy_day_of_fractions(system, controller)
