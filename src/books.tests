@@ -189,6 +189,9 @@ fn date_of(day: Int) -> Date { monday.plus_days(day - 3) else panic("it's near M
 const weekdays = [0, 3, 4, 5, 6, 7, 10, 11, 12]
 const instruments: List<Text> = ["ACME", "ACME.B"]
 
+// They hold what the rates desk does, and come before and after it among an instrument's holders.
+const other_desks: List<Text> = ["metals", "rates2"]
+
 // The first and last times of a day are here, since a trade with no time has to come after both.
 const times: List<Nanosecond?> = [
   none,
@@ -238,7 +241,10 @@ fn World.post_something(edit self, edit rng: random.Rng) {
 
       id = trade_id(which, plain.trades.size)
       _ = @ledger.post_trade(id, terms, now)
-      _ = @ledger.post_trade("other-{id}", Terms { ..terms, desk: "rates2" }, now)
+      for desk in other_desks {
+        _ = @ledger.post_trade("{desk}-{id}", Terms { ..terms, desk }, now)
+      }
+
       plain.trades.push(ModelTrade { day, time, sixths: if is_sale { -size } else { size }, mills })
     }
     5 => if not plain.trades.is_empty() {
@@ -350,7 +356,7 @@ fn World.compare(self, at: Int) {
 test "whatever is posted and signed off, every open day agrees with the model" (seed: u32) {
   set_time_limit(120s)
   var rng = random.new(seed), world = World {}
-  for desk in ["rates", "rates2"] { _ = world.ledger.set_up_desk(desk, monday) }
+  for desk in other_desks + ["rates"] { _ = world.ledger.set_up_desk(desk, monday) }
   while world.days_signed() < weekdays.size - 1 {
     desk = world.desk()
     seen = world.draft(desk.open_day).report

@@ -176,9 +176,23 @@ pub fn Books.post_split(edit self, instrument: Str, date: Day, ratio: Ratio) -> 
   claim if (old @splits).row((instrument, date)) == ratio { identical(self, old self) }
   claim if (old self).carries_totals_forward() { @carries_totals_forward() }
 
+  // It reaches every desk that has traded the instrument.
+  claim if result {
+    every name: Text {
+      if (old @positions).row((name, instrument)) is not none {
+        @has_noted(old self, name, date) and @replays(name, instrument, date)
+      }
+    }
+  }
+
   if (@splits.get((instrument, date)) else Fraction.whole(1)) == ratio { return false }
   @splits.put((instrument, date), ratio)
-  for (desk, _) in @positions_in(instrument) {
+  holders = @positions_in(instrument)
+  for done, (desk, _) in holders {
+    invariant @keeps_open_days(old self)
+    invariant every at in 0..done { @has_noted(old self, holders[at].0, date) }
+    invariant every at in 0..done { @replays(holders[at].0, instrument, date) }
+
     // This keeps the proof of every route from depending on a long search.
     invariant if (old self).carries_totals_forward() { @carries_totals_forward() }
 
@@ -226,6 +240,12 @@ fn Books.open_position(edit self, desk: Str, instrument: Str) {
 }
 
 fn Books.positions_in(self, instrument: Str) -> List<(Text, Text)> {
+  claim every name: Text {
+    result.has((name, instrument)) == (@positions.row((name, instrument)) is not none)
+  }
+
+  claim every key in result { key.1 == instrument }
+
   @positions.all_with_key(it => it.instrument, instrument).keys()
 }
 

@@ -25,6 +25,30 @@ pub fn Books.keeps_trades(self, before: Books) -> Bool {
   })
 }
 
+// Whether the desk's revision has gone up, unless `date` is too late to affect its open day.
+spec fn Books.has_noted(self, before: Books, name: Str, date: Date) -> Bool {
+  before.desks.row(name) is some(was)
+    and @desks.row(name) is some(desk)
+    and (date > was.open_day or desk.revision > was.revision)
+}
+
+// Whether each desk has the same open day, and no lower a revision.
+spec fn Books.keeps_open_days(self, before: Books) -> Bool {
+  every name: Text {
+    match (before.desks.row(name), @desks.row(name)) {
+      (some(was), some(desk)) => desk.open_day == was.open_day and desk.revision >= was.revision
+      (none, none) => true
+      else => false
+    }
+  }
+}
+
+// Whether the position's reports go back over `date`, and don't start from a holding after it.
+spec fn Books.replays(self, name: Str, instrument: Str, date: Date) -> Bool {
+  @desks.row(name) is some(desk)
+    and (date > desk.last_closed_day() or @positions.row((name, instrument))?.carried is none)
+}
+
 // The profit that a desk's signed-off days have reported, in cents.
 spec fn Books.signed_totals(self, desk: Str) -> Int {
   @signed_days.entries()

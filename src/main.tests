@@ -238,9 +238,9 @@ fn Bank.day(self, date: Str, desk: Str = "rates") -> Reply {
   @controller.get("/desks/{desk}/days/{date}")
 }
 
-// The rates desk's profit, as "market + trading + corrections = total".
-fn Bank.profit(self, date: Str) -> Text {
-  reply = @day(date)
+// A desk's profit, as "market + trading + corrections = total".
+fn Bank.profit(self, date: Str, desk: Str = "rates") -> Text {
+  reply = @day(date, desk)
   parts = ["market", "trading", "corrections"].map(part => reply.text_at("profit.{part}"))
   "{parts.join(" + ")} = {reply.text_at("profit.total")}"
 }
@@ -481,15 +481,31 @@ test "what's learned about a signed-off day is a correction on the next open day
   })
 }
 
-test "a missed split corrects the loss that its price made" {
+const both_desks: List<Text> = ["metals", "rates"]
+
+// Each desk buys 100 at 10 on Monday.
+fn bank_where_both_buy() -> Bank {
+  bank = open_bank()
+  bank.post("trades", both_desks.map(desk => trade("{desk}-1", "2027-02-22", "100", "10", desk)))
+  bank
+}
+
+test "a missed split corrects the loss that its price made, on every desk" {
   with_server(() => {
-    bank = open_bank()
-    bank.post("trades", [trade("t1", "2027-02-22", "100", "10")])
+    bank = bank_where_both_buy()
     bank.post("prices", [close("2027-02-22", "10"), close("2027-02-23", "5")])
-    expect bank.sign_off("2027-02-22").status() == 201
-    expect bank.sign_off("2027-02-23").text_at("profit.market") == "-500.00"
+    for desk in both_desks {
+      expect bank.sign_off("2027-02-22", desk).status() == 201
+      tuesday = bank.sign_off("2027-02-23", desk)
+      expect tuesday.text_at("profit.market") == "-500.00"
+      expect tuesday.text_at("profit.total") == "-500.00"
+    }
+
     bank.post("splits", [split("2027-02-23", "2")])
-    expect bank.profit("2027-02-24") == "0.00 + 0.00 + 500.00 = 500.00"
+    for desk in both_desks {
+      expect bank.day("2027-02-24", desk).text_at("lines.0.shares") == "200"
+      expect bank.profit("2027-02-24", desk) == "0.00 + 0.00 + 500.00 = 500.00"
+    }
   })
 }
 
