@@ -162,10 +162,24 @@ pub fn Books.post_close(edit self, instrument: Str, date: Day, price: Price, now
   claim if succeeds { @closes.row((instrument, date)) == price }
   claim if (old @closes).row((instrument, date)) == price { identical(self, old self) }
 
+  // A new one reaches every desk that has traded the instrument.
+  claim if succeeds and (old @closes).row((instrument, date)) != price {
+    every name: Text {
+      if (old @positions).row((name, instrument)) is not none { @has_noted(old self, name, date) }
+    }
+  }
+
   check_has_begun(date, now)
   if @closes.get((instrument, date)) == price { return false }
   @closes.put((instrument, date), price)
-  for (desk, _) in @positions_in(instrument) { @note_change(desk, date) }
+  holders = @positions_in(instrument)
+  for done, (desk, _) in holders {
+    invariant @keeps_open_days(old self)
+    invariant every at in 0..done { @has_noted(old self, holders[at].0, date) }
+
+    @note_change(desk, date)
+  }
+
   true
 }
 
@@ -176,8 +190,8 @@ pub fn Books.post_split(edit self, instrument: Str, date: Day, ratio: Ratio) -> 
   claim if (old @splits).row((instrument, date)) == ratio { identical(self, old self) }
   claim if (old self).carries_totals_forward() { @carries_totals_forward() }
 
-  // It reaches every desk that has traded the instrument.
-  claim if result {
+  // A new one reaches every desk that has traded the instrument.
+  claim if ((old @splits).row((instrument, date)) else Fraction.whole(1)) != ratio {
     every name: Text {
       if (old @positions).row((name, instrument)) is not none {
         @has_noted(old self, name, date) and @replays(name, instrument, date)

@@ -553,6 +553,19 @@ test "a controller signs off only what they saw" {
   })
 }
 
+test "a changed close stops a sign-off at the old revision, on every desk" {
+  with_server(() => {
+    bank = bank_where_both_buy()
+    bank.post("prices", [close("2027-02-22", "11")])
+    seen = both_desks.map(desk => (desk, bank.revision("2027-02-22", desk)))
+    bank.post("prices", [close("2027-02-22", "12")])
+    for (desk, revision) in seen {
+      refusal = bank.sign_off_at("2027-02-22", revision, desk)
+      expect refusal.status() == 409 and refusal.text_at("error") == "report_changed"
+    }
+  })
+}
+
 test "a sign-off without ?revision= is refused, and signs nothing" {
   with_server(() => {
     bank = open_bank()
