@@ -73,6 +73,19 @@ test "a trade is never altered, removed or brought back" {
   })
 }
 
+test "a change to a desk raises its revision" {
+  tuesday = date_of(4)
+  step = each(-1, 0, 1)
+  expect is_allowed("cora", it => {
+    _ = it.desks.update("rates", desk => {
+      desk.open_day = tuesday
+      desk.revision += step
+    })
+  }) == (step > 0)
+
+  expect not is_allowed("cora", it => it.desks.remove("rates"))
+}
+
 // ## A trade's time
 
 type Nanosecond = Int where 0 <= it < 86_400_000_000_000

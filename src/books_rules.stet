@@ -25,6 +25,15 @@ pub fn Books.keeps_trades(self, before: Books) -> Bool {
   })
 }
 
+// This keeps a revision that was read for one day from signing off another.
+pub fn Books.raises_revisions(self, before: Books) -> Bool {
+  @desks.all_changes(before.desks, (_, old_desk, new_desk) => match (old_desk, new_desk) {
+    (none, _) => true
+    (some(_), none) => false
+    (some(was), some(desk)) => desk.revision > was.revision
+  })
+}
+
 // Whether the desk's revision has gone up, unless `date` is too late to affect its open day.
 spec fn Books.has_noted(self, before: Books, name: Str, date: Date) -> Bool {
   before.desks.row(name) is some(was)

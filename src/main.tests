@@ -625,6 +625,18 @@ test "a desk's first day can be moved until it's signed off" {
   })
 }
 
+test "moving a desk's first day stops a sign-off at the old revision" {
+  with_server(() => {
+    bank = open_bank()
+    bank.post("trades", [trade("t1", "2027-02-22", "100", "10")])
+    bank.post("prices", [close("2027-02-22", "11"), close("2027-02-23", "12")])
+    seen = bank.revision("2027-02-22")
+    expect bank.admin.put("/desks/rates", `{"first_day":"2027-02-23"}`).status() == 200
+    refusal = bank.sign_off_at("2027-02-23", seen)
+    expect refusal.status() == 409 and refusal.text_at("error") == "report_changed"
+  })
+}
+
 // Buying 10 more at 9 on Monday makes 20.00, either in Monday's profit or as Tuesday's correction.
 fn Bank.expect_late_trade(self, is_correction: Bool) {
   (monday, corrections) = if is_correction { ("100.00", "20.00") } else { ("120.00", "0.00") }

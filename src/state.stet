@@ -31,6 +31,10 @@ pub State is saved_state.Stored {
       tx.keeps_rule("a trade is never altered or removed", ledger.keeps_trades(before.books))
     proved require are_kept
 
+    are_raised =
+      tx.keeps_rule("a change to a desk raises its revision", ledger.raises_revisions(before.books))
+    proved require are_raised
+
     is_admin = tx.role >= admin_role
     by_admin =
       tx.keeps_rule("only an admin gives out roles", is_admin or roles.is_same_as(before.roles))
