@@ -105,14 +105,20 @@ numbers as text is only tested.
 - No profit is lost or counted twice: the totals of a desk's signed-off days and of its first open
   day add up to that day's profit to date, and no later day has corrections. This is proved of new
   books and of every change to them, so it's assumed of data that an earlier version saved.
-- Finding which trades, splits and closes belong to a position and a day is only tested. So is
-  whether a holding that a sign-off carried forward is still up to date.
+- Finding which trades, splits and closes belong to a position and a day is only tested.
+- A new trade, cancellation or split that's dated on or before a desk's last signed-off day drops
+  the holding that was carried forward, and a split does so on every desk that has traded its
+  instrument. That the reports then agree with a full replay is only tested.
 
 **Changes and access**
 
 - No route alters or removes a signed-off day, and looking that day up gives the saved report. A
   sign-off is only for the desk's open day, and only if the revision that it names is the current
-  one. That the revision goes up whenever the report changes is only tested.
+  one.
+- A desk's revision never goes down, and goes up whenever its open day moves. It also goes up with
+  each new trade or cancellation of its own, and each new close or split in an instrument that it
+  has traded, if that's dated on or before its open day. That nothing else changes that day's
+  report is only tested.
 - No route alters a trade's terms, removes it or brings back a cancelled one. Posting it again
   changes nothing. The books refuse a new one only for its desk, its date, too fine a quantity or
   the limit on instruments. That the finer fraction which a split leaves can be sold is only tested.

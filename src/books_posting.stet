@@ -126,6 +126,10 @@ pub fn Books.post_trade(edit self, id: Str, terms: Terms, now: Moment) -> Bool {
 
   // A report goes through the desk's positions, so a trade without one would be missed.
   claim if succeeds and result { @positions.row((terms.desk, terms.instrument)) is not none }
+  claim if succeeds and result {
+    @has_noted(old self, terms.desk, terms.date)
+      and @replays(terms.desk, terms.instrument, terms.date)
+  }
 
   if @trades.get(id) is some(earlier) {
     if earlier.was_posted_with(terms) { return false }
@@ -147,6 +151,11 @@ pub fn Books.post_trade(edit self, id: Str, terms: Terms, now: Moment) -> Bool {
 pub fn Books.cancel_trade(edit self, id: Str, now: Moment) -> Bool {
   claim succeeds == ((old @trades).row(id) is not none)
   claim if succeeds { @trades.row(id)?.cancelled_at is not none }
+  claim if (old @trades).row(id) is some(Trade { terms, cancelled_at: none, .. }) {
+    @has_noted(old self, terms.desk, terms.date)
+      and @replays(terms.desk, terms.instrument, terms.date)
+  }
+
   claim if (old self).carries_totals_forward() { @carries_totals_forward() }
 
   trade = @trades.get(id) else fail error.with_field(error.not_found("must name a trade"), "id")
