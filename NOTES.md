@@ -1,25 +1,7 @@
 # Notes
 
 ## Open questions for the owner
-SPEC.md leaves these open. Each says what the service does today.
-
-- **Which days are there?** Monday to Friday. What's dated on a weekend is reported on Monday, so
-  the next open day after a Friday is Monday. A holiday is a quiet day, signed off like any other.
-- **Is a day signed off for one desk or for the bank?** For one desk, and in order.
-- **When is a price stale?** When it isn't that day's own close. It doesn't stop a sign-off.
-- **What's a position worth if its instrument has never had a close?** What it cost, and it's
-  listed as stale.
-- **What about the fraction of a share that a split leaves?** It's kept exactly. Cash in lieu is
-  posted as a sale of that fraction.
-- **Currencies, fees and dividends?** There's one currency, and there are no fees or dividends.
-- **Should the admin be kept from the books?** Only the admin's own account is. They choose each new
-  user's first password, so they can add a controller and log in as one.
-- **Which of two closes or splits for one date wins?** The last to arrive, even if it's a late retry
-  with no idempotency key. A close can be replaced, but not withdrawn.
-- **What about a cancellation that arrives before its trade?** It gets 404, with its whole batch,
-  and has to be sent again. The alternative is to hold it until the trade comes.
-- **Are trades' ids secret?** No. If a feed numbers them across the bank, a trader can tell the
-  bank's volume from their own.
+None.
 
 ## What must always hold
 1. My realized plus unrealized profit is my net cash plus the value of my open positions, to the
@@ -34,20 +16,33 @@ SPEC.md leaves these open. Each says what the service does today.
    Only a system posts, and only a controller signs off.
 8. A day is signed off only with the figures of the revision that the controller named.
 9. A number means the same however it's written.
+10. A close or a split reaches every desk that holds its instrument.
 
 ## Other rules
+- The days are Monday to Friday. What's dated on a weekend is reported on Monday, so the next open
+  day after a Friday is Monday. A holiday is a quiet day, signed off like any other.
+- Days are signed off by desk, and in order.
+- A price is stale unless it's that day's own close. A stale price doesn't stop a sign-off.
+- A position whose instrument has never had a close is worth what it cost, and is listed as stale.
+- A fraction of a share is kept exactly. Cash in lieu is posted as a sale of that fraction.
+- There's one currency, and there are no fees or dividends.
 - Trades are matched by date, then by time, and then in the order that they arrived. One with no
   time comes after those that have one.
 - A time has no zone, and its seconds have up to 9 decimal places. A trade that an earlier version
   saved has only 3, and is compared to that precision if it's posted again.
 - A trade's id is unique across the bank. Other terms under a used id get 409, so to amend a trade,
   cancel it and post a new one. A cancelled trade stays cancelled if it's posted again.
+- Trades' ids are the feed's own choice, so what they show of the bank's volume is no leak by the
+  service.
 - A page of trades has the id of its last trade as `next`. A `from` that isn't in that list gets the
   first page.
 - A cancelled trade is treated as if it had never happened.
+- A cancellation that comes before its trade gets 404, with its whole batch.
 - A split takes effect at the start of its date, so that date's trades and close are in new shares.
   An older close is divided by the ratio.
-- A close or a split replaces any other for its instrument and date. A ratio of 1 withdraws a split.
+- The last close or split to arrive for an instrument and date wins, even if it's a late retry with
+  no idempotency key. A close can be replaced but not withdrawn. A ratio of 1 withdraws a split.
+- A batch of splits that's too much for one change gets 422, and none of it is saved.
 - A trade or a close is refused until its date has begun in some time zone. A split may be posted
   ahead. A day can be signed off once it has begun in UTC.
 - Something backdated to a day that's still open changes that day, and isn't a correction.
@@ -69,4 +64,5 @@ SPEC.md leaves these open. Each says what the service does today.
 - A desk's name, an instrument and a trade's id have up to 64 letters, digits and `-_.:`, and case
   matters. A desk can trade 20,000 instruments in all, counting those that are closed or cancelled.
 - A user has one role, and changing it signs them out. The admin can't read books, post or sign off.
+- The admin is trusted with users' first passwords.
 - A report or a list of stale prices that takes over 60 s to work out is stopped, with an error.

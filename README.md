@@ -64,6 +64,9 @@ api $cora GET /days/2027-01-06/stale-prices
 | `GET /days/:day/stale-prices` | controller | optionally `?desk=` |
 | `GET /healthz` | anyone | |
 
+The admin is trusted with users' first passwords. An admin can therefore give themselves a
+controller's account, though their own can't read the books or sign off.
+
 A posting is a batch of up to 1,000 items, and is saved whole or not at all. Sending it again
 changes nothing, unless a close or a split in it has since been replaced, when the older one comes
 back. To rule that out, give each batch an `Idempotency-Key` header. An error has an `error` code, a
@@ -114,7 +117,7 @@ numbers as text is only tested.
 
 - No route alters or removes a signed-off day, and looking that day up gives the saved report. A
   sign-off is only for the desk's open day, and only if the revision that it names is the current
-  one.
+  one. Reading that revision from the request is only tested.
 - A desk's revision never goes down, and goes up whenever its open day moves. It also goes up with
   each new trade or cancellation of its own, and each new close or split in an instrument that it
   has traded, if that's dated on or before its open day. That nothing else changes that day's
