@@ -77,6 +77,8 @@ pub fn Holding.trade(edit self, shares: Fraction, price: Fraction) {
   proof after_closing(rest, side, newest)
   if not left.is_zero() { @lots.push_back(opened) }
   prove if left.is_zero() { newest.exact_cost() == 0 }
+
+  // The lots are now those that weren't closed, and then any that the trade opened.
   prove @lots.items() == if left.is_zero() { rest } else { rest + [newest] }
   @shares = @shares.plus(shares)
   @cash = @cash.minus(paid)
