@@ -17,6 +17,11 @@ None.
 8. A day is signed off only with the figures of the revision that the controller named.
 9. A number means the same however it's written.
 10. A close or a split reaches every desk that holds its instrument.
+11. On every day, each instrument's causes add up to its correction in the report, to the cent, and
+    their totals add up to the desk's.
+12. A late posting is a cause on at most one day for each desk, and a signed-off day's causes never
+    change.
+13. No number of causes stops a day from being signed off.
 
 ## Other rules
 - The days are Monday to Friday. What's dated on a weekend is reported on Monday, so the next open
@@ -46,6 +51,16 @@ None.
 - A trade or a close is refused until its date has begun in some time zone. A split may be posted
   ahead. A day can be signed off once it has begun in UTC.
 - Something backdated to a day that's still open changes that day, and isn't a correction.
+- A posting is late for a desk if it's dated on or before that desk's last signed-off day when it
+  arrives, so one that's dated on the weekend after that day isn't. It's a cause on the desk's open
+  day, at the amount by which it moved that day's corrections. A batch's items arrive in their order.
+- A late trade or cancellation is listed even at 0.00. Any other cause is left out at 0.00. Causes
+  that cancel out are listed, even if the report has no line for their instrument.
+- On a desk's first day, an instrument's whole correction is one `opening` cause. On any other, what
+  arose before late postings were recorded is one `unrecorded` cause, ahead of the instrument's rest.
+- A cancellation's `posted_at` and `posted_by` are its own, and its other fields are its trade's.
+- A page of causes has a `next` that's good only for that desk and day. A `from` that isn't in that
+  list gets the first page.
 - A desk starts on a weekday, which can be moved until it's signed off. Earlier trades make up its
   opening positions, and their profit until then is a correction on its first day.
 - A sign-off without `?revision=` gets 400 with the field `revision`, or 403 if it isn't a
@@ -65,4 +80,5 @@ None.
   matters. A desk can trade 20,000 instruments in all, counting those that are closed or cancelled.
 - A user has one role, and changing it signs them out. The admin can't read books, post or sign off.
 - The admin is trusted with users' first passwords.
-- A report or a list of stale prices that takes over 60 s to work out is stopped, with an error.
+- A report, or a list of causes or stale prices, that takes over 60 s to work out is stopped, with an
+  error.
