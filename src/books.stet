@@ -1,5 +1,5 @@
 // The bank's books. The tables are private, so everything that reads or changes them is here.
-part books_posting, books_reporting, books_rules, books_signing, proofs/books
+part books_explaining, books_posting, books_reporting, books_rules, books_signing, proofs/books
 
 import error
 import time { Date, TimeOfDay }
@@ -7,10 +7,11 @@ import server/store
 import ./access { DeskReader }
 import ./balance { Balance }
 import ./calendar { Day }
+import ./causes { Cause, Kind }
 import ./fraction { Fraction }
 import ./holding { Holding }
 import ./movement { Movement }
-import ./report { Mark, Profit, Report }
+import ./report { Line, Mark, Profit, Report }
 import ./trade_time { TradeTime }
 
 // The name of a desk or an instrument, or a trade's id. It can be used in a URL as it is.

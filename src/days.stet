@@ -1,4 +1,5 @@
-// The routes for reading a day's report, finding its stale prices and signing it off.
+// The routes for reading a day's report, explaining its corrections, finding its stale prices and
+// signing it off.
 import error
 import format { Flat }
 import json { Json }
@@ -7,6 +8,8 @@ import server/http { Request, Response, SignedIn }
 import server/verbs { Verbs }
 import ./books { Name, Signature }
 import ./calendar { Day }
+import ./causes { Cause, Totals }
+import ./desks { Wanted }
 import ./report { Profit, Report, StalePosition }
 import ./state { database }
 
@@ -16,6 +19,7 @@ pub fn add_routes(edit router: http.Router<Text>) {
   // A read shares the core, so the long replies are turned into JSON inside it.
   router.with(http.Options { time_limit: 60s, memory: 2 << 30 }, group => {
     group.read("GET /desks/:desk/days/:day", show)
+    group.read("GET /desks/:desk/days/:day/corrections", list_causes)
     group.write("POST /desks/:desk/days/:day/sign-off", sign_off)
     group.read("GET /days/:day/stale-prices", list_stale)
   })
@@ -34,6 +38,38 @@ fn show(caller: SignedIn<Text>, request: Request, desk: Name, day: Day) -> Respo
       sign_off: found.signature,
       revision: found.revision,
       report: Flat(found.report),
+    })
+  })
+}
+
+data CausesReply {
+  desk: Text,
+  day: Date,
+  revision: Int?,
+  totals: Totals,
+  causes: List<Cause>,
+  next: Text?,
+}
+
+CausesReply is Json { writes_null = true }
+
+fn list_causes(
+  caller: SignedIn<Text>,
+  request: Request,
+  desk: Name,
+  day: Day,
+  wanted: Wanted,
+) -> Response {
+  database.read(request, state => {
+    found = state.books.causes(state.roles.desk_reader(caller, desk), day, wanted.instrument)
+    page = causes.page_of(found.causes, "{desk}~{day}", wanted.from, wanted.limit)
+    http.json_of(200, CausesReply {
+      desk,
+      day,
+      revision: found.revision,
+      totals: causes.totals_of(found.causes),
+      causes: page.items,
+      next: page.next,
     })
   })
 }

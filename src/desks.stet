@@ -36,7 +36,7 @@ fn set_up(admin: Staff<Text>, request: Request, desk: Name, body: DeskSetUp) -> 
   })
 }
 
-data Wanted is http.Query { instrument: Name?, from: Text = "", limit: PageSize = 100 }
+pub data Wanted is http.Query { instrument: Name?, from: Text = "", limit: PageSize = 100 }
 
 data TradeReply { id: Text, terms: Flat<Terms>, posted_at: Moment, cancelled_at: Moment? }
 TradeReply is Json { writes_null = true }

@@ -666,6 +666,86 @@ test "when two sign-offs race a late trade, the day is signed once and the trade
   })
 }
 
+// ## The causes of corrections
+
+const mon = "2027-02-22"
+const tue = "2027-02-23"
+
+fn Bank.corrections(self, date: Str, query: Str = "", desk: Str = "rates") -> Reply {
+  @controller.get("/desks/{desk}/days/{date}/corrections{query}")
+}
+
+// Each cause on a page, as its fields' values, apart from when it was posted.
+fn causes_in(page: Reply) -> List<Text> {
+  json.parse(page.body).at("causes").items().map(cause => {
+    fields = cause.entries().filter(field => field.name != "posted_at")
+    fields.map(field => field.value.as_text() else "null").join(" ")
+  })
+}
+
+test "a day's causes have the readers and the refusals of its report" {
+  with_server(() => {
+    bank = bank_with_two_days()
+    expect bank.sign_off(mon).status() == 201
+    for client in [bank.trader, bank.controller, bank.system, bank.admin, anonymous()] {
+      for desk in ["rates", "metals", "nowhere"] {
+        for date in ["2027-02-19", mon, tue, "2027-02-24", "2027-02-27", "2027-02-30"] {
+          report = client.get("/desks/{desk}/days/{date}")
+          listed = client.get("/desks/{desk}/days/{date}/corrections")
+          expect listed.status() == report.status()
+          if report.status() == 200 {
+            expect listed.json_at("revision") == report.json_at("revision")
+          } else {
+            expect listed.text_at("message") == report.text_at("message")
+          }
+        }
+      }
+    }
+  })
+}
+
+test "on a desk's first day, each instrument's correction is one cause" {
+  with_server(() => {
+    bank = open_bank()
+    expect bank.admin.put("/desks/rates", `{"first_day":"2027-02-23"}`).status() == 200
+    bank.post("trades", [trade("c1", mon, "100", "10")])
+    bank.post("trades", [trade("z1", mon, "5", "3").replace("ACME", "ZINC")])
+    bank.post("prices", [close(mon, "11"), close(mon, "12")])
+    expect bank.corrections(tue).body
+      == `{"desk":"rates","day":"2027-02-23","revision":5,"totals":{"trade":"0.00",`
+        + `"cancellation":"0.00","close":"0.00","split":"0.00","opening":"200.00",`
+        + `"unrecorded":"0.00","total":"200.00"},`
+        + `"causes":[{"kind":"opening","instrument":"ACME","amount":"200.00"}],"next":null}`
+
+    expect bank.sign_off(tue).status() == 201
+    bank.post("cancellations", [cancellation("c1")])
+    expect causes_in(bank.corrections(tue)) == ["opening ACME 200.00"]
+  })
+}
+
+test "totals cover every page of the instruments that were asked for" {
+  with_server(() => {
+    bank = open_bank()
+    for (instrument, quantity) in [("ZINC", "1"), ("ACME", "20")] {
+      bank.post("trades", [
+        trade(quantity, "2027-02-19", quantity, "1").replace("ACME", instrument),
+      ])
+      bank.post("prices", [close("2027-02-19", "2").replace("ACME", instrument)])
+    }
+
+    first = bank.corrections(mon, "?limit=1")
+    second = bank.corrections(mon, "?limit=1&from={first.text_at("next")}")
+    expect causes_in(first) == ["opening ACME 20.00"] and first.text_at("totals.total") == "21.00"
+    expect causes_in(second) == ["opening ZINC 1.00"] and second.json_at("next") == "null"
+    expect second.json_at("totals") == first.json_at("totals")
+    expect bank.corrections(mon, "?instrument=ZINC").text_at("totals.total") == "1.00"
+    expect bank.corrections(mon, "?instrument=IRON").text_at("totals.total") == "0.00"
+    for limit in [0, 1_001] {
+      expect bank.corrections(mon, "?limit={limit}").text_at("field") == "limit"
+    }
+  })
+}
+
 // ## Stale prices
 
 fn Bank.stale(self, date: Str, query: Str = "") -> Reply {
@@ -825,7 +905,11 @@ fn set_up_desk(name: Str) -> Customer {
   }
 
   expect bank.sign_off("2027-02-22", name).status() == 201
+  bank.post("trades", [
+    trade("{name}-3", "2027-02-22", "5", "10", desk: name).replace("ACME", "{name}-shares"),
+  ])
   expect bank.trader.get("/desks/{name}/days/2027-02-23").status() == 200
+  expect bank.trader.get("/desks/{name}/days/2027-02-23/corrections").status() == 200
   Customer {
     people: [bank.trader],
     staff: [admin, bank.controller, bank.system],
