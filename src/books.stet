@@ -10,6 +10,7 @@ import ./calendar { Day }
 import ./causes { Cause, Kind }
 import ./fraction { Fraction }
 import ./holding { Holding }
+import ./late { Deal, LatePosting, Stamp }
 import ./movement { Movement }
 import ./report { Line, Mark, Profit, Report }
 import ./trade_time { TradeTime }
@@ -34,6 +35,11 @@ pub data Desk { first_day: Date, open_day: Date, revision: Int }
 
 // What's dated on or before this is too late for its own day's report.
 fn Desk.last_closed_day(self) -> Date { calendar.previous_weekday(@open_day) }
+
+// Whether a posting with that date is late. None is, until the desk's first day is signed off.
+fn Desk.has_signed_off(self, date: Date) -> Bool {
+  @open_day != @first_day and date <= @last_closed_day()
+}
 
 // A desk has one for each instrument that it has ever traded. `signed` is its balance in the last
 // report that was signed off, which corrections are measured from.
@@ -62,7 +68,13 @@ pub type Books {
   closes: store.Table<(Text, Date), Price> = store.Table(),  // by instrument and date
   splits: store.Table<(Text, Date), Ratio> = store.Table(),  // the new shares for each old one
   signed_days: store.Table<(Text, Date), SignedDay> = store.Table(),  // by desk and day
+  // by instrument, desk and how many arrived before it. That counts the whole bank's, so no reply
+  // may show it.
+  late_postings: store.Table<(Text, Text, Int), LatePosting> = store.Table(),
 }
+
+// A late close or split is kept once, under this in place of a desk, however many hold it.
+const every_desk = ""
 
 pub Books is store.Tables { may edit }
 

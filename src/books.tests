@@ -10,6 +10,8 @@ import ./state { State }
 const monday = Date { year: 2027, month: 2, day: 22 }
 const now = Date { year: 2027, month: 6, day: 1 }.start_of_day()
 
+fn by_feed() -> Stamp { Stamp { posted_at: now, posted_by: "feed" } }
+
 // ## The rules
 // These break each rule on purpose. No route does, so nothing else would notice a weakened one.
 
@@ -22,15 +24,21 @@ fn blank_day(signed_by: Str) -> SignedDay {
   SignedDay { report: Report(), signature: Signature { signed_by, signed_at: now } }
 }
 
-// Whether the user may make this edit to books that have a trade, a cancelled one and a signed day.
+fn late_purchase(id: Str) -> LatePosting {
+  LatePosting { date: monday, change: :trade(purchase().deal(id)), stamp: by_feed() }
+}
+
+// Whether the user may make this edit to books that have a trade, a cancelled one, a signed day and
+// a late posting.
 fn is_allowed(user_id: Str, make_edit: fn(edit Books) fails error.Error) -> Bool {
   var roles = Roles(), before = Books()
   roles.assign("feed", :system)
   roles.assign("cora", :controller)
   _ = before.set_up_desk("rates", monday)
-  for id in ["live", "cancelled"] { _ = before.post_trade(id, purchase(), now) }
-  _ = before.cancel_trade("cancelled", now)
+  for id in ["live", "cancelled"] { _ = before.post_trade(id, purchase(), by_feed()) }
+  _ = before.cancel_trade("cancelled", by_feed())
   before.signed_days.put(("rates", monday), blank_day("cora"))
+  before.record_late("ACME", "rates", late_purchase("live"))
 
   var after = copy before, tx = saved_state.fake_tx(user_id, now)
   make_edit(edit after)
@@ -56,10 +64,13 @@ test "only a controller signs off a day" {
 test "only a system posts" {
   user = each("cora", "feed", "")
   two = Fraction.whole(2)
-  expect is_allowed(user, it => { _ = it.post_trade("new", purchase(), now) }) == (user == "feed")
-  expect is_allowed(user, it => { _ = it.cancel_trade("live", now) }) == (user == "feed")
-  expect is_allowed(user, it => { _ = it.post_close("ACME", monday, two, now) }) == (user == "feed")
-  expect is_allowed(user, it => { _ = it.post_split("ACME", monday, two) }) == (user == "feed")
+  expect is_allowed(user, it => { _ = it.post_trade("new", purchase(), by_feed()) })
+    == (user == "feed")
+  expect is_allowed(user, it => { _ = it.cancel_trade("live", by_feed()) }) == (user == "feed")
+  expect is_allowed(user, it => { _ = it.post_close("ACME", monday, two, by_feed()) })
+    == (user == "feed")
+  expect is_allowed(user, it => { _ = it.post_split("ACME", monday, two, by_feed()) })
+    == (user == "feed")
 }
 
 test "a trade is never altered, removed or brought back" {
@@ -71,6 +82,15 @@ test "a trade is never altered, removed or brought back" {
   expect not is_allowed("feed", it => {
     _ = it.trades.update("cancelled", trade => { trade.cancelled_at = none })
   })
+}
+
+test "only a system records a late posting, and nobody alters or removes one" {
+  user = each("cora", "feed", "")
+  key: (Text, Text, Int) = ("ACME", "rates", 0)
+  expect is_allowed(user, it => it.record_late("ACME", "rates", late_purchase("new")))
+    == (user == "feed")
+  expect not is_allowed(user, it => it.late_postings.put(key, late_purchase("other")))
+  expect not is_allowed(user, it => it.late_postings.remove(key))
 }
 
 test "a change to a desk raises its revision" {
@@ -115,15 +135,15 @@ test "times that differ at all are other terms, and decide the order" (
   _ = ledger.set_up_desk("rates", monday)
   (first, second) = (purchase_at(clock_text(a)), purchase_at(clock_text(b)))
   for (id, terms) in [("untimed", purchase()), ("a", first), ("b", second)] {
-    _ = ledger.post_trade(id, terms, now)
+    _ = ledger.post_trade(id, terms, by_feed())
   }
 
   expect ledger.trade_ids_after("rates", none, none, 3).join(" ")
     == if a <= b { "a b untimed" } else { "b a untimed" }
   expect json.decode<Posted>(json.encode(Posted { terms: first })).terms == first
-  expect not ledger.post_trade("a", first, now)
+  expect not ledger.post_trade("a", first, by_feed())
   if a != b {
-    expect ledger.post_trade("a", second, now) fails error.Error { status: 409, .. }
+    expect ledger.post_trade("a", second, by_feed()) fails error.Error { status: 409, .. }
   }
 }
 
@@ -135,8 +155,8 @@ test "a trade that was saved to the millisecond is known when its feed sends it 
     posted_at: now,
   })
 
-  expect not ledger.post_trade("t1", purchase_at("09:30:00.123456"), now)
-  expect ledger.post_trade("t1", purchase_at("09:30:00.124"), now) fails error.Error {
+  expect not ledger.post_trade("t1", purchase_at("09:30:00.123456"), by_feed())
+  expect ledger.post_trade("t1", purchase_at("09:30:00.124"), by_feed()) fails error.Error {
     status: 409,
     ..,
   }
@@ -165,14 +185,14 @@ fn World.shares(self, day: Date) -> Fraction {
 test "whatever splits make of a purchase, it can be sold" (bought: Ordinary, ratios: Ratios) {
   var world = World {}
   _ = world.ledger.set_up_desk("rates", monday)
-  _ = world.ledger.post_trade("bought", Terms { ..purchase(), quantity: bought.value() }, now)
+  _ = world.ledger.post_trade("bought", Terms { ..purchase(), quantity: bought.value() }, by_feed())
   for at, ratio in ratios {
-    _ = world.ledger.post_split("ACME", date_of(4 + at), ratio.value())
+    _ = world.ledger.post_split("ACME", date_of(4 + at), ratio.value(), by_feed())
   }
 
   friday = date_of(7)
   sale = Terms { ..purchase(), side: :sell, quantity: world.shares(friday), date: friday }
-  expect world.ledger.post_trade("sold", sale, now)
+  expect world.ledger.post_trade("sold", sale, by_feed())
   expect world.shares(friday).is_zero()
 }
 
@@ -180,10 +200,10 @@ test "whatever splits make of a purchase, it can be sold" (bought: Ordinary, rat
 fn is_tradable(instrument: Name, quantity: Str, day: Int) -> Bool {
   var ledger = Books()
   _ = ledger.set_up_desk("rates", monday)
-  _ = ledger.post_split("ACME", date_of(4), Fraction.ratio(1, 3))
+  _ = ledger.post_split("ACME", date_of(4), Fraction.ratio(1, 3), by_feed())
   shares = Fraction.read(quantity) else panic("that's a number")
   terms = Terms { ..purchase(), instrument, quantity: shares, date: date_of(day) }
-  ledger.post_trade("t1", terms, now) catch error.Error { status: 400, .. } { false }
+  ledger.post_trade("t1", terms, by_feed()) catch error.Error { status: 400, .. } { false }
 }
 
 test is_tradable {
@@ -192,6 +212,32 @@ test is_tradable {
   "ACME.B", "1/30000", 4           => false
   "ACME", "1/90000", 4             => false
   "ACME", "0.30000000000000004", 4 => false
+}
+
+// ## Late postings
+
+test "news is recorded as late just if it's dated on or before the last signed-off day" {
+  (days_signed, day) = (each(0, 1, 5), each(0, 3, 4, 7, 8))
+  (date, two) = (date_of(day), Fraction.whole(2))
+  var world = World {}
+  _ = world.ledger.set_up_desk("rates", monday)
+  for _ in 0..days_signed { world.sign_off() }
+  for _ in 0..2 {
+    _ = world.ledger.post_trade("t1", Terms { ..purchase(), date }, by_feed())
+    _ = world.ledger.cancel_trade("t1", by_feed())
+    _ = world.ledger.post_close("ACME", date, two, by_feed())
+    _ = world.ledger.post_split("ACME", date, two, by_feed())
+  }
+
+  deal = purchase().deal("t1")
+  changes: List<late.Change> = if days_signed > 0 and day <= weekdays[days_signed] {
+    [:close(none, two), :split(Fraction.whole(1), two), :trade(deal), :cancellation(deal)]
+  } else {
+    []
+  }
+
+  expect world.ledger.late_postings.all().values()
+    == changes.map(change => LatePosting { date, change, stamp: by_feed() })
 }
 
 // ## Against a plain model
@@ -253,25 +299,25 @@ fn World.post_something(edit self, edit rng: random.Rng) {
       }
 
       id = trade_id(which, plain.trades.size)
-      _ = @ledger.post_trade(id, terms, now)
+      _ = @ledger.post_trade(id, terms, by_feed())
       for desk in other_desks {
-        _ = @ledger.post_trade("{desk}-{id}", Terms { ..terms, desk }, now)
+        _ = @ledger.post_trade("{desk}-{id}", Terms { ..terms, desk }, by_feed())
       }
 
       plain.trades.push(ModelTrade { day, time, sixths: if is_sale { -size } else { size }, mills })
     }
     5 => if not plain.trades.is_empty() {
       at = rng.below(plain.trades.size)
-      _ = @ledger.cancel_trade(trade_id(which, at), now)
+      _ = @ledger.cancel_trade(trade_id(which, at), by_feed())
       plain.trades[at].is_cancelled = true
     }
     6 => {
       (new_shares, old_shares) = (1 + rng.below(3), 1 + rng.below(3))
-      _ = @ledger.post_split(instrument, date, Fraction.ratio(new_shares, old_shares))
+      _ = @ledger.post_split(instrument, date, Fraction.ratio(new_shares, old_shares), by_feed())
       plain.splits[day] = (new_shares, old_shares)
     }
     else => {
-      _ = @ledger.post_close(instrument, date, price, now)
+      _ = @ledger.post_close(instrument, date, price, by_feed())
       plain.closes[day] = mills
     }
   }
@@ -404,7 +450,7 @@ test "a holding that a sign-off has no room for isn't carried, but its balance i
 test "a draft isn't signed off over other balances than those it was worked out from" {
   var world = World {}
   _ = world.ledger.set_up_desk("rates", monday)
-  _ = world.ledger.post_trade("t1", purchase(), now)
+  _ = world.ledger.post_trade("t1", purchase(), by_feed())
   draft = world.draft(monday)
   _ = world.ledger.positions.update(("rates", "ACME"), saved => {
     saved.signed = draft.report.to_date

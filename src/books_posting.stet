@@ -59,6 +59,8 @@ fn Terms.signed_quantity(self) -> Fraction {
   if @side is :buy { @quantity } else { @quantity.negated() }
 }
 
+fn Terms.deal(self, id: Str) -> Deal { Deal { id, shares: @signed_quantity(), price: @price } }
+
 // `sequence` counts the whole bank's trades in the order that they arrived, so no reply may show
 // it. A cancelled trade stays, so that its id can't be used again.
 pub data Trade {
@@ -93,7 +95,7 @@ TradeIndexes is store.Indexes<Text, Trade> {
 
 // Each of these returns whether the posting was news.
 
-pub fn Books.post_trade(edit self, id: Str, terms: Terms, now: Moment) -> Bool {
+pub fn Books.post_trade(edit self, id: Str, terms: Terms, stamp: Stamp) -> Bool {
   claim if succeeds {
     @trades.row(id) is some(trade) and trade.was_posted_with(terms)
   }
@@ -117,7 +119,7 @@ pub fn Books.post_trade(edit self, id: Str, terms: Terms, now: Moment) -> Bool {
   // instruments.
   claim if (old @trades).row(id) is none
       and (old @desks).row(terms.desk) is not none
-      and calendar.has_begun(terms.date, now)
+      and calendar.has_begun(terms.date, stamp.posted_at)
       and terms.quantity.is_ordinary()
       and ((old @positions).row((terms.desk, terms.instrument)) is not none
         or (old @positions).count_under(terms.desk) < 20_000) {
@@ -140,15 +142,25 @@ pub fn Books.post_trade(edit self, id: Str, terms: Terms, now: Moment) -> Bool {
     fail error.with_field(error.bad_request("must name a desk"), "desk")
   }
 
-  check_has_begun(terms.date, now)
+  check_has_begun(terms.date, stamp.posted_at)
   @check_quantity(terms)
   @open_position(terms.desk, terms.instrument)
-  @trades.insert(id, Trade { terms, sequence: @trades.size(), posted_at: now, is_time_exact: true })
-  @note_change_of_shares(terms.desk, terms.instrument, terms.date)
+  @trades.insert(id, Trade {
+    terms,
+    sequence: @trades.size(),
+    posted_at: stamp.posted_at,
+    is_time_exact: true,
+  })
+
+  if @note_change_of_shares(terms.desk, terms.instrument, terms.date) {
+    posting = LatePosting { date: terms.date, change: :trade(terms.deal(id)), stamp }
+    @record_late(terms.instrument, terms.desk, posting)
+  }
+
   true
 }
 
-pub fn Books.cancel_trade(edit self, id: Str, now: Moment) -> Bool {
+pub fn Books.cancel_trade(edit self, id: Str, stamp: Stamp) -> Bool {
   claim succeeds == ((old @trades).row(id) is not none)
   claim if succeeds { @trades.row(id)?.cancelled_at is not none }
   claim if (old @trades).row(id) is some(Trade { terms, cancelled_at: none, .. }) {
@@ -160,14 +172,19 @@ pub fn Books.cancel_trade(edit self, id: Str, now: Moment) -> Bool {
 
   trade = @trades.get(id) else fail error.with_field(error.not_found("must name a trade"), "id")
   if trade.cancelled_at is not none { return false }
-  @trades.put(id, Trade { ..trade, cancelled_at: now })
-  @note_change_of_shares(trade.terms.desk, trade.terms.instrument, trade.terms.date)
+  @trades.put(id, Trade { ..trade, cancelled_at: stamp.posted_at })
+  terms = trade.terms
+  if @note_change_of_shares(terms.desk, terms.instrument, terms.date) {
+    posting = LatePosting { date: terms.date, change: :cancellation(terms.deal(id)), stamp }
+    @record_late(terms.instrument, terms.desk, posting)
+  }
+
   true
 }
 
 // It replaces any other close for that instrument and date.
-pub fn Books.post_close(edit self, instrument: Str, date: Day, price: Price, now: Moment) -> Bool {
-  claim succeeds == calendar.has_begun(date, now)
+pub fn Books.post_close(edit self, instrument: Str, date: Day, price: Price, stamp: Stamp) -> Bool {
+  claim succeeds == calendar.has_begun(date, stamp.posted_at)
   claim if succeeds { @closes.row((instrument, date)) == price }
   claim if (old @closes).row((instrument, date)) == price { identical(self, old self) }
 
@@ -178,15 +195,21 @@ pub fn Books.post_close(edit self, instrument: Str, date: Day, price: Price, now
     }
   }
 
-  check_has_begun(date, now)
-  if @closes.get((instrument, date)) == price { return false }
+  check_has_begun(date, stamp.posted_at)
+  was = @closes.get((instrument, date))
+  if was == price { return false }
   @closes.put((instrument, date), price)
   holders = @positions_in(instrument)
+  var is_late = false
   for done, (desk, _) in holders {
     invariant @keeps_open_days(old self)
     invariant every at in 0..done { @has_noted(old self, holders[at].0, date) }
 
-    @note_change(desk, date)
+    if @note_change(desk, date) { is_late = true }
+  }
+
+  if is_late {
+    @record_late(instrument, every_desk, LatePosting { date, change: :close(was, price), stamp })
   }
 
   true
@@ -194,7 +217,7 @@ pub fn Books.post_close(edit self, instrument: Str, date: Day, price: Price, now
 
 // A split takes effect at the start of its date, which may be in the future. It replaces any other
 // for that instrument and date, so a ratio of 1 withdraws a mistake.
-pub fn Books.post_split(edit self, instrument: Str, date: Day, ratio: Ratio) -> Bool {
+pub fn Books.post_split(edit self, instrument: Str, date: Day, ratio: Ratio, stamp: Stamp) -> Bool {
   claim (@splits.row((instrument, date)) else Fraction.whole(1)) == ratio
   claim if (old @splits).row((instrument, date)) == ratio { identical(self, old self) }
   claim if (old self).carries_totals_forward() { @carries_totals_forward() }
@@ -208,9 +231,11 @@ pub fn Books.post_split(edit self, instrument: Str, date: Day, ratio: Ratio) -> 
     }
   }
 
-  if (@splits.get((instrument, date)) else Fraction.whole(1)) == ratio { return false }
+  was = @splits.get((instrument, date)) else Fraction.whole(1)
+  if was == ratio { return false }
   @splits.put((instrument, date), ratio)
   holders = @positions_in(instrument)
+  var is_late = false
   for done, (desk, _) in holders {
     invariant @keeps_open_days(old self)
     invariant every at in 0..done { @has_noted(old self, holders[at].0, date) }
@@ -219,10 +244,20 @@ pub fn Books.post_split(edit self, instrument: Str, date: Day, ratio: Ratio) -> 
     // This keeps the proof of every route from depending on a long search.
     invariant if (old self).carries_totals_forward() { @carries_totals_forward() }
 
-    @note_change_of_shares(desk, instrument, date)
+    if @note_change_of_shares(desk, instrument, date) { is_late = true }
+  }
+
+  if is_late {
+    @record_late(instrument, every_desk, LatePosting { date, change: :split(was, ratio), stamp })
   }
 
   true
+}
+
+// Its amount isn't worked out here. That can take a replay on every desk, and a change that holds
+// up the other writers for long is refused.
+fn Books.record_late(edit self, instrument: Str, desk: Str, take posting: LatePosting) {
+  @late_postings.insert((instrument, desk, @late_postings.size()), posting)
 }
 
 // Splits can leave a finer fraction than any that was bought, and that has to be sold too. So a
@@ -273,21 +308,26 @@ fn Books.positions_in(self, instrument: Str) -> List<(Text, Text)> {
 }
 
 // Postings for later days leave the revision alone, so that they don't get in a sign-off's way.
-fn Books.note_change(edit self, name: Str, date: Date) {
+// This and the next return whether the posting is late for the desk.
+fn Books.note_change(edit self, name: Str, date: Date) -> Bool {
   desk = @desks.get(name) else panic("no desk is ever removed")
   if date <= desk.open_day {
     @desks.put(name, Desk { ..desk, revision: desk.revision + 1 })
   }
+
+  desk.has_signed_off(date)
 }
 
-fn Books.note_change_of_shares(edit self, name: Str, instrument: Str, date: Date) {
+fn Books.note_change_of_shares(edit self, name: Str, instrument: Str, date: Date) -> Bool {
   claim if (old self).carries_totals_forward() { @carries_totals_forward() }
 
-  @note_change(name, date)
+  is_late = @note_change(name, date)
   desk = @desks.get(name) else panic("no desk is ever removed")
   if date <= desk.last_closed_day() {
     _ = @positions.update((name, instrument), position => { position.carried = none })
   }
+
+  is_late
 }
 
 // A trade or a price with a mistyped year would otherwise be missing from every report.

@@ -13,6 +13,11 @@ pub fn Books.posts_nothing(self, before: Books) -> Bool {
   @trades.all_changes(before.trades, (_, _, _) => false)
     and @closes.all_changes(before.closes, (_, _, _) => false)
     and @splits.all_changes(before.splits, (_, _, _) => false)
+    and @late_postings.all_changes(before.late_postings, (_, _, _) => false)
+}
+
+pub fn Books.keeps_late_postings(self, before: Books) -> Bool {
+  @late_postings.all_old_rows(before.late_postings, _ => false)
 }
 
 // All that may happen to a trade is to be cancelled, once.

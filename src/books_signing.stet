@@ -3,7 +3,9 @@
 part of books
 
 pub data Signature { signed_by: Text, signed_at: Moment }
-data SignedDay { report: Report, signature: Signature }
+
+// `late_count` is how many late postings the bank had recorded. The next day's causes start there.
+data SignedDay { report: Report, signature: Signature, late_count: Int = 0 }
 
 // Returns none unless `day` is the one to sign off next.
 pub fn Books.draft_to_sign(self, reader: DeskReader, day: Date) -> Draft? {
@@ -22,7 +24,8 @@ pub fn Books.sign_off(
 ) -> Profit {
   claim if succeeds {
     draft is some(signed)
-      and @signed_days.row((name, day)) == SignedDay { report: signed.report, signature }
+      and @signed_days.row((name, day))
+        == SignedDay { report: signed.report, signature, late_count: @late_postings.size() }
       and result == signed.report.profit
   }
 
@@ -54,7 +57,8 @@ pub fn Books.sign_off(
   current = draft else fail report_changed()
   if current.revision != desk.revision or seen != desk.revision { fail report_changed() }
 
-  @signed_days.insert((name, day), SignedDay { report: current.report, signature })
+  late_count = @late_postings.size()
+  @signed_days.insert((name, day), SignedDay { report: current.report, signature, late_count })
   @save_positions(name, current.changes)
   @desks.put(name, Desk {
     ..desk,

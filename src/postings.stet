@@ -6,6 +6,7 @@ import server/http { Request, Response, SignedIn }
 import server/verbs { Verbs }
 import ./books { Books, Name, Price, Ratio, Terms }
 import ./calendar { Day }
+import ./late { Stamp }
 import ./state { database }
 
 const max_batch_size = 1_000
@@ -23,8 +24,8 @@ data NewTrade { id: Name, terms: Flat<Terms> }
 data Trades is Json { trades: List<NewTrade> }
 
 fn post_trades(caller: SignedIn<Text>, request: Request, body: Trades) -> Response {
-  post_all(caller, request, "trades", body.trades, (ledger, trade, now) => {
-    ledger.post_trade(trade.id, trade.terms.value, now)
+  post_all(caller, request, "trades", body.trades, (ledger, trade, stamp) => {
+    ledger.post_trade(trade.id, trade.terms.value, stamp)
   })
 }
 
@@ -32,8 +33,8 @@ data Cancellation { id: Name }
 data Cancellations is Json { cancellations: List<Cancellation> }
 
 fn post_cancellations(caller: SignedIn<Text>, request: Request, body: Cancellations) -> Response {
-  post_all(caller, request, "cancellations", body.cancellations, (ledger, cancellation, now) => {
-    ledger.cancel_trade(cancellation.id, now)
+  post_all(caller, request, "cancellations", body.cancellations, (ledger, cancellation, stamp) => {
+    ledger.cancel_trade(cancellation.id, stamp)
   })
 }
 
@@ -41,8 +42,8 @@ data Close { instrument: Name, date: Day, price: Price }
 data Closes is Json { prices: List<Close> }
 
 fn post_prices(caller: SignedIn<Text>, request: Request, body: Closes) -> Response {
-  post_all(caller, request, "prices", body.prices, (ledger, close, now) => {
-    ledger.post_close(close.instrument, close.date, close.price, now)
+  post_all(caller, request, "prices", body.prices, (ledger, close, stamp) => {
+    ledger.post_close(close.instrument, close.date, close.price, stamp)
   })
 }
 
@@ -50,8 +51,8 @@ data Split { instrument: Name, date: Day, ratio: Ratio }
 data Splits is Json { splits: List<Split> }
 
 fn post_splits(caller: SignedIn<Text>, request: Request, body: Splits) -> Response {
-  post_all(caller, request, "splits", body.splits, (ledger, split, _) => {
-    ledger.post_split(split.instrument, split.date, split.ratio)
+  post_all(caller, request, "splits", body.splits, (ledger, split, stamp) => {
+    ledger.post_split(split.instrument, split.date, split.ratio, stamp)
   })
 }
 
@@ -63,7 +64,7 @@ fn post_all<T>(
   request: Request,
   field: Str,
   items: [T],
-  post: pure fn(edit Books, T, Moment) -> Bool fails error.Error,
+  post: pure fn(edit Books, T, Stamp) -> Bool fails error.Error,
 ) -> Response {
   if items.size > max_batch_size {
     fail error.with_field(error.bad_request("can have up to {max_batch_size} items"), field)
@@ -71,9 +72,11 @@ fn post_all<T>(
 
   database.write(request, caller, (state, tx) => {
     state.roles.check_is_system(tx.user_id)
+    poster = tx.members.get(tx.user_id) else panic("a removed member's change doesn't run")
+    stamp = Stamp { posted_at: tx.now, posted_by: poster.name }
     var recorded = 0
     for at, item in items {
-      is_news = post(edit state.books, item, tx.now) catch e {
+      is_news = post(edit state.books, item, stamp) catch e {
         fail error.with_field(e, "{field}[{at}].{error.field_of(e)}")
       }
 

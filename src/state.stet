@@ -31,6 +31,12 @@ pub State is saved_state.Stored {
       tx.keeps_rule("a trade is never altered or removed", ledger.keeps_trades(before.books))
     proved require are_kept
 
+    are_on_record = tx.keeps_rule(
+      "a late posting's record never changes",
+      ledger.keeps_late_postings(before.books),
+    )
+    proved require are_on_record
+
     are_raised =
       tx.keeps_rule("a change to a desk raises its revision", ledger.raises_revisions(before.books))
     proved require are_raised

@@ -1,0 +1,18 @@
+// What's kept of a posting that came too late for a desk's signed-off day.
+import time { Date }
+import ./fraction { Fraction }
+
+// `posted_by` is the user's name, so that it outlasts their account.
+pub data Stamp { posted_at: Moment, posted_by: Text }
+
+// A sale's shares are negative.
+pub data Deal { id: Text, shares: Fraction, price: Fraction }
+
+pub type Change =
+  | trade(Deal)
+  | cancellation(Deal)
+  | close(was: Fraction?, now: Fraction)
+  | split(was: Fraction, now: Fraction)
+
+// A cancellation's date is its trade's.
+pub data LatePosting { date: Date, change: Change, stamp: Stamp }
