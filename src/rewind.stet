@@ -14,6 +14,8 @@ pub type Rewind {
   cash: Money = Money.zero(),
   units: Fraction = Fraction.whole(0),
   traded: Map<Date, Fraction> = Map(),  // each date's net shares, to count again after a split
+  purchases: Lots = Lots {},
+  sales: Lots = Lots {},
 }
 
 pub fn Rewind.new(splits: [(Date, Fraction)], closes: [(Date, Fraction)]) -> Rewind {
@@ -22,12 +24,18 @@ pub fn Rewind.new(splits: [(Date, Fraction)], closes: [(Date, Fraction)]) -> Rew
   rewind
 }
 
+// Trades are added in the order that they're matched, before anything is taken back.
 pub fn Rewind.add_trade(edit self, date: Date, deal: Deal, is_cancelled: Bool) {
-  if not is_cancelled { @count(date, deal.shares, deal.price) }
+  edit lots = if deal.shares.sign() > 0 { @purchases } else { @sales }
+  lots.add(deal.id, Lot { date, shares: Fraction.whole(0), price: deal.price })
+  if not is_cancelled { @set_counted(date, deal, true) }
 }
 
-fn Rewind.count(edit self, date: Date, shares: Fraction, price: Fraction) {
-  @cash = @cash.minus(worth(shares, price))
+fn Rewind.set_counted(edit self, date: Date, deal: Deal, is_counted: Bool) {
+  edit lots = if deal.shares.sign() > 0 { @purchases } else { @sales }
+  lots.resize(deal.id, if is_counted { deal.shares } else { Fraction.whole(0) }, @splits)
+  shares = if is_counted { deal.shares } else { deal.shares.negated() }
+  @cash = @cash.minus(worth(shares, deal.price))
   @units = @units.plus(@splits.units(shares, date))
   edit net = @traded.get_or_insert(date, Fraction.whole(0))
   net = net.plus(shares)
@@ -36,23 +44,103 @@ fn Rewind.count(edit self, date: Date, shares: Fraction, price: Fraction) {
 pub fn Rewind.take_back(edit self, posting: LatePosting) {
   date = posting.date
   match posting.change {
-    :trade(deal) => @count(date, deal.shares.negated(), deal.price)
-    :cancellation(deal) => @count(date, deal.shares, deal.price)
+    :trade(deal) => @set_counted(date, deal, false)
+    :cancellation(deal) => @set_counted(date, deal, true)
     :close(some(was), _) => { _ = @closes.put(date, was) }
     :close(none, _) => { _ = @closes.remove(date) }
     :split(was, _) => {
       @splits.set(date, was)
       @units = Fraction.whole(0)
       for traded_on, shares in @traded { @units = @units.plus(@splits.units(shares, traded_on)) }
+      @purchases.close_all()
+      @sales.close_all()
     }
   }
 }
 
-// Realized plus unrealized. The position has to have a close.
+// Realized plus unrealized. A position that has never had a close is worth what it cost.
 pub fn Rewind.profit(edit self) -> Money {
-  close = @closes.last() else panic("it has a close")
-  @cash.plus(worth(@units, @splits.unit_price(close.value, close.key)))
+  if @closes.last() is some(close) {
+    return @cash.plus(worth(@units, @splits.unit_price(close.value, close.key)))
+  }
+
+  edit lots = if @units.sign() > 0 { @purchases } else { @sales }
+  @cash.plus(lots.cost_of_newest(@units, @splits))
 }
+
+// ## What's open
+
+// A trade that doesn't count has no shares.
+data Lot { date: Date, shares: Fraction, price: Fraction }
+
+// A position's purchases or its sales, in the order that they're matched. The oldest are closed
+// first, so what's open is just enough of the newest to make up the position. Those that were last
+// found open are kept added up, since a posting seldom opens or closes many.
+type Lots {
+  all: List<Lot> = [],
+  places: Map<Text, Size> = Map(),  // by the trade's id
+  open_count: Size = 0,
+  open_units: Fraction = Fraction.whole(0),
+  open_cost: Money = Money.zero(),
+}
+
+fn Lots.add(edit self, id: Str, take lot: Lot) {
+  require @open_count == 0
+
+  @places[id] = @all.size
+  @all.push(lot)
+}
+
+fn Lots.oldest_open(self) -> Int { @all.size - @open_count }
+
+fn Lots.resize(edit self, id: Str, shares: Fraction, splits: Splits) {
+  at = @places.get(id) else panic("no trade is ever removed")
+  if at >= @oldest_open() {
+    @tally(at, -1, splits)
+    @all[at].shares = shares
+    @tally(at, 1, splits)
+  } else {
+    @all[at].shares = shares
+  }
+}
+
+// Adds a lot to the sums of what's open, or with a `sign` of -1 takes it out.
+fn Lots.tally(edit self, at: Int, sign: Int, splits: Splits) {
+  Lot { date, shares, price } = @all[at]
+  signed = if sign > 0 { shares } else { shares.negated() }
+  @open_units = @open_units.plus(splits.units(signed, date))
+  @open_cost = @open_cost.plus(worth(signed, price))
+}
+
+fn Lots.close_all(edit self) {
+  @open_count = 0
+  @open_units = Fraction.whole(0)
+  @open_cost = Money.zero()
+}
+
+// Each lot's cost is rounded by itself, as in a Holding.
+fn Lots.cost_of_newest(edit self, units: Fraction, splits: Splits) -> Money {
+  if units.is_zero() { return Money.zero() }
+
+  // Close lots until the open ones fall short, and then open just enough.
+  while @shortfall(units).sign() != units.sign() {
+    @tally(@oldest_open(), -1, splits)
+    @open_count -= 1
+  }
+
+  while @shortfall(units).sign() == units.sign() {
+    @open_count += 1
+    @tally(@oldest_open(), 1, splits)
+  }
+
+  Lot { date, shares, price } = @all[@oldest_open()]
+  left = splits.units(shares, date).plus(@shortfall(units))
+  @open_cost.minus(worth(shares, price)).plus(worth(left, splits.unit_price(price, date)))
+}
+
+fn Lots.shortfall(self, units: Fraction) -> Fraction { units.plus(@open_units.negated()) }
+
+// ## Splits
 
 // `shares_per_unit` is the product of the ratios up to each split's date.
 type Splits { ratios: SortedMap<Date, Fraction>, shares_per_unit: List<(Date, Fraction)> = [] }

@@ -15,7 +15,7 @@ fn deal_of(plain: Model, at: Size) -> Deal {
 }
 
 // Makes a random change to the model, and returns its day and its record.
-fn change_something(edit plain: Model, edit rng: random.Rng) -> (Int, Change) {
+fn change_something(edit plain: Model, edit rng: random.Rng, may_close: Bool) -> (Int, Change) {
   (day, mills, at) = (rng.below(5), rng.below(20_000), rng.below(plain.trades.size + 1))
   match rng.below(10) {
     0 | 1 if plain.trades.get(at)?.is_cancelled == false => {
@@ -27,7 +27,8 @@ fn change_something(edit plain: Model, edit rng: random.Rng) -> (Int, Change) {
       was = plain.splits.put(day, ratio) else (1, 1)
       (day, :split(ratio_of(was), ratio_of(ratio)))
     }
-    3 => (day, :close(plain.closes.put(day, mills).map(was => price_of(was)), price_of(mills)))
+    3 if may_close =>
+      (day, :close(plain.closes.put(day, mills).map(was => price_of(was)), price_of(mills)))
     else => {
       sixths = (1 + rng.below(30)) * if rng.below(2) == 0 { 1 } else { -1 }
       plain.trades.push(ModelTrade { day, time: none, sixths, mills })
@@ -53,11 +54,11 @@ fn rewind_of(plain: Model) -> Rewind {
 
 test "taking postings back gives the profit that the model had before each" (seed: u32) {
   var rng = random.new(seed), plain = Model {}, history = List<(Int, LatePosting)>()
-  plain.closes[0] = 1_000
   stamp = Stamp { posted_at: Moment.epoch(), posted_by: "feed" }
-  for _ in 0..40 {
+  first_close = rng.below(60)
+  for step in 0..40 {
     before = plain.figures(model.last_day, model.last_day).profit()
-    (day, change) = change_something(edit plain, edit rng)
+    (day, change) = change_something(edit plain, edit rng, step >= first_close)
     history.push((before, LatePosting { date: date_of(day), change, stamp }))
   }
 
