@@ -11,8 +11,10 @@ import ./causes { Cause, Kind }
 import ./fraction { Fraction }
 import ./holding { Holding }
 import ./late { Deal, LatePosting, Stamp }
+import ./money { Money }
 import ./movement { Movement }
 import ./report { Line, Mark, Profit, Report }
+import ./rewind { Rewind }
 import ./trade_time { TradeTime }
 
 // The name of a desk or an instrument, or a trade's id. It can be used in a URL as it is.

@@ -3,7 +3,6 @@ import random
 import server/saved_state
 import ./access { Roles }
 import ./model { Figures, Model, ModelMark, ModelTrade }
-import ./money { Money }
 import ./report { StalePosition }
 import ./state { State }
 

@@ -1,11 +1,39 @@
 // What caused a day's corrections, and the list in which a reader is shown that.
-import json { Json }
 import server/store
+import ./late { LatePosting }
 import ./money { Money }
 
 pub type Kind = trade | cancellation | close | split | opening | unrecorded
 
-pub data Cause is Json { kind: Kind, instrument: Text, amount: Money }
+// An opening or an unrecorded cause has no posting.
+pub data Cause { kind: Kind, instrument: Text, amount: Money, posting: LatePosting? = none }
+
+pub fn of_posting(instrument: Str, amount: Money, take posting: LatePosting) -> Cause {
+  kind: Kind = match posting.change {
+    :trade(_) => :trade
+    :cancellation(_) => :cancellation
+    :close(_, _) => :close
+    :split(_, _) => :split
+  }
+
+  Cause { kind, instrument, amount, posting }
+}
+
+// A close or a split may be on record only for another desk's sake, and is then at 0.00 here.
+pub fn Cause.is_listed(self) -> Bool { @kind is :trade | :cancellation or not @amount.is_zero() }
+
+// All of an instrument's causes. What the recorded ones leave of its correction comes first, as one
+// cause of the kind `rest`.
+pub fn making_up(
+  correction: Money,
+  instrument: Str,
+  rest: Kind,
+  take recorded: List<Cause>,
+) -> List<Cause> {
+  left = Cause { kind: rest, instrument, amount: correction.minus(sum_of(recorded, none)) }
+  if left.is_listed() { recorded.insert(0, left) }
+  recorded
+}
 
 pub data Totals {
   trade: Money,

@@ -6,10 +6,13 @@ import json { Json }
 import time { Date }
 import server/http { Request, Response, SignedIn }
 import server/verbs { Verbs }
-import ./books { Name, Signature }
+import ./books { Name, Side, Signature }
 import ./calendar { Day }
-import ./causes { Cause, Totals }
+import ./causes { Cause, Kind, Totals }
 import ./desks { Wanted }
+import ./fraction { Fraction }
+import ./late { LatePosting }
+import ./money { Money }
 import ./report { Profit, Report, StalePosition }
 import ./state { database }
 
@@ -42,12 +45,48 @@ fn show(caller: SignedIn<Text>, request: Request, desk: Name, day: Day) -> Respo
   })
 }
 
+// A field that's none is left out. `was` is null for a date that had no close.
+data CauseReply is Json {
+  kind: Kind,
+  instrument: Text,
+  amount: Money,
+  date: Date? = none,
+  posted_at: Moment? = none,
+  posted_by: Text? = none,
+  id: Text? = none,
+  side: Side? = none,
+  quantity: Fraction? = none,
+  price: Fraction? = none,
+  was: Fraction?? = none,
+  now: Fraction? = none,
+}
+
+fn cause_reply(cause: Cause) -> CauseReply {
+  bare = CauseReply { kind: cause.kind, instrument: cause.instrument, amount: cause.amount }
+  LatePosting { date, change, stamp } = cause.posting else return bare
+  posted = CauseReply { ..bare, date, posted_at: stamp.posted_at, posted_by: stamp.posted_by }
+  match change {
+    :trade(deal) | :cancellation(deal) => {
+      is_sale = deal.shares.sign() < 0
+      CauseReply {
+        ..posted,
+        id: deal.id,
+        side: if is_sale { :sell } else { :buy },
+        quantity: if is_sale { deal.shares.negated() } else { deal.shares },
+        price: deal.price,
+      }
+    }
+    :close(was, now) => CauseReply { ..posted, was: some(was), now }
+    :split(was, now) => CauseReply { ..posted, was: some(some(was)), now }
+  }
+}
+
 data CausesReply {
   desk: Text,
   day: Date,
   revision: Int?,
   totals: Totals,
-  causes: List<Cause>,
+  causes: List<CauseReply>,
   next: Text?,
 }
 
@@ -68,7 +107,7 @@ fn list_causes(
       day,
       revision: found.revision,
       totals: causes.totals_of(found.causes),
-      causes: page.items,
+      causes: page.items.map(cause => cause_reply(cause)),
       next: page.next,
     })
   })

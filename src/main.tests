@@ -4,7 +4,7 @@ import json
 import tasks
 import server/access_test { Customer }
 import server/request_search
-import server/scenarios { Reply, TestClient, anonymous, as_user, power_loss, start, wait }
+import server/scenarios { Reply, TestClient, anonymous, as_user, kill, power_loss, start, wait }
 import server/two_worlds
 
 with scenarios
@@ -670,6 +670,7 @@ test "when two sign-offs race a late trade, the day is signed once and the trade
 
 const mon = "2027-02-22"
 const tue = "2027-02-23"
+const wed = "2027-02-24"
 
 fn Bank.corrections(self, date: Str, query: Str = "", desk: Str = "rates") -> Reply {
   @controller.get("/desks/{desk}/days/{date}/corrections{query}")
@@ -720,6 +721,8 @@ test "on a desk's first day, each instrument's correction is one cause" {
     expect bank.sign_off(tue).status() == 201
     bank.post("cancellations", [cancellation("c1")])
     expect causes_in(bank.corrections(tue)) == ["opening ACME 200.00"]
+    expect causes_in(bank.corrections(wed))
+      == ["cancellation ACME -200.00 {mon} feed c1 buy 100 10"]
   })
 }
 
@@ -743,6 +746,160 @@ test "totals cover every page of the instruments that were asked for" {
     for limit in [0, 1_001] {
       expect bank.corrections(mon, "?limit={limit}").text_at("field") == "limit"
     }
+  })
+}
+
+// The rates desk buys 100 at 10 and 50 at 10.4 on Monday, which closes at 11 and is signed off.
+fn usual_start() -> Bank {
+  bank = open_bank()
+  bank.post("trades", [trade("t1", mon, "100", "10"), trade("t2", mon, "50", "10.4")])
+  bank.post("prices", [close(mon, "11")])
+  expect bank.sign_off(mon).text_at("profit.total") == "130.00"
+  bank
+}
+
+// Adds a second system, and returns its id and a bank that posts as it.
+fn Bank.add_vendor(self) -> (Text, Bank) {
+  id = add_user(@admin, "vendor", "system")
+  (id, Bank { ..self, system: log_in("vendor") })
+}
+
+fn Bank.post_three_late(self, vendor: Bank) {
+  @post("cancellations", [cancellation("t2")])
+  @post("trades", [trade("t3", mon, "-20", "11.5")])
+  vendor.post("prices", [close(mon, "10.5")])
+}
+
+// A page's totals, for the six kinds and in all.
+fn totals_in(page: Reply) -> Text {
+  kinds: List<Text> = ["trade", "cancellation", "close", "split", "opening", "unrecorded", "total"]
+  kinds.map(kind => page.text_at("totals.{kind}")).join(" ")
+}
+
+test "each late posting is a cause, with what it was and who sent it" {
+  with_server(() => {
+    bank = usual_start()
+    wait(2h)
+    bank.post_three_late(bank.add_vendor().1)
+    page = bank.corrections(tue)
+    expect page.json_at("causes.0").replace(page.text_at("causes.0.posted_at"), "T")
+      == `{"kind":"cancellation","instrument":"ACME","amount":"-30.00","date":"2027-02-22",`
+        + `"posted_at":"T","posted_by":"feed","id":"t2","side":"buy","quantity":"50","price":"10.4"}`
+    expect causes_in(page)[1] == "trade ACME 10.00 {mon} feed t3 sell 20 11.5"
+    expect page.json_at("causes.2").replace(page.text_at("causes.2.posted_at"), "T")
+      == `{"kind":"close","instrument":"ACME","amount":"-40.00","date":"2027-02-22",`
+        + `"posted_at":"T","posted_by":"vendor","was":"11","now":"10.5"}`
+    expect page.int_at("causes.size") == 3
+    expect page.text_at("causes.0.posted_at")
+      == bank.trader.get("/desks/rates/trades").text_at("trades.1.cancelled_at")
+    expect totals_in(page) == "10.00 -30.00 -40.00 0.00 0.00 0.00 -60.00"
+    expect bank.day(tue).text_at("profit.corrections") == "-60.00"
+  })
+}
+
+test "a cause's amount depends on what had already arrived" {
+  with_server(() => {
+    bank = usual_start()
+    bank.add_vendor().1.post("prices", [close(mon, "10.5")])
+    bank.post("trades", [trade("t3", mon, "-20", "11.5")])
+    bank.post("cancellations", [cancellation("t2")])
+    page = bank.corrections(tue)
+    expect causes_in(page) == [
+      "close ACME -75.00 {mon} vendor 11 10.5",
+      "trade ACME 20.00 {mon} feed t3 sell 20 11.5",
+      "cancellation ACME -5.00 {mon} feed t2 buy 50 10.4",
+    ]
+    expect page.text_at("totals.total") == "-60.00"
+  })
+}
+
+test "retries, refusals, later postings, a removed user and a crash leave a day's causes alone" {
+  with_server(() => {
+    bank = usual_start()
+    (vendor_id, vendor) = bank.add_vendor()
+    bank.post_three_late(vendor)
+    first = bank.corrections(tue)
+    bank.post_three_late(vendor)
+    expect bank.send("cancellations", [cancellation("t1"), cancellation("t9")]).status() == 404
+    bank.post("prices", [close(tue, "13")])
+    expect bank.corrections(tue).json_at("causes") == first.json_at("causes")
+
+    expect bank.sign_off(tue).status() == 201
+    bank.post("cancellations", [cancellation("t3")])
+    expect bank.admin.delete("/users/{vendor_id}").status() == 204
+    kill()
+    start([])
+    signed = bank.corrections(tue)
+    expect signed.json_at("causes") == first.json_at("causes")
+    expect totals_in(signed) == totals_in(first)
+      and signed.text_at("causes.2.posted_by") == "vendor"
+    expect causes_in(bank.corrections(wed))
+      == ["cancellation ACME 30.00 {mon} feed t3 sell 20 11.5"]
+    thursday = bank.corrections("2027-02-25")
+    expect thursday.json_at("causes") == "[]"
+    expect totals_in(thursday) == "0.00 0.00 0.00 0.00 0.00 0.00 0.00"
+  })
+}
+
+test "causes that cancel out are listed, though the report has no line for them" {
+  with_server(() => {
+    bank = usual_start()
+    bank.post("prices", [close(mon, "6").replace("ACME", "ZINC")])
+    bank.post("trades", [trade("t4", mon, "10", "5").replace("ACME", "ZINC")])
+    bank.post("cancellations", [cancellation("t4")])
+    expect not bank.day(tue).contains("ZINC")
+    expect causes_in(bank.corrections(tue)) == [
+      "trade ZINC 10.00 {mon} feed t4 buy 10 5",
+      "cancellation ZINC -10.00 {mon} feed t4 buy 10 5",
+    ]
+    expect bank.corrections(tue, "?instrument=ACME").json_at("causes") == "[]"
+  })
+}
+
+test "a close or a split is a cause on each desk's own open day, if it's late and moves it" {
+  with_server(() => {
+    bank = usual_start()
+    bank.post("trades", [trade("m1", mon, "-40", "10", desk: "metals")])
+    expect bank.sign_off(mon, "metals").status() == 201
+    bank.post("prices", [close(tue, "5.5")])
+    expect bank.sign_off(tue).status() == 201
+    bank.post("splits", [split(tue, "2")])
+    bank.post("prices", [close(mon, "12")])
+    expect causes_in(bank.corrections(wed)) == ["split ACME 825.00 {tue} feed 1 2"]
+
+    _ = add_user(bank.admin, "mia", "trader", "metals")
+    mia = log_in("mia")
+    expect causes_in(mia.get("/desks/metals/days/{tue}/corrections"))
+      == ["close ACME -40.00 {mon} feed 11 12"]
+    expect mia.get("/desks/rates/days/{wed}/corrections").status() == 403
+  })
+}
+
+test "a batch's items are causes in their order, to the cent" {
+  with_server(() => {
+    bank = usual_start()
+    bank.post("trades", ["c", "a", "b"].map(id => trade(id, mon, "1/3", "11")))
+    first = bank.corrections(tue, "?limit=2")
+    second = bank.corrections(tue, "?limit=2&from={first.text_at("next")}")
+    expect causes_in(first)
+      == ["trade ACME 0.00 {mon} feed c buy 1/3 11", "trade ACME -0.01 {mon} feed a buy 1/3 11"]
+    expect causes_in(second) == ["trade ACME 0.00 {mon} feed b buy 1/3 11"]
+    expect second.json_at("next") == "null"
+    for page in [first, second] { expect page.text_at("totals.total") == "-0.01" }
+  })
+}
+
+test "a date's first close replaces none" {
+  with_server(() => {
+    bank = open_bank()
+    bank.post("trades", [trade("t1", mon, "100", "10")])
+    expect bank.sign_off(mon).status() == 201
+    bank.post("trades", [trade("t2", mon, "-30", "12")])
+    bank.post("prices", [close(mon, "11")])
+    page = bank.corrections(tue)
+    expect causes_in(page)
+      == ["trade ACME 60.00 {mon} feed t2 sell 30 12", "close ACME 70.00 {mon} feed null 11"]
+    expect page.json_at("causes.1.was") == "null"
   })
 }
 
