@@ -8,30 +8,34 @@ part of books
 // `revision` is the report's.
 pub data DayCauses { revision: Int?, causes: List<Cause> }
 
-// The causes are in the report's order of instruments.
 pub fn Books.causes(self, reader: DeskReader, day: Day, only: Str?) -> DayCauses {
   DeskDay { report, revision, .. } = @day(reader, day)
-  desk = @desks.get(reader.desk) else panic("a desk that has a report exists")
+  DayCauses { revision, causes: @explain(reader.desk, day, report.lines, only) }
+}
+
+// The causes of the corrections in that day's lines, in the report's order of instruments.
+fn Books.explain(self, name: Str, day: Date, lines: [Line], only: Str?) -> List<Cause> {
+  desk = @desks.get(name) else panic("a desk that has a report exists")
   rest: Kind = if day == desk.first_day { :opening } else { :unrecorded }
-  period = @period(reader.desk, day)
+  period = @period(name, day)
 
   // A position can have causes and no line.
   var found = List<Cause>(), lines_done = 0
-  for (_, instrument) in @position_keys(reader.desk) {
+  for (_, instrument) in @position_keys(name) {
     var correction = Money.zero()
-    if report.lines.get(lines_done) is some(line) and line.instrument == instrument {
+    if lines.get(lines_done) is some(line) and line.instrument == instrument {
       correction = line.profit.corrections
       lines_done += 1
     }
 
     if only is none or only == instrument {
-      recorded = @late_causes(reader.desk, instrument, period)
+      recorded = @late_causes(name, instrument, period)
       found.append(causes.making_up(correction, instrument, rest, recorded))
     }
   }
 
-  if lines_done != report.lines.size { panic("a report's lines are in its positions' order") }
-  DayCauses { revision, causes: found }
+  if lines_done != lines.size { panic("a report's lines are in its positions' order") }
+  found
 }
 
 // The late postings that are numbered from `start` and before `end`, and dated up to `eve`.
