@@ -637,11 +637,14 @@ test "moving a desk's first day stops a sign-off at the old revision" {
   })
 }
 
-// Buying 10 more at 9 on Monday makes 20.00, either in Monday's profit or as Tuesday's correction.
+// Buying 10 more at 9 on Monday makes 20.00, either in Monday's profit or as Tuesday's correction
+// and its one cause.
 fn Bank.expect_late_trade(self, is_correction: Bool) {
   (monday, corrections) = if is_correction { ("100.00", "20.00") } else { ("120.00", "0.00") }
   expect @profit("2027-02-22") == "0.00 + {monday} + 0.00 = {monday}"
   expect @day("2027-02-23").text_at("profit.corrections") == corrections
+  expect causes_in(@corrections(tue)).join(", ")
+    == if is_correction { "trade ACME 20.00 {mon} feed t3 buy 10 9" } else { "" }
 }
 
 test "when two sign-offs race a late trade, the day is signed once and the trade counts once" {
@@ -903,6 +906,28 @@ test "a date's first close replaces none" {
   })
 }
 
+test "late postings that race a sign-off are each a cause on one day" {
+  with_server(() => {
+    bank = usual_start()
+    seen = bank.revision(tue)
+    statuses = simulate(only: [], () => tasks.map_index(3, i => match i {
+      0 => bank.sign_off_at(tue, seen).status()
+      1 => bank.send("cancellations", [cancellation("t2")]).status()
+      else => bank.send("prices", [close(mon, "10.5")]).status()
+    }))
+
+    // If either came first, the sign-off loses and Tuesday is still open.
+    expect statuses is [201 | 409, 200, 200]
+    (open, other) = if statuses[0] == 201 { (wed, tue) } else { (tue, wed) }
+    page = bank.corrections(open)
+    expect page.int_at("causes.size") == 2 and bank.corrections(other).json_at("causes") == "[]"
+    expect [
+      "0.00 -30.00 -50.00 0.00 0.00 0.00 -80.00",
+      "0.00 -5.00 -75.00 0.00 0.00 0.00 -80.00",
+    ].has(totals_in(page))
+  })
+}
+
 // ## Stale prices
 
 fn Bank.stale(self, date: Str, query: Str = "") -> Reply {
@@ -1013,7 +1038,16 @@ test "nothing that a trader is sent depends on what other desks do" {
     bank.post("splits", [split("2027-02-22", "2").replace("ACME", "ZINC")])
     expect bank.trader.get("/desks/rates/days/2027-02-22").status() == 200
     expect bank.sign_off("2027-02-22").status() == 201
+
+    // The ZINC close is late for every desk, and is recorded only if another one holds ZINC.
+    bank.post("prices", [close(mon, "12"), close(mon, "5").replace("ACME", "ZINC")])
+    bank.post("trades", [trade("t5", mon, "10", "9").replace("ACME", "ZINC")])
+    bank.post("cancellations", [cancellation("t3")])
     worlds.also_get([
+      "/desks/rates/days/2027-02-23/corrections",
+      "/desks/rates/days/2027-02-23/corrections?limit=1",
+      "/desks/rates/days/2027-02-23/corrections?instrument=ZINC",
+      "/desks/rates/days/2027-02-23/corrections?from=metals~2027-02-23~ACME~0",
       "/desks/rates/days/2027-02-23",
       "/desks/rates/trades?limit=1",
       "/desks/rates/trades?limit=2",
