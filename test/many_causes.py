@@ -1,0 +1,89 @@
+#!/usr/bin/env python3
+"""Runs the built server with many causes, and with causes in large positions. Then it kills the
+server, and checks that they're unchanged."""
+import time
+
+from largest import (BATCH, INSTRUMENTS, MONDAY, TUESDAY, call, log_in, name, post, sign_off, start,
+                     trade)
+
+DESKS = ["deep", "unpriced", "flooded", "wide"]
+MAX_SECONDS = 10
+
+
+def causes(controller, desk, query=""):
+    return call(controller, "GET", f"/desks/{desk}/days/{TUESDAY}/corrections?limit={BATCH}{query}")
+
+
+def explain_and_sign(controller, desk, **totals):
+    page = causes(controller, desk)
+    assert len(page["causes"]) == BATCH and page["next"]
+    assert {kind: amount for kind, amount in page["totals"].items() if amount != "0.00"} == totals, \
+        page["totals"]
+    assert sign_off(controller, desk, TUESDAY)["profit"]["corrections"] == totals["total"]
+
+
+def cancellations_in_a_deep_position(system, controller):
+    post(system, "trades", [trade(i, "deep", 0, MONDAY) for i in range(400_000)])
+    post(system, "prices", [dict(instrument=name(0), date=MONDAY, price=11)])
+    sign_off(controller, "deep", MONDAY)
+
+    started = time.monotonic()
+    post(system, "cancellations", [{"id": name(i * 80)} for i in range(5_000)])
+    explain_and_sign(controller, "deep", cancellation="-15000.00", total="-15000.00")
+    assert time.monotonic() - started < MAX_SECONDS
+
+
+def cancellations_with_no_close(system, controller):
+    """Each one moves a sale from a purchase at 10 to one at 12."""
+    first, count = 1_000_000, 50_000
+    ways = [("buy", 10), ("buy", 12), ("sell", 13)]
+    post(system, "trades", [trade(first + at * count + i, "unpriced", 1, MONDAY, side, price=price)
+                            for at, (side, price) in enumerate(ways) for i in range(count)])
+    sign_off(controller, "unpriced", MONDAY)
+    post(system, "cancellations", [{"id": name(first + i * 10)} for i in range(5_000)])
+    explain_and_sign(controller, "unpriced", cancellation="-30000.00", total="-30000.00")
+
+
+def a_flood_of_late_trades(system, controller):
+    post(system, "prices", [dict(instrument=name(2), date=MONDAY, price=11)])
+    sign_off(controller, "flooded", MONDAY)
+    post(system, "trades", [trade(2_000_000 + i, "flooded", 2, MONDAY) for i in range(200_000)])
+    explain_and_sign(controller, "flooded", trade="600000.00", total="600000.00")
+    second = causes(controller, "flooded", f"&from={causes(controller, 'flooded')['next']}")
+    assert second["causes"][0]["id"] == name(2_000_000 + BATCH)
+
+
+def late_news_in_every_instrument(system, controller):
+    held = range(100_000, 100_000 + INSTRUMENTS)
+    post(system, "trades", [trade(3_000_000 + i, "wide", i, "2026-01-02") for i in held])
+    sign_off(controller, "wide", MONDAY)
+    post(system, "prices", [dict(instrument=name(i), date=MONDAY, price=11) for i in held])
+    post(system, "splits", [dict(instrument=name(i), date=MONDAY, ratio=2) for i in held])
+    explain_and_sign(controller, "wide", close="60000.00", split="660000.00", total="720000.00")
+
+
+def main():
+    server = start()
+    try:
+        admin = log_in("admin")
+        for desk in DESKS:
+            call(admin, "PUT", f"/desks/{desk}", {"first_day": MONDAY})
+        for role in ["system", "controller"]:
+            user = {"name": role, "password": f"{role} password", "role": role}
+            call(admin, "POST", "/users", user, 201)
+        system, controller = log_in("system"), log_in("controller")
+        cancellations_in_a_deep_position(system, controller)
+        cancellations_with_no_close(system, controller)
+        a_flood_of_late_trades(system, controller)
+        late_news_in_every_instrument(system, controller)
+
+        before = [causes(controller, desk) for desk in DESKS]
+        server.kill()
+        server.wait()
+        server = start()
+        assert [causes(controller, desk) for desk in DESKS] == before
+    finally:
+        server.kill()
+
+
+main()
