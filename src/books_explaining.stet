@@ -55,10 +55,10 @@ fn Books.late_causes(self, desk: Str, instrument: Str, period: Period) -> List<C
   since = Period { ..period, start: period.end, end: @late_postings.size() }
   later = @late_postings_in(desk, instrument, since)
   var past = @rewind(desk, instrument, period.eve, postings.size + later.size)
-  for _, posting in reverse later { past.take_back(posting) }
+  for _, (_, posting) in reverse later { past.take_back(posting) }
 
   var found = List<Cause>(), after = past.profit()
-  while postings.pop() is some(posting) {
+  while postings.pop() is some((_, posting)) {
     past.take_back(posting)
     before = past.profit()
     cause = causes.of_posting(instrument, after.minus(before), posting)
@@ -70,8 +70,13 @@ fn Books.late_causes(self, desk: Str, instrument: Str, period: Period) -> List<C
   found
 }
 
-// In the order that they arrived.
-fn Books.late_postings_in(self, desk: Str, instrument: Str, period: Period) -> List<LatePosting> {
+// With their numbers, in the order that they arrived.
+fn Books.late_postings_in(
+  self,
+  desk: Str,
+  instrument: Str,
+  period: Period,
+) -> List<(Int, LatePosting)> {
   var found = List<(Int, LatePosting)>()
   for owner in [desk, every_desk] {
     rows = @late_postings.all().from((instrument, owner, period.start))
@@ -82,7 +87,7 @@ fn Books.late_postings_in(self, desk: Str, instrument: Str, period: Period) -> L
   }
 
   found.sort_by_int(((number, _)) => number)
-  found.map(((_, posting)) => posting)
+  found
 }
 
 // The position at the end of `end`, as it's now known. Each posting that's taken back removes at

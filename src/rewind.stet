@@ -12,8 +12,8 @@ pub type Rewind {
   splits: Splits,
   closes: SortedMap<Date, Fraction>,
   cash: Money = Money.zero(),
-  units: Fraction = Fraction.whole(0),
-  traded: Map<Date, Fraction> = Map(),  // each date's net shares, to count again after a split
+  traded: Map<Date, Fraction> = Map(),  // each date's net shares
+  units: Fraction? = none,  // their sum, once it has been needed and until a split changes it
   purchases: Lots = Lots {},
   sales: Lots = Lots {},
 }
@@ -36,7 +36,7 @@ fn Rewind.set_counted(edit self, date: Date, deal: Deal, is_counted: Bool) {
   lots.resize(deal.id, if is_counted { deal.shares } else { Fraction.whole(0) }, @splits)
   shares = if is_counted { deal.shares } else { deal.shares.negated() }
   @cash = @cash.minus(worth(shares, deal.price))
-  @units = @units.plus(@splits.units(shares, date))
+  if edit @units is some(units) { units = units.plus(@splits.units(shares, date)) }
   edit net = @traded.get_or_insert(date, Fraction.whole(0))
   net = net.plus(shares)
 }
@@ -50,8 +50,7 @@ pub fn Rewind.take_back(edit self, posting: LatePosting) {
     :close(none, _) => { _ = @closes.remove(date) }
     :split(was, _) => {
       @splits.set(date, was)
-      @units = Fraction.whole(0)
-      for traded_on, shares in @traded { @units = @units.plus(@splits.units(shares, traded_on)) }
+      @units = none
       @purchases.close_all()
       @sales.close_all()
     }
@@ -60,12 +59,20 @@ pub fn Rewind.take_back(edit self, posting: LatePosting) {
 
 // Realized plus unrealized. A position that has never had a close is worth what it cost.
 pub fn Rewind.profit(edit self) -> Money {
+  units = @units else @count_units()
+  @units = units
   if @closes.last() is some(close) {
-    return @cash.plus(worth(@units, @splits.unit_price(close.value, close.key)))
+    return @cash.plus(worth(units, @splits.unit_price(close.value, close.key)))
   }
 
-  edit lots = if @units.sign() > 0 { @purchases } else { @sales }
-  @cash.plus(lots.cost_of_newest(@units, @splits))
+  edit lots = if units.sign() > 0 { @purchases } else { @sales }
+  @cash.plus(lots.cost_of_newest(units, @splits))
+}
+
+fn Rewind.count_units(self) -> Fraction {
+  var units = Fraction.whole(0)
+  for date, shares in @traded { units = units.plus(@splits.units(shares, date)) }
+  units
 }
 
 // ## What's open
@@ -75,13 +82,14 @@ data Lot { date: Date, shares: Fraction, price: Fraction }
 
 // A position's purchases or its sales, in the order that they're matched. The oldest are closed
 // first, so what's open is just enough of the newest to make up the position. Those that were last
-// found open are kept added up, since a posting seldom opens or closes many.
+// found open are kept, since a posting seldom opens or closes many.
 type Lots {
   all: List<Lot> = [],
   places: Map<Text, Size> = Map(),  // by the trade's id
   open_count: Size = 0,
-  open_units: Fraction = Fraction.whole(0),
   open_cost: Money = Money.zero(),
+  held: Fraction = Fraction.whole(0),    // the units that they were last to make up
+  excess: Fraction = Fraction.whole(0),  // their own units, less those
 }
 
 fn Lots.add(edit self, id: Str, take lot: Lot) {
@@ -108,37 +116,38 @@ fn Lots.resize(edit self, id: Str, shares: Fraction, splits: Splits) {
 fn Lots.tally(edit self, at: Int, sign: Int, splits: Splits) {
   Lot { date, shares, price } = @all[at]
   signed = if sign > 0 { shares } else { shares.negated() }
-  @open_units = @open_units.plus(splits.units(signed, date))
+  @excess = @excess.plus(splits.units(signed, date))
   @open_cost = @open_cost.plus(worth(signed, price))
 }
 
 fn Lots.close_all(edit self) {
   @open_count = 0
-  @open_units = Fraction.whole(0)
   @open_cost = Money.zero()
+  @excess = @held.negated()
 }
 
 // Each lot's cost is rounded by itself, as in a Holding.
 fn Lots.cost_of_newest(edit self, units: Fraction, splits: Splits) -> Money {
   if units.is_zero() { return Money.zero() }
 
+  @excess = @excess.plus(@held.plus(units.negated()))
+  @held = units
+
   // Close lots until the open ones fall short, and then open just enough.
-  while @shortfall(units).sign() != units.sign() {
+  while @excess.sign() != -units.sign() {
     @tally(@oldest_open(), -1, splits)
     @open_count -= 1
   }
 
-  while @shortfall(units).sign() == units.sign() {
+  while @excess.sign() == -units.sign() {
     @open_count += 1
     @tally(@oldest_open(), 1, splits)
   }
 
   Lot { date, shares, price } = @all[@oldest_open()]
-  left = splits.units(shares, date).plus(@shortfall(units))
+  left = splits.units(shares, date).plus(@excess.negated())
   @open_cost.minus(worth(shares, price)).plus(worth(left, splits.unit_price(price, date)))
 }
-
-fn Lots.shortfall(self, units: Fraction) -> Fraction { units.plus(@open_units.negated()) }
 
 // ## Splits
 
