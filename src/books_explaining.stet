@@ -15,6 +15,15 @@ pub fn Books.causes(self, reader: DeskReader, day: Day, only: Str?) -> DayCauses
 
 // The causes of the corrections in that day's lines, in the report's order of instruments.
 fn Books.explain(self, name: Str, day: Date, lines: [Line], only: Str?) -> List<Cause> {
+  claim if only is none {
+    causes.exact_sum(result) == lines.sum(line => line.profit.corrections.exact())
+  }
+
+  claim every wanted: Text {
+    causes.exact_sum_in(result, wanted)
+      == if only is none or only == wanted { correction_in(lines, wanted) } else { 0 }
+  }
+
   desk = @desks.get(name) else panic("a desk that has a report exists")
   rest: Kind = if day == desk.first_day { :opening } else { :unrecorded }
   period = @period(name, day)
@@ -22,6 +31,20 @@ fn Books.explain(self, name: Str, day: Date, lines: [Line], only: Str?) -> List<
   // A position can have causes and no line.
   var found = List<Cause>(), lines_done = 0
   for (_, instrument) in @position_keys(name) {
+    invariant 0 <= lines_done <= lines.size
+    invariant if only is none {
+      causes.exact_sum(found) == lines[..lines_done].sum(line => line.profit.corrections.exact())
+    }
+
+    invariant every wanted: Text {
+      causes.exact_sum_in(found, wanted)
+        == if only is none or only == wanted {
+          correction_in(lines[..lines_done], wanted)
+        } else {
+          0
+        }
+    }
+
     var correction = Money.zero()
     if lines.get(lines_done) is some(line) and line.instrument == instrument {
       correction = line.profit.corrections
@@ -38,6 +61,10 @@ fn Books.explain(self, name: Str, day: Date, lines: [Line], only: Str?) -> List<
   found
 }
 
+spec fn correction_in(lines: [Line], instrument: Text) -> Int {
+  lines.sum(line => if line.instrument == instrument { line.profit.corrections.exact() } else { 0 })
+}
+
 // The late postings that are numbered from `start` and before `end`, and dated up to `eve`.
 data Period { eve: Date, start: Int, end: Int }
 
@@ -49,6 +76,8 @@ fn Books.period(self, desk: Str, day: Date) -> Period {
 }
 
 fn Books.late_causes(self, desk: Str, instrument: Str, period: Period) -> List<Cause> {
+  claim every cause in result { cause.instrument == instrument }
+
   var postings = @late_postings_in(desk, instrument, period)
   if postings.is_empty() { return [] }
 

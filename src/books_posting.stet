@@ -133,6 +133,16 @@ pub fn Books.post_trade(edit self, id: Str, terms: Terms, stamp: Stamp) -> Bool 
       and @replays(terms.desk, terms.instrument, terms.date)
   }
 
+  claim if succeeds and result and (old self).is_late_for(terms.desk, terms.date) {
+    @has_recorded(old self, terms.instrument, terms.desk, LatePosting {
+      date: terms.date,
+      change: :trade(terms.deal(id)),
+      stamp,
+    })
+  } else {
+    identical(@late_postings, old @late_postings)
+  }
+
   if @trades.get(id) is some(earlier) {
     if earlier.was_posted_with(terms) { return false }
     fail error.with_field(error.conflict("belongs to another trade", code: "id_taken"), "id")
@@ -170,6 +180,17 @@ pub fn Books.cancel_trade(edit self, id: Str, stamp: Stamp) -> Bool {
 
   claim if (old self).carries_totals_forward() { @carries_totals_forward() }
 
+  claim if (old @trades).row(id) is some(Trade { terms, cancelled_at: none, .. })
+      and (old self).is_late_for(terms.desk, terms.date) {
+    @has_recorded(old self, terms.instrument, terms.desk, LatePosting {
+      date: terms.date,
+      change: :cancellation(terms.deal(id)),
+      stamp,
+    })
+  } else {
+    identical(@late_postings, old @late_postings)
+  }
+
   trade = @trades.get(id) else fail error.with_field(error.not_found("must name a trade"), "id")
   if trade.cancelled_at is not none { return false }
   @trades.put(id, Trade { ..trade, cancelled_at: stamp.posted_at })
@@ -195,6 +216,20 @@ pub fn Books.post_close(edit self, instrument: Str, date: Day, price: Price, sta
     }
   }
 
+  // If it's late for any of them, it's recorded with the close that it replaced.
+  claim if succeeds and (old @closes).row((instrument, date)) != price {
+    every name: Text {
+      if (old @positions).row((name, instrument)) is not none
+          and (old self).is_late_for(name, date) {
+        @has_recorded(old self, instrument, every_desk, LatePosting {
+          date,
+          change: :close((old @closes).row((instrument, date)), price),
+          stamp,
+        })
+      }
+    }
+  }
+
   check_has_begun(date, stamp.posted_at)
   was = @closes.get((instrument, date))
   if was == price { return false }
@@ -204,6 +239,7 @@ pub fn Books.post_close(edit self, instrument: Str, date: Day, price: Price, sta
   for done, (desk, _) in holders {
     invariant @keeps_open_days(old self)
     invariant every at in 0..done { @has_noted(old self, holders[at].0, date) }
+    invariant every at in 0..done { is_late or not (old self).is_late_for(holders[at].0, date) }
 
     if @note_change(desk, date) { is_late = true }
   }
@@ -231,6 +267,21 @@ pub fn Books.post_split(edit self, instrument: Str, date: Day, ratio: Ratio, sta
     }
   }
 
+  // If it's late for any of them, it's recorded with the ratio that it replaced.
+  spec replaced = (old @splits).row((instrument, date)) else Fraction.whole(1)
+  claim if replaced != ratio {
+    every name: Text {
+      if (old @positions).row((name, instrument)) is not none
+          and (old self).is_late_for(name, date) {
+        @has_recorded(old self, instrument, every_desk, LatePosting {
+          date,
+          change: :split(replaced, ratio),
+          stamp,
+        })
+      }
+    }
+  }
+
   was = @splits.get((instrument, date)) else Fraction.whole(1)
   if was == ratio { return false }
   @splits.put((instrument, date), ratio)
@@ -239,6 +290,7 @@ pub fn Books.post_split(edit self, instrument: Str, date: Day, ratio: Ratio, sta
   for done, (desk, _) in holders {
     invariant @keeps_open_days(old self)
     invariant every at in 0..done { @has_noted(old self, holders[at].0, date) }
+    invariant every at in 0..done { is_late or not (old self).is_late_for(holders[at].0, date) }
     invariant every at in 0..done { @replays(holders[at].0, instrument, date) }
 
     // This keeps the proof of every route from depending on a long search.
@@ -319,6 +371,7 @@ fn Books.note_change(edit self, name: Str, date: Date) -> Bool {
 }
 
 fn Books.note_change_of_shares(edit self, name: Str, instrument: Str, date: Date) -> Bool {
+  claim result == (old self).is_late_for(name, date)
   claim if (old self).carries_totals_forward() { @carries_totals_forward() }
 
   is_late = @note_change(name, date)

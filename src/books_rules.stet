@@ -46,11 +46,32 @@ spec fn Books.has_noted(self, before: Books, name: Str, date: Date) -> Bool {
     and (date > was.open_day or desk.revision > was.revision)
 }
 
-// Whether each desk has the same open day, and no lower a revision.
+// Whether a posting with that date is late for the desk.
+spec fn Books.is_late_for(self, name: Str, date: Date) -> Bool {
+  @desks.row(name) is some(desk)
+    and desk.first_day != desk.open_day
+    and date <= calendar.previous_weekday(desk.open_day)
+}
+
+// Whether this is the one late posting that has been recorded since.
+spec fn Books.has_recorded(
+  self,
+  before: Books,
+  instrument: Str,
+  desk: Str,
+  posting: LatePosting,
+) -> Bool {
+  @late_postings.row((instrument, desk, before.late_postings.size())) == posting
+    and @late_postings.size() == before.late_postings.size() + 1
+}
+
+// Whether each desk has the same first and open days, and no lower a revision.
 spec fn Books.keeps_open_days(self, before: Books) -> Bool {
   every name: Text {
     match (before.desks.row(name), @desks.row(name)) {
-      (some(was), some(desk)) => desk.open_day == was.open_day and desk.revision >= was.revision
+      (some(was), some(desk)) => desk.first_day == was.first_day
+        and desk.open_day == was.open_day
+        and desk.revision >= was.revision
       (none, none) => true
       else => false
     }

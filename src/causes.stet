@@ -8,6 +8,17 @@ pub type Kind = trade | cancellation | close | split | opening | unrecorded
 // An opening or an unrecorded cause has no posting.
 pub data Cause { kind: Kind, instrument: Text, amount: Money, posting: LatePosting? = none }
 
+// What the causes come to in cents, for claims: all of them, one instrument's and one kind's.
+pub spec fn exact_sum(causes: [Cause]) -> Int { causes.sum(cause => cause.amount.exact()) }
+
+pub spec fn exact_sum_in(causes: [Cause], instrument: Text) -> Int {
+  causes.sum(cause => if cause.instrument == instrument { cause.amount.exact() } else { 0 })
+}
+
+spec fn exact_sum_of(causes: [Cause], kind: Kind) -> Int {
+  causes.sum(cause => if cause.kind == kind { cause.amount.exact() } else { 0 })
+}
+
 pub fn of_posting(instrument: Str, amount: Money, take posting: LatePosting) -> Cause {
   kind: Kind = match posting.change {
     :trade(_) => :trade
@@ -30,6 +41,12 @@ pub fn making_up(
   rest: Kind,
   take recorded: List<Cause>,
 ) -> List<Cause> {
+  proved require every cause in recorded { cause.instrument == instrument }
+  claim exact_sum(result) == correction.exact()
+  claim every name: Text {
+    exact_sum_in(result, name) == if name == instrument { correction.exact() } else { 0 }
+  }
+
   left = Cause { kind: rest, instrument, amount: correction.minus(sum_of(recorded, none)) }
   if left.is_listed() { recorded.insert(0, left) }
   recorded
@@ -46,6 +63,21 @@ pub data Totals {
 }
 
 pub fn totals_of(causes: [Cause]) -> Totals {
+  claim result.trade.exact() == exact_sum_of(causes, :trade)
+    and result.cancellation.exact() == exact_sum_of(causes, :cancellation)
+    and result.close.exact() == exact_sum_of(causes, :close)
+    and result.split.exact() == exact_sum_of(causes, :split)
+    and result.opening.exact() == exact_sum_of(causes, :opening)
+    and result.unrecorded.exact() == exact_sum_of(causes, :unrecorded)
+  claim result.total.exact() == exact_sum(causes)
+  claim result.total.exact()
+    == result.trade.exact()
+      + result.cancellation.exact()
+      + result.close.exact()
+      + result.split.exact()
+      + result.opening.exact()
+      + result.unrecorded.exact()
+
   Totals {
     trade: sum_of(causes, :trade),
     cancellation: sum_of(causes, :cancellation),
@@ -58,6 +90,9 @@ pub fn totals_of(causes: [Cause]) -> Totals {
 }
 
 fn sum_of(causes: [Cause], only: Kind?) -> Money {
+  claim result.exact()
+    == if only is some(kind) { exact_sum_of(causes, kind) } else { exact_sum(causes) }
+
   var sum = Money.zero()
   for cause in causes {
     if only is none or only == cause.kind { sum = sum.plus(cause.amount) }
