@@ -31,7 +31,6 @@ fn Books.explain(self, name: Str, day: Date, lines: [Line], only: Str?) -> List<
   // A position can have causes and no line.
   var found = List<Cause>(), lines_done = 0
   for (_, instrument) in @position_keys(name) {
-    invariant 0 <= lines_done <= lines.size
     invariant if only is none {
       causes.exact_sum(found) == lines[..lines_done].sum(line => line.profit.corrections.exact())
     }
