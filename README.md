@@ -6,7 +6,7 @@ and splits each day's profit three ways:
 - **Market movement** is what the desk would have made that day without trading.
 - **New trading** is what the day's trades added to that, with what's left open valued at the close.
 - **Corrections** are what has since been learned about signed-off days. They appear once, on the
-  desk's first open day.
+  desk's first open day, which lists the late postings that caused them.
 
 SPEC.md is the brief, and NOTES.md has what was decided where it's silent.
 
@@ -42,6 +42,9 @@ api $feed POST /prices '{"prices": [{"instrument": "ACME", "date": "2027-01-04",
   {"instrument": "ACME", "date": "2027-01-05", "price": 12}]}'
 api $cora GET /desks/equities/days/2027-01-05
 api $cora GET /days/2027-01-06/stale-prices
+
+# The correction has one cause: feed changed Monday's close from "11" to "10.5", at -50.00.
+api $cora GET /desks/equities/days/2027-01-05/corrections
 ```
 
 ## The API
@@ -59,6 +62,7 @@ api $cora GET /days/2027-01-06/stale-prices
 | `POST /prices` | system | `prices`: `instrument`, `date`, `price` |
 | `POST /splits` | system | `splits`: `instrument`, `date`, `ratio` (new shares for each old one) |
 | `GET /desks/:desk/days/:day` | its traders, controller | It gives the day's report |
+| `GET /desks/:desk/days/:day/corrections` | its traders, controller | optionally `?instrument=`, `?limit=`, and a page's `next` as `?from=`. It gives the causes of the day's corrections |
 | `GET /desks/:desk/trades` | its traders, controller | optionally `?instrument=`, `?limit=`, and a page's `next` as `?from=` |
 | `POST /desks/:desk/days/:day/sign-off` | controller | the report's `revision`, as `?revision=`. It gets 400 without that, and 409 if the report may have changed since |
 | `GET /days/:day/stale-prices` | controller | optionally `?desk=` |
@@ -79,6 +83,18 @@ A report has the day's `profit` (`market`, `trading`, `corrections`, `total`) an
 `to_date` (`realized`, `unrealized`, `cash`, `value`). Its `lines` have the same for each
 instrument, with its `shares` and the `mark` that values them. `closed_earlier` is the balance of
 the instruments that are closed and have no line. `sign_off` is null while the day is open.
+
+A day's corrections have the report's `revision`, a page of `causes`, and `totals` for each kind and
+in all, which cover every page. Causes are by instrument, and then in the order that they arrived.
+Each has a `kind`, an `instrument`, and the `amount` by which it moved the corrections. One that was
+a posting also has its `date`, `posted_at` and `posted_by`.
+
+| `kind` | What it is | What else it has |
+|-|-|-|
+| `trade`, `cancellation` | A late one of the desk's own | The trade's `id`, `side`, `quantity` and `price` |
+| `close`, `split` | A late one that moved the desk's profit | The price or ratio as it `was` and is `now`. `was` is null if there was no close |
+| `opening` | An instrument's whole correction on the desk's first day | |
+| `unrecorded` | The part that arose under a version which kept no late postings | |
 
 ## What's proved
 
@@ -113,6 +129,18 @@ numbers as text is only tested.
   the holding that was carried forward, and a split does so on every desk that has traded its
   instrument. That the reports then agree with a full replay is only tested.
 
+**The causes of corrections**
+
+- Each instrument's causes add up to the correction on its line, or to 0 if it has none, and all of
+  them add up to the lines' corrections. Each total is the sum of its kind, and the six add up to
+  `total`. This holds because `opening` or `unrecorded` is whatever the postings leave. That each
+  posting's amount is right, and that nothing else is left over, is only tested.
+- A new trade or cancellation is recorded, with its terms, just when it's late for its desk. A new
+  close or split is recorded, with what it replaced, if it's late for any desk that has traded its
+  instrument. No route alters or removes such a record.
+- Amounts aren't saved, but are worked out from those records. That a posting is a cause on one day
+  alone, and that a signed-off day's causes never change, are only tested.
+
 **Changes and access**
 
 - No route alters or removes a signed-off day, and looking that day up gives the saved report. A
@@ -134,12 +162,15 @@ numbers as text is only tested.
 
 **Checked as it runs:** the rules on what a route may change are checked again at every change. A
 saved balance or holding that breaks its rules isn't read back. That a fraction's common factor
-divides it is checked on every call.
+divides it is checked on every call, and so is that a list of causes has gone through all of its
+report's lines.
 
 **Only tested:**
 
 - Each line's shares, mark, balance and three causes, and the stale prices, against a plain model,
   with random times, fractional quantities, backdating and sign-offs.
+- Every day's causes against the same model, as desks sign off at different times and across an
+  upgrade. Their pages, and who is named as sending them.
 - That a number with an exponent means the same as its plain decimal, and has the same limits.
 - That nothing a trader is sent depends on what other desks do, by comparing their replies on every
   route with and without that activity. A proof can't compare two walks of a table. How long a reply
@@ -153,3 +184,8 @@ The data is held in memory. On four cores, a million trades in 5,000 instruments
 and under 200 MB. Their day took about 1 s to report or sign off, the next day 0.05 s, and a restart
 2 s. A backdated trade or split replays that position from its first trade, at about a million
 trades a second, or a fifth of that if its quantities have thousands of different denominators.
+
+Causes add nothing to a sign-off, and one row to a late posting. Each page of them is worked out
+afresh, from the report and the trades of each instrument that has a late posting, so ask for large
+pages. With 5,000 cancellations among 400,000 trades, a page took about 1 s. With a million causes it
+took 4 s and 1 GB, and a request may use 2 GB.
