@@ -1,7 +1,8 @@
 # Notes
 
 ## Open questions for the owner
-None.
+- How should a late withdrawal appear among the causes of corrections? Its ticket doesn't say. Today
+  it's a `close` whose `now` is null, so that `totals` keeps its six kinds.
 
 ## What must always hold
 1. My realized plus unrealized profit is my net cash plus the value of my open positions, to the
@@ -16,19 +17,22 @@ None.
    Only a system posts, and only a controller signs off.
 8. A day is signed off only with the figures of the revision that the controller named.
 9. A number means the same however it's written.
-10. A close or a split reaches every desk that holds its instrument.
+10. A close, a withdrawal or a split reaches every desk that holds its instrument.
 11. On every day, each instrument's causes add up to its correction in the report, to the cent, and
     their totals add up to the desk's.
 12. A late posting is a cause on at most one day for each desk, and a signed-off day's causes never
     change.
 13. No number of causes stops a day from being signed off.
+14. Posting a close for a date that had none, and then withdrawing it, leaves my profit to date as it
+    would have been without either.
+15. A withdrawal that was accepted survives a crash, and a refused batch withdraws nothing.
 
 ## Other rules
 - The days are Monday to Friday. What's dated on a weekend is reported on Monday, so the next open
   day after a Friday is Monday. A holiday is a quiet day, signed off like any other.
 - Days are signed off by desk, and in order.
 - A price is stale unless it's that day's own close. A stale price doesn't stop a sign-off.
-- A position whose instrument has never had a close is worth what it cost, and is listed as stale.
+- A position with no close on or before the day is worth what it cost, and is listed as stale.
 - A fraction of a share is kept exactly. Cash in lieu is posted as a sale of that fraction.
 - There's one currency, and there are no fees or dividends.
 - Trades are matched by date, then by time, and then in the order that they arrived. One with no
@@ -45,11 +49,14 @@ None.
 - A cancellation that comes before its trade gets 404, with its whole batch.
 - A split takes effect at the start of its date, so that date's trades and close are in new shares.
   An older close is divided by the ratio.
-- The last close or split to arrive for an instrument and date wins, even if it's a late retry with
-  no idempotency key. A close can be replaced but not withdrawn. A ratio of 1 withdraws a split.
+- The last close or withdrawal to arrive for an instrument and date wins, even if it's a late retry
+  with no idempotency key. So does the last split, and a ratio of 1 withdraws one.
+- A withdrawn close is treated as if it had never been posted, but one that it had replaced doesn't
+  come back. Withdrawing where there's no close changes nothing, and counts as `already_known`.
+- Withdrawing a signed-off day's close leaves that day as it was signed, and is a late posting.
 - A batch of splits that's too much for one change gets 422, and none of it is saved.
-- A trade or a close is refused until its date has begun in some time zone. A split may be posted
-  ahead. A day can be signed off once it has begun in UTC.
+- A trade, a close or a withdrawal is refused until its date has begun in some time zone. A split
+  may be posted ahead. A day can be signed off once it has begun in UTC.
 - Something backdated to a day that's still open changes that day, and isn't a correction.
 - A posting is late for a desk if it's dated on or before that desk's last signed-off day when it
   arrives, so one that's dated on the weekend after that day isn't. It's a cause on the desk's open
