@@ -27,8 +27,8 @@ fn late_purchase(id: Str) -> LatePosting {
   LatePosting { date: monday, change: :trade(purchase().deal(id)), stamp: by_feed() }
 }
 
-// Whether the user may make this edit to books that have a trade, a cancelled one, a signed day and
-// a late posting.
+// Whether the user may make this edit to books that have a trade, a cancelled one, a close, a
+// signed day and a late posting.
 fn is_allowed(user_id: Str, make_edit: fn(edit Books) fails error.Error) -> Bool {
   var roles = Roles(), before = Books()
   roles.assign("feed", :system)
@@ -36,6 +36,7 @@ fn is_allowed(user_id: Str, make_edit: fn(edit Books) fails error.Error) -> Bool
   _ = before.set_up_desk("rates", monday)
   for id in ["live", "cancelled"] { _ = before.post_trade(id, purchase(), by_feed()) }
   _ = before.cancel_trade("cancelled", by_feed())
+  _ = before.post_close("ACME", monday, Fraction.whole(1), by_feed())
   before.signed_days.put(("rates", monday), blank_day("cora"))
   before.record_late("ACME", "rates", late_purchase("live"))
 
@@ -67,6 +68,8 @@ test "only a system posts" {
     == (user == "feed")
   expect is_allowed(user, it => { _ = it.cancel_trade("live", by_feed()) }) == (user == "feed")
   expect is_allowed(user, it => { _ = it.post_close("ACME", monday, two, by_feed()) })
+    == (user == "feed")
+  expect is_allowed(user, it => { _ = it.post_close("ACME", monday, none, by_feed()) })
     == (user == "feed")
   expect is_allowed(user, it => { _ = it.post_split("ACME", monday, two, by_feed()) })
     == (user == "feed")
@@ -228,9 +231,17 @@ test "news is recorded as late just if it's dated on or before the last signed-o
     _ = world.ledger.post_split("ACME", date, two, by_feed())
   }
 
+  for _ in 0..2 { _ = world.ledger.post_close("ACME", date, none, by_feed()) }
+
   deal = purchase().deal("t1")
   changes: List<late.Change> = if days_signed > 0 and day <= weekdays[days_signed] {
-    [:close(none, two), :split(Fraction.whole(1), two), :trade(deal), :cancellation(deal)]
+    [
+      :close(none, two),
+      :split(Fraction.whole(1), two),
+      :close(two, none),
+      :trade(deal),
+      :cancellation(deal),
+    ]
   } else {
     []
   }
@@ -283,7 +294,7 @@ fn World.post_something(edit self, edit rng: random.Rng) {
   (which, day, mills) = (@which, @day, rng.below(20_000))
   (instrument, date, price) = (instruments[which], date_of(day), Fraction.ratio(mills, 1000))
   edit plain = @models[which]
-  match rng.below(10) {
+  match rng.below(13) {
     0..=4 => {
       size = (1 + rng.below(9)) * if rng.below(2) == 0 { 6 } else { 1 }
       (is_sale, time) = (rng.below(2) == 0, times[rng.below(times.size)])
@@ -314,6 +325,13 @@ fn World.post_something(edit self, edit rng: random.Rng) {
       (new_shares, old_shares) = (1 + rng.below(3), 1 + rng.below(3))
       _ = @ledger.post_split(instrument, date, Fraction.ratio(new_shares, old_shares), by_feed())
       plain.splits[day] = (new_shares, old_shares)
+    }
+    7 | 8 => {
+      // Few days have a close, so this usually goes to one that does.
+      priced = plain.closes.keys()
+      @day = priced.get(rng.below(priced.size + 1)) else day
+      is_news = @ledger.post_close(instrument, date_of(@day), none, by_feed())
+      expect is_news == (plain.closes.swap_remove(@day) is not none)
     }
     else => {
       _ = @ledger.post_close(instrument, date, price, by_feed())

@@ -203,13 +203,19 @@ pub fn Books.cancel_trade(edit self, id: Str, stamp: Stamp) -> Bool {
   true
 }
 
-// It replaces any other close for that instrument and date.
-pub fn Books.post_close(edit self, instrument: Str, date: Day, price: Price, stamp: Stamp) -> Bool {
+// It replaces any other close for that instrument and date, and with no price it withdraws that.
+pub fn Books.post_close(
+  edit self,
+  instrument: Str,
+  date: Day,
+  price: Price?,
+  stamp: Stamp,
+) -> Bool {
   claim succeeds == calendar.has_begun(date, stamp.posted_at)
   claim if succeeds { @closes.row((instrument, date)) == price }
   claim if (old @closes).row((instrument, date)) == price { identical(self, old self) }
 
-  // A new one reaches every desk that has traded the instrument.
+  // A change reaches every desk that has traded the instrument.
   claim if succeeds and (old @closes).row((instrument, date)) != price {
     every name: Text {
       if (old @positions).row((name, instrument)) is not none { @has_noted(old self, name, date) }
@@ -233,7 +239,11 @@ pub fn Books.post_close(edit self, instrument: Str, date: Day, price: Price, sta
   check_has_begun(date, stamp.posted_at)
   was = @closes.get((instrument, date))
   if was == price { return false }
-  @closes.put((instrument, date), price)
+  match price {
+    some(now) => @closes.put((instrument, date), now)
+    none => @closes.remove((instrument, date))
+  }
+
   holders = @positions_in(instrument)
   var is_late = false
   for done, (desk, _) in holders {

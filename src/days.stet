@@ -45,7 +45,8 @@ fn show(caller: SignedIn<Text>, request: Request, desk: Name, day: Day) -> Respo
   })
 }
 
-// A field that's none is left out. `was` is null for a date that had no close.
+// A field that's none is left out. `was` is null for a date that had no close, and `now` for a
+// close that was withdrawn.
 data CauseReply is Json {
   kind: Kind,
   instrument: Text,
@@ -58,7 +59,7 @@ data CauseReply is Json {
   quantity: Fraction? = none,
   price: Fraction? = none,
   was: Fraction?? = none,
-  now: Fraction? = none,
+  now: Fraction?? = none,
 }
 
 fn cause_reply(cause: Cause) -> CauseReply {
@@ -76,8 +77,8 @@ fn cause_reply(cause: Cause) -> CauseReply {
         price: deal.price,
       }
     }
-    :close(was, now) => CauseReply { ..posted, was: some(was), now }
-    :split(was, now) => CauseReply { ..posted, was: some(some(was)), now }
+    :close(was, now) => CauseReply { ..posted, was: some(was), now: some(now) }
+    :split(was, now) => CauseReply { ..posted, was: some(some(was)), now: some(some(now)) }
   }
 }
 

@@ -8,10 +8,11 @@ pub data Stamp { posted_at: Moment, posted_by: Text }
 // A sale's shares are negative.
 pub data Deal { id: Text, shares: Fraction, price: Fraction }
 
+// A close's `was` or `now` is none if its date had no close then.
 pub type Change =
   | trade(Deal)
   | cancellation(Deal)
-  | close(was: Fraction?, now: Fraction)
+  | close(was: Fraction?, now: Fraction?)
   | split(was: Fraction, now: Fraction)
 
 // A cancellation's date is its trade's.

@@ -18,7 +18,7 @@ pub type Movement {
 
 // ## What each figure means, in cents
 
-// A holding that has never had a price is worth what it cost.
+// A holding that has no price is worth what it cost.
 pub spec fn Movement.value(self) -> Int {
   mark = @mark else return @holding.exact_realized() - @holding.exact_cash()
   exact_worth(@holding.shares.exact(), mark.price.exact())

@@ -89,7 +89,7 @@ pub fn Report.add(edit self, line: Line, reported: Balance) {
   }
 }
 
-// An instrument that has never had a close has no mark and no age.
+// An instrument with no close up to that day has no mark and no age.
 pub data StalePosition {
   desk: Text,
   instrument: Text,

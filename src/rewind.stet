@@ -57,7 +57,7 @@ pub fn Rewind.take_back(edit self, posting: LatePosting) {
   }
 }
 
-// Realized plus unrealized. A position that has never had a close is worth what it cost.
+// Realized plus unrealized. A position with no close is worth what it cost.
 pub fn Rewind.profit(edit self) -> Money {
   units = @units else @count_units()
   @units = units

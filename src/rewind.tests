@@ -17,7 +17,7 @@ fn deal_of(plain: Model, at: Size) -> Deal {
 // Makes a random change to the model, and returns its day and its record.
 fn change_something(edit plain: Model, edit rng: random.Rng, may_close: Bool) -> (Int, Change) {
   (day, mills, at) = (rng.below(5), rng.below(20_000), rng.below(plain.trades.size + 1))
-  match rng.below(10) {
+  match rng.below(12) {
     0 | 1 if plain.trades.get(at)?.is_cancelled == false => {
       plain.trades[at].is_cancelled = true
       (plain.trades[at].day, :cancellation(deal_of(plain, at)))
@@ -27,8 +27,12 @@ fn change_something(edit plain: Model, edit rng: random.Rng, may_close: Bool) ->
       was = plain.splits.put(day, ratio) else (1, 1)
       (day, :split(ratio_of(was), ratio_of(ratio)))
     }
-    3 if may_close =>
+    3 | 4 if may_close =>
       (day, :close(plain.closes.put(day, mills).map(was => price_of(was)), price_of(mills)))
+    5 if not plain.closes.is_empty() => {
+      priced = plain.closes.keys()[rng.below(plain.closes.size)]
+      (priced, :close(plain.closes.swap_remove(priced).map(was => price_of(was)), none))
+    }
     else => {
       sixths = (1 + rng.below(30)) * if rng.below(2) == 0 { 1 } else { -1 }
       plain.trades.push(ModelTrade { day, time: none, sixths, mills })
