@@ -60,6 +60,7 @@ api $cora GET /desks/equities/days/2027-01-05/corrections
 | `POST /trades` | system | `trades`: `id`, `desk`, `instrument`, `side` (`buy` or `sell`), `quantity`, `price`, `date`, and optionally `time` |
 | `POST /cancellations` | system | `cancellations`: a trade's `id` |
 | `POST /prices` | system | `prices`: `instrument`, `date`, `price` |
+| `POST /withdrawals` | system | `withdrawals`: `instrument`, `date`. It leaves that date with no close, so the mark falls back to the latest earlier one |
 | `POST /splits` | system | `splits`: `instrument`, `date`, `ratio` (new shares for each old one) |
 | `GET /desks/:desk/days/:day` | its traders, controller | It gives the day's report |
 | `GET /desks/:desk/days/:day/corrections` | its traders, controller | optionally `?instrument=`, `?limit=`, and a page's `next` as `?from=`. It gives the causes of the day's corrections |
@@ -72,9 +73,10 @@ The admin is trusted with users' first passwords. An admin can therefore give th
 controller's account, though their own can't read the books or sign off.
 
 A posting is a batch of up to 1,000 items, and is saved whole or not at all. Sending it again
-changes nothing, unless a close or a split in it has since been replaced, when the older one comes
-back. To rule that out, give each batch an `Idempotency-Key` header. An error has an `error` code, a
-`message`, and if one is at fault a `field`, such as `trades[3].desk`.
+changes nothing, unless a close, a withdrawal or a split in it has since been overtaken by another
+for that date, when the older one wins again. To rule that out, give each batch an `Idempotency-Key`
+header. An error has an `error` code, a `message`, and if one is at fault a `field`, such as
+`trades[3].desk`.
 
 Quantities, prices and ratios are exact: `100`, `"12.5"`, `5e-05` or `"1/3"`. Replies give them as
 strings with no exponent, and money too, as in `"-650.00"`.
@@ -92,7 +94,7 @@ a posting also has its `date`, `posted_at` and `posted_by`.
 | `kind` | What it is | What else it has |
 |-|-|-|
 | `trade`, `cancellation` | A late one of the desk's own | The trade's `id`, `side`, `quantity` and `price` |
-| `close`, `split` | A late one that moved the desk's profit | The price or ratio as it `was` and is `now`. `was` is null if there was no close |
+| `close`, `split` | A late one that moved the desk's profit | The price or ratio as it `was` and is `now`. `was` is null if there was no close, and `now` is null if the close was withdrawn |
 | `opening` | An instrument's whole correction on the desk's first day | |
 | `unrecorded` | The part that arose under a version which kept no late postings | |
 

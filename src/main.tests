@@ -141,6 +141,10 @@ fn close(date: Str, price: Str) -> Text {
   json.object().put("instrument", "ACME").put("date", date).put("price", price).finish()
 }
 
+fn withdrawal(date: Str) -> Text {
+  json.object().put("instrument", "ACME").put("date", date).finish()
+}
+
 fn split(date: Str, ratio: Str) -> Text {
   json.object().put("instrument", "ACME").put("date", date).put("ratio", ratio).finish()
 }
@@ -966,6 +970,158 @@ test "a signed-off day still shows that it rested on no price, once the price ha
   })
 }
 
+// ## Withdrawing a close
+
+// The rates desk buys 100 at 10 on Monday, which closes at 11 and is signed off.
+fn bank_with_monday_signed() -> Bank {
+  bank = open_bank()
+  bank.post("trades", [trade("t1", mon, "100", "10")])
+  bank.post("prices", [close(mon, "11")])
+  expect bank.sign_off(mon).text_at("profit.total") == "100.00"
+  bank
+}
+
+fn Bank.market(self, date: Str) -> Text { @day(date).text_at("profit.market") }
+
+// The first line's mark, as "price on date".
+fn Bank.mark(self, date: Str) -> Text {
+  reply = @day(date)
+  "{reply.text_at("lines.0.mark.price")} on {reply.text_at("lines.0.mark.date")}"
+}
+
+test "a withdrawn close leaves the earlier one as a stale mark, even after a crash" {
+  with_server(() => {
+    bank = bank_with_monday_signed()
+    bank.post("prices", [close(tue, "250")])
+    expect bank.market(tue) == "23900.00"
+    expect bank.send("withdrawals", [withdrawal(tue)]).body == `{"recorded":1,"already_known":0}`
+    for _ in 0..2 {
+      expect bank.market(tue) == "0.00" and bank.mark(tue) == "11 on {mon}"
+      expect bank.stale(tue).json_at("positions")
+        == `[{"desk":"rates","instrument":"ACME","shares":"100","value":"1100.00",`
+          + `"mark":{"price":"11","date":"2027-02-22"},"age_in_days":1}]`
+      kill()
+      start([])
+    }
+  })
+}
+
+test "withdrawing where there's no close changes nothing, and the date can get a close again" {
+  price = each("12", "250")
+  with_server(() => {
+    bank = bank_with_monday_signed()
+    bank.post("prices", [close(tue, "250")])
+    bank.post("withdrawals", [withdrawal(tue)])
+    report = bank.day(tue).body
+    for item in [withdrawal(tue), withdrawal(tue).replace("ACME", "ZINC")] {
+      expect bank.send("withdrawals", [item]).body == `{"recorded":0,"already_known":1}`
+    }
+
+    expect bank.day(tue).body == report
+    expect bank.send("prices", [close(tue, price)]).int_at("recorded") == 1
+    expect bank.market(tue) == if price == "12" { "100.00" } else { "23900.00" }
+    expect bank.stale(tue).int_at("positions.size") == 0
+  })
+}
+
+test "a close that the withdrawn one had replaced doesn't come back" {
+  with_server(() => {
+    bank = bank_with_monday_signed()
+    for price in ["12", "250"] { bank.post("prices", [close(tue, price)]) }
+    bank.post("withdrawals", [withdrawal(tue)])
+    expect bank.mark(tue) == "11 on {mon}"
+  })
+}
+
+test "a position whose only close is withdrawn is worth what it cost" {
+  with_server(() => {
+    bank = bank_with_monday_signed()
+    bank.post("trades", [trade("z1", tue, "10", "5").replace("ACME", "ZINC")])
+    bank.post("prices", [close(tue, "6").replace("ACME", "ZINC")])
+    expect bank.day(tue).text_at("lines.1.profit.trading") == "10.00"
+    bank.post("withdrawals", [withdrawal(tue).replace("ACME", "ZINC")])
+    report = bank.day(tue)
+    expect report.json_at("lines.1.mark") == "null"
+    expect report.text_at("lines.1.to_date.value") == "50.00"
+    expect report.text_at("lines.1.profit.trading") == "0.00"
+    expect bank.stale(tue).text_at("positions.1.instrument") == "ZINC"
+  })
+}
+
+test "the mark that a withdrawal falls back to is divided by the splits since" {
+  with_server(() => {
+    bank = bank_with_monday_signed()
+    bank.post("splits", [split(tue, "2")])
+    bank.post("prices", [close(tue, "6")])
+    expect bank.market(tue) == "100.00"
+    bank.post("withdrawals", [withdrawal(tue)])
+    expect bank.day(tue).text_at("lines.0.shares") == "200"
+    expect bank.mark(tue) == "5.5 on {mon}" and bank.market(tue) == "0.00"
+  })
+}
+
+test "the day after a withdrawn close moves from the earlier one" {
+  with_server(() => {
+    bank = bank_with_monday_signed()
+    bank.post("prices", [close(tue, "250"), close(wed, "12")])
+    expect bank.market(wed) == "-23800.00"
+    bank.post("withdrawals", [withdrawal(tue)])
+    expect bank.market(tue) == "0.00" and bank.market(wed) == "100.00"
+  })
+}
+
+test "a refused batch withdraws nothing" {
+  with_server(() => {
+    bank = bank_with_monday_signed()
+    bank.post("prices", [close(tue, "250")])
+    good = withdrawal(tue)
+    for client in [bank.controller, bank.trader, bank.admin] {
+      expect Bank { ..bank, system: client }.send("withdrawals", [good]).status() == 403
+    }
+
+    for (bad, field) in [
+      (`{"instrument":"ACME"}`, "date"),
+      (withdrawal("2027-02-30"), "date"),
+      (withdrawal("2027-03-02"), "date"),  // It hasn't begun.
+      (good.replace("ACME", "two words"), "instrument"),
+      (close(tue, "250"), "price"),
+    ] {
+      refusal = bank.send("withdrawals", [good, bad])
+      expect refusal.status() == 400 and refusal.text_at("field") == "withdrawals[1].{field}"
+    }
+
+    expect bank.send("withdrawals", List.filled(1_001, good)).text_at("field") == "withdrawals"
+    expect bank.market(tue) == "23900.00"
+    expect bank.send("withdrawals", List.filled(1_000, good)).body
+      == `{"recorded":1,"already_known":999}`
+  })
+}
+
+test "a close with no price is refused, and withdraws nothing" {
+  with_server(() => {
+    bank = bank_with_two_days()
+    for item in [json_close("null"), withdrawal(mon)] {
+      refusal = bank.send("prices", [item])
+      expect refusal.status() == 400 and refusal.text_at("field") == "prices[0].price"
+    }
+
+    expect bank.mark(mon) == "11 on {mon}"
+  })
+}
+
+test "a late retry of a withdrawal takes the new close too, unless it has an idempotency key" {
+  (has_key, mark) = each((false, "11 on {mon}"), (true, "12 on {tue}"))
+  with_server(() => {
+    bank = bank_with_two_days()
+    keyed = Bank { ..bank, system: bank.system.with_header("idempotency-key", "wrong close") }
+    retrying = if has_key { keyed } else { bank }
+    retrying.post("withdrawals", [withdrawal(tue)])
+    bank.post("prices", [close(tue, "12")])
+    expect retrying.send("withdrawals", [withdrawal(tue)]).int_at("recorded") == 1
+    expect bank.mark(tue) == mark
+  })
+}
+
 // ## Failures
 
 // This runs many times, with a crash, a power loss, a full disk or a failed sync at each write.
@@ -1089,6 +1245,8 @@ fn set_up_desk(name: Str) -> Customer {
     ("trades", trade("{name}-1", "2027-02-22", "100", "10", desk: name)),
     ("trades", at_nine(trade("{name}-2", "2027-02-23", "-150", "12", desk: name))),
     ("prices", close("2027-02-22", "11")),
+    ("prices", close("2027-02-23", "250")),
+    ("withdrawals", withdrawal("2027-02-23")),
     ("splits", split("2027-02-23", "2")),
     ("cancellations", cancellation("{name}-1")),
   ] {
@@ -1112,6 +1270,7 @@ fn set_up_desk(name: Str) -> Customer {
       "/trades",
       "/cancellations",
       "/prices",
+      "/withdrawals",
       "/splits",
     ],
     leavers: [(log_in("{name}-spare"), admin.new_request("DELETE", "/users/{spare_id}", ""))],

@@ -16,6 +16,7 @@ pub fn add_routes(edit router: http.Router<Text>) {
     group.write("POST /trades", post_trades)
     group.write("POST /cancellations", post_cancellations)
     group.write("POST /prices", post_prices)
+    group.write("POST /withdrawals", post_withdrawals)
     group.write("POST /splits", post_splits)
   })
 }
@@ -44,6 +45,15 @@ data Closes is Json { prices: List<Close> }
 fn post_prices(caller: SignedIn<Text>, request: Request, body: Closes) -> Response {
   post_all(caller, request, "prices", body.prices, (ledger, close, stamp) => {
     ledger.post_close(close.instrument, close.date, close.price, stamp)
+  })
+}
+
+data Withdrawal { instrument: Name, date: Day }
+data Withdrawals is Json { withdrawals: List<Withdrawal> }
+
+fn post_withdrawals(caller: SignedIn<Text>, request: Request, body: Withdrawals) -> Response {
+  post_all(caller, request, "withdrawals", body.withdrawals, (ledger, withdrawal, stamp) => {
+    ledger.post_close(withdrawal.instrument, withdrawal.date, none, stamp)
   })
 }
 
