@@ -445,6 +445,35 @@ test "whatever is posted and signed off, every open day agrees with the model" (
     == world.signed_reports
 }
 
+// Both worlds get the same postings and sign-offs. One also gets a close, which is withdrawn later.
+test "a close that's posted and withdrawn leaves the profit to date as it would have been" (
+  seed: u32,
+) {
+  set_time_limit(120s)
+  var rng = random.new(seed), plain = World {}
+  for desk in other_desks + ["rates"] { _ = plain.ledger.set_up_desk(desk, monday) }
+  for _ in 0..rng.below(20) { plain.post_something(edit rng) }
+
+  date = date_of(rng.below(model.last_day + 1))
+  _ = plain.ledger.post_close("ACME", date, none, by_feed())
+  var mistaken = copy plain
+  expect mistaken.ledger.post_close("ACME", date, Fraction.whole(250), by_feed())
+  for _ in 0..rng.below(weekdays.size - 1) {
+    terms = Terms { ..purchase(), date: date_of(rng.below(model.last_day + 1)) }
+    id = "extra-{plain.ledger.trades.size()}"
+    _ = plain.ledger.post_trade(id, terms, by_feed())
+    _ = mistaken.ledger.post_trade(id, terms, by_feed())
+    plain.sign_off_desk("rates")
+    mistaken.sign_off_desk("rates")
+  }
+
+  expect mistaken.ledger.post_close("ACME", date, none, by_feed())
+  for day in weekdays.map(number => date_of(number)) {
+    if day < plain.desk().open_day { continue }
+    expect mistaken.draft(day).report.to_date == plain.draft(day).report.to_date
+  }
+}
+
 test "a holding that a sign-off has no room for isn't carried, but its balance is saved" {
   var movement = Movement(Holding(), none, none)
   movement.trade(Fraction.whole(1), Fraction.whole(1))

@@ -468,6 +468,7 @@ test "what's learned about a signed-off day is a correction on the next open day
     ("trades", trade("t3", "2027-02-22", "10", "9"), "20.00"),
     ("cancellations", cancellation("t1"), "-100.00"),
     ("prices", close("2027-02-22", "11.5"), "50.00"),
+    ("withdrawals", withdrawal("2027-02-22"), "-100.00"),
     ("splits", split("2027-02-22", "2"), "0.00"),
   )
 
@@ -536,6 +537,7 @@ test "a controller signs off only what they saw" {
     ("trades", trade("t3", "2027-02-22", "10", "9")),
     ("cancellations", cancellation("t1")),
     ("prices", close("2027-02-22", "11.5")),
+    ("withdrawals", withdrawal("2027-02-22")),
     ("splits", split("2027-02-22", "2")),
   )
 
@@ -1122,6 +1124,63 @@ test "a late retry of a withdrawal takes the new close too, unless it has an ide
   })
 }
 
+test "a late withdrawal is a cause on every desk, as a close that's now null" {
+  with_server(() => {
+    bank = bank_where_both_buy()
+    bank.post("prices", [close(mon, "11"), close(tue, "250")])
+    for desk in both_desks {
+      for date in [mon, tue] { expect bank.sign_off(date, desk).status() == 201 }
+    }
+
+    bank.add_vendor().1.post("withdrawals", [withdrawal(tue), withdrawal(tue), withdrawal(mon)])
+    expect bank.stale(tue).int_at("positions.size") == 0
+    for desk in both_desks {
+      expect bank.profit(wed, desk) == "0.00 + 0.00 + -24000.00 = -24000.00"
+      page = bank.corrections(wed, desk: desk)
+      expect causes_in(page)
+        == ["close ACME -23900.00 {tue} vendor 250 null", "close ACME -100.00 {mon} vendor 11 null"]
+      expect page.json_at("causes.0.now") == "null"
+      expect totals_in(page) == "0.00 0.00 -24000.00 0.00 0.00 0.00 -24000.00"
+    }
+  })
+}
+
+test "withdrawing a close that was a signed-off day's cause leaves that day's causes alone" {
+  with_server(() => {
+    bank = bank_with_monday_signed()
+    bank.post("prices", [close(mon, "12")])
+    expect bank.sign_off(tue).status() == 201
+    bank.post("withdrawals", [withdrawal(mon)])
+    bank.post("prices", [close(mon, "13")])
+    kill()
+    start([])
+    expect causes_in(bank.corrections(tue)) == ["close ACME 100.00 {mon} feed 11 12"]
+    expect causes_in(bank.corrections(wed))
+      == ["close ACME -200.00 {mon} feed 12 null", "close ACME 300.00 {mon} feed null 13"]
+  })
+}
+
+test "when two withdrawals race a sign-off, the close is withdrawn once and no profit is lost" {
+  with_server(() => {
+    bank = bank_with_monday_signed()
+    bank.post("prices", [close(tue, "250")])
+    seen = bank.revision(tue)
+    replies = simulate(only: [], () => tasks.map_index(3, i => {
+      if i == 0 { bank.sign_off_at(tue, seen) } else { bank.send("withdrawals", [withdrawal(tue)]) }
+    }))
+
+    expect replies[1..].sum(reply => reply.int_at("recorded")) == 1
+    if replies[0].status() == 201 {
+      expect bank.market(tue) == "23900.00"
+      expect causes_in(bank.corrections(wed)) == ["close ACME -23900.00 {tue} feed 250 null"]
+    } else {
+      expect replies[0].text_at("error") == "report_changed" and bank.market(tue) == "0.00"
+    }
+
+    expect bank.day(wed).text_at("to_date.unrealized") == "100.00"
+  })
+}
+
 // ## Failures
 
 // This runs many times, with a crash, a power loss, a full disk or a failed sync at each write.
@@ -1156,6 +1215,22 @@ test "whatever fails, what was acknowledged is kept and a retry counts once" {
     start([])
     expect bank.day("2027-02-23").text_at("lines.0.shares") == "-40"
     bank.expect_late_trade(is_correction: not is_outdated)
+  })
+}
+
+test "whatever fails, a batch withdraws all of its closes or none, and all if it was accepted" {
+  with_server(() => {
+    bank = bank_with_monday_signed()
+    bank.post("prices", [close(tue, "250")])
+    batch = [withdrawal(mon), withdrawal(tue)]
+    reply = simulate(() => bank.send("withdrawals", batch))
+
+    power_loss()
+    start([])
+    is_saved = bank.day(tue).json_at("lines.0.mark") == "null"
+    if reply.end is :status(200) { expect is_saved }
+    expect bank.send("withdrawals", batch).int_at("recorded") == if is_saved { 0 } else { 2 }
+    expect causes_in(bank.corrections(tue)) == ["close ACME -100.00 {mon} feed 11 null"]
   })
 }
 
@@ -1195,10 +1270,13 @@ test "nothing that a trader is sent depends on what other desks do" {
     expect bank.trader.get("/desks/rates/days/2027-02-22").status() == 200
     expect bank.sign_off("2027-02-22").status() == 201
 
-    // The ZINC close is late for every desk, and is recorded only if another one holds ZINC.
+    // The ZINC news is late for every desk, and is recorded only if another one holds ZINC.
     bank.post("prices", [close(mon, "12"), close(mon, "5").replace("ACME", "ZINC")])
+    bank.post("withdrawals", [withdrawal(mon).replace("ACME", "ZINC")])
+    bank.post("prices", [close(mon, "6").replace("ACME", "ZINC")])
     bank.post("trades", [trade("t5", mon, "10", "9").replace("ACME", "ZINC")])
     bank.post("cancellations", [cancellation("t3")])
+    bank.post("withdrawals", [withdrawal(mon)])
     worlds.also_get([
       "/desks/rates/days/2027-02-23/corrections",
       "/desks/rates/days/2027-02-23/corrections?limit=1",
