@@ -8,10 +8,11 @@ from largest import (BATCH, INSTRUMENTS, MONDAY, TUESDAY, call, log_in, name, po
 
 DESKS = ["deep", "unpriced", "flooded", "wide"]
 MAX_SECONDS = 10
+WEDNESDAY = "2026-01-07"
 
 
-def causes(controller, desk, query=""):
-    return call(controller, "GET", f"/desks/{desk}/days/{TUESDAY}/corrections?limit={BATCH}{query}")
+def causes(controller, desk, query="", day=TUESDAY):
+    return call(controller, "GET", f"/desks/{desk}/days/{day}/corrections?limit={BATCH}{query}")
 
 
 def explain_and_sign(controller, desk, **totals):
@@ -62,6 +63,25 @@ def late_news_in_every_instrument(system, controller):
     explain_and_sign(controller, "wide", close="60000.00", split="660000.00", total="720000.00")
 
 
+def late_withdrawals(system, controller):
+    """Every instrument of the wide desk loses its only close. The deep one's comes and goes, and
+    each time that it goes, 395,000 lots are worth what they cost."""
+    held = range(100_000, 100_000 + INSTRUMENTS)
+    post(system, "withdrawals", [dict(instrument=name(i), date=MONDAY) for i in held])
+    for _ in range(100):
+        post(system, "prices", [dict(instrument=name(0), date=MONDAY, price=11)])
+        post(system, "withdrawals", [dict(instrument=name(0), date=MONDAY)])
+
+    pages = {}
+    for desk, count, total in [("wide", BATCH, "-720000.00"), ("deep", 199, "-1185000.00")]:
+        started = time.monotonic()
+        page = pages[desk] = causes(controller, desk, day=WEDNESDAY)
+        assert time.monotonic() - started < MAX_SECONDS
+        assert len(page["causes"]) == count and page["causes"][0]["now"] is None
+        assert page["totals"]["close"] == page["totals"]["total"] == total, page["totals"]
+    return pages
+
+
 def main():
     server = start()
     try:
@@ -78,10 +98,12 @@ def main():
         late_news_in_every_instrument(system, controller)
 
         before = [causes(controller, desk) for desk in DESKS]
+        withdrawn = late_withdrawals(system, controller)
         server.kill()
         server.wait()
         server = start()
         assert [causes(controller, desk) for desk in DESKS] == before
+        assert {desk: causes(controller, desk, day=WEDNESDAY) for desk in withdrawn} == withdrawn
     finally:
         server.kill()
 
