@@ -94,7 +94,7 @@ a posting also has its `date`, `posted_at` and `posted_by`.
 | `kind` | What it is | What else it has |
 |-|-|-|
 | `trade`, `cancellation` | A late one of the desk's own | The trade's `id`, `side`, `quantity` and `price` |
-| `close`, `split` | A late one that moved the desk's profit | The price or ratio as it `was` and is `now`. `was` is null if there was no close, and `now` is null if the close was withdrawn |
+| `close`, `split` | A late one that moved the desk's profit. A withdrawal is a `close` | The price or ratio as it `was` and is `now`. `was` is null if there was no close, and `now` is null if the close was withdrawn |
 | `opening` | An instrument's whole correction on the desk's first day | |
 | `unrecorded` | The part that arose under a version which kept no late postings | |
 
@@ -138,8 +138,8 @@ numbers as text is only tested.
   `total`. This holds because `opening` or `unrecorded` is whatever the postings leave. That each
   posting's amount is right, and that nothing else is left over, is only tested.
 - A new trade or cancellation is recorded, with its terms, just when it's late for its desk. A new
-  close or split is recorded, with what it replaced, if it's late for any desk that has traded its
-  instrument. No route alters or removes such a record.
+  close, withdrawal or split is recorded, with what it replaced, if it's late for any desk that has
+  traded its instrument. No route alters or removes such a record.
 - Amounts aren't saved, but are worked out from those records. That a posting is a cause on one day
   alone, and that a signed-off day's causes never change, are only tested.
 
@@ -149,14 +149,18 @@ numbers as text is only tested.
   sign-off is only for the desk's open day, and only if the revision that it names is the current
   one. Reading that revision from the request is only tested.
 - A desk's revision never goes down, and goes up whenever its open day moves. It also goes up with
-  each new trade or cancellation of its own, and each new close or split in an instrument that it
-  has traded, if that's dated on or before its open day. That nothing else changes that day's
-  report is only tested.
+  each new trade or cancellation of its own, and each new close, withdrawal or split in an
+  instrument that it has traded, if that's dated on or before its open day. That nothing else
+  changes that day's report is only tested.
 - No route alters a trade's terms, removes it or brings back a cancelled one. Posting it again
   changes nothing. The books refuse a new one only for its desk, its date, too fine a quantity or
   the limit on instruments. That the finer fraction which a split leaves can be sold is only tested.
 - A close or a split that's accepted is recorded, and posting the one that's on record changes
   nothing.
+- The books refuse a withdrawal only if its date hasn't begun. It leaves that instrument and date
+  with no close, and changes nothing if they had none. Posting a close for a date that had none and
+  then withdrawing it leaves the closes, trades, splits, positions and signed-off days as they were.
+  That the profit to date is then the same, and which mark a report falls back to, are only tested.
 - Only a controller signs off a day, only a system changes trades, closes or splits, and only an
   admin gives out roles.
 - The permission that's needed to read a desk's reports and trades is given to its traders and the
@@ -170,15 +174,15 @@ report's lines.
 **Only tested:**
 
 - Each line's shares, mark, balance and three causes, and the stale prices, against a plain model,
-  with random times, fractional quantities, backdating and sign-offs.
+  with random times, fractional quantities, backdating, withdrawals and sign-offs.
 - Every day's causes against the same model, as desks sign off at different times and across an
   upgrade. Their pages, and who is named as sending them.
 - That a number with an exponent means the same as its plain decimal, and has the same limits.
 - That nothing a trader is sent depends on what other desks do, by comparing their replies on every
   route with and without that activity. A proof can't compare two walks of a table. How long a reply
   takes isn't compared.
-- That a valid sign-off is accepted; retries, races, crashes and disk failures; and the built server
-  at its limits.
+- That a valid sign-off is accepted; that a refused batch saves nothing; retries, races, crashes and
+  disk failures; and the built server at its limits.
 
 ## Size
 

@@ -213,7 +213,15 @@ pub fn Books.post_close(
 ) -> Bool {
   claim succeeds == calendar.has_begun(date, stamp.posted_at)
   claim if succeeds { @closes.row((instrument, date)) == price }
-  claim if (old @closes).row((instrument, date)) == price { identical(self, old self) }
+  claim if succeeds { result == ((old @closes).row((instrument, date)) != price) }
+  claim if fails or (old @closes).row((instrument, date)) == price { identical(self, old self) }
+
+  // It leaves every other close alone, and all else that a report is worked out from.
+  claim every other: (Text, Date) {
+    other == (instrument, date) or @closes.row(other) == (old @closes).row(other)
+  }
+
+  claim @has_holdings_of(old self)
 
   // A change reaches every desk that has traded the instrument.
   claim if succeeds and (old @closes).row((instrument, date)) != price {

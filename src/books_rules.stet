@@ -78,6 +78,15 @@ spec fn Books.keeps_open_days(self, before: Books) -> Bool {
   }
 }
 
+// Whether all that reports are worked out from is the same, apart from the closes.
+spec fn Books.has_holdings_of(self, before: Books) -> Bool {
+  identical(@trades, before.trades)
+    and identical(@splits, before.splits)
+    and identical(@positions, before.positions)
+    and identical(@signed_days, before.signed_days)
+    and @keeps_open_days(before)
+}
+
 // Whether the position's reports go back over `date`, and don't start from a holding after it.
 spec fn Books.replays(self, name: Str, instrument: Str, date: Date) -> Bool {
   @desks.row(name) is some(desk)

@@ -1,4 +1,4 @@
-// Lemmas about sums over the positions.
+// Lemmas about the books' tables.
 part of books
 
 // A sum over a desk's keys is a sum over its rows, if they name each of those once.
@@ -26,4 +26,26 @@ proof fn keys_cover_rows(
       keys_cover_rows(ledger, desk, rows[1..], keys)
     }
   }
+}
+
+// Withdrawing a date's first close leaves nothing of it for a report to find.
+pub fn withdrawal_undoes_close(
+  before: Books,
+  instrument: Str,
+  date: Day,
+  price: Price,
+  stamps: (Stamp, Stamp),
+) -> ProofOnly<Bool> {
+  require not before.closes.has((instrument, date))
+  claim if succeeds { result }
+
+  var after = copy before
+
+  // allow(lost-edit): only the proof reads it
+  _ = after.post_close(instrument, date, price, stamps.0)
+  _ = after.post_close(instrument, date, none, stamps.1)
+  proof_only(
+    after.has_holdings_of(before)
+      and every key: (Text, Date) { after.closes.row(key) == before.closes.row(key) }
+  )
 }
