@@ -6,7 +6,8 @@ and splits each day's profit three ways:
 - **Market movement** is what the desk would have made that day without trading.
 - **New trading** is what the day's trades added to that, with what's left open valued at the close.
 - **Corrections** are what has since been learned about signed-off days. They appear once, on the
-  desk's first open day, which lists the late postings that caused them.
+  desk's first open day, which lists the late postings that caused them. A posting is late if it's
+  dated on or before the desk's last signed-off day.
 
 SPEC.md is the brief, and NOTES.md has what was decided where it's silent.
 
@@ -74,9 +75,9 @@ controller's account, though their own can't read the books or sign off.
 
 A posting is a batch of up to 1,000 items, and is saved whole or not at all. Sending it again
 changes nothing, unless a close, a withdrawal or a split in it has since been overtaken by another
-for that date, when the older one wins again. To rule that out, give each batch an `Idempotency-Key`
-header. An error has an `error` code, a `message`, and if one is at fault a `field`, such as
-`trades[3].desk`.
+for that date, when the older one wins again. An `Idempotency-Key` header on each batch rules that
+out for 24 hours, after which the key is forgotten. An error has an `error` code, a `message`, and
+if one is at fault a `field`, such as `trades[3].desk`.
 
 Quantities, prices and ratios are exact: `100`, `"12.5"`, `5e-05` or `"1/3"`. Replies give them as
 strings with no exponent, and money too, as in `"-650.00"`.
@@ -100,8 +101,10 @@ a posting also has its `date`, `posted_at` and `posted_by`.
 
 ## What's proved
 
-The proofs take the store's tables at their word. They stop at the figures, so reading and writing
-numbers as text is only tested.
+The proofs assume that the store keeps what it's given. What they say of a posting or a report is
+about the books, which are the code behind the routes. Reading a request, handing each item of a
+batch to the books and writing the reply are only tested. So are the checks that a posting's date
+has begun and that a number isn't too fine.
 
 **A holding**
 
@@ -109,7 +112,8 @@ numbers as text is only tested.
   the value of what's open, to the cent.
 - A trade moves a holding's shares by exactly its quantity, and its cash by that times its price. A
   holding that has a price is valued at its shares times that price. Both are to the nearest cent.
-- A holding's lots are all owned or all owed, and add up to its shares.
+- A lot is what's still open of one trade. A holding's lots are all owned or all owed, and add up to
+  its shares.
 - A trade closes the oldest lots first, and one that swings a holding closes them all and opens one
   at its own price. Putting the trades in order, by date, time and arrival, is only tested.
 - What's left of a lot costs its shares times the price that it was traded at, after any splits, to
@@ -117,26 +121,26 @@ numbers as text is only tested.
 
 **A day's report**
 
-- Applying a split to a position's holding, opening shares and mark changes neither its balance nor
-  any part of its profit. Nor does replaying any number of splits with no trade or close among them.
+- Splits alone, with no trade or close among them, change neither a position's balance nor any part
+  of its profit.
 - A line's market movement is its opening shares, after any splits, at the day's mark, less its
   opening value. Its correction is the opening profit as it's now known, less what was reported.
   New trading is the rest, and is 0 if the position wasn't traded.
 - The three add up to the total, on each line and for the desk, whose three are its lines' sums.
 - No profit is lost or counted twice: the totals of a desk's signed-off days and of its first open
-  day add up to that day's profit to date, and no later day has corrections. This is proved of new
-  books and of every change to them, so it's assumed of data that an earlier version saved.
+  day add up to that day's profit to date, and no later day has corrections. For data that an
+  earlier version saved, this assumes that its totals already added up.
 - Finding which trades, splits and closes belong to a position and a day is only tested.
-- A new trade, cancellation or split that's dated on or before a desk's last signed-off day drops
-  the holding that was carried forward, and a split does so on every desk that has traded its
-  instrument. That the reports then agree with a full replay is only tested.
+- A sign-off saves holdings, so that later reports needn't replay old trades. A late trade,
+  cancellation or split discards the saved holding, and a split does so on every desk that it's late
+  for. That the reports then agree with a full replay is only tested.
 
 **The causes of corrections**
 
 - Each instrument's causes add up to the correction on its line, or to 0 if it has none, and all of
   them add up to the lines' corrections. Each total is the sum of its kind, and the six add up to
-  `total`. This holds because `opening` or `unrecorded` is whatever the postings leave. That each
-  posting's amount is right, and that nothing else is left over, is only tested.
+  `total`. They add up because `opening` or `unrecorded` takes whatever the postings don't explain,
+  so they'd add up even with a wrong amount. That each posting's amount is right is only tested.
 - A new trade or cancellation is recorded, with its terms, just when it's late for its desk. A new
   close, withdrawal or split is recorded, with what it replaced, if it's late for any desk that has
   traded its instrument. No route alters or removes such a record.
@@ -147,29 +151,31 @@ numbers as text is only tested.
 
 - No route alters or removes a signed-off day, and looking that day up gives the saved report. A
   sign-off is only for the desk's open day, and only if the revision that it names is the current
-  one. Reading that revision from the request is only tested.
+  one.
 - A desk's revision never goes down, and goes up whenever its open day moves. It also goes up with
   each new trade or cancellation of its own, and each new close, withdrawal or split in an
   instrument that it has traded, if that's dated on or before its open day. That nothing else
   changes that day's report is only tested.
 - No route alters a trade's terms, removes it or brings back a cancelled one. Posting it again
-  changes nothing. The books refuse a new one only for its desk, its date, too fine a quantity or
-  the limit on instruments. That the finer fraction which a split leaves can be sold is only tested.
+  changes nothing.
+- The books refuse a new trade only for an unknown desk, a date that hasn't begun, too fine a
+  quantity or the limit on instruments. That the finer fraction which a split leaves can be sold is
+  only tested, and after several splits it can be too long to post (bug 2 in REVIEWS.md).
 - A close or a split that's accepted is recorded, and posting the one that's on record changes
   nothing.
 - The books refuse a withdrawal only if its date hasn't begun. It leaves that instrument and date
-  with no close, and changes nothing if they had none. Posting a close for a date that had none and
-  then withdrawing it leaves the closes, trades, splits, positions and signed-off days as they were.
-  That the profit to date is then the same, and which mark a report falls back to, are only tested.
+  with no close, and changes nothing if they had none.
+- Posting a close for a date that had none and then withdrawing it leaves the closes, trades,
+  splits, positions and signed-off days as they were. That the profit to date is then the same, and
+  which mark a report falls back to, are only tested.
 - Only a controller signs off a day, only a system changes trades, closes or splits, and only an
   admin gives out roles.
-- The permission that's needed to read a desk's reports and trades is given to its traders and the
-  controllers, and to nobody else. A page of trades holds only that desk's.
+- Only a desk's traders and the controllers get permission to read its reports and trades. A page of
+  trades holds only that desk's.
 
 **Checked as it runs:** the rules on what a route may change are checked again at every change. A
-saved balance or holding that breaks its rules isn't read back. That a fraction's common factor
-divides it is checked on every call, and so is that a list of causes has gone through all of its
-report's lines.
+saved balance or holding that breaks its rules isn't read back. Every call checks that reducing a
+fraction kept its value, and that a list of causes covers all of its report's lines.
 
 **Only tested:**
 
@@ -181,8 +187,10 @@ report's lines.
 - That nothing a trader is sent depends on what other desks do, by comparing their replies on every
   route with and without that activity. A proof can't compare two walks of a table. How long a reply
   takes isn't compared.
-- That a valid sign-off is accepted; that a refused batch saves nothing; retries, races, crashes and
-  disk failures; and the built server at its limits.
+- That a valid sign-off is accepted. One can be refused as too large, for a desk with very many open
+  lots that have been split several times (bug 1 in REVIEWS.md).
+- That a refused batch saves nothing; retries, races, crashes and disk failures; and the built
+  server at its limits.
 
 ## Size
 
