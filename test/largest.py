@@ -2,6 +2,7 @@
 """Runs the built server at its limits: full batches, a desk with all the instruments that it may
 have, a sign-off while trades pour in, awkward fractions and long replies. Then it kills the server,
 and checks that the reports are unchanged."""
+import datetime
 import http.client
 import json
 import os
@@ -40,6 +41,21 @@ def call(token, method, path, body=None, status=200):
 
 def log_in(name):
     return call(None, "POST", "/login", {"name": name, "password": f"{name} password"})["token"]
+
+
+def open_bank():
+    """Returns the tokens of the admin, a system and a controller."""
+    admin = log_in("admin")
+    for role in ["system", "controller"]:
+        user = {"name": role, "password": f"{role} password", "role": role}
+        call(admin, "POST", "/users", user, 201)
+    return admin, log_in("system"), log_in("controller")
+
+
+def weekdays(first, count):
+    start_date = datetime.date.fromisoformat(first)
+    dates = (start_date + datetime.timedelta(days) for days in range(2 * count + 2))
+    return [str(date) for date in dates if date.weekday() < 5][:count]
 
 
 def post(system, kind, items):
@@ -208,15 +224,11 @@ def reports(controller):
 def main():
     server = start()
     try:
-        admin = log_in("admin")
+        admin, system, controller = open_bank()
         for desk in ["wide", "odd", "parts", "busy"]:
             call(admin, "PUT", f"/desks/{desk}", {"first_day": MONDAY})
         for desk in HUGE_DESKS:
             call(admin, "PUT", f"/desks/{desk}", {"first_day": THURSDAY})
-        for role in ["system", "controller"]:
-            user = {"name": role, "password": f"{role} password", "role": role}
-            call(admin, "POST", "/users", user, 201)
-        system, controller = log_in("system"), log_in("controller")
         widest_desk(system, controller)
         awkward_numbers(system, controller)
         exponents(system)

@@ -3,8 +3,8 @@
 server, and checks that they're unchanged."""
 import time
 
-from largest import (BATCH, INSTRUMENTS, MONDAY, TUESDAY, call, log_in, name, post, sign_off, start,
-                     trade)
+from largest import (BATCH, INSTRUMENTS, MONDAY, TUESDAY, call, name, open_bank, post, sign_off,
+                     start, trade)
 
 DESKS = ["deep", "unpriced", "flooded", "wide"]
 MAX_SECONDS = 10
@@ -85,13 +85,9 @@ def late_withdrawals(system, controller):
 def main():
     server = start()
     try:
-        admin = log_in("admin")
+        admin, system, controller = open_bank()
         for desk in DESKS:
             call(admin, "PUT", f"/desks/{desk}", {"first_day": MONDAY})
-        for role in ["system", "controller"]:
-            user = {"name": role, "password": f"{role} password", "role": role}
-            call(admin, "POST", "/users", user, 201)
-        system, controller = log_in("system"), log_in("controller")
         cancellations_in_a_deep_position(system, controller)
         cancellations_with_no_close(system, controller)
         a_flood_of_late_trades(system, controller)
