@@ -478,12 +478,9 @@ test "a holding that a sign-off has no room for isn't carried, but its balance i
   var movement = Movement(Holding(), none, none)
   movement.trade(Fraction.whole(1), Fraction.whole(1))
   position = Position { signed: movement.holding.balance(none), carried: movement.holding }
-  var draft = Draft {
-    revision: 0,
-    report: Report(),
-    changes: [],
-    lots_to_save: max_lots_to_save - 1,
-  }
+  (lots_to_save, bytes_to_save) =
+    each((max_lots_to_save - 1, 0), (0, max_bytes_to_save - movement.holding.max_lot_bytes()))
+  var draft = Draft { revision: 0, report: Report(), changes: [], lots_to_save, bytes_to_save }
 
   for instrument in ["A", "B"] {
     draft.add(instrument, Position { signed: Balance.zero() }, movement)

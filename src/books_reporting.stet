@@ -100,6 +100,7 @@ pub type Draft {
   report: Report,
   changes: List<PositionChange>,
   lots_to_save: Int = 0,
+  bytes_to_save: Int = 0,
 }
   claim @report.adds_up()
   claim @revision is none or @report.profit.total.exact() == @changes.sum(change => change.gain())
@@ -110,9 +111,11 @@ spec fn PositionChange.gain(self) -> Int {
   @position.signed.exact_profit() - @was_signed.exact_profit()
 }
 
-// This keeps a sign-off within the limits on one change. A holding that doesn't fit isn't carried,
-// and is replayed from its first trade until a later sign-off has room for it.
+// These keep a sign-off short, and each position within the store's 64 MiB for a row. A holding
+// that doesn't fit isn't carried, and is replayed from its first trade until a later sign-off has
+// room.
 const max_lots_to_save = 200_000
+const max_bytes_to_save = 60 << 20
 
 fn Draft.add(edit self, instrument: Str, was: Position, movement: Movement) {
   proved require @revision is none or movement.counted() == was.signed.exact_profit()
@@ -128,9 +131,10 @@ fn Draft.add(edit self, instrument: Str, was: Position, movement: Movement) {
   @report.add(line, movement.reported)
   var position = Position { signed: line.to_date, carried: movement.holding }
   if position == was { return }
-  lots = movement.holding.lot_count()
-  if @lots_to_save + lots <= max_lots_to_save {
+  (lots, bytes) = (movement.holding.lot_count(), movement.holding.max_lot_bytes())
+  if @lots_to_save + lots <= max_lots_to_save and @bytes_to_save + bytes <= max_bytes_to_save {
     @lots_to_save += lots
+    @bytes_to_save += bytes
   } else {
     position.carried = none
   }

@@ -203,6 +203,12 @@ pub Fraction is Shown {
   }
 }
 
+// At least the size of its text, and much quicker to find. A digit holds over 3.3 bits.
+pub fn Fraction.max_text_size(self) -> Int {
+  bits = @numerator.magnitude.bit_length() + @denominator.magnitude.bit_length()
+  bits * 10 / 33 + max_places + "-0.".size
+}
+
 pub Fraction is FromText {
   is_number = true
   misfit = "must be a number such as 100, 12.5 or \"1/3\", of up to 32 characters"

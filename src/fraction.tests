@@ -25,6 +25,14 @@ test "a fraction reads back as it was saved" (numerator: Int, denominator: Denom
   expect Fraction.read_saved("{number}") == number
 }
 
+test "a fraction's text is never longer than was allowed for" (factors: List<(i32, u16)>) {
+  var number = Fraction.whole(1)
+  for (above, below) in factors {
+    number = number.times(Fraction.ratio(above, Int(below) + 1))
+    expect "{number}".size <= number.max_text_size()
+  }
+}
+
 test "sums and products are exact and in lowest terms" (a: i16, b: u8, c: i16, d: u8) {
   (below_a, below_c) = (Int(b) + 1, Int(d) + 1)
   (x, y) = (Fraction.ratio(a, below_a), Fraction.ratio(c, below_c))

@@ -244,6 +244,19 @@ fn total_shares(lots: Deque<Lot>) -> fraction.Total {
 
 pub fn Holding.lot_count(self) -> Size { @lots.size }
 
+// What the store may add to a lot's two numbers.
+const max_bytes_around_lot = 16
+
+// At least the bytes that its lots take when they're saved. Each split makes their numbers longer.
+pub fn Holding.max_lot_bytes(self) -> Int {
+  var bytes = 0
+  for lot in @lots {
+    bytes += lot.shares.max_text_size() + lot.price.max_text_size() + max_bytes_around_lot
+  }
+
+  bytes
+}
+
 data SavedHolding { lots: Deque<Lot>, shares: Fraction, cash: Money, realized: Money }
 pub SavedHolding is store.Row
 
