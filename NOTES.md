@@ -22,7 +22,8 @@
     their totals add up to the desk's.
 12. A late posting is a cause on at most one day for each desk, and a signed-off day's causes never
     change.
-13. No number of causes stops a day from being signed off.
+13. No number of causes stops a day from being signed off. Nor do a desk's open lots, however often
+    they've split, or its past trades, if I can read the day's report.
 14. Posting a close for a date that had none, and then withdrawing it, leaves my profit to date as it
     would have been without either.
 15. A withdrawal that was accepted survives a crash, and a refused batch withdraws nothing.
@@ -88,4 +89,4 @@
 - A user has one role, and changing it signs them out. The admin can't read books, post or sign off.
 - The admin is trusted with users' first passwords.
 - A report, or a list of causes or stale prices, that takes over 60 s to work out is stopped, with an
-  error.
+  error. A sign-off has three minutes, and other changes wait while it's saved.

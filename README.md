@@ -187,8 +187,7 @@ fraction kept its value, and that a list of causes covers all of its report's li
 - That nothing a trader is sent depends on what other desks do, by comparing their replies on every
   route with and without that activity. A proof can't compare two walks of a table. How long a reply
   takes isn't compared.
-- That a valid sign-off is accepted. One can be refused as too large, for a desk with very many open
-  lots that have been split several times (bug 1 in REVIEWS.md).
+- That a valid sign-off is accepted, however many lots the desk has and however often they've split.
 - That a refused batch saves nothing; retries, races, crashes and disk failures; and the built
   server at its limits.
 
@@ -198,6 +197,9 @@ The data is held in memory. On four cores, a million trades in 5,000 instruments
 and under 200 MB. Their day took about 1 s to report or sign off, the next day 0.05 s, and a restart
 2 s. A backdated trade or split replays that position from its first trade, at about a million
 trades a second, or a fifth of that if its quantities have thousands of different denominators.
+
+A sign-off saves up to 200,000 open lots, or 60 MB of them. A holding that doesn't fit is replayed
+for each report, which took 4 s for 200,000 lots that had split ten times.
 
 Causes add nothing to a sign-off, and one row to a late posting. Each page of them is worked out
 afresh, from the report and the trades of each instrument that has a late posting, so ask for large

@@ -8,6 +8,7 @@ import ./access { DeskReader }
 import ./balance { Balance }
 import ./calendar { Day }
 import ./causes { Cause, Kind }
+import ./day_lists { DayLists }
 import ./fraction { Fraction }
 import ./holding { Holding }
 import ./late { Deal, LatePosting, Stamp }
@@ -70,6 +71,7 @@ pub type Books {
   closes: store.Table<(Text, Date), Price> = store.Table(),  // by instrument and date
   splits: store.Table<(Text, Date), Ratio> = store.Table(),  // the new shares for each old one
   signed_days: store.Table<(Text, Date), SignedDay> = store.Table(),  // by desk and day
+  signed_lines: DayLists<Line> = store.Table(),
   // by instrument, desk and how many arrived before it. That counts the whole bank's, so no reply
   // may show it.
   late_postings: store.Table<(Text, Text, Int), LatePosting> = store.Table(),

@@ -23,6 +23,8 @@ fn blank_day(signed_by: Str) -> SignedDay {
   SignedDay { report: Report(), signature: Signature { signed_by, signed_at: now } }
 }
 
+fn blank_line(instrument: Str) -> Line { Movement(Holding(), none, none).line(instrument) }
+
 fn late_purchase(id: Str) -> LatePosting {
   LatePosting { date: monday, change: :trade(purchase().deal(id)), stamp: by_feed() }
 }
@@ -38,6 +40,7 @@ fn is_allowed(user_id: Str, make_edit: fn(edit Books) fails error.Error) -> Bool
   _ = before.cancel_trade("cancelled", by_feed())
   _ = before.post_close("ACME", monday, Fraction.whole(1), by_feed())
   before.signed_days.put(("rates", monday), blank_day("cora"))
+  before.signed_lines.put(("rates", monday, 0), blank_line("ACME"))
   before.record_late("ACME", "rates", late_purchase("live"))
 
   var after = copy before, tx = saved_state.fake_tx(user_id, now)
@@ -53,11 +56,15 @@ fn is_allowed(user_id: Str, make_edit: fn(edit Books) fails error.Error) -> Bool
 test "a signed-off day never changes" {
   expect not is_allowed("cora", it => it.signed_days.put(("rates", monday), blank_day("al")))
   expect not is_allowed("cora", it => it.signed_days.remove(("rates", monday)))
+  expect not is_allowed("cora", it => it.signed_lines.put(("rates", monday, 0), blank_line("ZINC")))
+  expect not is_allowed("cora", it => it.signed_lines.remove(("rates", monday, 0)))
 }
 
 test "only a controller signs off a day" {
   user = each("cora", "feed", "")
   expect is_allowed(user, it => it.signed_days.put(("metals", monday), blank_day(user)))
+    == (user == "cora")
+  expect is_allowed(user, it => it.signed_lines.put(("metals", monday, 0), blank_line("ACME")))
     == (user == "cora")
 }
 
@@ -346,6 +353,11 @@ fn trade_id(which: Int, number: Int) -> Text { "{which}-{number * 7 % 10}-{numbe
 fn World.desk(self) -> Desk { @ledger.desks.get("rates") else panic("it was set up") }
 fn World.draft(self, day: Date) -> Draft { @ledger.work_out("rates", @desk(), day) }
 
+fn World.report(self, day: Date) -> Report {
+  signed = @ledger.signed_days.get(("rates", day)) else return @draft(day).report
+  @ledger.signed_report("rates", day, signed)
+}
+
 fn World.days_signed(self) -> Int { @signed_reports.size }
 
 fn World.sign_off(edit self) {
@@ -441,8 +453,16 @@ test "whatever is posted and signed off, every open day agrees with the model" (
     for at in world.days_signed() + 1..weekdays.size { world.compare(at) }
   }
 
-  expect world.ledger.signed_days.all().values().map(signed => signed.report)
-    == world.signed_reports
+  expect weekdays[1..].map(day => world.report(date_of(day))) == world.signed_reports
+}
+
+test "a day that was saved with its lines in one row is read as it was" {
+  var world = World {}
+  _ = world.ledger.set_up_desk("rates", monday)
+  _ = world.ledger.post_trade("t1", purchase(), by_feed())
+  report = world.draft(monday).report
+  world.ledger.signed_days.put(("rates", monday), SignedDay { ..blank_day("cora"), report })
+  expect report.lines.size == 1 and world.report(monday) == report
 }
 
 // Both worlds get the same postings and sign-offs. One also gets a close, which is withdrawn later.
@@ -513,8 +533,7 @@ data ModelCause { instrument: Text, kind: Kind, cents: Int, date: Date? = none }
 
 // The causes that the books give for one of the rates desk's days.
 fn World.causes(self, day: Date) -> List<ModelCause> {
-  report = @ledger.signed_days.get(("rates", day))?.report else @draft(day).report
-  @ledger.explain("rates", day, report.lines, none).map(cause => ModelCause {
+  @ledger.explain("rates", day, @report(day).lines, none).map(cause => ModelCause {
     instrument: cause.instrument,
     kind: cause.kind,
     cents: cents(cause.amount),

@@ -6,7 +6,10 @@ pub data DeskDay { report: Report, signature: Signature? = none, revision: Int? 
 
 pub fn Books.day(self, reader: DeskReader, day: Day) -> DeskDay {
   claim if @signed_days.row((reader.desk, day)) is some(signed) {
-    succeeds and result == DeskDay { report: signed.report, signature: signed.signature }
+    succeeds
+      and @has_saved(reader.desk, day, signed, result.report)
+      and result.signature == signed.signature
+      and result.revision is none
   }
 
   // No profit is lost or counted twice. With the signed-off days, the first open day makes up the
@@ -23,7 +26,7 @@ pub fn Books.day(self, reader: DeskReader, day: Day) -> DeskDay {
   }
 
   if @signed_days.get((reader.desk, day)) is some(signed) {
-    return DeskDay { report: signed.report, signature: signed.signature }
+    return DeskDay { report: @signed_report(reader.desk, day, signed), signature: signed.signature }
   }
 
   desk = error.found(@desks.get(reader.desk))

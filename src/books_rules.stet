@@ -3,10 +3,12 @@ part of books
 
 pub fn Books.keeps_signed_days(self, before: Books) -> Bool {
   @signed_days.all_old_rows(before.signed_days, _ => false)
+    and @signed_lines.all_old_rows(before.signed_lines, _ => false)
 }
 
 pub fn Books.signs_nothing(self, before: Books) -> Bool {
   @signed_days.all_changes(before.signed_days, (_, _, _) => false)
+    and @signed_lines.all_changes(before.signed_lines, (_, _, _) => false)
 }
 
 pub fn Books.posts_nothing(self, before: Books) -> Bool {
@@ -84,6 +86,7 @@ spec fn Books.has_holdings_of(self, before: Books) -> Bool {
     and identical(@splits, before.splits)
     and identical(@positions, before.positions)
     and identical(@signed_days, before.signed_days)
+    and identical(@signed_lines, before.signed_lines)
     and @keeps_open_days(before)
 }
 
@@ -91,6 +94,17 @@ spec fn Books.has_holdings_of(self, before: Books) -> Bool {
 spec fn Books.replays(self, name: Str, instrument: Str, date: Date) -> Bool {
   @desks.row(name) is some(desk)
     and (date > desk.last_closed_day() or @positions.row((name, instrument))?.carried is none)
+}
+
+// Whether this is the report that's saved for a signed-off day, in its row and its lines' rows.
+spec fn Books.has_saved(self, desk: Str, day: Date, signed: SignedDay, report: Report) -> Bool {
+  in_row = signed.report.lines.size
+  report.profit == signed.report.profit
+    and report.to_date == signed.report.to_date
+    and report.closed_earlier == signed.report.closed_earlier
+    and report.lines.size == in_row + signed.line_count
+    and report.lines[..in_row] == signed.report.lines
+    and day_lists.holds(@signed_lines, desk, day, report.lines[in_row..])
 }
 
 // The profit that a desk's signed-off days have reported, in cents.

@@ -5,7 +5,29 @@ part of books
 pub data Signature { signed_by: Text, signed_at: Moment }
 
 // `late_count` is how many late postings the bank had recorded. The next day's causes start there.
-data SignedDay { report: Report, signature: Signature, late_count: Int = 0 }
+//
+// The report's lines are in `signed_lines`, unless an earlier version saved them here.
+data SignedDay { report: Report, signature: Signature, late_count: Int = 0, line_count: Size = 0 }
+
+fn Books.signed_report(self, desk: Str, day: Date, signed: SignedDay) -> Report {
+  claim @has_saved(desk, day, signed, result)
+
+  var report = signed.report
+  report.lines.append(day_lists.load(@signed_lines, desk, day, signed.line_count))
+  report
+}
+
+fn Books.save_day(edit self, desk: Str, day: Date, report: Report, signature: Signature) {
+  Report { profit, to_date, closed_earlier, lines } = report
+  @signed_days.insert((desk, day), SignedDay {
+    report: Report { profit, to_date, closed_earlier, lines: [] },
+    signature,
+    late_count: @late_postings.size(),
+    line_count: lines.size,
+  })
+
+  day_lists.save(edit @signed_lines, desk, day, lines)
+}
 
 // Returns none unless `day` is the one to sign off next.
 pub fn Books.draft_to_sign(self, reader: DeskReader, day: Date) -> Draft? {
@@ -24,8 +46,10 @@ pub fn Books.sign_off(
 ) -> Profit {
   claim if succeeds {
     draft is some(signed)
-      and @signed_days.row((name, day))
-        == SignedDay { report: signed.report, signature, late_count: @late_postings.size() }
+      and @signed_days.row((name, day)) is some(saved)
+      and @has_saved(name, day, saved, signed.report)
+      and saved.signature == signature
+      and saved.late_count == @late_postings.size()
       and result == signed.report.profit
   }
 
@@ -57,8 +81,7 @@ pub fn Books.sign_off(
   current = draft else fail report_changed()
   if current.revision != desk.revision or seen != desk.revision { fail report_changed() }
 
-  late_count = @late_postings.size()
-  @signed_days.insert((name, day), SignedDay { report: current.report, signature, late_count })
+  @save_day(name, day, current.report, signature)
   @save_positions(name, current.changes)
   @desks.put(name, Desk {
     ..desk,

@@ -23,8 +23,12 @@ pub fn add_routes(edit router: http.Router<Text>) {
   router.with(http.Options { time_limit: 60s, memory: 2 << 30 }, group => {
     group.read("GET /desks/:desk/days/:day", show)
     group.read("GET /desks/:desk/days/:day/corrections", list_causes)
-    group.write("POST /desks/:desk/days/:day/sign-off", sign_off)
     group.read("GET /days/:day/stale-prices", list_stale)
+  })
+
+  // A sign-off works the report out again, and then has to save it, which may hold the core.
+  router.with(http.Options { time_limit: 3m, cpu: 60s, memory: 4 << 30 }, group => {
+    group.write("POST /desks/:desk/days/:day/sign-off", sign_off)
   })
 }
 
