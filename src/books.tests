@@ -626,6 +626,35 @@ test "whatever is posted and signed off, every day's causes agree with the model
   }
 }
 
+// Whatever reads those gets slower with every day that the desk trades.
+test "corrected closes are explained without the trades of any other day" (seed: u32) {
+  var rng = random.new(seed), world = World {}
+  for desk in other_desks + ["rates"] { _ = world.ledger.set_up_desk(desk, monday) }
+  for _ in 0..rng.below(30) { world.post_something(edit rng) }
+  for each_one in instruments {
+    _ = world.ledger.post_close(each_one, date_of(0), Fraction.whole(7), by_feed())
+  }
+
+  for _ in 0..=rng.below(6) { world.sign_off_desk("rates") }
+  Desk { open_day: day, .. } = world.desk()
+  for _ in 0..=rng.below(5) {
+    (date, price) = (date_of(rng.below(model.last_day + 1)), Fraction.whole(rng.below(20)))
+    _ = world.ledger.post_close(instruments[rng.below(2)], date, price, by_feed())
+  }
+
+  listed = world.causes(day)
+  if rng.below(2) == 0 {
+    world.sign_off_desk("rates")
+    for _ in 0..rng.below(30) { world.post_something(edit rng) }
+  }
+
+  for (id, Trade { terms, .. }) in world.ledger.trades.all().to_list() {
+    if not calendar.previous_weekday(day) < terms.date <= day { world.ledger.trades.remove(id) }
+  }
+
+  expect world.causes(day) == listed
+}
+
 test "what arose before late postings were recorded is one cause, ahead of the rest" {
   var world = World {}
   _ = world.ledger.set_up_desk("rates", monday)
