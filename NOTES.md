@@ -27,6 +27,7 @@
 14. Posting a close for a date that had none, and then withdrawing it, leaves my profit to date as it
     would have been without either.
 15. A withdrawal that was accepted survives a crash, and a refused batch withdraws nothing.
+16. Neither a desk's open lots nor its past trades stop me seeing what a corrected close did.
 
 ## Other rules
 - The days are Monday to Friday. What's dated on a weekend is reported on Monday, so the next open

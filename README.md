@@ -182,7 +182,8 @@ fraction kept its value, and that a list of causes covers all of its report's li
 - Each line's shares, mark, balance and three causes, and the stale prices, against a plain model,
   with random times, fractional quantities, backdating, withdrawals and sign-offs.
 - Every day's causes against the same model, as desks sign off at different times and across an
-  upgrade. Their pages, and who is named as sending them.
+  upgrade. Their pages, and who is named as sending them. That a corrected close is explained without
+  the trades of any other day.
 - That a number with an exponent means the same as its plain decimal, and has the same limits.
 - That nothing a trader is sent depends on what other desks do, by comparing their replies on every
   route with and without that activity. A proof can't compare two walks of a table. How long a reply
@@ -202,6 +203,8 @@ A sign-off saves up to 200,000 open lots, or 60 MB of them. A holding that doesn
 for each report, which took 4 s for 200,000 lots that had split ten times.
 
 Causes add nothing to a sign-off, and one row to a late posting. Each page of them is worked out
-afresh, from the report and the trades of each instrument that has a late posting, so ask for large
-pages. With 5,000 cancellations among 400,000 trades, a page took about 1 s. With a million causes it
-took 4 s and 1 GB, and a request may use 2 GB.
+afresh, from the report and that day's own trades, so ask for large pages. Earlier trades are read
+only back to a late split's date or, while a position has no close at all, to its oldest open lot.
+With a million causes a page took 3 s and under 1 GB, and a request may use 2 GB.
+
+`slow/long_histories.py` runs histories of 6 and 32 million trades. It's too slow for `stet test`.

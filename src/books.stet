@@ -15,7 +15,7 @@ import ./late { Deal, LatePosting, Stamp }
 import ./money { Money }
 import ./movement { Movement }
 import ./report { Line, Mark, Profit, Report }
-import ./rewind { Rewind }
+import ./rewind { PastTrade, Rewind }
 import ./trade_time { TradeTime }
 
 // The name of a desk or an instrument, or a trade's id. It can be used in a URL as it is.

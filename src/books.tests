@@ -340,11 +340,13 @@ fn World.post_something(edit self, edit rng: random.Rng) {
       is_news = @ledger.post_close(instrument, date_of(@day), none, by_feed())
       expect is_news == (plain.closes.swap_remove(@day) is not none)
     }
-    else => {
-      _ = @ledger.post_close(instrument, date, price, by_feed())
-      plain.closes[day] = mills
-    }
+    else => @post_close(which, day, mills)
   }
+}
+
+fn World.post_close(edit self, which: Int, day: Int, mills: Int) {
+  _ = @ledger.post_close(instruments[which], date_of(day), Fraction.ratio(mills, 1000), by_feed())
+  @models[which].closes[day] = mills
 }
 
 // Ids don't sort in the order that trades arrive.
@@ -631,15 +633,11 @@ test "corrected closes are explained without the trades of any other day" (seed:
   var rng = random.new(seed), world = World {}
   for desk in other_desks + ["rates"] { _ = world.ledger.set_up_desk(desk, monday) }
   for _ in 0..rng.below(30) { world.post_something(edit rng) }
-  for each_one in instruments {
-    _ = world.ledger.post_close(each_one, date_of(0), Fraction.whole(7), by_feed())
-  }
-
+  for which in 0..instruments.size { world.post_close(which, 0, 7_000) }
   for _ in 0..=rng.below(6) { world.sign_off_desk("rates") }
   Desk { open_day: day, .. } = world.desk()
   for _ in 0..=rng.below(5) {
-    (date, price) = (date_of(rng.below(model.last_day + 1)), Fraction.whole(rng.below(20)))
-    _ = world.ledger.post_close(instruments[rng.below(2)], date, price, by_feed())
+    world.post_close(rng.below(2), rng.below(model.last_day + 1), rng.below(20_000))
   }
 
   listed = world.causes(day)

@@ -1,8 +1,8 @@
 // Finding what caused a day's corrections.
 //
 // No amount is saved, so that neither a posting nor a sign-off has more to do for them. They're
-// worked out by taking back every late posting since the day before was signed off, which gives the
-// same answers whatever has arrived since.
+// worked out from the shares in the day's report, by taking back the late postings that it counted,
+// which gives the same answers whatever has arrived since.
 part of books
 
 // `revision` is the report's.
@@ -44,14 +44,15 @@ fn Books.explain(self, name: Str, day: Date, lines: [Line], only: Str?) -> List<
         }
     }
 
-    var correction = Money.zero()
+    var correction = Money.zero(), shares = Fraction.whole(0)
     if lines.get(lines_done) is some(line) and line.instrument == instrument {
       correction = line.profit.corrections
+      shares = line.shares
       lines_done += 1
     }
 
     if only is none or only == instrument {
-      recorded = @late_causes(name, instrument, period)
+      recorded = @late_causes(name, instrument, day, shares, period)
       found.append(causes.making_up(correction, instrument, rest, recorded))
     }
   }
@@ -64,75 +65,126 @@ spec fn correction_in(lines: [Line], instrument: Text) -> Int {
   lines.sum(line => if line.instrument == instrument { line.profit.corrections.exact() } else { 0 })
 }
 
-// The late postings that are numbered from `start` and before `end`, and dated up to `eve`.
-data Period { eve: Date, start: Int, end: Int }
+// The late postings that are numbered from `start` and before `end`, and dated up to `last_date`.
+data Period { last_date: Date, start: Int, end: Int }
 
 // A day's postings are those that arrived after the day before was signed off, and before it was.
 fn Books.period(self, desk: Str, day: Date) -> Period {
   eve = calendar.previous_weekday(day)
   end = @signed_days.read((desk, day), signed => signed.late_count) else @late_postings.size()
-  Period { eve, start: @signed_days.read((desk, eve), signed => signed.late_count) else end, end }
+  start = @signed_days.read((desk, eve), signed => signed.late_count) else end
+  Period { last_date: eve, start, end }
 }
 
-fn Books.late_causes(self, desk: Str, instrument: Str, period: Period) -> List<Cause> {
-  claim every cause in result { cause.instrument == instrument }
-
-  var postings = @late_postings_in(desk, instrument, period)
-  if postings.is_empty() { return [] }
-
-  since = Period { ..period, start: period.end, end: @late_postings.size() }
-  later = @late_postings_in(desk, instrument, since)
-  var past = @rewind(desk, instrument, period.eve, postings.size + later.size)
-  for _, (_, posting) in reverse later { past.take_back(posting) }
-
-  var found = List<Cause>(), after = past.profit()
-  while postings.pop() is some((_, posting)) {
-    past.take_back(posting)
-    before = past.profit()
-    cause = causes.of_posting(instrument, after.minus(before), posting)
-    if cause.is_listed() { found.push(cause) }
-    after = before
-  }
-
-  found.reverse()
-  found
-}
-
-// With their numbers, in the order that they arrived.
-fn Books.late_postings_in(
+// `shares` is what the position has in that day's report.
+fn Books.late_causes(
   self,
   desk: Str,
   instrument: Str,
+  day: Date,
+  shares: Fraction,
   period: Period,
-) -> List<(Int, LatePosting)> {
+) -> List<Cause> {
+  claim every cause in result { cause.instrument == instrument }
+
+  postings = @late_postings_in(desk, instrument, period)
+  if postings.is_empty() { return [] }
+
+  since = Period { last_date: day, start: period.end, end: @late_postings.size() }
+  later = @late_postings_in(desk, instrument, since)
+  var past = @rewind(desk, instrument, day, postings, later.size)
+  for _, posting in reverse later { past.take_back(posting) }
+  past.start_from(day, shares)
+
+  var found = List<Cause>()
+  amounts = @amounts_of(edit past, desk, instrument, period.last_date, postings)
+  for at, posting in take postings {
+    cause = causes.of_posting(instrument, amounts[at], posting)
+    if cause.is_listed() { found.push(cause) }
+  }
+
+  found
+}
+
+// In the order that they arrived.
+fn Books.late_postings_in(self, desk: Str, instrument: Str, period: Period) -> List<LatePosting> {
   var found = List<(Int, LatePosting)>()
   for owner in [desk, every_desk] {
     rows = @late_postings.all().from((instrument, owner, period.start))
     for row in rows.before((instrument, owner, period.end)) {
       posting = row.value()
-      if posting.date <= period.eve { found.push((row.key().2, posting)) }
+      if posting.date <= period.last_date { found.push((row.key().2, posting)) }
     }
   }
 
   found.sort_by_int(((number, _)) => number)
-  found
+  var postings = List<LatePosting>()
+  for (_, posting) in take found { postings.push(posting) }
+  postings
 }
 
-// The position at the end of `end`, as it's now known. Each posting that's taken back removes at
-// most one close, so only the last few can come to be its mark.
-fn Books.rewind(self, desk: Str, instrument: Str, end: Date, to_take_back: Int) -> Rewind {
-  splits = @splits.all().under(instrument).through((instrument, end))
-  closes = @closes.all().under(instrument).through((instrument, end)).reversed()
+// What's now known of the position around the start of `day`, as far as `postings` need it. Each
+// one that's taken back removes at most one close, so only the last few can come to be its mark.
+fn Books.rewind(
+  self,
+  desk: Str,
+  instrument: Str,
+  day: Date,
+  postings: [LatePosting],
+  later_count: Size,
+) -> Rewind {
+  eve = calendar.previous_weekday(day)
+  splits = @splits.all().under(instrument).through((instrument, day))
+  closes = @closes.all().under(instrument).through((instrument, eve)).reversed()
   var past = Rewind(
+    eve,
     splits.map(row => (row.key().1, row.value())),
-    closes.limit(to_take_back + 1).map(row => (row.key().1, row.value())),
+    closes.limit(postings.size + later_count + 1).map(row => (row.key().1, row.value())),
   )
 
-  in_order = @trades.all_by(it => it.in_order)
-  for row in in_order.under((desk, instrument)).through((desk, instrument, end)) {
+  split_dates =
+    postings.filter_map(posting => if posting.change is :split(_, _) { posting.date } else { none })
+  rows = @trades.all_by(it => it.in_order).through((desk, instrument, day))
+  recent = match split_dates.min() {
+    some(first) => rows.from((desk, instrument, first))
+    none => rows.after((desk, instrument, eve))
+  }
+
+  for row in recent {
     Trade { terms, cancelled_at, .. } = row.value()
-    past.add_trade(terms.date, terms.deal(row.key()), is_cancelled: cancelled_at is not none)
+    if cancelled_at is none { past.add_trade(terms.date, terms.signed_quantity()) }
   }
 
   past
+}
+
+fn Books.amounts_of(
+  self,
+  edit past: Rewind,
+  desk: Str,
+  instrument: Str,
+  eve: Date,
+  postings: [LatePosting],
+) -> List<Money> {
+  var purchases = @trades
+    .all_by(it => it.in_order)
+    .under((desk, instrument))
+    .through((desk, instrument, eve))
+    .reversed()
+  var sales = copy purchases
+  past.amounts_of(postings, is_purchase => {
+    edit rows = if is_purchase { purchases } else { sales }
+    while rows.next() is some(row) {
+      Trade { terms, cancelled_at, .. } = row.value()
+      if (terms.side is :buy) == is_purchase {
+        return PastTrade {
+          date: terms.date,
+          deal: terms.deal(row.key()),
+          is_cancelled: cancelled_at is not none,
+        }
+      }
+    }
+
+    panic("a position's shares come from its trades")
+  })
 }

@@ -1,5 +1,6 @@
 // One position at the end of a signed-off day, from which late postings are taken back, newest
-// first, to see what each did to its profit. A replay for each would take too long.
+// first, to see what each did to its profit. It starts from the shares in the next day's report,
+// and asks for older trades only to find what the open lots cost, since there may be millions.
 //
 // Shares are counted here as they were before any split, and are called units.
 import sorted { SortedMap }
@@ -9,36 +10,41 @@ import ./late { Deal, LatePosting }
 import ./money { Money, worth }
 
 pub type Rewind {
+  eve: Date,  // the signed-off day
   splits: Splits,
   closes: SortedMap<Date, Fraction>,
-  cash: Money = Money.zero(),
-  traded: Map<Date, Fraction> = Map(),  // each date's net shares
-  units: Fraction? = none,  // their sum, once it has been needed and until a split changes it
+  cash: Money = Money.zero(),  // what taking postings back has added
+  traded: Map<Date, Fraction> = Map(),  // each date's net shares, of the trades that it knows
+  other_units: Fraction = Fraction.whole(0),  // what the rest come to
+  units: Fraction? = none,  // all of them, once that has been needed and until a split changes it
+  is_counted: Map<Text, Bool> = Map(),  // for each trade that a posting names, by its id
   purchases: Lots = Lots {},
   sales: Lots = Lots {},
 }
 
-pub fn Rewind.new(splits: [(Date, Fraction)], closes: [(Date, Fraction)]) -> Rewind {
-  var rewind = Rewind { splits: Splits(splits), closes: SortedMap() }
+pub data PastTrade { date: Date, deal: Deal, is_cancelled: Bool }
+
+// The splits go up to the next day, and the closes up to `eve`.
+pub fn Rewind.new(eve: Date, splits: [(Date, Fraction)], closes: [(Date, Fraction)]) -> Rewind {
+  var rewind = Rewind { eve, splits: Splits(splits), closes: SortedMap() }
   for (date, price) in closes { _ = rewind.closes.put(date, price) }
   rewind
 }
 
-// Trades are added in the order that they're matched, before anything is taken back.
-pub fn Rewind.add_trade(edit self, date: Date, deal: Deal, is_cancelled: Bool) {
-  edit lots = if deal.shares.sign() > 0 { @purchases } else { @sales }
-  lots.add(deal.id, Lot { date, shares: Fraction.whole(0), price: deal.price })
-  if not is_cancelled { @set_counted(date, deal, true) }
+// It has to be given the next day's trades, and all since any split that it's to explain.
+pub fn Rewind.add_trade(edit self, date: Date, shares: Fraction) {
+  if edit @units is some(units) { units = units.plus(@splits.units(shares, date)) }
+  edit net = @traded.get_or_insert(date, Fraction.whole(0))
+  net = net.plus(shares)
 }
 
 fn Rewind.set_counted(edit self, date: Date, deal: Deal, is_counted: Bool) {
+  @is_counted[deal.id] = is_counted
   edit lots = if deal.shares.sign() > 0 { @purchases } else { @sales }
   lots.resize(deal.id, if is_counted { deal.shares } else { Fraction.whole(0) }, @splits)
   shares = if is_counted { deal.shares } else { deal.shares.negated() }
   @cash = @cash.minus(worth(shares, deal.price))
-  if edit @units is some(units) { units = units.plus(@splits.units(shares, date)) }
-  edit net = @traded.get_or_insert(date, Fraction.whole(0))
-  net = net.plus(shares)
+  @add_trade(date, shares)
 }
 
 pub fn Rewind.take_back(edit self, posting: LatePosting) {
@@ -46,6 +52,7 @@ pub fn Rewind.take_back(edit self, posting: LatePosting) {
   match posting.change {
     :trade(deal) => @set_counted(date, deal, false)
     :cancellation(deal) => @set_counted(date, deal, true)
+    :close(_, _) if date > @eve => {}
     :close(some(was), _) => { _ = @closes.put(date, was) }
     :close(none, _) => { _ = @closes.remove(date) }
     :split(was, _) => {
@@ -57,19 +64,51 @@ pub fn Rewind.take_back(edit self, posting: LatePosting) {
   }
 }
 
-// Realized plus unrealized. A position with no close is worth what it cost.
-pub fn Rewind.profit(edit self) -> Money {
-  units = @units else @count_units()
+// Gives it the shares in the next day's report, once all that came after that has been taken back.
+pub fn Rewind.start_from(edit self, day: Date, shares: Fraction) {
+  @other_units = @splits.units(shares, day).plus(@traded_units().negated())
+  @traded.retain((date, _) => date <= @eve)
+}
+
+// What each posting added to the profit. They're in the order that they arrived. Each call of
+// `next_older` gives the next of the purchases or of the sales, going back from the end of `eve`.
+pub fn Rewind.amounts_of(
+  edit self,
+  postings: [LatePosting],
+  next_older: fn(Bool) -> PastTrade,
+) -> List<Money> {
+  for posting in postings {
+    if posting.change is :trade(deal) { @is_counted[deal.id] = true }
+    if posting.change is :cancellation(deal) { @is_counted[deal.id] = false }
+  }
+
+  var amounts = List<Money>(), after = @profit(next_older)
+  for _, posting in reverse postings {
+    @take_back(posting)
+    before = @profit(next_older)
+    amounts.push(after.minus(before))
+    after = before
+  }
+
+  amounts.reverse()
+  amounts
+}
+
+// Realized plus unrealized, less the cash that the position has now. One with no close is worth
+// what it cost.
+fn Rewind.profit(edit self, next_older: fn(Bool) -> PastTrade) -> Money {
+  units = @units else @other_units.plus(@traded_units())
   @units = units
   if @closes.last() is some(close) {
     return @cash.plus(worth(units, @splits.unit_price(close.value, close.key)))
   }
 
-  edit lots = if units.sign() > 0 { @purchases } else { @sales }
-  @cash.plus(lots.cost_of_newest(units, @splits))
+  is_owned = units.sign() > 0
+  edit lots = if is_owned { @purchases } else { @sales }
+  @cash.plus(lots.cost_of_newest(units, @splits, @is_counted, () => next_older(is_owned)))
 }
 
-fn Rewind.count_units(self) -> Fraction {
+fn Rewind.traded_units(self) -> Fraction {
   var units = Fraction.whole(0)
   for date, shares in @traded { units = units.plus(@splits.units(shares, date)) }
   units
@@ -80,30 +119,36 @@ fn Rewind.count_units(self) -> Fraction {
 // A trade that doesn't count has no shares.
 data Lot { date: Date, shares: Fraction, price: Fraction }
 
-// A position's purchases or its sales, in the order that they're matched. The oldest are closed
-// first, so what's open is just enough of the newest to make up the position. Those that were last
-// found open are kept, since a posting seldom opens or closes many.
+// A position's purchases or its sales, newest first, as far back as they've been needed. The oldest
+// are closed first, so what's open is just enough of the newest to make up the position. Those that
+// were last found open are kept, since a posting seldom opens or closes many.
 type Lots {
   all: List<Lot> = [],
-  places: Map<Text, Size> = Map(),  // by the trade's id
+  places: Map<Text, Size> = Map(),  // by id, for the trades that a posting names
   open_count: Size = 0,
   open_cost: Money = Money.zero(),
   held: Fraction = Fraction.whole(0),    // the units that they were last to make up
   excess: Fraction = Fraction.whole(0),  // their own units, less those
 }
 
-fn Lots.add(edit self, id: Str, take lot: Lot) {
-  require @open_count == 0
-
-  @places[id] = @all.size
-  @all.push(lot)
+// A cancelled trade that no posting names will never count, so it isn't kept.
+fn Lots.add_older(edit self, trade: PastTrade, is_counted: Map<Text, Bool>) {
+  PastTrade { date, deal, is_cancelled } = trade
+  if is_counted.get(deal.id) is some(counts) {
+    @places[deal.id] = @all.size
+    @all.push(Lot {
+      date,
+      shares: if counts { deal.shares } else { Fraction.whole(0) },
+      price: deal.price,
+    })
+  } else if not is_cancelled {
+    @all.push(Lot { date, shares: deal.shares, price: deal.price })
+  }
 }
 
-fn Lots.oldest_open(self) -> Int { @all.size - @open_count }
-
 fn Lots.resize(edit self, id: Str, shares: Fraction, splits: Splits) {
-  at = @places.get(id) else panic("no trade is ever removed")
-  if at >= @oldest_open() {
+  at = @places.get(id) else return
+  if at < @open_count {
     @tally(at, -1, splits)
     @all[at].shares = shares
     @tally(at, 1, splits)
@@ -127,7 +172,13 @@ fn Lots.close_all(edit self) {
 }
 
 // Each lot's cost is rounded by itself, as in a Holding.
-fn Lots.cost_of_newest(edit self, units: Fraction, splits: Splits) -> Money {
+fn Lots.cost_of_newest(
+  edit self,
+  units: Fraction,
+  splits: Splits,
+  is_counted: Map<Text, Bool>,
+  next_older: fn() -> PastTrade,
+) -> Money {
   if units.is_zero() { return Money.zero() }
 
   @excess = @excess.plus(@held.plus(units.negated()))
@@ -135,16 +186,17 @@ fn Lots.cost_of_newest(edit self, units: Fraction, splits: Splits) -> Money {
 
   // Close lots until the open ones fall short, and then open just enough.
   while @excess.sign() != -units.sign() {
-    @tally(@oldest_open(), -1, splits)
     @open_count -= 1
+    @tally(@open_count, -1, splits)
   }
 
   while @excess.sign() == -units.sign() {
+    while @open_count == @all.size { @add_older(next_older(), is_counted) }
+    @tally(@open_count, 1, splits)
     @open_count += 1
-    @tally(@oldest_open(), 1, splits)
   }
 
-  Lot { date, shares, price } = @all[@oldest_open()]
+  Lot { date, shares, price } = @all[@open_count - 1]
   left = splits.units(shares, date).plus(@excess.negated())
   @open_cost.minus(worth(shares, price)).plus(worth(left, splits.unit_price(price, date)))
 }

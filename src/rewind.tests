@@ -16,7 +16,7 @@ fn deal_of(plain: Model, at: Size) -> Deal {
 
 // Makes a random change to the model, and returns its day and its record.
 fn change_something(edit plain: Model, edit rng: random.Rng, may_close: Bool) -> (Int, Change) {
-  (day, mills, at) = (rng.below(5), rng.below(20_000), rng.below(plain.trades.size + 1))
+  (day, mills, at) = (rng.below(eve + 2), rng.below(20_000), rng.below(plain.trades.size + 1))
   match rng.below(12) {
     0 | 1 if plain.trades.get(at)?.is_cancelled == false => {
       plain.trades[at].is_cancelled = true
@@ -41,36 +41,76 @@ fn change_something(edit plain: Model, edit rng: random.Rng, may_close: Bool) ->
   }
 }
 
-fn rewind_of(plain: Model) -> Rewind {
+// The day that's rewound. The model's postings go up to the day after.
+const eve = 4
+
+// It's given only the trades that are dated from `first_day` on.
+fn rewind_of(plain: Model, first_day: Int) -> Rewind {
   var rewind = Rewind(
+    date_of(eve),
     plain.splits.map((day, ratio) => (date_of(day), ratio_of(ratio))),
-    plain.closes.map((day, mills) => (date_of(day), price_of(mills))),
+    plain.closes.filter_map((day, mills) => if day <= eve {
+      (date_of(day), price_of(mills))
+    } else {
+      none
+    }),
   )
 
-  places = List.filled_by(plain.trades.size, at => at)
-  for at in places.sorted_by(place => plain.trades[place].day) {
-    trade = plain.trades[at]
-    rewind.add_trade(date_of(trade.day), deal_of(plain, at), trade.is_cancelled)
+  for trade in plain.trades {
+    if trade.day >= first_day and not trade.is_cancelled {
+      rewind.add_trade(date_of(trade.day), Fraction.ratio(trade.sixths, 6))
+    }
   }
 
   rewind
 }
 
-test "taking postings back gives the profit that the model had before each" (seed: u32) {
-  var rng = random.new(seed), plain = Model {}, history = List<(Int, LatePosting)>()
+// In the order that they're matched.
+fn trades_on_side(plain: Model, is_purchase: Bool) -> List<PastTrade> {
+  all = List.filled_by(plain.trades.size, at => PastTrade {
+    date: date_of(plain.trades[at].day),
+    deal: deal_of(plain, at),
+    is_cancelled: plain.trades[at].is_cancelled,
+  })
+
+  all
+    .filter(trade => trade.date <= date_of(eve) and (trade.deal.shares.sign() > 0) == is_purchase)
+    .sorted_by(trade => trade.date)
+}
+
+test "each posting's amount is what it added to the model's profit" (seed: u32) {
+  var rng = random.new(seed), plain = Model {}
   stamp = Stamp { posted_at: Moment.epoch(), posted_by: "feed" }
-  first_close = rng.below(60)
-  for step in 0..40 {
-    before = plain.figures(model.last_day, model.last_day).profit()
+  first_close = rng.below(70)
+
+  // Some postings come before those that are explained, and some after.
+  start = rng.below(20)
+  end = start + rng.below(41)
+  var postings = List<LatePosting>(), amounts = List<Int?>(), first_day = eve + 1
+  for step in 0..end {
+    before = plain.figures(eve, eve).profit()
     (day, change) = change_something(edit plain, edit rng, step >= first_close)
-    history.push((before, LatePosting { date: date_of(day), change, stamp }))
+    if step < start or day > eve { continue }
+    if change is :split(_, _) { first_day = min(first_day, day) }
+    postings.push(LatePosting { date: date_of(day), change, stamp })
+    amounts.push(plain.figures(eve, eve).profit() - before)
   }
 
-  var rewind = rewind_of(plain)
-  for (before, posting) in history.reversed() {
-    rewind.take_back(posting)
-
-    // A later day's postings are taken back without asking for the profit.
-    if rng.below(4) > 0 { expect rewind.profit().cents.to_int() == before }
+  (above, below) = plain.shares(eve + 1)
+  var later = List<LatePosting>()
+  for _ in 0..rng.below(20) {
+    (day, change) = change_something(edit plain, edit rng, true)
+    later.push(LatePosting { date: date_of(day), change, stamp })
   }
+
+  var rewind = rewind_of(plain, first_day)
+  for posting in later.reversed() { rewind.take_back(posting) }
+  rewind.start_from(date_of(eve + 1), Fraction.ratio(above, below))
+
+  var purchases = trades_on_side(plain, true), sales = trades_on_side(plain, false)
+  found = rewind.amounts_of(postings, is_purchase => {
+    (if is_purchase { purchases.pop() } else { sales.pop() }) else panic("it asked for too many")
+  })
+
+  expect found.map(amount => amount.cents.to_int()) == amounts
 }
