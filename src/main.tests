@@ -972,6 +972,64 @@ test "a signed-off day still shows that it rested on no price, once the price ha
   })
 }
 
+test "a position that's sold out on a day with no close is stale on that day" {
+  with_server(() => {
+    bank = open_bank()
+    bank.post("trades", [trade("t1", mon, "100", "10")])
+    bank.post("prices", [close(mon, "10")])
+    expect bank.sign_off(mon).status() == 201
+    bank.post("trades", [trade("t2", tue, "-100", "20")])
+    expect bank.profit(tue) == "0.00 + 1000.00 + 0.00 = 1000.00"
+    expect bank.stale(tue).json_at("positions")
+      == `[{"desk":"rates","instrument":"ACME","shares":"0","value":"0.00",`
+        + `"mark":{"price":"10","date":"2027-02-22"},"age_in_days":1}]`
+    expect bank.stale(wed).json_at("positions") == "[]"
+
+    bank.post("prices", [close(tue, "20")])
+    expect bank.market(tue) == "1000.00" and bank.stale(tue).json_at("positions") == "[]"
+  })
+}
+
+test "a short sale that's bought back is stale, but a position that lasts under a day isn't" {
+  with_server(() => {
+    bank = open_bank()
+    bank.post("trades", [trade("y1", mon, "-10", "5")])
+    expect bank.sign_off(mon).status() == 201
+    bank.post("trades", [
+      trade("y2", tue, "10", "5"),
+      trade("z1", tue, "10", "5").replace("ACME", "ZINC"),
+      trade("z2", tue, "-10", "6").replace("ACME", "ZINC"),
+    ])
+    listed = `[{"desk":"rates","instrument":"ACME","shares":"0","value":"0.00",`
+      + `"mark":null,"age_in_days":null}]`
+    expect bank.stale(tue).json_at("positions") == listed
+
+    expect bank.sign_off(tue).status() == 201
+    bank.post("prices", [close(tue, "4")])
+    kill()
+    start([])
+    expect bank.stale(tue).json_at("positions") == listed
+  })
+}
+
+test "a late purchase that's sold at its price is stale, though the report has no line for it" {
+  with_server(() => {
+    bank = open_bank()
+    expect bank.sign_off(mon).status() == 201
+    bank.post("trades", [
+      trade("t1", mon, "100", "10"),
+      trade("t2", tue, "-100", "10"),
+      trade("z1", tue, "1", "5").replace("ACME", "ZINC"),
+    ])
+    for _ in 0..2 {
+      expect not bank.day(tue).contains("ACME")
+      stale = bank.stale(tue)
+      expect [0, 1].map(at => stale.text_at("positions.{at}.instrument")) == ["ACME", "ZINC"]
+      if bank.day(tue).json_at("sign_off") == "null" { expect bank.sign_off(tue).status() == 201 }
+    }
+  })
+}
+
 // ## Withdrawing a close
 
 // The rates desk buys 100 at 10 on Monday, which closes at 11 and is signed off.
