@@ -496,6 +496,42 @@ test "a close that's posted and withdrawn leaves the profit to date as it would 
   }
 }
 
+// ACME's profit and balance on that day, if it has a line.
+fn World.figures(self, day: Date) -> (Profit, Balance)? {
+  line = try @report(day).lines.first_where(each_line => each_line.instrument == "ACME")
+  (line.profit, line.to_date)
+}
+
+// This doesn't use the rule for what's stale. It tries the close, and sees whether anything moves.
+test "if a day's missing close could change a position's figures, it's signed off as stale" (
+  seed: u32,
+) {
+  var rng = random.new(seed), world = World {}
+  for desk in other_desks + ["rates"] { _ = world.ledger.set_up_desk(desk, monday) }
+  for _ in 0..rng.below(6) { world.sign_off_desk("rates") }
+  for _ in 0..rng.below(20) { world.post_something(edit rng) }
+
+  day = world.desk().open_day
+  _ = world.ledger.post_close("ACME", day, none, by_feed())
+  held = world.report(day).lines.first_where(line => line.instrument == "ACME")?.shares
+  if held is some(shares) and not shares.is_zero() and rng.below(3) > 0 {
+    (side, quantity) = if shares.sign() > 0 {
+      (Side.sell, shares)
+    } else {
+      (Side.buy, shares.negated())
+    }
+
+    _ = world.ledger.post_trade("out", Terms { ..purchase(), side, quantity, date: day }, by_feed())
+  }
+
+  var priced = copy world
+  _ = priced.ledger.post_close("ACME", day, Fraction.whole(1_000_000), by_feed())
+  world.sign_off_desk("rates")
+  if priced.figures(day) != world.figures(day) {
+    expect world.report(day).stale_positions("rates", day).any(stale => stale.instrument == "ACME")
+  }
+}
+
 test "a holding that a sign-off has no room for isn't carried, but its balance is saved" {
   var movement = Movement(Holding(), none, none)
   movement.trade(Fraction.whole(1), Fraction.whole(1))
