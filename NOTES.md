@@ -28,13 +28,18 @@
     would have been without either.
 15. A withdrawal that was accepted survives a crash, and a refused batch withdraws nothing.
 16. Neither a desk's open lots nor its past trades stop me seeing what a corrected close did.
+17. If a day's missing close could change any of a position's figures, that position is among the
+    day's stale prices when it's signed off.
 
 ## Other rules
 - The days are Monday to Friday. What's dated on a weekend is reported on Monday, so the next open
   day after a Friday is Monday. A holiday is a quiet day, signed off like any other.
 - Days are signed off by desk, and in order.
 - A price is stale unless it's that day's own close. A stale price doesn't stop a sign-off.
-- A position with no close on or before the day is worth what it cost, and is listed as stale.
+- With no close for the day, a position is listed as stale if it had shares at the day's start, as
+  now known, or at its end. One that ends closed has "0" shares and a value of "0.00", and is listed
+  even if the report has no line for it. Monday starts where Friday ended.
+- A position with no close on or before the day is worth what it cost.
 - A fraction of a share is kept exactly. Cash in lieu is posted as a sale of that fraction.
 - There's one currency, and there are no fees or dividends.
 - Trades are matched by date, then by time, and then in the order that they arrived. One with no

@@ -67,7 +67,7 @@ api $cora GET /desks/equities/days/2027-01-05/corrections
 | `GET /desks/:desk/days/:day/corrections` | its traders, controller | optionally `?instrument=`, `?limit=`, and a page's `next` as `?from=`. It gives the causes of the day's corrections |
 | `GET /desks/:desk/trades` | its traders, controller | optionally `?instrument=`, `?limit=`, and a page's `next` as `?from=` |
 | `POST /desks/:desk/days/:day/sign-off` | controller | the report's `revision`, as `?revision=`. It gets 400 without that, and 409 if the report may have changed since |
-| `GET /days/:day/stale-prices` | controller | optionally `?desk=` |
+| `GET /days/:day/stale-prices` | controller | optionally `?desk=`. It gives the positions that had shares at the day's start or its end, and have no close for it |
 | `GET /healthz` | anyone | |
 
 The admin is trusted with users' first passwords. An admin can therefore give themselves a
@@ -181,6 +181,7 @@ fraction kept its value, and that a list of causes covers all of its report's li
 
 - Each line's shares, mark, balance and three causes, and the stale prices, against a plain model,
   with random times, fractional quantities, backdating, withdrawals and sign-offs.
+- That a position whose figures a day's missing close could change is signed off as stale.
 - Every day's causes against the same model, as desks sign off at different times and across an
   upgrade. Their pages, and who is named as sending them. That a corrected close is explained without
   the trades of any other day.

@@ -14,7 +14,7 @@ import ./holding { Holding }
 import ./late { Deal, LatePosting, Stamp }
 import ./money { Money }
 import ./movement { Movement }
-import ./report { Line, Mark, Profit, Report }
+import ./report { Line, Mark, Profit, Report, SoldOut }
 import ./rewind { PastTrade, Rewind }
 import ./trade_time { TradeTime }
 
@@ -72,6 +72,7 @@ pub type Books {
   splits: store.Table<(Text, Date), Ratio> = store.Table(),  // the new shares for each old one
   signed_days: store.Table<(Text, Date), SignedDay> = store.Table(),  // by desk and day
   signed_lines: DayLists<Line> = store.Table(),
+  signed_sold_out: DayLists<SoldOut> = store.Table(),
   // by instrument, desk and how many arrived before it. That counts the whole bank's, so no reply
   // may show it.
   late_postings: store.Table<(Text, Text, Int), LatePosting> = store.Table(),

@@ -1,3 +1,4 @@
+import big { Integer }
 import json { Json }
 import random
 import server/saved_state
@@ -41,6 +42,7 @@ fn is_allowed(user_id: Str, make_edit: fn(edit Books) fails error.Error) -> Bool
   _ = before.post_close("ACME", monday, Fraction.whole(1), by_feed())
   before.signed_days.put(("rates", monday), blank_day("cora"))
   before.signed_lines.put(("rates", monday, 0), blank_line("ACME"))
+  before.signed_sold_out.put(("rates", monday, 0), SoldOut { instrument: "ACME", mark: none })
   before.record_late("ACME", "rates", late_purchase("live"))
 
   var after = copy before, tx = saved_state.fake_tx(user_id, now)
@@ -58,6 +60,7 @@ test "a signed-off day never changes" {
   expect not is_allowed("cora", it => it.signed_days.remove(("rates", monday)))
   expect not is_allowed("cora", it => it.signed_lines.put(("rates", monday, 0), blank_line("ZINC")))
   expect not is_allowed("cora", it => it.signed_lines.remove(("rates", monday, 0)))
+  expect not is_allowed("cora", it => it.signed_sold_out.remove(("rates", monday, 0)))
 }
 
 test "only a controller signs off a day" {
@@ -413,24 +416,25 @@ fn World.compare(self, at: Int) {
     for cause, amount in causes { totals[cause] += amount }
     to_date += closing.profit()
     (above, below) = plain.shares(day)
+    (shares, mark) = (Fraction.ratio(above, below), plain.mark(day).map(it => mark_of(it)))
+    if plain.is_stale(eve, day) {
+      stale.push(StalePosition {
+        desk: "rates",
+        instrument: instruments[which],
+        shares,
+        value: Money { cents: Integer.from_int(closing.value) },
+        mark,
+        age_in_days: plain.mark(day).map(it => day - it.day),
+      })
+    }
+
     if above == 0 and causes.all(amount => amount == 0) and closing == reported { continue }
 
     line = found.lines.get(listed.size) else panic("the report has too few lines")
     listed.push(instruments[which])
-    expect line.shares == Fraction.ratio(above, below)
-    expect line.mark == plain.mark(day).map(mark => mark_of(mark))
+    expect line.shares == shares and line.mark == mark
     expect causes_of(line.profit) == causes
     expect figures_of(line.to_date) == closing
-    if plain.is_stale(day) {
-      stale.push(StalePosition {
-        desk: "rates",
-        instrument: instruments[which],
-        shares: line.shares,
-        value: line.to_date.value,
-        mark: line.mark,
-        age_in_days: plain.mark(day).map(mark => day - mark.day),
-      })
-    }
   }
 
   expect found.lines.map(line => line.instrument) == listed

@@ -132,6 +132,10 @@ fn Draft.add(edit self, instrument: Str, was: Position, movement: Movement) {
 
   line = movement.line(instrument)
   @report.add(line, movement.reported)
+  if movement.is_sold_out() {
+    @report.sold_out.push(SoldOut { instrument, mark: movement.mark })
+  }
+
   var position = Position { signed: line.to_date, carried: movement.holding }
   if position == was { return }
   (lots, bytes) = (movement.holding.lot_count(), movement.holding.max_lot_bytes())

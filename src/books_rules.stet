@@ -4,11 +4,13 @@ part of books
 pub fn Books.keeps_signed_days(self, before: Books) -> Bool {
   @signed_days.all_old_rows(before.signed_days, _ => false)
     and @signed_lines.all_old_rows(before.signed_lines, _ => false)
+    and @signed_sold_out.all_old_rows(before.signed_sold_out, _ => false)
 }
 
 pub fn Books.signs_nothing(self, before: Books) -> Bool {
   @signed_days.all_changes(before.signed_days, (_, _, _) => false)
     and @signed_lines.all_changes(before.signed_lines, (_, _, _) => false)
+    and @signed_sold_out.all_changes(before.signed_sold_out, (_, _, _) => false)
 }
 
 pub fn Books.posts_nothing(self, before: Books) -> Bool {
@@ -87,6 +89,7 @@ spec fn Books.has_holdings_of(self, before: Books) -> Bool {
     and identical(@positions, before.positions)
     and identical(@signed_days, before.signed_days)
     and identical(@signed_lines, before.signed_lines)
+    and identical(@signed_sold_out, before.signed_sold_out)
     and @keeps_open_days(before)
 }
 
@@ -96,7 +99,7 @@ spec fn Books.replays(self, name: Str, instrument: Str, date: Date) -> Bool {
     and (date > desk.last_closed_day() or @positions.row((name, instrument))?.carried is none)
 }
 
-// Whether this is the report that's saved for a signed-off day, in its row and its lines' rows.
+// Whether this is the report that's saved for a signed-off day, in its row and its lists' rows.
 spec fn Books.has_saved(self, desk: Str, day: Date, signed: SignedDay, report: Report) -> Bool {
   in_row = signed.report.lines.size
   report.profit == signed.report.profit
@@ -105,6 +108,8 @@ spec fn Books.has_saved(self, desk: Str, day: Date, signed: SignedDay, report: R
     and report.lines.size == in_row + signed.line_count
     and report.lines[..in_row] == signed.report.lines
     and day_lists.holds(@signed_lines, desk, day, report.lines[in_row..])
+    and report.sold_out.size == signed.sold_out_count
+    and day_lists.holds(@signed_sold_out, desk, day, report.sold_out)
 }
 
 // The profit that a desk's signed-off days have reported, in cents.

@@ -6,27 +6,37 @@ pub data Signature { signed_by: Text, signed_at: Moment }
 
 // `late_count` is how many late postings the bank had recorded. The next day's causes start there.
 //
-// The report's lines are in `signed_lines`, unless an earlier version saved them here.
-data SignedDay { report: Report, signature: Signature, late_count: Int = 0, line_count: Size = 0 }
+// The report's lists are in `signed_lines` and `signed_sold_out`. An earlier version saved its
+// lines here, and nothing as sold out.
+data SignedDay {
+  report: Report,
+  signature: Signature,
+  late_count: Int = 0,
+  line_count: Size = 0,
+  sold_out_count: Size = 0,
+}
 
 fn Books.signed_report(self, desk: Str, day: Date, signed: SignedDay) -> Report {
   claim @has_saved(desk, day, signed, result)
 
   var report = signed.report
   report.lines.append(day_lists.load(@signed_lines, desk, day, signed.line_count))
+  report.sold_out = day_lists.load(@signed_sold_out, desk, day, signed.sold_out_count)
   report
 }
 
 fn Books.save_day(edit self, desk: Str, day: Date, report: Report, signature: Signature) {
-  Report { profit, to_date, closed_earlier, lines } = report
+  Report { profit, to_date, closed_earlier, lines, sold_out } = report
   @signed_days.insert((desk, day), SignedDay {
     report: Report { profit, to_date, closed_earlier, lines: [] },
     signature,
     late_count: @late_postings.size(),
     line_count: lines.size,
+    sold_out_count: sold_out.size,
   })
 
   day_lists.save(edit @signed_lines, desk, day, lines)
+  day_lists.save(edit @signed_sold_out, desk, day, sold_out)
 }
 
 // Returns none unless `day` is the one to sign off next.

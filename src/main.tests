@@ -951,7 +951,8 @@ test "an open position is stale unless it has that day's close" {
         + `"mark":{"price":"13","date":"2027-02-23"},"age_in_days":2}]`
 
     bank.post("trades", [trade("t3", "2027-02-25", "50", "14")])
-    expect bank.stale("2027-02-25", "?desk=rates").int_at("positions.size") == 0
+    expect bank.stale("2027-02-25", "?desk=rates").text_at("positions.0.shares") == "0"
+    expect bank.stale("2027-02-26", "?desk=rates").int_at("positions.size") == 0
     expect bank.stale("2027-02-19").int_at("positions.size") == 0
     expect bank.stale("2027-02-27").status() == 404
     expect bank.stale("2027-02-25", "?desk=nowhere").status() == 404

@@ -67,7 +67,10 @@ pub fn Model.mark(self, day: Int) -> ModelMark? {
   mark
 }
 
-pub fn Model.is_stale(self, day: Int) -> Bool { @shares(day).0 != 0 and not @closes.has(day) }
+// The day starts at the end of `eve`.
+pub fn Model.is_stale(self, eve: Int, day: Int) -> Bool {
+  not @closes.has(day) and (@shares(eve).0 != 0 or @shares(day).0 != 0)
+}
 
 // What's still open of a trade.
 data ModelLot { parts: Int, trade: ModelTrade }

@@ -113,6 +113,11 @@ pub fn Movement.close_at(edit self, date: Date, price: Fraction) {
   @mark = Mark { price, date }
 }
 
+// Its mark still splits its profit between market movement and new trading.
+pub fn Movement.is_sold_out(self) -> Bool {
+  not @held_shares.is_zero() and @holding.shares.is_zero()
+}
+
 pub fn Movement.line(self, instrument: Str) -> Line {
   claim result.instrument == instrument
     and result.shares == @holding.shares

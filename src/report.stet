@@ -1,6 +1,7 @@
 // A desk's report for one day.
 import json { Json }
 import time { Date }
+import server/store
 import ./balance { Balance }
 import ./fraction { Fraction }
 import ./money { Money }
@@ -45,9 +46,21 @@ pub fn Mark.split(edit self, ratio: Fraction) {
 pub data Line { instrument: Text, shares: Fraction, mark: Mark?, profit: Profit, to_date: Balance }
 pub Line is Json { writes_null = true }
 
+// A position that had shares at the day's start, and has none at its end.
+pub data SoldOut { instrument: Text, mark: Mark? }
+
 // `closed_earlier` adds up the instruments that have no line, since they're closed and nothing
 // happened to them on this day. With the lines, it adds up to `to_date`.
-pub data Report { profit: Profit, to_date: Balance, closed_earlier: Balance, lines: List<Line> }
+pub data Report {
+  profit: Profit,
+  to_date: Balance,
+  closed_earlier: Balance,
+  lines: List<Line>,
+  sold_out: List<SoldOut> = [],  // This is for the stale prices. One of these may have no line.
+}
+
+pub Report is Json { skip sold_out }
+pub Report is store.Row
 
 // Whether every line's three causes add up, and the desk's figures are the sums of its lines'.
 pub spec fn Report.adds_up(self) -> Bool {
@@ -101,15 +114,21 @@ pub data StalePosition {
 
 pub StalePosition is Json { writes_null = true }
 
-// The positions that are open, and valued at anything but that day's own close.
+// The positions that had shares at the day's start or its end, and lack that day's own close.
 pub fn Report.stale_positions(self, desk: Str, day: Date) -> List<StalePosition> {
-  stale = @lines.filter(line => not line.shares.is_zero() and line.mark?.date != day)
-  stale.map(line => StalePosition {
-    desk,
-    instrument: line.instrument,
-    shares: line.shares,
-    value: line.to_date.value,
-    mark: line.mark,
-    age_in_days: line.mark.map(mark => time.days_between(mark.date, day)),
+  var held = @lines.filter_map(line => {
+    if line.shares.is_zero() { return none }
+    (line.instrument, line.shares, line.to_date.value, line.mark)
+  })
+
+  for SoldOut { instrument, mark } in @sold_out {
+    held.push((instrument, Fraction.whole(0), Money.zero(), mark))
+  }
+
+  held.retain(((_, _, _, mark)) => mark?.date != day)
+  held.sort_by(((instrument, _, _, _)) => instrument[..])
+  held.map(((instrument, shares, value, mark)) => {
+    age_in_days = mark.map(latest => time.days_between(latest.date, day))
+    StalePosition { desk, instrument, shares, value, mark, age_in_days }
   })
 }
