@@ -298,6 +298,28 @@ test "what a split leaves of a fractional holding can be sold" {
   })
 }
 
+test "what four splits leave can be sold, at once or in parts" {
+  is_in_parts = each(false, true)
+  with_server(() => {
+    bank = open_bank()
+    bank.post("trades", [trade("t1", "2027-01-04", "100", "10")])
+    bank.post("splits", [5, 6, 7, 8].map(day => split("2027-01-0{day}", "1.012345679")))
+    sales: List<Text> = if is_in_parts {
+      ["105.0304760676069334062409631618", "623681e-34"]
+    } else {
+      [bank.day(mon).text_at("lines.0.shares")]
+    }
+
+    for at, quantity in sales {
+      bank.post("trades", [trade("sale-{at}", mon, "-{quantity}", "10")])
+    }
+
+    report = bank.day(mon)
+    expect report.text_at("lines.0.shares") == "0"
+    expect report.text_at("lines.0.to_date.realized") == "50.30"
+  })
+}
+
 test "trades are matched by date, then by time, and then as they arrived" {
   with_server(() => {
     bank = open_bank()
