@@ -320,6 +320,26 @@ test "what four splits leave can be sold, at once or in parts" {
   })
 }
 
+// A number with nine places. Each split by one adds up to 21 characters to the shares.
+type Billionths = Int where 1 <= it <= 20_000_000_000
+type Ratios = List<Billionths> where it.size <= 20
+
+test "whatever shares a report shows after splits, a feed can sell them" (
+  bought: Billionths,
+  ratios: Ratios,
+) {
+  with_server(() => {
+    bank = open_bank()
+    bank.post("trades", [trade("t1", "2027-01-01", "{bought}e-9", "10")])
+    for at, ratio in ratios {
+      bank.post("splits", [split("2027-01-{(at + 2).zero_pad(2)}", "{ratio}e-9")])
+    }
+
+    bank.post("trades", [trade("t2", mon, "-{bank.day(mon).text_at("lines.0.shares")}", "10")])
+    expect bank.day(tue).int_at("lines.size") == 0
+  })
+}
+
 test "trades are matched by date, then by time, and then as they arrived" {
   with_server(() => {
     bank = open_bank()
