@@ -83,11 +83,11 @@
 - A signed-off day's stale prices are those that it was signed with.
 - Each trade's cash, each position's value and each open lot's cost are shares times a price,
   rounded once to the nearest cent, with ties going to the even one.
-- A quantity or a ratio is over 0, and a price is 0 or more. Each has up to 32 characters, and up to
-  9 decimal places or a denominator of up to 10,000.
-- A decimal may have an exponent, but a fraction may not. It's accepted just when its own text has
-  up to 32 characters and its shortest plain decimal would be accepted. That has no 0 before its
-  point, as in `.5`, and for zero it's `0`, however large the exponent.
+- A quantity or a ratio is over 0, and a price is 0 or more. Each has up to 9 decimal places or a
+  denominator of up to 10,000.
+- A decimal may have an exponent, but a fraction may not. It's accepted just when its own text is
+  short enough and its shortest plain decimal would be accepted. That has no 0 before its point, as
+  in `.5`, and for zero it's `0`, however large the exponent.
 - A quantity may be finer by the denominators of its instrument's splits up to its date, so that
   what they leave can be sold. The split has to be posted before that sale.
 - A desk's name, an instrument and a trade's id have up to 64 letters, digits and `-_.:`, and case

@@ -80,7 +80,9 @@ out for 24 hours, after which the key is forgotten. An error has an `error` code
 if one is at fault a `field`, such as `trades[3].desk`.
 
 Quantities, prices and ratios are exact: `100`, `"12.5"`, `5e-05` or `"1/3"`. Replies give them as
-strings with no exponent, and money too, as in `"-650.00"`.
+strings with no exponent, and money too, as in `"-650.00"`. A price or a ratio may have 32
+characters. A quantity may have 1,000, so that what splits leave can be sold, and must be under
+10^32.
 
 A report has the day's `profit` (`market`, `trading`, `corrections`, `total`) and the balance
 `to_date` (`realized`, `unrealized`, `cash`, `value`). Its `lines` have the same for each
@@ -104,7 +106,7 @@ a posting also has its `date`, `posted_at` and `posted_by`.
 The proofs assume that the store keeps what it's given. What they say of a posting or a report is
 about the books, which are the code behind the routes. Reading a request, handing each item of a
 batch to the books and writing the reply are only tested. So are the checks that a posting's date
-has begun and that a number isn't too fine.
+has begun and that a number isn't too fine, too long or too large.
 
 **A holding**
 
@@ -159,8 +161,8 @@ has begun and that a number isn't too fine.
 - No route alters a trade's terms, removes it or brings back a cancelled one. Posting it again
   changes nothing.
 - The books refuse a new trade only for an unknown desk, a date that hasn't begun, too fine a
-  quantity or the limit on instruments. That the finer fraction which a split leaves can be sold is
-  only tested, and after several splits it can be too long to post (bug 2 in REVIEWS.md).
+  quantity or the limit on instruments. That the finer fraction which splits leave can be sold, if
+  it fits in 1,000 characters, is only tested.
 - A close or a split that's accepted is recorded, and posting the one that's on record changes
   nothing.
 - The books refuse a withdrawal only if its date hasn't begun. It leaves that instrument and date

@@ -129,8 +129,10 @@ pub fn Fraction.divided_by(self, other: Fraction) -> Fraction {
   reduced(@numerator.mul(other.denominator), @denominator.mul(other.numerator))
 }
 
+// Only a factor of `other`'s short denominator can cancel, and looking for any other would be slow.
 pub fn Fraction.times_denominator_of(self, other: Fraction) -> Fraction {
-  reduced(@numerator.mul(other.denominator), copy @denominator)
+  Fraction { numerator: rest, denominator } = reduced(copy other.denominator, copy @denominator)
+  Fraction { numerator: @numerator.mul(rest), denominator }
 }
 
 // Whether it has up to nine decimal places, or a small denominator. A sum of any number of such
@@ -188,10 +190,8 @@ pub fn Total.is_equal_to(self, other: Fraction) -> Bool {
 
 const max_places = 9
 const max_input_size = 32
+const max_long_input_size = 1_000
 const exponent_marks = ascii_set("eE")
-
-// With a larger one, any input but 0 is too long when it's written out.
-type Exponent = Int where -2 * max_input_size <= it <= 2 * max_input_size
 
 // It's written as 100, 12.5 or, if nine decimal places can't hold it, 100/3.
 pub Fraction is Shown {
@@ -213,14 +213,34 @@ pub Fraction is FromText {
   is_number = true
   misfit = "must be a number such as 100, 12.5 or \"1/3\", of up to 32 characters"
 
-  fn read(text: Str) -> Fraction? {
-    if text.size > max_input_size { return none }
-    mark = text.bytes.find_in(exponent_marks) else return parse(text)
-    plain = try shortest_decimal(text[..mark], text[mark + 1..])
-    if plain.size <= max_input_size { parse(plain) } else { none }
-  }
-
+  fn read(text: Str) -> Fraction? { read_within(text, max_input_size) }
   fn read_saved(text: Str) -> Fraction? { parse(text) }
+}
+
+// A number that may be written at length, as what splits leave has to be. The extra characters are
+// for a finer number than a Fraction's own 32 can hold, and not a larger one.
+pub type LongFraction { pub readonly value: Fraction }
+
+pub LongFraction is Shown {
+  fn text(self) -> Text { "{@value}" }
+}
+
+pub LongFraction is FromText {
+  is_number = true
+  misfit = "must be a number under 1e32 such as 100, 12.5 or \"1/3\", of up to 1,000 characters"
+
+  fn read(text: Str) -> LongFraction? {
+    value = try read_within(text, max_long_input_size)
+    too_large = value.denominator.mul(Integer.from_int(10).pow(max_input_size))
+    if value.numerator.compare(too_large) < 0 { LongFraction { value } } else { none }
+  }
+}
+
+fn read_within(text: Str, max_size: Size) -> Fraction? {
+  if text.size > max_size { return none }
+  mark = text.bytes.find_in(exponent_marks) else return parse(text)
+  plain = try shortest_decimal(text[..mark], text[mark + 1..], max_size)
+  if plain.size <= max_size { parse(plain) } else { none }
 }
 
 // Writes a count of tenths, hundredths or the like as a decimal.
@@ -232,11 +252,15 @@ pub fn with_point(units: Integer, places: Size) -> Text {
 }
 
 // Writes out a decimal times a power of ten with no spare characters, as 1000 or .00005.
-fn shortest_decimal(decimal: Str, exponent: Str) -> Text? {
+fn shortest_decimal(decimal: Str, exponent: Str, max_size: Size) -> Text? {
   (units, places) = try parse_units(decimal)
   power = try parse_integer(exponent)
   if units.is_zero() { return "0" }
-  shift = (try Exponent.of(try power.to_int())) - places
+
+  // With a larger exponent, any input but 0 is too long when it's written out.
+  tens = try power.to_int()
+  if not -2 * max_size <= tens <= 2 * max_size { return none }
+  shift = tens - places
   scaled = units.mul(Integer.from_int(10).pow(max(shift, 0)))
   copy with_point(scaled, max(-shift, 0)).trim_chars("0").trim_suffix(".")
 }

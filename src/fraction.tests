@@ -38,6 +38,7 @@ test "sums and products are exact and in lowest terms" (a: i16, b: u8, c: i16, d
   (x, y) = (Fraction.ratio(a, below_a), Fraction.ratio(c, below_c))
   expect x.plus(y) == Fraction.ratio(a * below_c + c * below_a, below_a * below_c)
   expect x.times(y) == Fraction.ratio(Int(a) * c, below_a * below_c)
+  expect x.times_denominator_of(y) == x.times(Fraction.whole(below_c / below_c.gcd(c)))
   expect x.plus(x.negated()) == Fraction.whole(0)
   if c > 0 { expect x.times(y).divided_by(y) == x }
 }
@@ -102,5 +103,19 @@ test "a number means the same wherever its point is" (
 
     // JSON's own numbers need a digit before the point.
     if not text.starts_with(".") { expect json.try_decode<Fraction>(text) == plain }
+  }
+}
+
+test "a long number means the same wherever its point is, if it's under 1e32" (
+  digits: Significant,
+  shift: Shift,
+  is_padded: Bool,
+) {
+  for power in [-1_000, -999, -998, -40, 0, 12, 13, 20, 31, 32, 999] {
+    plain = written_out(digits, power)
+    is_allowed = plain.size <= 1_000 and "{digits}".size + power <= 32
+    wanted = if is_allowed { Fraction.read_saved(plain) } else { none }
+    expect LongFraction.read(plain)?.value == wanted
+    expect LongFraction.read(with_exponent(digits, power, shift, is_padded))?.value == wanted
   }
 }

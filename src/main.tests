@@ -482,6 +482,40 @@ test "a close with an exponent has the limits of its plain decimal" {
   })
 }
 
+test "a quantity may have 1,000 characters, but may be no larger or finer than before" {
+  with_server(() => {
+    bank = open_bank()
+    longest = "1." + "0".repeat(998)
+    for quantity in [longest, json.quote(longest), "1"] {
+      bank.post("trades", [json_purchase(quantity, "1")])
+    }
+
+    expect bank.day(mon).text_at("lines.0.shares") == "1"
+
+    too_long = longest + "0"
+    for quantity in [too_long, "1e32", "1" + "0".repeat(32), "0.0000000001", "1e-999", "0", "-1"] {
+      refusal = bank.send("trades", [json_purchase(quantity, "1").replace("t1", "t2")])
+      expect refusal.status() == 400 and refusal.text_at("field") == "trades[0].quantity"
+    }
+
+    bank.post("trades", [trade("t2", mon, "9".repeat(32) + ".999999999", "1")])
+  })
+}
+
+test "a price or a ratio may have only 32 characters" {
+  with_server(() => {
+    (bank, too_long) = (open_bank(), "1." + "0".repeat(31))
+    for (kind, item, field) in [
+      ("trades", trade("t1", mon, "1", too_long), "price"),
+      ("prices", close(mon, too_long), "price"),
+      ("splits", split(mon, too_long), "ratio"),
+    ] {
+      refusal = bank.send(kind, [item])
+      expect refusal.status() == 400 and refusal.text_at("field") == "{kind}[0].{field}"
+    }
+  })
+}
+
 test "a split is the same with or without an exponent" {
   with_server(() => {
     splits = ["15e-1", "3/2", "0.015E2"].map(ratio => split("2027-02-22", ratio))

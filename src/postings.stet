@@ -1,19 +1,21 @@
 // The routes that systems post to. Each takes a batch, and saves all of it or none.
 import error
-import format { Flat }
 import json { Json }
 import server/http { Request, Response, SignedIn }
 import server/verbs { Verbs }
-import ./books { Books, Name, Price, Ratio, Terms }
+import ./books { Books, Name, Price, Ratio, Side, Terms }
 import ./calendar { Day }
+import ./fraction { LongFraction }
 import ./late { Stamp }
 import ./state { database }
+import ./trade_time { TradeTime }
 
 const max_batch_size = 1_000
 
 pub fn add_routes(edit router: http.Router<Text>) {
+  // A full batch has a megabyte of quantities, if they're as long as they may be.
+  router.with(http.Options { max_body: 2 << 20 }, group => group.write("POST /trades", post_trades))
   router.with(http.Options { max_body: 1 << 20 }, group => {
-    group.write("POST /trades", post_trades)
     group.write("POST /cancellations", post_cancellations)
     group.write("POST /prices", post_prices)
     group.write("POST /withdrawals", post_withdrawals)
@@ -21,12 +23,29 @@ pub fn add_routes(edit router: http.Router<Text>) {
   })
 }
 
-data NewTrade { id: Name, terms: Flat<Terms> }
+type NewQuantity = LongFraction where it.value.sign() > 0, "must be over 0"
+
+data NewTrade {
+  id: Name,
+  desk: Name,
+  instrument: Name,
+  side: Side,
+  quantity: NewQuantity,
+  price: Price,
+  date: Day,
+  time: TradeTime? = none,
+}
+
+fn NewTrade.terms(self) -> Terms {
+  NewTrade { desk, instrument, side, quantity, price, date, time, .. } = self
+  Terms { desk, instrument, side, quantity: quantity.value, price, date, time }
+}
+
 data Trades is Json { trades: List<NewTrade> }
 
 fn post_trades(caller: SignedIn<Text>, request: Request, body: Trades) -> Response {
   post_all(caller, request, "trades", body.trades, (ledger, trade, stamp) => {
-    ledger.post_trade(trade.id, trade.terms.value, stamp)
+    ledger.post_trade(trade.id, trade.terms(), stamp)
   })
 }
 

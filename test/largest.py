@@ -138,6 +138,19 @@ def exponents(system):
         assert time.monotonic() - started < 1
 
 
+def longest_quantities(admin, system, controller):
+    """A full batch, in which each quantity is as long as it may be and needs all of its splits."""
+    call(admin, "PUT", "/desks/long", {"first_day": MONDAY})
+    post(system, "splits", [dict(instrument=name(300_000), date=date, ratio="1.012345679")
+                            for date in weekdays("2025-01-01", 111)])
+    digits = str(7**1_200)[:990]
+    trades = [trade(5_000_000 + i, "long", 300_000, MONDAY, quantity=f"1.{digits}{i:07}1")
+              for i in range(BATCH)]
+    post(system, "trades", trades)
+    assert len(call(controller, "GET", f"/desks/long/trades?limit={BATCH}")["trades"]) == BATCH
+    sign_off(controller, "long", MONDAY)
+
+
 def many_denominators(system, controller):
     """Saving these lots adds up their shares, which has to fit the CPU limit on a change."""
     trades = [trade(3_000_000 + i, "parts", 0, MONDAY, quantity=f"1/{1 + i % 10_000}")
@@ -232,6 +245,7 @@ def main():
         widest_desk(system, controller)
         awkward_numbers(system, controller)
         exponents(system)
+        longest_quantities(admin, system, controller)
         many_denominators(system, controller)
         fractions_keep_pace(admin, system, controller)
         busy_day_of_fractions(system, controller)
