@@ -1316,6 +1316,29 @@ test "when two withdrawals race a sign-off, the close is withdrawn once and no p
   })
 }
 
+// ## Sending a batch again
+
+test "only a batch's last close or split for a date counts, so sending it again changes nothing" {
+  with_server(() => {
+    bank = open_bank()
+    bank.post("trades", [trade("t1", mon, "100", "10")])
+    bank.post("prices", [close(mon, "10")])
+    expect bank.sign_off(mon).status() == 201
+    for (kind, batch) in [
+      ("prices", [close(mon, "11"), close(mon, "12")]),
+      ("splits", [split(tue, "3"), split(tue, "2")]),
+    ] {
+      expect bank.send(kind, batch).body == `{"recorded":1,"already_known":1}`
+      page = bank.corrections(tue)
+      expect causes_in(page) == ["close ACME 200.00 {mon} feed 10 12"]
+      expect bank.send(kind, batch).body == `{"recorded":0,"already_known":2}`
+      expect bank.corrections(tue).body == page.body
+    }
+
+    expect bank.day(tue).text_at("lines.0.shares") == "200"
+  })
+}
+
 // ## Failures
 
 // This runs many times, with a crash, a power loss, a full disk or a failed sync at each write.
