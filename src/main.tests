@@ -1339,6 +1339,48 @@ test "only a batch's last close or split for a date counts, so sending it again 
   })
 }
 
+// There are few of each, so that a batch's items often clash.
+type Few = Int where 1 <= it <= 3
+data Item { is_zinc: Bool, is_late: Bool, number: Few }
+type Items = List<Item> where it.size <= 8
+
+fn Item.text(self, kind: Str) -> Text {
+  (date, number) = (if @is_late { mon } else { tue }, "{@number}")
+  in_acme = match kind {
+    "trades" => trade("new-{@is_zinc}-{date}-{number}", date, number, "9")
+    "cancellations" => cancellation("held-{number}")
+    "prices" => close(date, number)
+    "withdrawals" => withdrawal(date)
+    else => split(date, number)
+  }
+
+  if @is_zinc { in_acme.replace("ACME", "ZINC") } else { in_acme }
+}
+
+fn Bank.everything(self) -> List<Text> {
+  replies = [mon, tue, wed].flat_map(date => [@day(date), @corrections(date), @stale(date)])
+  replies.map(reply => reply.body) + [@trader.get("/desks/rates/trades").body]
+}
+
+test "sending any batch twice running leaves everything as sending it once did" (items: Items) {
+  set_time_limit(120s)
+  with_server(() => {
+    bank = bank_with_monday_signed()
+    bank.post("trades", [
+      trade("held-1", mon, "5", "8"),
+      trade("held-2", mon, "7", "8").replace("ACME", "ZINC"),
+      trade("held-3", tue, "-2", "8"),
+    ])
+    for kind in ["trades", "prices", "splits", "withdrawals", "cancellations"] {
+      batch = items.map(item => item.text(kind))
+      bank.post(kind, batch)
+      once = bank.everything()
+      expect bank.send(kind, batch).int_at("recorded") == 0
+      expect bank.everything() == once
+    }
+  })
+}
+
 // ## Failures
 
 // This runs many times, with a crash, a power loss, a full disk or a failed sync at each write.
