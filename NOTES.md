@@ -30,6 +30,7 @@
 16. Neither a desk's open lots nor its past trades stop me seeing what a corrected close did.
 17. If a day's missing close could change any of a position's figures, that position is among the
     day's stale prices when it's signed off.
+18. Sending a batch twice running leaves everything as sending it once did.
 
 ## Other rules
 - The days are Monday to Friday. What's dated on a weekend is reported on Monday, so the next open

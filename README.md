@@ -73,11 +73,12 @@ api $cora GET /desks/equities/days/2027-01-05/corrections
 The admin is trusted with users' first passwords. An admin can therefore give themselves a
 controller's account, though their own can't read the books or sign off.
 
-A posting is a batch of up to 1,000 items, and is saved whole or not at all. Sending it again
-changes nothing, unless a close, a withdrawal or a split in it has since been overtaken by another
-for that date, when the older one wins again. An `Idempotency-Key` header on each batch rules that
-out for 24 hours, after which the key is forgotten. An error has an `error` code, a `message`, and
-if one is at fault a `field`, such as `trades[3].desk`.
+A posting is a batch of up to 1,000 items, and is saved whole or not at all. Only its last close or
+split for an instrument and date counts. Earlier ones are checked, and are `already_known` in the
+reply. Sending a batch again changes nothing, unless a close, a withdrawal or a split in it has since
+been overtaken by another for that date, when the older one wins again. An `Idempotency-Key` header
+on each batch rules that out for 24 hours, after which the key is forgotten. An error has an `error`
+code, a `message`, and if one is at fault a `field`, such as `trades[3].desk`.
 
 Quantities, prices and ratios are exact: `100`, `"12.5"`, `5e-05` or `"1/3"`. Replies give them as
 strings with no exponent, and money too, as in `"-650.00"`. A price or a ratio may have 32
@@ -192,6 +193,7 @@ fraction kept its value, and that a list of causes covers all of its report's li
   route with and without that activity. A proof can't compare two walks of a table. How long a reply
   takes isn't compared.
 - That a valid sign-off is accepted, however many lots the desk has and however often they've split.
+- That sending a batch twice running leaves everything as sending it once did.
 - That a refused batch saves nothing; retries, races, crashes and disk failures; and the built
   server at its limits.
 

@@ -402,7 +402,7 @@ fn Books.note_change_of_shares(edit self, name: Str, instrument: Str, date: Date
 }
 
 // A trade or a price with a mistyped year would otherwise be missing from every report.
-fn check_has_begun(date: Date, now: Moment) {
+pub fn check_has_begun(date: Date, now: Moment) {
   if not calendar.has_begun(date, now) {
     fail error.with_field(error.bad_request("can't be in the future"), "date")
   }

@@ -155,6 +155,11 @@ fn Bank.send(self, kind: Str, items: [Text]) -> Reply {
 
 fn Bank.post(self, kind: Str, items: [Text]) { expect @send(kind, items).status() == 200 }
 
+// Sends each in a batch of its own.
+fn Bank.recorded_singly(self, kind: Str, items: [Text]) -> List<Int> {
+  items.map(item => @send(kind, [item]).int_at("recorded"))
+}
+
 test "a trade or a cancellation that's sent again is recorded once" {
   with_server(() => {
     bank = open_bank()
@@ -195,9 +200,9 @@ test "a close or a split is news only if it differs from what's known" {
   with_server(() => {
     bank = open_bank()
     closes = ["10", "10.0", "11"].map(price => close("2027-02-22", price))
-    expect bank.send("prices", closes).body == `{"recorded":2,"already_known":1}`
+    expect bank.recorded_singly("prices", closes) == [1, 0, 1]
     splits = ["1", "3/2", "1.5", "1"].map(ratio => split("2027-02-22", ratio))
-    expect bank.send("splits", splits).body == `{"recorded":2,"already_known":2}`
+    expect bank.recorded_singly("splits", splits) == [0, 1, 0, 1]
   })
 }
 
@@ -519,7 +524,7 @@ test "a price or a ratio may have only 32 characters" {
 test "a split is the same with or without an exponent" {
   with_server(() => {
     splits = ["15e-1", "3/2", "0.015E2"].map(ratio => split("2027-02-22", ratio))
-    expect open_bank().send("splits", splits).body == `{"recorded":1,"already_known":2}`
+    expect open_bank().recorded_singly("splits", splits) == [1, 0, 0]
   })
 }
 
@@ -796,7 +801,7 @@ test "on a desk's first day, each instrument's correction is one cause" {
     expect bank.admin.put("/desks/rates", `{"first_day":"2027-02-23"}`).status() == 200
     bank.post("trades", [trade("c1", mon, "100", "10")])
     bank.post("trades", [trade("z1", mon, "5", "3").replace("ACME", "ZINC")])
-    bank.post("prices", [close(mon, "11"), close(mon, "12")])
+    for price in ["11", "12"] { bank.post("prices", [close(mon, price)]) }
     expect bank.corrections(tue).body
       == `{"desk":"rates","day":"2027-02-23","revision":5,"totals":{"trade":"0.00",`
         + `"cancellation":"0.00","close":"0.00","split":"0.00","opening":"200.00",`
@@ -1336,6 +1341,27 @@ test "only a batch's last close or split for a date counts, so sending it again 
     }
 
     expect bank.day(tue).text_at("lines.0.shares") == "200"
+  })
+}
+
+test "a batch's earlier close is still checked, and its last counts in its own place" {
+  with_server(() => {
+    bank = bank_with_monday_signed()
+    for (batch, field) in [
+      ([close(mon, "-1"), close(mon, "12")], "price"),
+      ([close("2027-03-02", "11"), close("2027-03-02", "12")], "date"),
+    ] {
+      expect bank.send("prices", batch).text_at("field") == "prices[0].{field}"
+    }
+
+    bank.post("prices", [close(tue, "12")])
+    expect bank.sign_off(tue).status() == 201
+    bank.post("withdrawals", [withdrawal(tue)])
+    zinc = close(mon, "1").replace("ACME", "ZINC")
+    expect bank.send("prices", [close(tue, "13"), close(mon, "15"), zinc, close(tue, "14")]).body
+      == `{"recorded":3,"already_known":1}`
+    expect causes_in(bank.corrections(wed))[1..]
+      == ["close ACME 400.00 {mon} feed 11 15", "close ACME -100.00 {tue} feed null 14"]
   })
 }
 

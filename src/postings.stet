@@ -1,6 +1,7 @@
 // The routes that systems post to. Each takes a batch, and saves all of it or none.
 import error
 import json { Json }
+import time { Date }
 import server/http { Request, Response, SignedIn }
 import server/verbs { Verbs }
 import ./books { Books, Name, Price, Ratio, Side, Terms }
@@ -62,8 +63,10 @@ data Close { instrument: Name, date: Day, price: Price }
 data Closes is Json { prices: List<Close> }
 
 fn post_prices(caller: SignedIn<Text>, request: Request, body: Closes) -> Response {
-  post_all(caller, request, "prices", body.prices, (ledger, close, stamp) => {
-    ledger.post_close(close.instrument, close.date, close.price, stamp)
+  closes = marking_last(body.prices, close => (close.instrument, close.date))
+  post_all(caller, request, "prices", closes, (ledger, (close, is_last), stamp) => {
+    books.check_has_begun(close.date, stamp.posted_at)
+    is_last and ledger.post_close(close.instrument, close.date, close.price, stamp)
   })
 }
 
@@ -80,9 +83,18 @@ data Split { instrument: Name, date: Day, ratio: Ratio }
 data Splits is Json { splits: List<Split> }
 
 fn post_splits(caller: SignedIn<Text>, request: Request, body: Splits) -> Response {
-  post_all(caller, request, "splits", body.splits, (ledger, split, stamp) => {
-    ledger.post_split(split.instrument, split.date, split.ratio, stamp)
+  splits = marking_last(body.splits, split => (split.instrument, split.date))
+  post_all(caller, request, "splits", splits, (ledger, (split, is_last), stamp) => {
+    is_last and ledger.post_split(split.instrument, split.date, split.ratio, stamp)
   })
+}
+
+// Each item, and whether it's the batch's last for its instrument and date. Only that one counts.
+// If the others did, sending the batch again would undo the last and then redo it.
+fn marking_last<T: Copy>(items: [T], key: fn(T) -> (Text, Date)) -> List<(T, Bool)> {
+  var last = Map<(Text, Date), Int>()
+  for at, item in items { last[key(item)] = at }
+  List.filled_by(items.size, at => (items[at], last.get(key(items[at])) == at))
 }
 
 data Receipt is Json { recorded: Int, already_known: Int }
