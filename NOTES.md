@@ -1,9 +1,5 @@
 # Notes
 
-## Open questions for the owner
-- How should a late withdrawal appear among the causes of corrections? Its ticket doesn't say. Today
-  it's a `close` whose `now` is null, so that `totals` keeps its six kinds.
-
 ## What must always hold
 1. My realized plus unrealized profit is my net cash plus the value of my open positions, to the
    cent.

@@ -102,6 +102,15 @@ a posting also has its `date`, `posted_at` and `posted_by`.
 | `opening` | An instrument's whole correction on the desk's first day | |
 | `unrecorded` | The part that arose under a version which kept no late postings | |
 
+## Take care
+
+- An `Idempotency-Key` protects only the account that sent it. The same batch and key from another
+  system, such as a standby, is a new posting, and can bring back an older close.
+- Any system can cancel any trade, including another system's, so feeds mustn't share ids.
+- An admin can't be removed or demoted, even by another admin.
+- Memory grows with every day, and nothing can be archived. A desk with 5,000 instruments takes
+  about 3 MB for each day that's signed off, and more for its trades.
+
 ## What's proved
 
 The proofs assume that the store keeps what it's given. What they say of a posting or a report is
