@@ -75,10 +75,10 @@ controller's account, though their own can't read the books or sign off.
 
 A posting is a batch of up to 1,000 items, and is saved whole or not at all. Only its last close or
 split for an instrument and date counts. Earlier ones are checked, and are `already_known` in the
-reply. Sending a batch again changes nothing, unless a close, a withdrawal or a split in it has since
-been overtaken by another for that date, when the older one wins again. An `Idempotency-Key` header
-on each batch rules that out for 24 hours, after which the key is forgotten. An error has an `error`
-code, a `message`, and if one is at fault a `field`, such as `trades[3].desk`.
+reply. Sending a batch again changes nothing, unless a close, a withdrawal or a split in it has
+since been overtaken by another for that date, when the older one wins again. An `Idempotency-Key`
+header on each batch rules that out for 24 hours, after which the key is forgotten. An error has an
+`error` code, a `message`, and if one is at fault a `field`, such as `trades[3].desk`.
 
 Quantities, prices and ratios are exact: `100`, `"12.5"`, `5e-05` or `"1/3"`. Replies give them as
 strings with no exponent, and money too, as in `"-650.00"`. A price or a ratio may have 32
@@ -108,8 +108,8 @@ a posting also has its `date`, `posted_at` and `posted_by`.
   system, such as a standby, is a new posting, and can bring back an older close.
 - Any system can cancel any trade, including another system's, so feeds mustn't share ids.
 - An admin can't be removed or demoted, even by another admin.
-- Memory grows with every day, and nothing can be archived. A desk with 5,000 instruments takes
-  about 3 MB for each day that's signed off, and more for its trades.
+- Memory grows with every day, and nothing can be archived. A desk with 5,000 instruments and
+  daily closes takes about 1.5 MB for each day that's signed off, and more for its trades.
 
 ## What's proved
 
@@ -195,8 +195,8 @@ fraction kept its value, and that a list of causes covers all of its report's li
   with random times, fractional quantities, backdating, withdrawals and sign-offs.
 - That a position whose figures a day's missing close could change is signed off as stale.
 - Every day's causes against the same model, as desks sign off at different times and across an
-  upgrade. Their pages, and who is named as sending them. That a corrected close is explained without
-  the trades of any other day.
+  upgrade. Their pages, and who is named as sending them. That a corrected close is explained
+  without the trades of any other day.
 - That a number with an exponent means the same as its plain decimal, and has the same limits.
 - That nothing a trader is sent depends on what other desks do, by comparing their replies on every
   route with and without that activity. A proof can't compare two walks of a table. How long a reply
@@ -221,4 +221,5 @@ afresh, from the report and that day's own trades, so ask for large pages. Earli
 only back to a late split's date or, while a position has no close at all, to its oldest open lot.
 With a million causes a page took 3 s and under 1 GB, and a request may use 2 GB.
 
-`slow/long_histories.py` runs histories of 6 and 32 million trades. It's too slow for `stet test`.
+After 32 days of a million trades, a page for 5,000 corrected closes took 0.1 s. That's run by
+`slow/long_histories.py`, which takes ten minutes and isn't part of `stet test`.

@@ -113,7 +113,7 @@ pub fn Movement.close_at(edit self, date: Date, price: Fraction) {
   @mark = Mark { price, date }
 }
 
-// Its mark still splits its profit between market movement and new trading.
+// The mark of such a position still decides how much of its profit is market movement.
 pub fn Movement.is_sold_out(self) -> Bool {
   not @held_shares.is_zero() and @holding.shares.is_zero()
 }
