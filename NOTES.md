@@ -58,7 +58,7 @@
 - A withdrawn close is treated as if it had never been posted, but one that it had replaced doesn't
   come back. Withdrawing where there's no close changes nothing, and counts as `already_known`.
 - Withdrawing a signed-off day's close leaves that day as it was signed, and is a late posting.
-- A batch of splits that's too much for one change gets 422, and none of it is saved.
+- A batch of splits that takes over 10 s to apply gets 422, and none of it is saved.
 - A trade, a close or a withdrawal is refused until its date has begun in some time zone. A split
   may be posted ahead. A day can be signed off once it has begun in UTC.
 - Something backdated to a day that's still open changes that day, and isn't a correction.

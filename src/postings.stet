@@ -14,9 +14,11 @@ import ./trade_time { TradeTime }
 const max_batch_size = 1_000
 
 pub fn add_routes(edit router: http.Router<Text>) {
-  // A full batch has a megabyte of quantities, if they're as long as they may be.
-  router.with(http.Options { max_body: 2 << 20 }, group => group.write("POST /trades", post_trades))
-  router.with(http.Options { max_body: 1 << 20 }, group => {
+  // When the store's log grows quickly, a change helps to compact it. So any posting may have to
+  // write out a large holding, which takes longer than the usual CPU limit.
+  router.with(http.Options { max_body: 1 << 20, cpu: 10s }, group => {
+    // A full batch has a megabyte of quantities, if they're as long as they may be.
+    group.with(http.Options { max_body: 2 << 20 }, long => long.write("POST /trades", post_trades))
     group.write("POST /cancellations", post_cancellations)
     group.write("POST /prices", post_prices)
     group.write("POST /withdrawals", post_withdrawals)
