@@ -4,29 +4,28 @@
 1. My realized plus unrealized profit is my net cash plus the value of my open positions, to the
    cent.
 2. A share split alone makes me no profit and no loss.
-3. A day that has been signed off never changes.
+3. A day that has been signed off never changes, and neither do its causes. A late posting is a
+   cause on at most one day for each desk.
 4. No profit is lost or counted twice: market movement, new trading and corrections add up to the
    day's profit, and whatever is learned about a signed-off day is a correction on the next open one.
-5. A sale is matched to my oldest purchases, and a purchase to my oldest short sales.
-6. A trade that was accepted counts once, however often it's sent and whatever crashes.
-7. A trader sees only their own desk, and nothing that they're sent depends on what other desks do.
+5. On every day, each instrument's causes add up to its correction in the report, to the cent, and
+   their totals add up to the desk's.
+6. A sale is matched to my oldest purchases, and a purchase to my oldest short sales.
+7. A batch that was accepted survives any crash, and one that was refused changes nothing. A trade
+   counts once however often it's sent, and sending any batch twice running leaves everything as
+   sending it once did.
+8. A trader sees only their own desk, and nothing that they're sent depends on what other desks do.
    Only a system posts, and only a controller signs off.
-8. A day is signed off only with the figures of the revision that the controller named.
-9. A number means the same however it's written.
-10. A close, a withdrawal or a split reaches every desk that holds its instrument.
-11. On every day, each instrument's causes add up to its correction in the report, to the cent, and
-    their totals add up to the desk's.
-12. A late posting is a cause on at most one day for each desk, and a signed-off day's causes never
-    change.
-13. No number of causes stops a day from being signed off. Nor do a desk's open lots, however often
-    they've split, or its past trades, if I can read the day's report.
-14. Posting a close for a date that had none, and then withdrawing it, leaves my profit to date as it
+9. A day is signed off only with the figures of the revision that the controller named.
+10. A number means the same however it's written.
+11. A close, a withdrawal or a split reaches every desk that holds its instrument.
+12. Posting a close for a date that had none, and then withdrawing it, leaves my profit to date as it
     would have been without either.
-15. A withdrawal that was accepted survives a crash, and a refused batch withdraws nothing.
-16. Neither a desk's open lots nor its past trades stop me seeing what a corrected close did.
-17. If a day's missing close could change any of a position's figures, that position is among the
+13. If I can read a day's report, I can sign it off and see what a corrected close did, however many
+    past trades and open lots the desk has, and however often they've split. No number of causes
+    stops a sign-off either.
+14. If a day's missing close could change any of a position's figures, that position is among the
     day's stale prices when it's signed off.
-18. Sending a batch twice running leaves everything as sending it once did.
 
 ## Other rules
 - The days are Monday to Friday. What's dated on a weekend is reported on Monday, so the next open
@@ -45,8 +44,6 @@
   saved has only 3, and is compared to that precision if it's posted again.
 - A trade's id is unique across the bank. Other terms under a used id get 409, so to amend a trade,
   cancel it and post a new one. A cancelled trade stays cancelled if it's posted again.
-- Trades' ids are the feed's own choice, so what they show of the bank's volume is no leak by the
-  service.
 - A page of trades has the id of its last trade as `next`. A `from` that isn't in that list gets the
   first page.
 - A cancelled trade is treated as if it had never happened.
@@ -90,6 +87,5 @@
 - A desk's name, an instrument and a trade's id have up to 64 letters, digits and `-_.:`, and case
   matters. A desk can trade 20,000 instruments in all, counting those that are closed or cancelled.
 - A user has one role, and changing it signs them out. The admin can't read books, post or sign off.
-- The admin is trusted with users' first passwords.
 - A report, or a list of causes or stale prices, that takes over 60 s to work out is stopped, with an
   error. A sign-off has three minutes, and other changes wait while it's saved.
