@@ -1,5 +1,4 @@
-// These tests run the real server on a simulated network, disk and clock. The clock starts on
-// Monday 2027-03-01.
+// These tests run the real server on a simulated network, disk and clock.
 import json
 import tasks
 import server/access_test { Customer }
@@ -8,6 +7,19 @@ import server/scenarios { Reply, TestClient, anonymous, as_user, kill, power_los
 import server/two_worlds
 
 with scenarios
+
+// The desks start on `mon`. The clock starts a week later, just after 09:00 UTC `today`.
+const fri_before = "2027-02-19"
+const sat_before = "2027-02-20"
+const sun_before = "2027-02-21"
+const mon = "2027-02-22"
+const tue = "2027-02-23"
+const wed = "2027-02-24"
+const thu = "2027-02-25"
+const fri = "2027-02-26"
+const sat = "2027-02-27"
+const today = "2027-03-01"
+const tomorrow = "2027-03-02"
 
 fn with_server(scene: fn()) {
   scenarios.run(main, settings: ["ADMIN_NAME=admin", "ADMIN_PASSWORD=admin password"], scene)
@@ -27,11 +39,14 @@ fn add_user(admin: TestClient, name: Str, role: Str, desk: Str? = none) -> Text 
 
 data Bank { admin: TestClient, system: TestClient, controller: TestClient, trader: TestClient }
 
-// Sets up the desks "rates" and "metals", which start on Monday 2027-02-22. The trader is on rates.
+// The body that sets up a desk.
+fn starting(first_day: Str) -> Text { json.object().put("first_day", first_day).finish() }
+
+// Sets up the desks "rates" and "metals", which start on Monday. The trader is on rates.
 fn open_bank() -> Bank {
   admin = log_in("admin")
   for desk in ["rates", "metals"] {
-    expect admin.put("/desks/{desk}", `{"first_day":"2027-02-22"}`).status() == 200
+    expect admin.put("/desks/{desk}", starting(mon)).status() == 200
   }
 
   _ = add_user(admin, "feed", "system")
@@ -45,11 +60,10 @@ fn open_bank() -> Bank {
 test "the admin sets up a desk, which starts on a weekday" {
   with_server(() => {
     admin = log_in("admin")
-    monday = `{"first_day":"2027-02-22"}`
-    expect admin.put("/desks/rates", monday).text_at("first_day") == "2027-02-22"
-    expect admin.put("/desks/rates", `{"first_day":"2027-02-21"}`).status() == 400
-    expect admin.put("/desks/two%20words", monday).status() == 404
-    expect anonymous().put("/desks/rates", monday).status() == 401
+    expect admin.put("/desks/rates", starting(mon)).text_at("first_day") == mon
+    expect admin.put("/desks/rates", starting(sun_before)).status() == 400
+    expect admin.put("/desks/two%20words", starting(mon)).status() == 404
+    expect anonymous().put("/desks/rates", starting(mon)).status() == 401
   })
 }
 
@@ -119,12 +133,19 @@ test "a user replaces the password that the admin gave them" {
 
 // ## Posting
 
-// A trade in ACME on the rates desk. A negative quantity is a sale.
-fn trade(id: Str, date: Str, quantity: Str, price: Str, desk: Str = "rates") -> Text {
+// A negative quantity is a sale.
+fn trade(
+  id: Str,
+  date: Str,
+  quantity: Str,
+  price: Str,
+  desk: Str = "rates",
+  instrument: Str = "ACME",
+) -> Text {
   json.object()
     .put("id", id)
     .put("desk", desk)
-    .put("instrument", "ACME")
+    .put("instrument", instrument)
     .put("side", if quantity.starts_with("-") { "sell" } else { "buy" })
     .put("quantity", quantity.trim_prefix("-"))
     .put("price", price)
@@ -137,16 +158,16 @@ fn at_nine(untimed: Str) -> Text { at_time(untimed, "09:00:00") }
 
 fn cancellation(id: Str) -> Text { json.object().put("id", id).finish() }
 
-fn close(date: Str, price: Str) -> Text {
-  json.object().put("instrument", "ACME").put("date", date).put("price", price).finish()
+fn close(date: Str, price: Str, instrument: Str = "ACME") -> Text {
+  json.object().put("instrument", instrument).put("date", date).put("price", price).finish()
 }
 
-fn withdrawal(date: Str) -> Text {
-  json.object().put("instrument", "ACME").put("date", date).finish()
+fn withdrawal(date: Str, instrument: Str = "ACME") -> Text {
+  json.object().put("instrument", instrument).put("date", date).finish()
 }
 
-fn split(date: Str, ratio: Str) -> Text {
-  json.object().put("instrument", "ACME").put("date", date).put("ratio", ratio).finish()
+fn split(date: Str, ratio: Str, instrument: Str = "ACME") -> Text {
+  json.object().put("instrument", instrument).put("date", date).put("ratio", ratio).finish()
 }
 
 fn Bank.send(self, kind: Str, items: [Text]) -> Reply {
@@ -163,10 +184,10 @@ fn Bank.recorded_singly(self, kind: Str, items: [Text]) -> List<Int> {
 test "a trade or a cancellation that's sent again is recorded once" {
   with_server(() => {
     bank = open_bank()
-    purchase = trade("t1", "2027-02-22", "100", "10")
+    purchase = trade("t1", mon, "100", "10")
     expect bank.send("trades", [purchase, purchase]).body == `{"recorded":1,"already_known":1}`
-    expect bank.send("trades", [trade("t1", "2027-02-22", "100", "10.00")]).int_at("recorded") == 0
-    expect bank.send("trades", [trade("t1", "2027-02-22", "100", "11")]).status() == 409
+    expect bank.send("trades", [trade("t1", mon, "100", "10.00")]).int_at("recorded") == 0
+    expect bank.send("trades", [trade("t1", mon, "100", "11")]).status() == 409
 
     expect bank.send("cancellations", [cancellation("t1")]).int_at("recorded") == 1
     expect bank.send("cancellations", [cancellation("t1")]).int_at("recorded") == 0
@@ -178,14 +199,14 @@ test "a trade or a cancellation that's sent again is recorded once" {
 test "one bad trade stops its whole batch, and is named" {
   with_server(() => {
     bank = open_bank()
-    good = trade("t1", "2027-03-01", "100", "10")
+    good = trade("t1", today, "100", "10")
     for (bad, field) in [
-      (trade("t2", "2027-03-01", "100", "10", desk: "nowhere"), "desk"),
-      (trade("t2", "2027-03-02", "100", "10"), "date"),
+      (trade("t2", today, "100", "10", desk: "nowhere"), "desk"),
+      (trade("t2", tomorrow, "100", "10"), "date"),
       (trade("t2", "2027-02-30", "100", "10"), "date"),
-      (trade("t2", "2027-03-01", "0", "10"), "quantity"),
-      (trade("t2", "2027-03-01", "1/10001", "10"), "quantity"),
-      (trade("t2", "2027-03-01", "100", "-1"), "price"),
+      (trade("t2", today, "0", "10"), "quantity"),
+      (trade("t2", today, "1/10001", "10"), "quantity"),
+      (trade("t2", today, "100", "-1"), "price"),
     ] {
       refusal = bank.send("trades", [good, bad])
       expect refusal.status() == 400 and refusal.text_at("field") == "trades[1].{field}"
@@ -199,9 +220,9 @@ test "one bad trade stops its whole batch, and is named" {
 test "a close or a split is news only if it differs from what's known" {
   with_server(() => {
     bank = open_bank()
-    closes = ["10", "10.0", "11"].map(price => close("2027-02-22", price))
+    closes = ["10", "10.0", "11"].map(price => close(mon, price))
     expect bank.recorded_singly("prices", closes) == [1, 0, 1]
-    splits = ["1", "3/2", "1.5", "1"].map(ratio => split("2027-02-22", ratio))
+    splits = ["1", "3/2", "1.5", "1"].map(ratio => split(mon, ratio))
     expect bank.recorded_singly("splits", splits) == [0, 1, 0, 1]
   })
 }
@@ -212,11 +233,11 @@ test "a late retry of a close undoes its correction, unless it has an idempotenc
     bank = open_bank()
     keyed = Bank { ..bank, system: bank.system.with_header("idempotency-key", "first close") }
     retrying = if has_key { keyed } else { bank }
-    bank.post("trades", [trade("t1", "2027-02-22", "1", "10")])
-    retrying.post("prices", [close("2027-02-22", "10")])
-    bank.post("prices", [close("2027-02-22", "11")])
-    retrying.post("prices", [close("2027-02-22", "10")])
-    expect bank.day("2027-02-22").text_at("lines.0.mark.price") == price
+    bank.post("trades", [trade("t1", mon, "1", "10")])
+    retrying.post("prices", [close(mon, "10")])
+    bank.post("prices", [close(mon, "11")])
+    retrying.post("prices", [close(mon, "10")])
+    expect bank.day(mon).text_at("lines.0.mark.price") == price
   })
 }
 
@@ -225,9 +246,9 @@ test "a split can be posted ahead of its date, but a close can't" {
     bank = open_bank()
     expect bank.send("splits", [split("2027-04-01", "2")]).status() == 200
     expect bank.send("splits", [split("2027-04-01", "0")]).status() == 400
-    expect bank.send("prices", [close("2027-03-02", "10")]).status() == 400
+    expect bank.send("prices", [close(tomorrow, "10")]).status() == 400
     wait(1h)  // It's 10:00 UTC, so Tuesday has begun in the first time zone.
-    expect bank.send("prices", [close("2027-03-02", "10")]).status() == 200
+    expect bank.send("prices", [close(tomorrow, "10")]).status() == 200
   })
 }
 
@@ -235,7 +256,7 @@ test "only a system may post" {
   with_server(() => {
     bank = open_bank()
     for client in [bank.admin, bank.controller, bank.trader] {
-      reply = Bank { ..bank, system: client }.send("trades", [trade("t1", "2027-02-22", "1", "1")])
+      reply = Bank { ..bank, system: client }.send("trades", [trade("t1", mon, "1", "1")])
       expect reply.status() == 403
     }
   })
@@ -258,20 +279,17 @@ fn Bank.profit(self, date: Str, desk: Str = "rates") -> Text {
 // closes at 13.
 fn bank_with_two_days() -> Bank {
   bank = open_bank()
-  bank.post("trades", [
-    trade("t1", "2027-02-22", "100", "10"),
-    trade("t2", "2027-02-23", "-150", "12"),
-  ])
-  bank.post("prices", [close("2027-02-22", "11"), close("2027-02-23", "13")])
+  bank.post("trades", [trade("t1", mon, "100", "10"), trade("t2", tue, "-150", "12")])
+  bank.post("prices", [close(mon, "11"), close(tue, "13")])
   bank
 }
 
 test "a report explains a day on which the desk swings from owning to owing" {
   with_server(() => {
     bank = bank_with_two_days()
-    expect bank.profit("2027-02-22") == "0.00 + 100.00 + 0.00 = 100.00"
-    expect bank.profit("2027-02-23") == "200.00 + -150.00 + 0.00 = 50.00"
-    tuesday = bank.day("2027-02-23")
+    expect bank.profit(mon) == "0.00 + 100.00 + 0.00 = 100.00"
+    expect bank.profit(tue) == "200.00 + -150.00 + 0.00 = 50.00"
+    tuesday = bank.day(tue)
     expect tuesday.text_at("lines.0.shares") == "-50"
     expect tuesday.json_at("to_date")
       == `{"realized":"200.00","unrealized":"-50.00","cash":"800.00","value":"-650.00"}`
@@ -281,9 +299,9 @@ test "a report explains a day on which the desk swings from owning to owing" {
 test "a split alone makes no profit, with or without a new close" {
   with_server(() => {
     bank = bank_with_two_days()
-    bank.post("splits", [split("2027-02-24", "3"), split("2027-02-25", "1/21")])
-    bank.post("prices", [close("2027-02-25", "91")])
-    for (date, shares, price) in [("2027-02-24", "-150", "13/3"), ("2027-02-25", "-50/7", "91")] {
+    bank.post("splits", [split(wed, "3"), split(thu, "1/21")])
+    bank.post("prices", [close(thu, "91")])
+    for (date, shares, price) in [(wed, "-150", "13/3"), (thu, "-50/7", "91")] {
       expect bank.profit(date) == "0.00 + 0.00 + 0.00 = 0.00"
       expect bank.day(date).text_at("lines.0.shares") == shares
       expect bank.day(date).text_at("lines.0.mark.price") == price
@@ -294,12 +312,12 @@ test "a split alone makes no profit, with or without a new close" {
 test "what a split leaves of a fractional holding can be sold" {
   with_server(() => {
     bank = open_bank()
-    bank.post("trades", [trade("t1", "2027-02-22", "10.0001", "10")])
-    bank.post("splits", [split("2027-02-23", "1/3")])
-    shares = bank.day("2027-02-23").text_at("lines.0.shares")
+    bank.post("trades", [trade("t1", mon, "10.0001", "10")])
+    bank.post("splits", [split(tue, "1/3")])
+    shares = bank.day(tue).text_at("lines.0.shares")
     expect shares == "100001/30000"
-    bank.post("trades", [trade("t2", "2027-02-23", "-{shares}", "30")])
-    expect bank.day("2027-02-24").int_at("lines.size") == 0
+    bank.post("trades", [trade("t2", tue, "-{shares}", "30")])
+    expect bank.day(wed).int_at("lines.size") == 0
   })
 }
 
@@ -348,17 +366,10 @@ test "whatever shares a report shows after splits, a feed can sell them" (
 test "trades are matched by date, then by time, and then as they arrived" {
   with_server(() => {
     bank = open_bank()
-    early = at_nine(trade("t4", "2027-02-23", "1", "20"))
-    bank.post("trades", [
-      trade("t2", "2027-02-23", "1", "300"),
-      trade("t1", "2027-02-23", "1", "4000"),
-    ])
-    bank.post("trades", [
-      trade("t3", "2027-02-24", "-3", "0"),
-      early,
-      trade("t5", "2027-02-22", "1", "1"),
-    ])
-    expect bank.day("2027-02-24").text_at("to_date.realized") == "-321.00"
+    early = at_nine(trade("t4", tue, "1", "20"))
+    bank.post("trades", [trade("t2", tue, "1", "300"), trade("t1", tue, "1", "4000")])
+    bank.post("trades", [trade("t3", wed, "-3", "0"), early, trade("t5", mon, "1", "1")])
+    expect bank.day(wed).text_at("to_date.realized") == "-321.00"
   })
 }
 
@@ -366,36 +377,33 @@ test "trades in the same millisecond are matched by their times" {
   with_server(() => {
     bank = open_bank()
     bank.post("trades", [
-      at_time(trade("later", "2027-02-22", "1", "20"), "09:30:00.000900"),
-      at_time(trade("earlier", "2027-02-22", "1", "10"), "09:30:00.000100"),
-      trade("sale", "2027-02-22", "-1", "30"),
+      at_time(trade("later", mon, "1", "20"), "09:30:00.000900"),
+      at_time(trade("earlier", mon, "1", "10"), "09:30:00.000100"),
+      trade("sale", mon, "-1", "30"),
     ])
-    expect bank.day("2027-02-22").text_at("to_date.realized") == "20.00"
+    expect bank.day(mon).text_at("to_date.realized") == "20.00"
   })
 }
 
 test "a weekend is in Monday's report, and trades from before the first day are corrections" {
   with_server(() => {
     bank = open_bank()
-    bank.post("trades", [
-      trade("t1", "2027-02-19", "100", "10"),
-      trade("t2", "2027-02-20", "1", "5"),
-    ])
-    bank.post("prices", [close("2027-02-19", "13"), close("2027-02-21", "14")])
-    expect bank.profit("2027-02-22") == "100.00 + 9.00 + 300.00 = 409.00"
-    expect bank.day("2027-02-19").status() == 404 and bank.day("2027-02-27").status() == 404
+    bank.post("trades", [trade("t1", fri_before, "100", "10"), trade("t2", sat_before, "1", "5")])
+    bank.post("prices", [close(fri_before, "13"), close(sun_before, "14")])
+    expect bank.profit(mon) == "100.00 + 9.00 + 300.00 = 409.00"
+    expect bank.day(fri_before).status() == 404 and bank.day(sat).status() == 404
   })
 }
 
 test "a report is for the desk's own traders and the controllers" {
   with_server(() => {
     bank = bank_with_two_days()
-    expect bank.trader.get("/desks/rates/days/2027-02-22").body == bank.day("2027-02-22").body
-    expect bank.controller.get("/desks/metals/days/2027-02-22").int_at("lines.size") == 0
-    expect bank.controller.get("/desks/nowhere/days/2027-02-22").status() == 404
+    expect bank.trader.get("/desks/rates/days/{mon}").body == bank.day(mon).body
+    expect bank.controller.get("/desks/metals/days/{mon}").int_at("lines.size") == 0
+    expect bank.controller.get("/desks/nowhere/days/{mon}").status() == 404
     for client in [bank.trader, bank.system, bank.admin] {
       for desk in ["metals", "nowhere"] {
-        expect client.get("/desks/{desk}/days/2027-02-22").status() == 403
+        expect client.get("/desks/{desk}/days/{mon}").status() == 403
       }
     }
   })
@@ -404,12 +412,12 @@ test "a report is for the desk's own traders and the controllers" {
 test "a trader pages through the trades behind their desk's reports" {
   with_server(() => {
     bank = bank_with_two_days()
-    bank.post("trades", [trade("m1", "2027-02-22", "1", "1", desk: "metals")])
-    bank.post("trades", [trade("z1", "2027-02-22", "1", "1").replace("ACME", "ZINC")])
+    bank.post("trades", [trade("m1", mon, "1", "1", desk: "metals")])
+    bank.post("trades", [trade("z1", mon, "1", "1", instrument: "ZINC")])
     bank.post("cancellations", [cancellation("t2")])
     first = bank.trader.get("/desks/rates/trades?limit=2")
     expect first.text_at("trades.0.id") == "t1" and first.json_at("trades.0.cancelled_at") == "null"
-    expect first.text_at("trades.1.cancelled_at").starts_with("2027-03-01")
+    expect first.text_at("trades.1.cancelled_at").starts_with(today)
 
     rest = bank.trader.get("/desks/rates/trades?from={first.text_at("next")}")
     expect rest.int_at("trades.size") == 1 and rest.text_at("trades.0.id") == "z1"
@@ -417,7 +425,7 @@ test "a trader pages through the trades behind their desk's reports" {
     expect bank.trader.get("/desks/metals/trades").status() == 403
 
     // A cursor from another desk's list doesn't lead there.
-    bank.post("trades", [trade("m2", "2027-02-22", "1", "1", desk: "metals")])
+    bank.post("trades", [trade("m2", mon, "1", "1", desk: "metals")])
     foreign = bank.controller.get("/desks/metals/trades?limit=1").text_at("next")
     expect not bank.trader.get("/desks/rates/trades?from={foreign}").contains("metals")
   })
@@ -426,9 +434,9 @@ test "a trader pages through the trades behind their desk's reports" {
 test "pages have each trade once and in order, even when they differ only in when they arrived" {
   with_server(() => {
     bank = open_bank()
-    bank.post("trades", [trade("zinc", "2027-02-22", "1", "1").replace("ACME", "ZINC")])
-    bank.post("trades", ["c", "a", "b"].map(id => trade(id, "2027-02-22", "1", "1")))
-    bank.post("trades", [at_nine(trade("timed", "2027-02-22", "1", "1"))])
+    bank.post("trades", [trade("zinc", mon, "1", "1", instrument: "ZINC")])
+    bank.post("trades", ["c", "a", "b"].map(id => trade(id, mon, "1", "1")))
+    bank.post("trades", [at_nine(trade("timed", mon, "1", "1"))])
     for (filter, wanted) in [("", "timed c a b zinc"), ("ACME", "timed c a b"), ("ZINC", "zinc")] {
       for limit in 1..=5 {
         var ids = List<Text>(), cursor = ""
@@ -457,10 +465,10 @@ test "pages have each trade once and in order, even when they differ only in whe
 
 // These take JSON, so a value is a number unless it has quotes of its own.
 fn json_purchase(quantity: Str, price: Str) -> Text {
-  trade("t1", "2027-02-22", "Q", "P").replace(`"Q"`, quantity).replace(`"P"`, price)
+  trade("t1", mon, "Q", "P").replace(`"Q"`, quantity).replace(`"P"`, price)
 }
 
-fn json_close(price: Str) -> Text { close("2027-02-22", "P").replace(`"P"`, price) }
+fn json_close(price: Str) -> Text { close(mon, "P").replace(`"P"`, price) }
 
 test "a trade is the same with or without exponents" {
   with_server(() => {
@@ -469,7 +477,7 @@ test "a trade is the same with or without exponents" {
     listed = bank.trader.get("/desks/rates/trades")
     expect listed.json_at("trades.0.quantity") == `"1000"`
     expect listed.json_at("trades.0.price") == `"0.00005"`
-    expect bank.day("2027-02-22").text_at("to_date.cash") == "-0.05"
+    expect bank.day(mon).text_at("to_date.cash") == "-0.05"
     for again in [json_purchase("1000", "0.00005"), json_purchase(`"0.1e+4"`, `"50E-6"`)] {
       expect bank.send("trades", [again]).body == `{"recorded":0,"already_known":1}`
     }
@@ -523,7 +531,7 @@ test "a price or a ratio may have only 32 characters" {
 
 test "a split is the same with or without an exponent" {
   with_server(() => {
-    splits = ["15e-1", "3/2", "0.015E2"].map(ratio => split("2027-02-22", ratio))
+    splits = ["15e-1", "3/2", "0.015E2"].map(ratio => split(mon, ratio))
     expect open_bank().recorded_singly("splits", splits) == [1, 0, 0]
   })
 }
@@ -546,24 +554,24 @@ fn Bank.sign_off(self, date: Str, desk: Str = "rates") -> Reply {
 test "what's learned about a signed-off day is a correction on the next open day" {
   // At Monday's close of 11, the desk had made 100 on its 100 shares.
   (kind, late, corrections) = each(
-    ("trades", trade("t3", "2027-02-22", "10", "9"), "20.00"),
+    ("trades", trade("t3", mon, "10", "9"), "20.00"),
     ("cancellations", cancellation("t1"), "-100.00"),
-    ("prices", close("2027-02-22", "11.5"), "50.00"),
-    ("withdrawals", withdrawal("2027-02-22"), "-100.00"),
-    ("splits", split("2027-02-22", "2"), "0.00"),
+    ("prices", close(mon, "11.5"), "50.00"),
+    ("withdrawals", withdrawal(mon), "-100.00"),
+    ("splits", split(mon, "2"), "0.00"),
   )
 
   with_server(() => {
     bank = bank_with_two_days()
-    expect bank.sign_off("2027-02-22").text_at("sign_off.signed_by") == "cora"
-    monday = bank.day("2027-02-22").body
+    expect bank.sign_off(mon).text_at("sign_off.signed_by") == "cora"
+    monday = bank.day(mon).body
     bank.post(kind, [late])
-    expect bank.day("2027-02-22").body == monday
-    expect bank.day("2027-02-23").text_at("profit.corrections") == corrections
-    expect bank.profit("2027-02-24") == "0.00 + 0.00 + 0.00 = 0.00"
+    expect bank.day(mon).body == monday
+    expect bank.day(tue).text_at("profit.corrections") == corrections
+    expect bank.profit(wed) == "0.00 + 0.00 + 0.00 = 0.00"
 
-    expect bank.sign_off("2027-02-23").text_at("profit.corrections") == corrections
-    expect bank.profit("2027-02-24") == "0.00 + 0.00 + 0.00 = 0.00"
+    expect bank.sign_off(tue).text_at("profit.corrections") == corrections
+    expect bank.profit(wed) == "0.00 + 0.00 + 0.00 = 0.00"
   })
 }
 
@@ -572,25 +580,25 @@ const both_desks: List<Text> = ["metals", "rates"]
 // Each desk buys 100 at 10 on Monday.
 fn bank_where_both_buy() -> Bank {
   bank = open_bank()
-  bank.post("trades", both_desks.map(desk => trade("{desk}-1", "2027-02-22", "100", "10", desk)))
+  bank.post("trades", both_desks.map(desk => trade("{desk}-1", mon, "100", "10", desk)))
   bank
 }
 
 test "a missed split corrects the loss that its price made, on every desk" {
   with_server(() => {
     bank = bank_where_both_buy()
-    bank.post("prices", [close("2027-02-22", "10"), close("2027-02-23", "5")])
+    bank.post("prices", [close(mon, "10"), close(tue, "5")])
     for desk in both_desks {
-      expect bank.sign_off("2027-02-22", desk).status() == 201
-      tuesday = bank.sign_off("2027-02-23", desk)
+      expect bank.sign_off(mon, desk).status() == 201
+      tuesday = bank.sign_off(tue, desk)
       expect tuesday.text_at("profit.market") == "-500.00"
       expect tuesday.text_at("profit.total") == "-500.00"
     }
 
-    bank.post("splits", [split("2027-02-23", "2")])
+    bank.post("splits", [split(tue, "2")])
     for desk in both_desks {
-      expect bank.day("2027-02-24", desk).text_at("lines.0.shares") == "200"
-      expect bank.profit("2027-02-24", desk) == "0.00 + 0.00 + 500.00 = 500.00"
+      expect bank.day(wed, desk).text_at("lines.0.shares") == "200"
+      expect bank.profit(wed, desk) == "0.00 + 0.00 + 500.00 = 500.00"
     }
   })
 }
@@ -598,56 +606,52 @@ test "a missed split corrects the loss that its price made, on every desk" {
 test "days are signed off once, in order, by a controller, and not ahead of time" {
   with_server(() => {
     bank = bank_with_two_days()
-    first = bank.revision("2027-02-22")
+    first = bank.revision(mon)
     for client in [bank.admin, bank.system, bank.trader] {
-      expect Bank { ..bank, controller: client }.sign_off_at("2027-02-22", first).status() == 403
+      expect Bank { ..bank, controller: client }.sign_off_at(mon, first).status() == 403
     }
 
-    expect bank.sign_off_at("2027-02-23", first).text_at("error") == "not_open_day"
-    for date in 22..=26 { expect bank.sign_off("2027-02-{date}").status() == 201 }
-    latest = bank.revision("2027-03-01")
-    expect bank.sign_off_at("2027-02-26", latest).text_at("error") == "already_signed_off"
-    expect bank.trader.get("/desks").text_at("desks.0.open_day") == "2027-03-01"
-    expect bank.sign_off("2027-03-01").status() == 201
-    expect bank.sign_off("2027-03-02").text_at("error") == "too_early"
+    expect bank.sign_off_at(tue, first).text_at("error") == "not_open_day"
+    for date in [mon, tue, wed, thu, fri] { expect bank.sign_off(date).status() == 201 }
+    latest = bank.revision(today)
+    expect bank.sign_off_at(fri, latest).text_at("error") == "already_signed_off"
+    expect bank.trader.get("/desks").text_at("desks.0.open_day") == today
+    expect bank.sign_off(today).status() == 201
+    expect bank.sign_off(tomorrow).text_at("error") == "too_early"
   })
 }
 
 test "a controller signs off only what they saw" {
   (kind, late) = each(
-    ("trades", trade("t3", "2027-02-22", "10", "9")),
+    ("trades", trade("t3", mon, "10", "9")),
     ("cancellations", cancellation("t1")),
-    ("prices", close("2027-02-22", "11.5")),
-    ("withdrawals", withdrawal("2027-02-22")),
-    ("splits", split("2027-02-22", "2")),
+    ("prices", close(mon, "11.5")),
+    ("withdrawals", withdrawal(mon)),
+    ("splits", split(mon, "2")),
   )
 
   with_server(() => {
     bank = bank_with_two_days()
-    seen = bank.revision("2027-02-22")
+    seen = bank.revision(mon)
     bank.post(kind, [late])
-    expect bank.sign_off_at("2027-02-22", seen).text_at("error") == "report_changed"
-    expect bank.controller.post("/desks/rates/days/2027-02-22/sign-off?revision=", "").status()
-      == 400
+    expect bank.sign_off_at(mon, seen).text_at("error") == "report_changed"
+    expect bank.controller.post("/desks/rates/days/{mon}/sign-off?revision=", "").status() == 400
 
     // Other days and other desks don't get in the way.
-    latest = bank.revision("2027-02-22")
-    bank.post("trades", [
-      trade("t4", "2027-02-23", "1", "9"),
-      trade("t5", "2027-02-22", "1", "9", desk: "metals"),
-    ])
-    expect bank.sign_off_at("2027-02-22", latest).status() == 201
+    latest = bank.revision(mon)
+    bank.post("trades", [trade("t4", tue, "1", "9"), trade("t5", mon, "1", "9", desk: "metals")])
+    expect bank.sign_off_at(mon, latest).status() == 201
   })
 }
 
 test "a changed close stops a sign-off at the old revision, on every desk" {
   with_server(() => {
     bank = bank_where_both_buy()
-    bank.post("prices", [close("2027-02-22", "11")])
-    seen = both_desks.map(desk => (desk, bank.revision("2027-02-22", desk)))
-    bank.post("prices", [close("2027-02-22", "12")])
+    bank.post("prices", [close(mon, "11")])
+    seen = both_desks.map(desk => (desk, bank.revision(mon, desk)))
+    bank.post("prices", [close(mon, "12")])
     for (desk, revision) in seen {
-      refusal = bank.sign_off_at("2027-02-22", revision, desk)
+      refusal = bank.sign_off_at(mon, revision, desk)
       expect refusal.status() == 409 and refusal.text_at("error") == "report_changed"
     }
   })
@@ -656,13 +660,13 @@ test "a changed close stops a sign-off at the old revision, on every desk" {
 test "a sign-off without ?revision= is refused, and signs nothing" {
   with_server(() => {
     bank = open_bank()
-    bank.post("trades", [trade("t1", "2027-02-22", "100", "10")])
-    bank.post("prices", [close("2027-02-22", "11")])
-    report = bank.day("2027-02-22")
+    bank.post("trades", [trade("t1", mon, "100", "10")])
+    bank.post("prices", [close(mon, "11")])
+    report = bank.day(mon)
     expect report.text_at("profit.total") == "100.00"
-    bank.post("prices", [close("2027-02-22", "110")])
+    bank.post("prices", [close(mon, "110")])
 
-    (path, seen) = ("/desks/rates/days/2027-02-22/sign-off", report.int_at("revision"))
+    (path, seen) = ("/desks/rates/days/{mon}/sign-off", report.int_at("revision"))
     for (query, body) in [("", ""), ("?revison={seen}", ""), ("", "\{\"revision\":{seen}}")] {
       refusal = bank.controller.post("{path}{query}", body)
       expect refusal.status() == 400 and refusal.text_at("field") == "revision"
@@ -671,7 +675,7 @@ test "a sign-off without ?revision= is refused, and signs nothing" {
 
     outdated = bank.controller.post("{path}?revision={seen}", "")
     expect outdated.status() == 409 and outdated.text_at("error") == "report_changed"
-    fresh = bank.day("2027-02-22")
+    fresh = bank.day(mon)
     expect fresh.json_at("sign_off") == "null"
     signed = bank.controller.post("{path}?revision={fresh.int_at("revision")}", "")
     expect signed.status() == 201 and signed.text_at("profit.total") == "10000.00"
@@ -685,8 +689,8 @@ test "however a sign-off is sent, only the current ?revision= signs the day" {
   (slot, offset) = (each(Slot.all), each(-1, 0, 1))
   with_server(() => {
     bank = bank_with_two_days()
-    path = "/desks/rates/days/2027-02-22/sign-off"
-    named = bank.revision("2027-02-22") + offset
+    path = "/desks/rates/days/{mon}/sign-off"
+    named = bank.revision(mon) + offset
     reply = match slot {
       :query => bank.controller.post("{path}?revision={named}", "")
       :misspelled => bank.controller.post("{path}?rev={named}", "")
@@ -697,29 +701,28 @@ test "however a sign-off is sent, only the current ?revision= signs the day" {
 
     status = if slot is not :query { 400 } else if offset == 0 { 201 } else { 409 }
     expect reply.status() == status
-    expect (bank.day("2027-02-22").json_at("sign_off") != "null") == (status == 201)
+    expect (bank.day(mon).json_at("sign_off") != "null") == (status == 201)
   })
 }
 
 test "a desk's first day can be moved until it's signed off" {
   with_server(() => {
     bank = bank_with_two_days()
-    tuesday = `{"first_day":"2027-02-23"}`
-    expect bank.admin.put("/desks/rates", tuesday).text_at("open_day") == "2027-02-23"
-    expect bank.sign_off("2027-02-23").text_at("profit.corrections") == "100.00"
-    expect bank.admin.put("/desks/rates", tuesday).text_at("open_day") == "2027-02-24"
-    expect bank.admin.put("/desks/rates", `{"first_day":"2027-02-22"}`).status() == 409
+    expect bank.admin.put("/desks/rates", starting(tue)).text_at("open_day") == tue
+    expect bank.sign_off(tue).text_at("profit.corrections") == "100.00"
+    expect bank.admin.put("/desks/rates", starting(tue)).text_at("open_day") == wed
+    expect bank.admin.put("/desks/rates", starting(mon)).status() == 409
   })
 }
 
 test "moving a desk's first day stops a sign-off at the old revision" {
   with_server(() => {
     bank = open_bank()
-    bank.post("trades", [trade("t1", "2027-02-22", "100", "10")])
-    bank.post("prices", [close("2027-02-22", "11"), close("2027-02-23", "12")])
-    seen = bank.revision("2027-02-22")
-    expect bank.admin.put("/desks/rates", `{"first_day":"2027-02-23"}`).status() == 200
-    refusal = bank.sign_off_at("2027-02-23", seen)
+    bank.post("trades", [trade("t1", mon, "100", "10")])
+    bank.post("prices", [close(mon, "11"), close(tue, "12")])
+    seen = bank.revision(mon)
+    expect bank.admin.put("/desks/rates", starting(tue)).status() == 200
+    refusal = bank.sign_off_at(tue, seen)
     expect refusal.status() == 409 and refusal.text_at("error") == "report_changed"
   })
 }
@@ -728,8 +731,8 @@ test "moving a desk's first day stops a sign-off at the old revision" {
 // and its one cause.
 fn Bank.expect_late_trade(self, is_correction: Bool) {
   (monday, corrections) = if is_correction { ("100.00", "20.00") } else { ("120.00", "0.00") }
-  expect @profit("2027-02-22") == "0.00 + {monday} + 0.00 = {monday}"
-  expect @day("2027-02-23").text_at("profit.corrections") == corrections
+  expect @profit(mon) == "0.00 + {monday} + 0.00 = {monday}"
+  expect @day(tue).text_at("profit.corrections") == corrections
   expect causes_in(@corrections(tue)).join(", ")
     == if is_correction { "trade ACME 20.00 {mon} feed t3 buy 10 9" } else { "" }
 }
@@ -737,30 +740,26 @@ fn Bank.expect_late_trade(self, is_correction: Bool) {
 test "when two sign-offs race a late trade, the day is signed once and the trade counts once" {
   with_server(() => {
     bank = bank_with_two_days()
-    late = trade("t3", "2027-02-22", "10", "9")
-    seen = bank.revision("2027-02-22")
+    late = trade("t3", mon, "10", "9")
+    seen = bank.revision(mon)
     statuses = simulate(only: [], () => tasks.map_index(3, i => {
       if i == 0 {
         bank.send("trades", [late]).status()
       } else {
-        bank.sign_off_at("2027-02-22", seen).status()
+        bank.sign_off_at(mon, seen).status()
       }
     }))
 
     // Both sign-offs lose if the trade arrives before either is saved.
     expect statuses[0] == 200 and statuses[1..].sorted() is [201, 409] | [409, 409]
-    expect bank.sign_off_at("2027-02-22", seen).text_at("error")
+    expect bank.sign_off_at(mon, seen).text_at("error")
       == if statuses.has(201) { "already_signed_off" } else { "report_changed" }
-    if not statuses.has(201) { expect bank.sign_off("2027-02-22").status() == 201 }
+    if not statuses.has(201) { expect bank.sign_off(mon).status() == 201 }
     bank.expect_late_trade(is_correction: statuses.has(201))
   })
 }
 
 // ## The causes of corrections
-
-const mon = "2027-02-22"
-const tue = "2027-02-23"
-const wed = "2027-02-24"
 
 fn Bank.corrections(self, date: Str, query: Str = "", desk: Str = "rates") -> Reply {
   @controller.get("/desks/{desk}/days/{date}/corrections{query}")
@@ -780,7 +779,7 @@ test "a day's causes have the readers and the refusals of its report" {
     expect bank.sign_off(mon).status() == 201
     for client in [bank.trader, bank.controller, bank.system, bank.admin, anonymous()] {
       for desk in ["rates", "metals", "nowhere"] {
-        for date in ["2027-02-19", mon, tue, "2027-02-24", "2027-02-27", "2027-02-30"] {
+        for date in [fri_before, mon, tue, wed, sat, "2027-02-30"] {
           report = client.get("/desks/{desk}/days/{date}")
           listed = client.get("/desks/{desk}/days/{date}/corrections")
           expect listed.status() == report.status()
@@ -798,9 +797,9 @@ test "a day's causes have the readers and the refusals of its report" {
 test "on a desk's first day, each instrument's correction is one cause" {
   with_server(() => {
     bank = open_bank()
-    expect bank.admin.put("/desks/rates", `{"first_day":"2027-02-23"}`).status() == 200
+    expect bank.admin.put("/desks/rates", starting(tue)).status() == 200
     bank.post("trades", [trade("c1", mon, "100", "10")])
-    bank.post("trades", [trade("z1", mon, "5", "3").replace("ACME", "ZINC")])
+    bank.post("trades", [trade("z1", mon, "5", "3", instrument: "ZINC")])
     for price in ["11", "12"] { bank.post("prices", [close(mon, price)]) }
     expect bank.corrections(tue).body
       == `{"desk":"rates","day":"2027-02-23","revision":5,"totals":{"trade":"0.00",`
@@ -820,10 +819,8 @@ test "totals cover every page of the instruments that were asked for" {
   with_server(() => {
     bank = open_bank()
     for (instrument, quantity) in [("ZINC", "1"), ("ACME", "20")] {
-      bank.post("trades", [
-        trade(quantity, "2027-02-19", quantity, "1").replace("ACME", instrument),
-      ])
-      bank.post("prices", [close("2027-02-19", "2").replace("ACME", instrument)])
+      bank.post("trades", [trade(quantity, fri_before, quantity, "1", instrument: instrument)])
+      bank.post("prices", [close(fri_before, "2", instrument)])
     }
 
     first = bank.corrections(mon, "?limit=1")
@@ -925,7 +922,7 @@ test "retries, refusals, later postings, a removed user and a crash leave a day'
       and signed.text_at("causes.2.posted_by") == "vendor"
     expect causes_in(bank.corrections(wed))
       == ["cancellation ACME 30.00 {mon} feed t3 sell 20 11.5"]
-    thursday = bank.corrections("2027-02-25")
+    thursday = bank.corrections(thu)
     expect thursday.json_at("causes") == "[]"
     expect totals_in(thursday) == "0.00 0.00 0.00 0.00 0.00 0.00 0.00"
   })
@@ -934,8 +931,8 @@ test "retries, refusals, later postings, a removed user and a crash leave a day'
 test "causes that cancel out are listed, though the report has no line for them" {
   with_server(() => {
     bank = usual_start()
-    bank.post("prices", [close(mon, "6").replace("ACME", "ZINC")])
-    bank.post("trades", [trade("t4", mon, "10", "5").replace("ACME", "ZINC")])
+    bank.post("prices", [close(mon, "6", "ZINC")])
+    bank.post("trades", [trade("t4", mon, "10", "5", instrument: "ZINC")])
     bank.post("cancellations", [cancellation("t4")])
     expect not bank.day(tue).contains("ZINC")
     expect causes_in(bank.corrections(tue)) == [
@@ -1024,33 +1021,33 @@ fn Bank.stale(self, date: Str, query: Str = "") -> Reply {
 test "an open position is stale unless it has that day's close" {
   with_server(() => {
     bank = bank_with_two_days()
-    bank.post("trades", [trade("m1", "2027-02-24", "7", "13", desk: "metals")])
-    expect bank.stale("2027-02-23").int_at("positions.size") == 0
-    expect bank.stale("2027-02-25").int_at("positions.size") == 2
-    expect bank.stale("2027-02-25", "?desk=rates").json_at("positions")
+    bank.post("trades", [trade("m1", wed, "7", "13", desk: "metals")])
+    expect bank.stale(tue).int_at("positions.size") == 0
+    expect bank.stale(thu).int_at("positions.size") == 2
+    expect bank.stale(thu, "?desk=rates").json_at("positions")
       == `[{"desk":"rates","instrument":"ACME","shares":"-50","value":"-650.00",`
         + `"mark":{"price":"13","date":"2027-02-23"},"age_in_days":2}]`
 
-    bank.post("trades", [trade("t3", "2027-02-25", "50", "14")])
-    expect bank.stale("2027-02-25", "?desk=rates").text_at("positions.0.shares") == "0"
-    expect bank.stale("2027-02-26", "?desk=rates").int_at("positions.size") == 0
-    expect bank.stale("2027-02-19").int_at("positions.size") == 0
-    expect bank.stale("2027-02-27").status() == 404
-    expect bank.stale("2027-02-25", "?desk=nowhere").status() == 404
-    expect bank.trader.get("/days/2027-02-25/stale-prices?desk=rates").status() == 403
+    bank.post("trades", [trade("t3", thu, "50", "14")])
+    expect bank.stale(thu, "?desk=rates").text_at("positions.0.shares") == "0"
+    expect bank.stale(fri, "?desk=rates").int_at("positions.size") == 0
+    expect bank.stale(fri_before).int_at("positions.size") == 0
+    expect bank.stale(sat).status() == 404
+    expect bank.stale(thu, "?desk=nowhere").status() == 404
+    expect bank.trader.get("/days/{thu}/stale-prices?desk=rates").status() == 403
   })
 }
 
 test "a signed-off day still shows that it rested on no price, once the price has come" {
   with_server(() => {
     bank = open_bank()
-    bank.post("trades", [trade("t1", "2027-02-22", "100", "10")])
-    expect bank.sign_off("2027-02-22").status() == 201
-    bank.post("prices", [close("2027-02-22", "11")])
-    stale = bank.stale("2027-02-22")
+    bank.post("trades", [trade("t1", mon, "100", "10")])
+    expect bank.sign_off(mon).status() == 201
+    bank.post("prices", [close(mon, "11")])
+    stale = bank.stale(mon)
     expect stale.json_at("positions.0.mark") == "null"
       and stale.text_at("positions.0.value") == "1000.00"
-    expect bank.profit("2027-02-23") == "0.00 + 0.00 + 100.00 = 100.00"
+    expect bank.profit(tue) == "0.00 + 0.00 + 100.00 = 100.00"
   })
 }
 
@@ -1079,8 +1076,8 @@ test "a short sale that's bought back is stale, but a position that lasts under 
     expect bank.sign_off(mon).status() == 201
     bank.post("trades", [
       trade("y2", tue, "10", "5"),
-      trade("z1", tue, "10", "5").replace("ACME", "ZINC"),
-      trade("z2", tue, "-10", "6").replace("ACME", "ZINC"),
+      trade("z1", tue, "10", "5", instrument: "ZINC"),
+      trade("z2", tue, "-10", "6", instrument: "ZINC"),
     ])
     listed = `[{"desk":"rates","instrument":"ACME","shares":"0","value":"0.00",`
       + `"mark":null,"age_in_days":null}]`
@@ -1101,7 +1098,7 @@ test "a late purchase that's sold at its price is stale, though the report has n
     bank.post("trades", [
       trade("t1", mon, "100", "10"),
       trade("t2", tue, "-100", "10"),
-      trade("z1", tue, "1", "5").replace("ACME", "ZINC"),
+      trade("z1", tue, "1", "5", instrument: "ZINC"),
     ])
     for _ in 0..2 {
       expect not bank.day(tue).contains("ACME")
@@ -1155,7 +1152,7 @@ test "withdrawing where there's no close changes nothing, and the date can get a
     bank.post("prices", [close(tue, "250")])
     bank.post("withdrawals", [withdrawal(tue)])
     report = bank.day(tue).body
-    for item in [withdrawal(tue), withdrawal(tue).replace("ACME", "ZINC")] {
+    for item in [withdrawal(tue), withdrawal(tue, "ZINC")] {
       expect bank.send("withdrawals", [item]).body == `{"recorded":0,"already_known":1}`
     }
 
@@ -1178,10 +1175,10 @@ test "a close that the withdrawn one had replaced doesn't come back" {
 test "a position whose only close is withdrawn is worth what it cost" {
   with_server(() => {
     bank = bank_with_monday_signed()
-    bank.post("trades", [trade("z1", tue, "10", "5").replace("ACME", "ZINC")])
-    bank.post("prices", [close(tue, "6").replace("ACME", "ZINC")])
+    bank.post("trades", [trade("z1", tue, "10", "5", instrument: "ZINC")])
+    bank.post("prices", [close(tue, "6", "ZINC")])
     expect bank.day(tue).text_at("lines.1.profit.trading") == "10.00"
-    bank.post("withdrawals", [withdrawal(tue).replace("ACME", "ZINC")])
+    bank.post("withdrawals", [withdrawal(tue, "ZINC")])
     report = bank.day(tue)
     expect report.json_at("lines.1.mark") == "null"
     expect report.text_at("lines.1.to_date.value") == "50.00"
@@ -1224,8 +1221,8 @@ test "a refused batch withdraws nothing" {
     for (bad, field) in [
       (`{"instrument":"ACME"}`, "date"),
       (withdrawal("2027-02-30"), "date"),
-      (withdrawal("2027-03-02"), "date"),  // It hasn't begun.
-      (good.replace("ACME", "two words"), "instrument"),
+      (withdrawal(tomorrow), "date"),  // It hasn't begun.
+      (withdrawal(tue, "two words"), "instrument"),
       (close(tue, "250"), "price"),
     ] {
       refusal = bank.send("withdrawals", [good, bad])
@@ -1349,7 +1346,7 @@ test "a batch's earlier close is still checked, and its last counts in its own p
     bank = bank_with_monday_signed()
     for (batch, field) in [
       ([close(mon, "-1"), close(mon, "12")], "price"),
-      ([close("2027-03-02", "11"), close("2027-03-02", "12")], "date"),
+      ([close(tomorrow, "11"), close(tomorrow, "12")], "date"),
     ] {
       expect bank.send("prices", batch).text_at("field") == "prices[0].{field}"
     }
@@ -1357,7 +1354,7 @@ test "a batch's earlier close is still checked, and its last counts in its own p
     bank.post("prices", [close(tue, "12")])
     expect bank.sign_off(tue).status() == 201
     bank.post("withdrawals", [withdrawal(tue)])
-    zinc = close(mon, "1").replace("ACME", "ZINC")
+    zinc = close(mon, "1", "ZINC")
     expect bank.send("prices", [close(tue, "13"), close(mon, "15"), zinc, close(tue, "14")]).body
       == `{"recorded":3,"already_known":1}`
     expect causes_in(bank.corrections(wed))[1..]
@@ -1372,15 +1369,14 @@ type Items = List<Item> where it.size <= 8
 
 fn Item.text(self, kind: Str) -> Text {
   (date, number) = (if @is_late { mon } else { tue }, "{@number}")
-  in_acme = match kind {
-    "trades" => trade("new-{@is_zinc}-{date}-{number}", date, number, "9")
+  instrument = if @is_zinc { "ZINC" } else { "ACME" }
+  match kind {
+    "trades" => trade("new-{@is_zinc}-{date}-{number}", date, number, "9", instrument: instrument)
     "cancellations" => cancellation("held-{number}")
-    "prices" => close(date, number)
-    "withdrawals" => withdrawal(date)
-    else => split(date, number)
+    "prices" => close(date, number, instrument)
+    "withdrawals" => withdrawal(date, instrument)
+    else => split(date, number, instrument)
   }
-
-  if @is_zinc { in_acme.replace("ACME", "ZINC") } else { in_acme }
 }
 
 fn Bank.everything(self) -> List<Text> {
@@ -1394,7 +1390,7 @@ test "sending any batch twice running leaves everything as sending it once did" 
     bank = bank_with_monday_signed()
     bank.post("trades", [
       trade("held-1", mon, "5", "8"),
-      trade("held-2", mon, "7", "8").replace("ACME", "ZINC"),
+      trade("held-2", mon, "7", "8", instrument: "ZINC"),
       trade("held-3", tue, "-2", "8"),
     ])
     for kind in ["trades", "prices", "splits", "withdrawals", "cancellations"] {
@@ -1413,23 +1409,23 @@ test "sending any batch twice running leaves everything as sending it once did" 
 test "whatever fails, what was acknowledged is kept and a retry counts once" {
   with_server(() => {
     bank = bank_with_two_days()
-    late = trade("t3", "2027-02-22", "10", "9")
+    late = trade("t3", mon, "10", "9")
     retrying = Bank { ..bank, controller: bank.controller.with_header("idempotency-key", "monday") }
-    seen = bank.revision("2027-02-22")
+    seen = bank.revision(mon)
     (signed, posted) =
-      simulate(() => (retrying.sign_off_at("2027-02-22", seen), bank.send("trades", [late])))
+      simulate(() => (retrying.sign_off_at(mon, seen), bank.send("trades", [late])))
 
     if signed.end is :status(201) {
-      expect bank.day("2027-02-22").json_at("sign_off") == signed.json_at("sign_off")
-      expect bank.profit("2027-02-22") == "0.00 + 100.00 + 0.00 = 100.00"
+      expect bank.day(mon).json_at("sign_off") == signed.json_at("sign_off")
+      expect bank.profit(mon) == "0.00 + 100.00 + 0.00 = 100.00"
     }
 
     // If the trade was saved and the sign-off wasn't, the controller has to look again.
-    is_outdated = bank.day("2027-02-22").text_at("profit.total") == "120.00"
-    retried = retrying.sign_off_at("2027-02-22", seen)
+    is_outdated = bank.day(mon).text_at("profit.total") == "120.00"
+    retried = retrying.sign_off_at(mon, seen)
     if is_outdated {
       expect retried.text_at("error") == "report_changed"
-      expect bank.sign_off("2027-02-22").status() == 201
+      expect bank.sign_off(mon).status() == 201
     } else {
       expect retried.status() == 201
     }
@@ -1439,7 +1435,7 @@ test "whatever fails, what was acknowledged is kept and a retry counts once" {
 
     power_loss()
     start([])
-    expect bank.day("2027-02-23").text_at("lines.0.shares") == "-40"
+    expect bank.day(tue).text_at("lines.0.shares") == "-40"
     bank.expect_late_trade(is_correction: not is_outdated)
   })
 }
@@ -1465,15 +1461,15 @@ test "whatever fails, a batch withdraws all of its closes or none, and all if it
 // Another desk trades the same instrument at the same time, and is signed off. It all happens
 // before some of the rates desk's own trades, so that a counter which they shared would show.
 fn Bank.work_on_other_desks(self) -> Reply {
-  expect @admin.put("/desks/rates2", `{"first_day":"2027-02-22"}`).status() == 200
+  expect @admin.put("/desks/rates2", starting(mon)).status() == 200
   _ = add_user(@admin, "rita", "trader", "rates2")
   for desk in ["metals", "rates2"] {
     @post("trades", [
-      trade("{desk}-1", "2027-02-22", "7", "10", desk),
-      trade("{desk}-2", "2027-02-23", "-9", "12", desk),
-      trade("{desk}-3", "2027-02-22", "5", "3", desk).replace("ACME", "ZINC"),
+      trade("{desk}-1", mon, "7", "10", desk),
+      trade("{desk}-2", tue, "-9", "12", desk),
+      trade("{desk}-3", mon, "5", "3", desk, "ZINC"),
     ])
-    expect @sign_off("2027-02-22", desk).status() == 201
+    expect @sign_off(mon, desk).status() == 201
     @post("cancellations", [cancellation("{desk}-1")])
   }
 
@@ -1490,25 +1486,25 @@ test "nothing that a trader is sent depends on what other desks do" {
       () => bank.work_on_other_desks(),
     )
 
-    bank.post("trades", ["t3", "t4"].map(id => trade(id, "2027-02-22", "10", "9")))
-    bank.post("prices", [close("2027-02-22", "4").replace("ACME", "ZINC")])
-    bank.post("splits", [split("2027-02-22", "2").replace("ACME", "ZINC")])
-    expect bank.trader.get("/desks/rates/days/2027-02-22").status() == 200
-    expect bank.sign_off("2027-02-22").status() == 201
+    bank.post("trades", ["t3", "t4"].map(id => trade(id, mon, "10", "9")))
+    bank.post("prices", [close(mon, "4", "ZINC")])
+    bank.post("splits", [split(mon, "2", "ZINC")])
+    expect bank.trader.get("/desks/rates/days/{mon}").status() == 200
+    expect bank.sign_off(mon).status() == 201
 
     // The ZINC news is late for every desk, and is recorded only if another one holds ZINC.
-    bank.post("prices", [close(mon, "12"), close(mon, "5").replace("ACME", "ZINC")])
-    bank.post("withdrawals", [withdrawal(mon).replace("ACME", "ZINC")])
-    bank.post("prices", [close(mon, "6").replace("ACME", "ZINC")])
-    bank.post("trades", [trade("t5", mon, "10", "9").replace("ACME", "ZINC")])
+    bank.post("prices", [close(mon, "12"), close(mon, "5", "ZINC")])
+    bank.post("withdrawals", [withdrawal(mon, "ZINC")])
+    bank.post("prices", [close(mon, "6", "ZINC")])
+    bank.post("trades", [trade("t5", mon, "10", "9", instrument: "ZINC")])
     bank.post("cancellations", [cancellation("t3")])
     bank.post("withdrawals", [withdrawal(mon)])
     worlds.also_get([
-      "/desks/rates/days/2027-02-23/corrections",
-      "/desks/rates/days/2027-02-23/corrections?limit=1",
-      "/desks/rates/days/2027-02-23/corrections?instrument=ZINC",
-      "/desks/rates/days/2027-02-23/corrections?from=metals~2027-02-23~ACME~0",
-      "/desks/rates/days/2027-02-23",
+      "/desks/rates/days/{tue}/corrections",
+      "/desks/rates/days/{tue}/corrections?limit=1",
+      "/desks/rates/days/{tue}/corrections?instrument=ZINC",
+      "/desks/rates/days/{tue}/corrections?from=metals~{tue}~ACME~0",
+      "/desks/rates/days/{tue}",
       "/desks/rates/trades?limit=1",
       "/desks/rates/trades?limit=2",
       "/desks/rates/trades?limit=3&instrument=ACME",
@@ -1525,7 +1521,7 @@ test "nothing that a trader is sent depends on what other desks do" {
 // A desk, with a trader and a trade of its own. The staff serve every desk.
 fn set_up_desk(name: Str) -> Customer {
   admin = log_in("admin")
-  expect admin.put("/desks/{name}", `{"first_day":"2027-02-22"}`).status() == 200
+  expect admin.put("/desks/{name}", starting(mon)).status() == 200
   _ = add_user(admin, "{name}-feed", "system")
   _ = add_user(admin, "{name}-controller", "controller")
   _ = add_user(admin, name, "trader", name)
@@ -1545,24 +1541,23 @@ fn set_up_desk(name: Str) -> Customer {
     trader: log_in(name),
   }
 
+  instrument = "{name}-shares"
   for (kind, item) in [
-    ("trades", trade("{name}-1", "2027-02-22", "100", "10", desk: name)),
-    ("trades", at_nine(trade("{name}-2", "2027-02-23", "-150", "12", desk: name))),
-    ("prices", close("2027-02-22", "11")),
-    ("prices", close("2027-02-23", "250")),
-    ("withdrawals", withdrawal("2027-02-23")),
-    ("splits", split("2027-02-23", "2")),
+    ("trades", trade("{name}-1", mon, "100", "10", name, instrument)),
+    ("trades", at_nine(trade("{name}-2", tue, "-150", "12", name, instrument))),
+    ("prices", close(mon, "11", instrument)),
+    ("prices", close(tue, "250", instrument)),
+    ("withdrawals", withdrawal(tue, instrument)),
+    ("splits", split(tue, "2", instrument)),
     ("cancellations", cancellation("{name}-1")),
   ] {
-    bank.post(kind, [item.replace("ACME", "{name}-shares")])
+    bank.post(kind, [item])
   }
 
-  expect bank.sign_off("2027-02-22", name).status() == 201
-  bank.post("trades", [
-    trade("{name}-3", "2027-02-22", "5", "10", desk: name).replace("ACME", "{name}-shares"),
-  ])
-  expect bank.trader.get("/desks/{name}/days/2027-02-23").status() == 200
-  expect bank.trader.get("/desks/{name}/days/2027-02-23/corrections").status() == 200
+  expect bank.sign_off(mon, name).status() == 201
+  bank.post("trades", [trade("{name}-3", mon, "5", "10", name, instrument)])
+  expect bank.trader.get("/desks/{name}/days/{tue}").status() == 200
+  expect bank.trader.get("/desks/{name}/days/{tue}/corrections").status() == 200
   Customer {
     people: [bank.trader],
     staff: [admin, bank.controller, bank.system],
