@@ -275,12 +275,29 @@ fn Bank.profit(self, date: Str, desk: Str = "rates") -> Text {
   "{parts.join(" + ")} = {reply.text_at("profit.total")}"
 }
 
-// The desk buys 100 at 10 on Monday, which closes at 11, and sells 150 at 12 on Tuesday, which
-// closes at 13.
-fn bank_with_two_days() -> Bank {
+// The rates desk buys 100 at 10 on Monday, as t1.
+fn bank_with_purchase(closing_at: Int?) -> Bank {
   bank = open_bank()
-  bank.post("trades", [trade("t1", mon, "100", "10"), trade("t2", tue, "-150", "12")])
-  bank.post("prices", [close(mon, "11"), close(tue, "13")])
+  bank.post("trades", [trade("t1", mon, "100", "10")])
+  if closing_at is some(price) { bank.post("prices", [close(mon, "{price}")]) }
+  bank
+}
+
+// The same, and Monday is signed off.
+fn bank_with_monday_signed(closing_at: Int?) -> Bank {
+  bank = bank_with_purchase(closing_at)
+  profit = if closing_at is some(price) { 100 * (price - 10) } else { 0 }
+  signed = bank.sign_off(mon)
+  expect signed.status() == 201 and signed.text_at("profit.total") == "{profit}.00"
+  bank
+}
+
+// The rates desk buys 100 at 10 on Monday, which closes at 11, and sells 150 at 12 on Tuesday,
+// which closes at 13.
+fn bank_with_two_days() -> Bank {
+  bank = bank_with_purchase(closing_at: 11)
+  bank.post("trades", [trade("t2", tue, "-150", "12")])
+  bank.post("prices", [close(tue, "13")])
   bank
 }
 
@@ -495,7 +512,7 @@ test "a close with an exponent has the limits of its plain decimal" {
   })
 }
 
-test "a quantity may have 1,000 characters, but may be no larger or finer than before" {
+test "a quantity may have 1,000 characters, but must be under 1e32 and no finer than a price" {
   with_server(() => {
     bank = open_bank()
     longest = "1." + "0".repeat(998)
@@ -659,9 +676,7 @@ test "a changed close stops a sign-off at the old revision, on every desk" {
 
 test "a sign-off without ?revision= is refused, and signs nothing" {
   with_server(() => {
-    bank = open_bank()
-    bank.post("trades", [trade("t1", mon, "100", "10")])
-    bank.post("prices", [close(mon, "11")])
+    bank = bank_with_purchase(closing_at: 11)
     report = bank.day(mon)
     expect report.text_at("profit.total") == "100.00"
     bank.post("prices", [close(mon, "110")])
@@ -717,9 +732,8 @@ test "a desk's first day can be moved until it's signed off" {
 
 test "moving a desk's first day stops a sign-off at the old revision" {
   with_server(() => {
-    bank = open_bank()
-    bank.post("trades", [trade("t1", mon, "100", "10")])
-    bank.post("prices", [close(mon, "11"), close(tue, "12")])
+    bank = bank_with_purchase(closing_at: 11)
+    bank.post("prices", [close(tue, "12")])
     seen = bank.revision(mon)
     expect bank.admin.put("/desks/rates", starting(tue)).status() == 200
     refusal = bank.sign_off_at(tue, seen)
@@ -837,10 +851,9 @@ test "totals cover every page of the instruments that were asked for" {
 }
 
 // The rates desk buys 100 at 10 and 50 at 10.4 on Monday, which closes at 11 and is signed off.
-fn usual_start() -> Bank {
-  bank = open_bank()
-  bank.post("trades", [trade("t1", mon, "100", "10"), trade("t2", mon, "50", "10.4")])
-  bank.post("prices", [close(mon, "11")])
+fn bank_with_two_purchases_signed() -> Bank {
+  bank = bank_with_purchase(closing_at: 11)
+  bank.post("trades", [trade("t2", mon, "50", "10.4")])
   expect bank.sign_off(mon).text_at("profit.total") == "130.00"
   bank
 }
@@ -865,7 +878,7 @@ fn totals_in(page: Reply) -> Text {
 
 test "each late posting is a cause, with what it was and who sent it" {
   with_server(() => {
-    bank = usual_start()
+    bank = bank_with_two_purchases_signed()
     wait(2h)
     bank.post_three_late(bank.add_vendor().1)
     page = bank.corrections(tue)
@@ -886,7 +899,7 @@ test "each late posting is a cause, with what it was and who sent it" {
 
 test "a cause's amount depends on what had already arrived" {
   with_server(() => {
-    bank = usual_start()
+    bank = bank_with_two_purchases_signed()
     bank.add_vendor().1.post("prices", [close(mon, "10.5")])
     bank.post("trades", [trade("t3", mon, "-20", "11.5")])
     bank.post("cancellations", [cancellation("t2")])
@@ -902,7 +915,7 @@ test "a cause's amount depends on what had already arrived" {
 
 test "retries, refusals, later postings, a removed user and a crash leave a day's causes alone" {
   with_server(() => {
-    bank = usual_start()
+    bank = bank_with_two_purchases_signed()
     (vendor_id, vendor) = bank.add_vendor()
     bank.post_three_late(vendor)
     first = bank.corrections(tue)
@@ -930,7 +943,7 @@ test "retries, refusals, later postings, a removed user and a crash leave a day'
 
 test "causes that cancel out are listed, though the report has no line for them" {
   with_server(() => {
-    bank = usual_start()
+    bank = bank_with_two_purchases_signed()
     bank.post("prices", [close(mon, "6", "ZINC")])
     bank.post("trades", [trade("t4", mon, "10", "5", instrument: "ZINC")])
     bank.post("cancellations", [cancellation("t4")])
@@ -945,7 +958,7 @@ test "causes that cancel out are listed, though the report has no line for them"
 
 test "a close or a split is a cause on each desk's own open day, if it's late and moves it" {
   with_server(() => {
-    bank = usual_start()
+    bank = bank_with_two_purchases_signed()
     bank.post("trades", [trade("m1", mon, "-40", "10", desk: "metals")])
     expect bank.sign_off(mon, "metals").status() == 201
     bank.post("prices", [close(tue, "5.5")])
@@ -964,7 +977,7 @@ test "a close or a split is a cause on each desk's own open day, if it's late an
 
 test "a batch's items are causes in their order, to the cent" {
   with_server(() => {
-    bank = usual_start()
+    bank = bank_with_two_purchases_signed()
     bank.post("trades", ["c", "a", "b"].map(id => trade(id, mon, "1/3", "11")))
     first = bank.corrections(tue, "?limit=2")
     second = bank.corrections(tue, "?limit=2&from={first.text_at("next")}")
@@ -978,9 +991,7 @@ test "a batch's items are causes in their order, to the cent" {
 
 test "a date's first close replaces none" {
   with_server(() => {
-    bank = open_bank()
-    bank.post("trades", [trade("t1", mon, "100", "10")])
-    expect bank.sign_off(mon).status() == 201
+    bank = bank_with_monday_signed(closing_at: none)
     bank.post("trades", [trade("t2", mon, "-30", "12")])
     bank.post("prices", [close(mon, "11")])
     page = bank.corrections(tue)
@@ -992,7 +1003,7 @@ test "a date's first close replaces none" {
 
 test "late postings that race a sign-off are each a cause on one day" {
   with_server(() => {
-    bank = usual_start()
+    bank = bank_with_two_purchases_signed()
     seen = bank.revision(tue)
     statuses = simulate(only: [], () => tasks.map_index(3, i => match i {
       0 => bank.sign_off_at(tue, seen).status()
@@ -1040,9 +1051,7 @@ test "an open position is stale unless it has that day's close" {
 
 test "a signed-off day still shows that it rested on no price, once the price has come" {
   with_server(() => {
-    bank = open_bank()
-    bank.post("trades", [trade("t1", mon, "100", "10")])
-    expect bank.sign_off(mon).status() == 201
+    bank = bank_with_monday_signed(closing_at: none)
     bank.post("prices", [close(mon, "11")])
     stale = bank.stale(mon)
     expect stale.json_at("positions.0.mark") == "null"
@@ -1053,10 +1062,7 @@ test "a signed-off day still shows that it rested on no price, once the price ha
 
 test "a position that's sold out on a day with no close is stale on that day" {
   with_server(() => {
-    bank = open_bank()
-    bank.post("trades", [trade("t1", mon, "100", "10")])
-    bank.post("prices", [close(mon, "10")])
-    expect bank.sign_off(mon).status() == 201
+    bank = bank_with_monday_signed(closing_at: 10)
     bank.post("trades", [trade("t2", tue, "-100", "20")])
     expect bank.profit(tue) == "0.00 + 1000.00 + 0.00 = 1000.00"
     expect bank.stale(tue).json_at("positions")
@@ -1111,15 +1117,6 @@ test "a late purchase that's sold at its price is stale, though the report has n
 
 // ## Withdrawing a close
 
-// The rates desk buys 100 at 10 on Monday, which closes at 11 and is signed off.
-fn bank_with_monday_signed() -> Bank {
-  bank = open_bank()
-  bank.post("trades", [trade("t1", mon, "100", "10")])
-  bank.post("prices", [close(mon, "11")])
-  expect bank.sign_off(mon).text_at("profit.total") == "100.00"
-  bank
-}
-
 fn Bank.market(self, date: Str) -> Text { @day(date).text_at("profit.market") }
 
 // The first line's mark, as "price on date".
@@ -1130,7 +1127,7 @@ fn Bank.mark(self, date: Str) -> Text {
 
 test "a withdrawn close leaves the earlier one as a stale mark, even after a crash" {
   with_server(() => {
-    bank = bank_with_monday_signed()
+    bank = bank_with_monday_signed(closing_at: 11)
     bank.post("prices", [close(tue, "250")])
     expect bank.market(tue) == "23900.00"
     expect bank.send("withdrawals", [withdrawal(tue)]).body == `{"recorded":1,"already_known":0}`
@@ -1148,7 +1145,7 @@ test "a withdrawn close leaves the earlier one as a stale mark, even after a cra
 test "withdrawing where there's no close changes nothing, and the date can get a close again" {
   price = each("12", "250")
   with_server(() => {
-    bank = bank_with_monday_signed()
+    bank = bank_with_monday_signed(closing_at: 11)
     bank.post("prices", [close(tue, "250")])
     bank.post("withdrawals", [withdrawal(tue)])
     report = bank.day(tue).body
@@ -1165,7 +1162,7 @@ test "withdrawing where there's no close changes nothing, and the date can get a
 
 test "a close that the withdrawn one had replaced doesn't come back" {
   with_server(() => {
-    bank = bank_with_monday_signed()
+    bank = bank_with_monday_signed(closing_at: 11)
     for price in ["12", "250"] { bank.post("prices", [close(tue, price)]) }
     bank.post("withdrawals", [withdrawal(tue)])
     expect bank.mark(tue) == "11 on {mon}"
@@ -1174,7 +1171,7 @@ test "a close that the withdrawn one had replaced doesn't come back" {
 
 test "a position whose only close is withdrawn is worth what it cost" {
   with_server(() => {
-    bank = bank_with_monday_signed()
+    bank = bank_with_monday_signed(closing_at: 11)
     bank.post("trades", [trade("z1", tue, "10", "5", instrument: "ZINC")])
     bank.post("prices", [close(tue, "6", "ZINC")])
     expect bank.day(tue).text_at("lines.1.profit.trading") == "10.00"
@@ -1189,7 +1186,7 @@ test "a position whose only close is withdrawn is worth what it cost" {
 
 test "the mark that a withdrawal falls back to is divided by the splits since" {
   with_server(() => {
-    bank = bank_with_monday_signed()
+    bank = bank_with_monday_signed(closing_at: 11)
     bank.post("splits", [split(tue, "2")])
     bank.post("prices", [close(tue, "6")])
     expect bank.market(tue) == "100.00"
@@ -1201,7 +1198,7 @@ test "the mark that a withdrawal falls back to is divided by the splits since" {
 
 test "the day after a withdrawn close moves from the earlier one" {
   with_server(() => {
-    bank = bank_with_monday_signed()
+    bank = bank_with_monday_signed(closing_at: 11)
     bank.post("prices", [close(tue, "250"), close(wed, "12")])
     expect bank.market(wed) == "-23800.00"
     bank.post("withdrawals", [withdrawal(tue)])
@@ -1211,7 +1208,7 @@ test "the day after a withdrawn close moves from the earlier one" {
 
 test "a refused batch withdraws nothing" {
   with_server(() => {
-    bank = bank_with_monday_signed()
+    bank = bank_with_monday_signed(closing_at: 11)
     bank.post("prices", [close(tue, "250")])
     good = withdrawal(tue)
     for client in [bank.controller, bank.trader, bank.admin] {
@@ -1284,7 +1281,7 @@ test "a late withdrawal is a cause on every desk, as a close that's now null" {
 
 test "withdrawing a close that was a signed-off day's cause leaves that day's causes alone" {
   with_server(() => {
-    bank = bank_with_monday_signed()
+    bank = bank_with_monday_signed(closing_at: 11)
     bank.post("prices", [close(mon, "12")])
     expect bank.sign_off(tue).status() == 201
     bank.post("withdrawals", [withdrawal(mon)])
@@ -1299,7 +1296,7 @@ test "withdrawing a close that was a signed-off day's cause leaves that day's ca
 
 test "when two withdrawals race a sign-off, the close is withdrawn once and no profit is lost" {
   with_server(() => {
-    bank = bank_with_monday_signed()
+    bank = bank_with_monday_signed(closing_at: 11)
     bank.post("prices", [close(tue, "250")])
     seen = bank.revision(tue)
     replies = simulate(only: [], () => tasks.map_index(3, i => {
@@ -1322,10 +1319,7 @@ test "when two withdrawals race a sign-off, the close is withdrawn once and no p
 
 test "only a batch's last close or split for a date counts, so sending it again changes nothing" {
   with_server(() => {
-    bank = open_bank()
-    bank.post("trades", [trade("t1", mon, "100", "10")])
-    bank.post("prices", [close(mon, "10")])
-    expect bank.sign_off(mon).status() == 201
+    bank = bank_with_monday_signed(closing_at: 10)
     for (kind, batch) in [
       ("prices", [close(mon, "11"), close(mon, "12")]),
       ("splits", [split(tue, "3"), split(tue, "2")]),
@@ -1343,7 +1337,7 @@ test "only a batch's last close or split for a date counts, so sending it again 
 
 test "a batch's earlier close is still checked, and its last counts in its own place" {
   with_server(() => {
-    bank = bank_with_monday_signed()
+    bank = bank_with_monday_signed(closing_at: 11)
     for (batch, field) in [
       ([close(mon, "-1"), close(mon, "12")], "price"),
       ([close(tomorrow, "11"), close(tomorrow, "12")], "date"),
@@ -1387,7 +1381,7 @@ fn Bank.everything(self) -> List<Text> {
 test "sending any batch twice running leaves everything as sending it once did" (items: Items) {
   set_time_limit(120s)
   with_server(() => {
-    bank = bank_with_monday_signed()
+    bank = bank_with_monday_signed(closing_at: 11)
     bank.post("trades", [
       trade("held-1", mon, "5", "8"),
       trade("held-2", mon, "7", "8", instrument: "ZINC"),
@@ -1442,7 +1436,7 @@ test "whatever fails, what was acknowledged is kept and a retry counts once" {
 
 test "whatever fails, a batch withdraws all of its closes or none, and all if it was accepted" {
   with_server(() => {
-    bank = bank_with_monday_signed()
+    bank = bank_with_monday_signed(closing_at: 11)
     bank.post("prices", [close(tue, "250")])
     batch = [withdrawal(mon), withdrawal(tue)]
     reply = simulate(() => bank.send("withdrawals", batch))
