@@ -5,181 +5,20 @@ import server/access_test { Customer }
 import server/request_search
 import server/scenarios { Reply, TestClient, anonymous, as_user, kill, power_loss, start, wait }
 import server/two_worlds
+import ./scenes/helpers {
+  Bank, add_user, at_nine, at_time, bank_where_both_buy, bank_with_monday_signed,
+  bank_with_purchase, bank_with_two_days, both_desks, cancellation, causes_in, close, fri,
+  fri_before, log_in, mon, open_bank, sat, sat_before, split, starting, sun_before, thu, today,
+  tomorrow, totals_in, trade, tue, wed, withdrawal,
+}
 
 with scenarios
 
-// The desks start on `mon`. The clock starts a week later, just after 09:00 UTC `today`.
-const fri_before = "2027-02-19"
-const sat_before = "2027-02-20"
-const sun_before = "2027-02-21"
-const mon = "2027-02-22"
-const tue = "2027-02-23"
-const wed = "2027-02-24"
-const thu = "2027-02-25"
-const fri = "2027-02-26"
-const sat = "2027-02-27"
-const today = "2027-03-01"
-const tomorrow = "2027-03-02"
-
-fn with_server(scene: fn()) {
+pub fn with_server(scene: fn()) {
   scenarios.run(main, settings: ["ADMIN_NAME=admin", "ADMIN_PASSWORD=admin password"], scene)
 }
 
-fn log_in(name: Str) -> TestClient {
-  as_user(name)
-    .with_login(anonymous().post("/login", "name={name}&password={name}+password", :form))
-}
-
-// Adds a user, and returns their id.
-fn add_user(admin: TestClient, name: Str, role: Str, desk: Str? = none) -> Text {
-  var body = json.object().put("name", name).put("password", "{name} password").put("role", role)
-  if desk is some(own) { body = body.put("desk", own) }
-  admin.post("/users", body.finish()).text_at("id")
-}
-
-data Bank { admin: TestClient, system: TestClient, controller: TestClient, trader: TestClient }
-
-// The body that sets up a desk.
-fn starting(first_day: Str) -> Text { json.object().put("first_day", first_day).finish() }
-
-// Sets up the desks "rates" and "metals", which start on Monday. The trader is on rates.
-fn open_bank() -> Bank {
-  admin = log_in("admin")
-  for desk in ["rates", "metals"] {
-    expect admin.put("/desks/{desk}", starting(mon)).status() == 200
-  }
-
-  _ = add_user(admin, "feed", "system")
-  _ = add_user(admin, "cora", "controller")
-  _ = add_user(admin, "tom", "trader", "rates")
-  Bank { admin, system: log_in("feed"), controller: log_in("cora"), trader: log_in("tom") }
-}
-
-// ## Desks and users
-
-test "the admin sets up a desk, which starts on a weekday" {
-  with_server(() => {
-    admin = log_in("admin")
-    expect admin.put("/desks/rates", starting(mon)).text_at("first_day") == mon
-    expect admin.put("/desks/rates", starting(sun_before)).status() == 400
-    expect admin.put("/desks/two%20words", starting(mon)).status() == 404
-    expect anonymous().put("/desks/rates", starting(mon)).status() == 401
-  })
-}
-
-test "a trader is shown only their own desk" {
-  with_server(() => {
-    bank = open_bank()
-    expect bank.controller.get("/desks").int_at("desks.size") == 2
-    expect bank.admin.get("/desks").int_at("desks.size") == 2
-    desks = bank.trader.get("/desks")
-    expect desks.int_at("desks.size") == 1 and desks.text_at("desks.0.name") == "rates"
-  })
-}
-
-test "a trader needs a desk that exists, and nobody else has one" {
-  with_server(() => {
-    admin = open_bank().admin
-    for role in [`"trader"`, `"trader","desk":"nowhere"`, `"controller","desk":"rates"`] {
-      body = `{"name":"al","password":"a long password","role":` + role + "}"
-      expect admin.post("/users", body).text_at("field") == "desk"
-    }
-
-    expect admin.get("/users").int_at("users.size") == 4
-  })
-}
-
-test "a user who is moved or removed loses their access" {
-  with_server(() => {
-    admin = open_bank().admin
-    id = add_user(admin, "al", "trader", "rates")
-    on_rates = log_in("al")
-    expect admin.put("/users/{id}/role", `{"role":"trader","desk":"metals"}`).status() == 200
-    expect on_rates.get("/desks").status() == 401
-
-    on_metals = log_in("al")
-    expect on_metals.get("/desks").text_at("desks.0.name") == "metals"
-    expect admin.delete("/users/{id}").status() == 204
-    expect on_metals.get("/desks").status() == 401
-  })
-}
-
-test "only an admin adds users" {
-  with_server(() => {
-    bank = open_bank()
-    body = `{"name":"al","password":"a long password","role":"controller"}`
-    for client in [bank.trader, bank.controller, bank.system] {
-      expect client.post("/users", body).status() == 403
-    }
-  })
-}
-
-test "an admin can't take another role" {
-  with_server(() => {
-    admin = log_in("admin")
-    id = admin.get("/users").text_at("users.0.id")
-    expect admin.put("/users/{id}/role", `{"role":"controller"}`).status() == 403
-  })
-}
-
-test "a user replaces the password that the admin gave them" {
-  with_server(() => {
-    change = `{"password":"tom password","new_password":"only tom knows"}`
-    expect open_bank().trader.post("/password", change).text_at("desk") == "rates"
-    expect anonymous().post("/login", "name=tom&password=tom+password", :form).status() == 401
-    expect anonymous().post("/login", "name=tom&password=only+tom+knows", :form).status() == 200
-  })
-}
-
 // ## Posting
-
-// A negative quantity is a sale.
-fn trade(
-  id: Str,
-  date: Str,
-  quantity: Str,
-  price: Str,
-  desk: Str = "rates",
-  instrument: Str = "ACME",
-) -> Text {
-  json.object()
-    .put("id", id)
-    .put("desk", desk)
-    .put("instrument", instrument)
-    .put("side", if quantity.starts_with("-") { "sell" } else { "buy" })
-    .put("quantity", quantity.trim_prefix("-"))
-    .put("price", price)
-    .put("date", date)
-    .finish()
-}
-
-fn at_time(untimed: Str, time: Str) -> Text { untimed.replace("}", `,"time":"` + time + `"}`) }
-fn at_nine(untimed: Str) -> Text { at_time(untimed, "09:00:00") }
-
-fn cancellation(id: Str) -> Text { json.object().put("id", id).finish() }
-
-fn close(date: Str, price: Str, instrument: Str = "ACME") -> Text {
-  json.object().put("instrument", instrument).put("date", date).put("price", price).finish()
-}
-
-fn withdrawal(date: Str, instrument: Str = "ACME") -> Text {
-  json.object().put("instrument", instrument).put("date", date).finish()
-}
-
-fn split(date: Str, ratio: Str, instrument: Str = "ACME") -> Text {
-  json.object().put("instrument", instrument).put("date", date).put("ratio", ratio).finish()
-}
-
-fn Bank.send(self, kind: Str, items: [Text]) -> Reply {
-  @system.post("/{kind}", "\{\"{kind}\":[{items.join(",")}]}")
-}
-
-fn Bank.post(self, kind: Str, items: [Text]) { expect @send(kind, items).status() == 200 }
-
-// Sends each in a batch of its own.
-fn Bank.recorded_singly(self, kind: Str, items: [Text]) -> List<Int> {
-  items.map(item => @send(kind, [item]).int_at("recorded"))
-}
 
 test "a trade or a cancellation that's sent again is recorded once" {
   with_server(() => {
@@ -263,43 +102,6 @@ test "only a system may post" {
 }
 
 // ## Reports
-
-fn Bank.day(self, date: Str, desk: Str = "rates") -> Reply {
-  @controller.get("/desks/{desk}/days/{date}")
-}
-
-// A desk's profit, as "market + trading + corrections = total".
-fn Bank.profit(self, date: Str, desk: Str = "rates") -> Text {
-  reply = @day(date, desk)
-  parts = ["market", "trading", "corrections"].map(part => reply.text_at("profit.{part}"))
-  "{parts.join(" + ")} = {reply.text_at("profit.total")}"
-}
-
-// The rates desk buys 100 at 10 on Monday, as t1.
-fn bank_with_purchase(closing_at: Int?) -> Bank {
-  bank = open_bank()
-  bank.post("trades", [trade("t1", mon, "100", "10")])
-  if closing_at is some(price) { bank.post("prices", [close(mon, "{price}")]) }
-  bank
-}
-
-// The same, and Monday is signed off.
-fn bank_with_monday_signed(closing_at: Int?) -> Bank {
-  bank = bank_with_purchase(closing_at)
-  profit = if closing_at is some(price) { 100 * (price - 10) } else { 0 }
-  signed = bank.sign_off(mon)
-  expect signed.status() == 201 and signed.text_at("profit.total") == "{profit}.00"
-  bank
-}
-
-// The rates desk buys 100 at 10 on Monday, which closes at 11, and sells 150 at 12 on Tuesday,
-// which closes at 13.
-fn bank_with_two_days() -> Bank {
-  bank = bank_with_purchase(closing_at: 11)
-  bank.post("trades", [trade("t2", tue, "-150", "12")])
-  bank.post("prices", [close(tue, "13")])
-  bank
-}
 
 test "a report explains a day on which the desk swings from owning to owing" {
   with_server(() => {
@@ -555,19 +357,6 @@ test "a split is the same with or without an exponent" {
 
 // ## Signing off
 
-fn Bank.revision(self, date: Str, desk: Str = "rates") -> Int {
-  @day(date, desk).int_at("revision")
-}
-
-fn Bank.sign_off_at(self, date: Str, revision: Int, desk: Str = "rates") -> Reply {
-  @controller.post("/desks/{desk}/days/{date}/sign-off?revision={revision}", "")
-}
-
-// Reads the report, and signs off what it read.
-fn Bank.sign_off(self, date: Str, desk: Str = "rates") -> Reply {
-  @sign_off_at(date, @revision(date, desk), desk)
-}
-
 test "what's learned about a signed-off day is a correction on the next open day" {
   // At Monday's close of 11, the desk had made 100 on its 100 shares.
   (kind, late, corrections) = each(
@@ -590,15 +379,6 @@ test "what's learned about a signed-off day is a correction on the next open day
     expect bank.sign_off(tue).text_at("profit.corrections") == corrections
     expect bank.profit(wed) == "0.00 + 0.00 + 0.00 = 0.00"
   })
-}
-
-const both_desks: List<Text> = ["metals", "rates"]
-
-// Each desk buys 100 at 10 on Monday.
-fn bank_where_both_buy() -> Bank {
-  bank = open_bank()
-  bank.post("trades", both_desks.map(desk => trade("{desk}-1", mon, "100", "10", desk)))
-  bank
 }
 
 test "a missed split corrects the loss that its price made, on every desk" {
@@ -775,18 +555,6 @@ test "when two sign-offs race a late trade, the day is signed once and the trade
 
 // ## The causes of corrections
 
-fn Bank.corrections(self, date: Str, query: Str = "", desk: Str = "rates") -> Reply {
-  @controller.get("/desks/{desk}/days/{date}/corrections{query}")
-}
-
-// Each cause on a page, as its fields' values, apart from when it was posted.
-fn causes_in(page: Reply) -> List<Text> {
-  json.parse(page.body).at("causes").items().map(cause => {
-    fields = cause.entries().filter(field => field.name != "posted_at")
-    fields.map(field => field.value.as_text() else "null").join(" ")
-  })
-}
-
 test "a day's causes have the readers and the refusals of its report" {
   with_server(() => {
     bank = bank_with_two_days()
@@ -858,22 +626,10 @@ fn bank_with_two_purchases_signed() -> Bank {
   bank
 }
 
-// Adds a second system, and returns its id and a bank that posts as it.
-fn Bank.add_vendor(self) -> (Text, Bank) {
-  id = add_user(@admin, "vendor", "system")
-  (id, Bank { ..self, system: log_in("vendor") })
-}
-
 fn Bank.post_three_late(self, vendor: Bank) {
   @post("cancellations", [cancellation("t2")])
   @post("trades", [trade("t3", mon, "-20", "11.5")])
   vendor.post("prices", [close(mon, "10.5")])
-}
-
-// A page's totals, for the six kinds and in all.
-fn totals_in(page: Reply) -> Text {
-  kinds: List<Text> = ["trade", "cancellation", "close", "split", "opening", "unrecorded", "total"]
-  kinds.map(kind => page.text_at("totals.{kind}")).join(" ")
 }
 
 test "each late posting is a cause, with what it was and who sent it" {
@@ -1025,10 +781,6 @@ test "late postings that race a sign-off are each a cause on one day" {
 
 // ## Stale prices
 
-fn Bank.stale(self, date: Str, query: Str = "") -> Reply {
-  @controller.get("/days/{date}/stale-prices{query}")
-}
-
 test "an open position is stale unless it has that day's close" {
   with_server(() => {
     bank = bank_with_two_days()
@@ -1116,14 +868,6 @@ test "a late purchase that's sold at its price is stale, though the report has n
 }
 
 // ## Withdrawing a close
-
-fn Bank.market(self, date: Str) -> Text { @day(date).text_at("profit.market") }
-
-// The first line's mark, as "price on date".
-fn Bank.mark(self, date: Str) -> Text {
-  reply = @day(date)
-  "{reply.text_at("lines.0.mark.price")} on {reply.text_at("lines.0.mark.date")}"
-}
 
 test "a withdrawn close leaves the earlier one as a stale mark, even after a crash" {
   with_server(() => {
