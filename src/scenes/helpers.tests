@@ -149,6 +149,16 @@ pub fn Bank.sign_off(self, date: Str, desk: Str = "rates") -> Reply {
   @sign_off_at(date, @revision(date, desk), desk)
 }
 
+// After `bank_with_two_days`, buying 10 more at 9 on Monday as t3 makes 20.00. That's either in
+// Monday's profit, or Tuesday's correction and its one cause.
+pub fn Bank.expect_late_trade(self, is_correction: Bool) {
+  (monday, corrections) = if is_correction { ("100.00", "20.00") } else { ("120.00", "0.00") }
+  expect @profit(mon) == "0.00 + {monday} + 0.00 = {monday}"
+  expect @day(tue).text_at("profit.corrections") == corrections
+  expect causes_in(@corrections(tue)).join(", ")
+    == if is_correction { "trade ACME 20.00 {mon} feed t3 buy 10 9" } else { "" }
+}
+
 // ## Where a scene starts
 
 // Sets up the desks "rates" and "metals", which start on Monday. The trader is on rates.
