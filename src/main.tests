@@ -8,268 +8,14 @@ import server/two_worlds
 import ./scenes/helpers {
   Bank, add_user, at_nine, at_time, bank_where_both_buy, bank_with_monday_signed,
   bank_with_purchase, bank_with_two_days, both_desks, cancellation, causes_in, close, fri,
-  fri_before, log_in, mon, open_bank, sat, sat_before, split, starting, sun_before, thu, today,
-  tomorrow, totals_in, trade, tue, wed, withdrawal,
+  fri_before, json_close, log_in, mon, open_bank, sat, sat_before, split, starting, sun_before, thu,
+  today, tomorrow, totals_in, trade, tue, wed, withdrawal,
 }
 
 with scenarios
 
 pub fn with_server(scene: fn()) {
   scenarios.run(main, settings: ["ADMIN_NAME=admin", "ADMIN_PASSWORD=admin password"], scene)
-}
-
-// ## Reports
-
-test "a report explains a day on which the desk swings from owning to owing" {
-  with_server(() => {
-    bank = bank_with_two_days()
-    expect bank.profit(mon) == "0.00 + 100.00 + 0.00 = 100.00"
-    expect bank.profit(tue) == "200.00 + -150.00 + 0.00 = 50.00"
-    tuesday = bank.day(tue)
-    expect tuesday.text_at("lines.0.shares") == "-50"
-    expect tuesday.json_at("to_date")
-      == `{"realized":"200.00","unrealized":"-50.00","cash":"800.00","value":"-650.00"}`
-  })
-}
-
-test "a split alone makes no profit, with or without a new close" {
-  with_server(() => {
-    bank = bank_with_two_days()
-    bank.post("splits", [split(wed, "3"), split(thu, "1/21")])
-    bank.post("prices", [close(thu, "91")])
-    for (date, shares, price) in [(wed, "-150", "13/3"), (thu, "-50/7", "91")] {
-      expect bank.profit(date) == "0.00 + 0.00 + 0.00 = 0.00"
-      expect bank.day(date).text_at("lines.0.shares") == shares
-      expect bank.day(date).text_at("lines.0.mark.price") == price
-    }
-  })
-}
-
-test "what a split leaves of a fractional holding can be sold" {
-  with_server(() => {
-    bank = open_bank()
-    bank.post("trades", [trade("t1", mon, "10.0001", "10")])
-    bank.post("splits", [split(tue, "1/3")])
-    shares = bank.day(tue).text_at("lines.0.shares")
-    expect shares == "100001/30000"
-    bank.post("trades", [trade("t2", tue, "-{shares}", "30")])
-    expect bank.day(wed).int_at("lines.size") == 0
-  })
-}
-
-test "what four splits leave can be sold, at once or in parts" {
-  is_in_parts = each(false, true)
-  with_server(() => {
-    bank = open_bank()
-    bank.post("trades", [trade("t1", "2027-01-04", "100", "10")])
-    bank.post("splits", [5, 6, 7, 8].map(day => split("2027-01-0{day}", "1.012345679")))
-    sales: List<Text> = if is_in_parts {
-      ["105.0304760676069334062409631618", "623681e-34"]
-    } else {
-      [bank.day(mon).text_at("lines.0.shares")]
-    }
-
-    for at, quantity in sales {
-      bank.post("trades", [trade("sale-{at}", mon, "-{quantity}", "10")])
-    }
-
-    report = bank.day(mon)
-    expect report.text_at("lines.0.shares") == "0"
-    expect report.text_at("lines.0.to_date.realized") == "50.30"
-  })
-}
-
-// A number with nine places. Each split by one adds up to 21 characters to the shares.
-type Billionths = Int where 1 <= it <= 20_000_000_000
-type Ratios = List<Billionths> where it.size <= 20
-
-test "whatever shares a report shows after splits, a feed can sell them" (
-  bought: Billionths,
-  ratios: Ratios,
-) {
-  with_server(() => {
-    bank = open_bank()
-    bank.post("trades", [trade("t1", "2027-01-01", "{bought}e-9", "10")])
-    for at, ratio in ratios {
-      bank.post("splits", [split("2027-01-{(at + 2).zero_pad(2)}", "{ratio}e-9")])
-    }
-
-    bank.post("trades", [trade("t2", mon, "-{bank.day(mon).text_at("lines.0.shares")}", "10")])
-    expect bank.day(tue).int_at("lines.size") == 0
-  })
-}
-
-test "trades are matched by date, then by time, and then as they arrived" {
-  with_server(() => {
-    bank = open_bank()
-    early = at_nine(trade("t4", tue, "1", "20"))
-    bank.post("trades", [trade("t2", tue, "1", "300"), trade("t1", tue, "1", "4000")])
-    bank.post("trades", [trade("t3", wed, "-3", "0"), early, trade("t5", mon, "1", "1")])
-    expect bank.day(wed).text_at("to_date.realized") == "-321.00"
-  })
-}
-
-test "trades in the same millisecond are matched by their times" {
-  with_server(() => {
-    bank = open_bank()
-    bank.post("trades", [
-      at_time(trade("later", mon, "1", "20"), "09:30:00.000900"),
-      at_time(trade("earlier", mon, "1", "10"), "09:30:00.000100"),
-      trade("sale", mon, "-1", "30"),
-    ])
-    expect bank.day(mon).text_at("to_date.realized") == "20.00"
-  })
-}
-
-test "a weekend is in Monday's report, and trades from before the first day are corrections" {
-  with_server(() => {
-    bank = open_bank()
-    bank.post("trades", [trade("t1", fri_before, "100", "10"), trade("t2", sat_before, "1", "5")])
-    bank.post("prices", [close(fri_before, "13"), close(sun_before, "14")])
-    expect bank.profit(mon) == "100.00 + 9.00 + 300.00 = 409.00"
-    expect bank.day(fri_before).status() == 404 and bank.day(sat).status() == 404
-  })
-}
-
-test "a report is for the desk's own traders and the controllers" {
-  with_server(() => {
-    bank = bank_with_two_days()
-    expect bank.trader.get("/desks/rates/days/{mon}").body == bank.day(mon).body
-    expect bank.controller.get("/desks/metals/days/{mon}").int_at("lines.size") == 0
-    expect bank.controller.get("/desks/nowhere/days/{mon}").status() == 404
-    for client in [bank.trader, bank.system, bank.admin] {
-      for desk in ["metals", "nowhere"] {
-        expect client.get("/desks/{desk}/days/{mon}").status() == 403
-      }
-    }
-  })
-}
-
-test "a trader pages through the trades behind their desk's reports" {
-  with_server(() => {
-    bank = bank_with_two_days()
-    bank.post("trades", [trade("m1", mon, "1", "1", desk: "metals")])
-    bank.post("trades", [trade("z1", mon, "1", "1", instrument: "ZINC")])
-    bank.post("cancellations", [cancellation("t2")])
-    first = bank.trader.get("/desks/rates/trades?limit=2")
-    expect first.text_at("trades.0.id") == "t1" and first.json_at("trades.0.cancelled_at") == "null"
-    expect first.text_at("trades.1.cancelled_at").starts_with(today)
-
-    rest = bank.trader.get("/desks/rates/trades?from={first.text_at("next")}")
-    expect rest.int_at("trades.size") == 1 and rest.text_at("trades.0.id") == "z1"
-    expect bank.trader.get("/desks/rates/trades?instrument=ACME").int_at("trades.size") == 2
-    expect bank.trader.get("/desks/metals/trades").status() == 403
-
-    // A cursor from another desk's list doesn't lead there.
-    bank.post("trades", [trade("m2", mon, "1", "1", desk: "metals")])
-    foreign = bank.controller.get("/desks/metals/trades?limit=1").text_at("next")
-    expect not bank.trader.get("/desks/rates/trades?from={foreign}").contains("metals")
-  })
-}
-
-test "pages have each trade once and in order, even when they differ only in when they arrived" {
-  with_server(() => {
-    bank = open_bank()
-    bank.post("trades", [trade("zinc", mon, "1", "1", instrument: "ZINC")])
-    bank.post("trades", ["c", "a", "b"].map(id => trade(id, mon, "1", "1")))
-    bank.post("trades", [at_nine(trade("timed", mon, "1", "1"))])
-    for (filter, wanted) in [("", "timed c a b zinc"), ("ACME", "timed c a b"), ("ZINC", "zinc")] {
-      for limit in 1..=5 {
-        var ids = List<Text>(), cursor = ""
-        loop {
-          page =
-            bank.trader.get("/desks/rates/trades?instrument={filter}&limit={limit}&from={cursor}")
-          size = page.int_at("trades.size")
-          for at in 0..size { ids.push(page.text_at("trades.{at}.id")) }
-          expect 1 <= size <= limit and ids.size <= 5
-          if page.json_at("next") == "null" { break }
-          expect size == limit
-          cursor = page.text_at("next")
-        }
-
-        expect ids.join(" ") == wanted
-      }
-    }
-
-    // A cursor from another list gets the first page.
-    expect bank.trader.get("/desks/rates/trades?instrument=ACME&from=zinc").int_at("trades.size")
-      == 4
-  })
-}
-
-// ## Exponents
-
-// These take JSON, so a value is a number unless it has quotes of its own.
-fn json_purchase(quantity: Str, price: Str) -> Text {
-  trade("t1", mon, "Q", "P").replace(`"Q"`, quantity).replace(`"P"`, price)
-}
-
-fn json_close(price: Str) -> Text { close(mon, "P").replace(`"P"`, price) }
-
-test "a trade is the same with or without exponents" {
-  with_server(() => {
-    bank = open_bank()
-    bank.post("trades", [json_purchase("1E3", "5e-05")])
-    listed = bank.trader.get("/desks/rates/trades")
-    expect listed.json_at("trades.0.quantity") == `"1000"`
-    expect listed.json_at("trades.0.price") == `"0.00005"`
-    expect bank.day(mon).text_at("to_date.cash") == "-0.05"
-    for again in [json_purchase("1000", "0.00005"), json_purchase(`"0.1e+4"`, `"50E-6"`)] {
-      expect bank.send("trades", [again]).body == `{"recorded":0,"already_known":1}`
-    }
-  })
-}
-
-test "a close with an exponent has the limits of its plain decimal" {
-  with_server(() => {
-    bank = open_bank()
-    for price in ["1e-9", "1e31"] { bank.post("prices", [json_close(price)]) }
-    for price in ["1e-10", "1e32", "1e999999999", "1e-999999999", `"1e"`, `"1e2/3"`] {
-      refusal = bank.send("prices", [json_close(price)])
-      expect refusal.status() == 400 and refusal.text_at("field") == "prices[0].price"
-    }
-  })
-}
-
-test "a quantity may have 1,000 characters, but must be under 1e32 and no finer than a price" {
-  with_server(() => {
-    bank = open_bank()
-    longest = "1." + "0".repeat(998)
-    for quantity in [longest, json.quote(longest), "1"] {
-      bank.post("trades", [json_purchase(quantity, "1")])
-    }
-
-    expect bank.day(mon).text_at("lines.0.shares") == "1"
-
-    too_long = longest + "0"
-    for quantity in [too_long, "1e32", "1" + "0".repeat(32), "0.0000000001", "1e-999", "0", "-1"] {
-      refusal = bank.send("trades", [json_purchase(quantity, "1").replace("t1", "t2")])
-      expect refusal.status() == 400 and refusal.text_at("field") == "trades[0].quantity"
-    }
-
-    bank.post("trades", [trade("t2", mon, "9".repeat(32) + ".999999999", "1")])
-  })
-}
-
-test "a price or a ratio may have only 32 characters" {
-  with_server(() => {
-    (bank, too_long) = (open_bank(), "1." + "0".repeat(31))
-    for (kind, item, field) in [
-      ("trades", trade("t1", mon, "1", too_long), "price"),
-      ("prices", close(mon, too_long), "price"),
-      ("splits", split(mon, too_long), "ratio"),
-    ] {
-      refusal = bank.send(kind, [item])
-      expect refusal.status() == 400 and refusal.text_at("field") == "{kind}[0].{field}"
-    }
-  })
-}
-
-test "a split is the same with or without an exponent" {
-  with_server(() => {
-    splits = ["15e-1", "3/2", "0.015E2"].map(ratio => split(mon, ratio))
-    expect open_bank().recorded_singly("splits", splits) == [1, 0, 0]
-  })
 }
 
 // ## Signing off

@@ -72,6 +72,9 @@ pub fn close(date: Str, price: Str, instrument: Str = "ACME") -> Text {
   json.object().put("instrument", instrument).put("date", date).put("price", price).finish()
 }
 
+// The price is JSON, so it's a number unless it has quotes of its own.
+pub fn json_close(price: Str) -> Text { close(mon, "P").replace(`"P"`, price) }
+
 pub fn withdrawal(date: Str, instrument: Str = "ACME") -> Text {
   json.object().put("instrument", instrument).put("date", date).finish()
 }
