@@ -11,6 +11,21 @@ const monday = Date { year: 2027, month: 2, day: 22 }
 const now = Date { year: 2027, month: 6, day: 1 }.start_of_day()
 
 fn by_feed() -> Stamp { Stamp { posted_at: now, posted_by: "feed" } }
+fn by_cora() -> Signature { Signature { signed_by: "cora", signed_at: now } }
+
+fn books_of_one_desk() -> Books {
+  var ledger = Books()
+  _ = ledger.set_up_desk("rates", monday)
+  ledger
+}
+
+// Returns the report that was signed.
+fn Books.sign_off_open_day(edit self, name: Str) -> Report {
+  desk = @desks.get(name) else panic("it was set up")
+  draft = @work_out(name, desk, desk.open_day)
+  expect @sign_off(name, desk.open_day, draft, desk.revision, by_cora()) == draft.report.profit
+  draft.report
+}
 
 // ## The rules
 // These break each rule on purpose. No route does, so nothing else would notice a weakened one.
@@ -33,10 +48,9 @@ fn late_purchase(id: Str) -> LatePosting {
 // Whether the user may make this edit to books that have a trade, a cancelled one, a close, a
 // signed day and a late posting.
 fn is_allowed(user_id: Str, make_edit: fn(edit Books) fails error.Error) -> Bool {
-  var roles = Roles(), before = Books()
+  var roles = Roles(), before = books_of_one_desk()
   roles.assign("feed", :system)
   roles.assign("cora", :controller)
-  _ = before.set_up_desk("rates", monday)
   for id in ["live", "cancelled"] { _ = before.post_trade(id, purchase(), by_feed()) }
   _ = before.cancel_trade("cancelled", by_feed())
   _ = before.post_close("ACME", monday, Fraction.whole(1), by_feed())
@@ -143,8 +157,7 @@ test "times that differ at all are other terms, and decide the order" (
   a: Nanosecond,
   b: Nanosecond,
 ) {
-  var ledger = Books()
-  _ = ledger.set_up_desk("rates", monday)
+  var ledger = books_of_one_desk()
   (first, second) = (purchase_at(clock_text(a)), purchase_at(clock_text(b)))
   for (id, terms) in [("untimed", purchase()), ("a", first), ("b", second)] {
     _ = ledger.post_trade(id, terms, by_feed())
@@ -195,8 +208,7 @@ fn World.shares(self, day: Date) -> Fraction {
 }
 
 test "whatever splits make of a purchase, it can be sold" (bought: Ordinary, ratios: Ratios) {
-  var world = World {}
-  _ = world.ledger.set_up_desk("rates", monday)
+  var world = world_of_one_desk()
   _ = world.ledger.post_trade("bought", Terms { ..purchase(), quantity: bought.value() }, by_feed())
   for at, ratio in ratios {
     _ = world.ledger.post_split("ACME", date_of(4 + at), ratio.value(), by_feed())
@@ -210,8 +222,7 @@ test "whatever splits make of a purchase, it can be sold" (bought: Ordinary, rat
 
 // Whether it can be traded on that day, if ACME has a 1-for-3 split on day 4.
 fn is_tradable(instrument: Name, quantity: Str, day: Int) -> Bool {
-  var ledger = Books()
-  _ = ledger.set_up_desk("rates", monday)
+  var ledger = books_of_one_desk()
   _ = ledger.post_split("ACME", date_of(4), Fraction.ratio(1, 3), by_feed())
   shares = Fraction.read(quantity) else panic("that's a number")
   terms = Terms { ..purchase(), instrument, quantity: shares, date: date_of(day) }
@@ -231,9 +242,8 @@ test is_tradable {
 test "news is recorded as late just if it's dated on or before the last signed-off day" {
   (days_signed, day) = (each(0, 1, 5), each(0, 3, 4, 7, 8))
   (date, two) = (date_of(day), Fraction.whole(2))
-  var world = World {}
-  _ = world.ledger.set_up_desk("rates", monday)
-  for _ in 0..days_signed { world.sign_off() }
+  var world = world_of_one_desk()
+  for _ in 0..days_signed { world.sign_off_with_models() }
   for _ in 0..2 {
     _ = world.ledger.post_trade("t1", Terms { ..purchase(), date }, by_feed())
     _ = world.ledger.cancel_trade("t1", by_feed())
@@ -286,12 +296,20 @@ const nothing = Figures { realized: 0, unrealized: 0, cash: 0, value: 0 }
 
 // The books, and a model of each of the rates desk's positions.
 type World {
-  ledger: Books = Books(),
+  ledger: Books,
   models: List<Model> = [Model {}, Model {}],
   signed_figures: List<Figures> = [nothing, nothing],  // each model's, at the last sign-off
   signed_reports: List<Report> = [],
   which: Int = 0,  // the instrument and the day of the last posting
   day: Int = 0,
+}
+
+fn world_of_one_desk() -> World { World { ledger: books_of_one_desk() } }
+
+fn world_of_three_desks() -> World {
+  var world = world_of_one_desk()
+  for desk in other_desks { _ = world.ledger.set_up_desk(desk, monday) }
+  world
 }
 
 fn World.post_something(edit self, edit rng: random.Rng) {
@@ -365,11 +383,10 @@ fn World.report(self, day: Date) -> Report {
 
 fn World.days_signed(self) -> Int { @signed_reports.size }
 
-fn World.sign_off(edit self) {
-  (date, day) = (@desk().open_day, weekdays[@days_signed() + 1])
-  (draft, signature) = (@draft(date), Signature { signed_by: "cora", signed_at: now })
-  expect @ledger.sign_off("rates", date, draft, @desk().revision, signature) == draft.report.profit
-  @signed_reports.push(draft.report)
+// Signs off the rates desk's open day in the books and in the models, which have to agree.
+fn World.sign_off_with_models(edit self) {
+  day = weekdays[@days_signed() + 1]
+  @signed_reports.push(@ledger.sign_off_open_day("rates"))
   @signed_figures = @models.map(plain => plain.figures(day, day))
   expect @signed_reports.sum(signed => cents(signed.profit.total))
     == @signed_figures.sum(figures => figures.profit())
@@ -449,12 +466,11 @@ fn World.compare(self, at: Int) {
 
 test "whatever is posted and signed off, every open day agrees with the model" (seed: u32) {
   set_time_limit(120s)
-  var rng = random.new(seed), world = World {}
-  for desk in other_desks + ["rates"] { _ = world.ledger.set_up_desk(desk, monday) }
+  var rng = random.new(seed), world = world_of_three_desks()
   while world.days_signed() < weekdays.size - 1 {
     desk = world.desk()
     seen = world.draft(desk.open_day).report
-    if rng.below(6) == 0 { world.sign_off() } else { world.post_something(edit rng) }
+    if rng.below(6) == 0 { world.sign_off_with_models() } else { world.post_something(edit rng) }
     if world.desk().revision == desk.revision { expect world.draft(desk.open_day).report == seen }
     for at in world.days_signed() + 1..weekdays.size { world.compare(at) }
   }
@@ -463,8 +479,7 @@ test "whatever is posted and signed off, every open day agrees with the model" (
 }
 
 test "a day that was saved with its lines in one row is read as it was" {
-  var world = World {}
-  _ = world.ledger.set_up_desk("rates", monday)
+  var world = world_of_one_desk()
   _ = world.ledger.post_trade("t1", purchase(), by_feed())
   report = world.draft(monday).report
   world.ledger.signed_days.put(("rates", monday), SignedDay { ..blank_day("cora"), report })
@@ -476,8 +491,7 @@ test "a close that's posted and withdrawn leaves the profit to date as it would 
   seed: u32,
 ) {
   set_time_limit(120s)
-  var rng = random.new(seed), plain = World {}
-  for desk in other_desks + ["rates"] { _ = plain.ledger.set_up_desk(desk, monday) }
+  var rng = random.new(seed), plain = world_of_three_desks()
   for _ in 0..rng.below(20) { plain.post_something(edit rng) }
 
   date = date_of(rng.below(model.last_day + 1))
@@ -489,8 +503,8 @@ test "a close that's posted and withdrawn leaves the profit to date as it would 
     id = "extra-{plain.ledger.trades.size()}"
     _ = plain.ledger.post_trade(id, terms, by_feed())
     _ = mistaken.ledger.post_trade(id, terms, by_feed())
-    plain.sign_off_desk("rates")
-    mistaken.sign_off_desk("rates")
+    _ = plain.ledger.sign_off_open_day("rates")
+    _ = mistaken.ledger.sign_off_open_day("rates")
   }
 
   expect mistaken.ledger.post_close("ACME", date, none, by_feed())
@@ -510,9 +524,8 @@ fn World.figures(self, day: Date) -> (Profit, Balance)? {
 test "if a day's missing close could change a position's figures, it's signed off as stale" (
   seed: u32,
 ) {
-  var rng = random.new(seed), world = World {}
-  for desk in other_desks + ["rates"] { _ = world.ledger.set_up_desk(desk, monday) }
-  for _ in 0..rng.below(6) { world.sign_off_desk("rates") }
+  var rng = random.new(seed), world = world_of_three_desks()
+  for _ in 0..rng.below(6) { _ = world.ledger.sign_off_open_day("rates") }
   for _ in 0..rng.below(20) { world.post_something(edit rng) }
 
   day = world.desk().open_day
@@ -530,7 +543,7 @@ test "if a day's missing close could change a position's figures, it's signed of
 
   var priced = copy world
   _ = priced.ledger.post_close("ACME", day, Fraction.whole(1_000_000), by_feed())
-  world.sign_off_desk("rates")
+  _ = world.ledger.sign_off_open_day("rates")
   if priced.figures(day) != world.figures(day) {
     expect world.report(day).stale_positions("rates", day).any(stale => stale.instrument == "ACME")
   }
@@ -553,17 +566,15 @@ test "a holding that a sign-off has no room for isn't carried, but its balance i
 }
 
 test "a draft isn't signed off over other balances than those it was worked out from" {
-  var world = World {}
-  _ = world.ledger.set_up_desk("rates", monday)
+  var world = world_of_one_desk()
   _ = world.ledger.post_trade("t1", purchase(), by_feed())
   draft = world.draft(monday)
   _ = world.ledger.positions.update(("rates", "ACME"), saved => {
     saved.signed = draft.report.to_date
   })
 
-  signature = Signature { signed_by: "cora", signed_at: now }
   seen = world.desk().revision
-  expect world.ledger.sign_off("rates", monday, draft, seen, signature) fails error.Error {
+  expect world.ledger.sign_off("rates", monday, draft, seen, by_cora()) fails error.Error {
     status: 409,
     ..,
   }
@@ -621,13 +632,6 @@ fn World.post_and_explain(edit self, edit rng: random.Rng) -> ModelCause? {
   ModelCause { instrument: instruments[@which], kind, cents: moved, date: date_of(day) }
 }
 
-fn World.sign_off_desk(edit self, name: Str) {
-  desk = @ledger.desks.get(name) else panic("it was set up")
-  draft = @ledger.work_out(name, desk, desk.open_day)
-  signature = Signature { signed_by: "cora", signed_at: now }
-  _ = @ledger.sign_off(name, desk.open_day, draft, desk.revision, signature)
-}
-
 // Leaves the books as they're read from a version that kept no late postings.
 fn Books.forget_late_postings(edit self) {
   @late_postings.clear()
@@ -638,18 +642,19 @@ fn Books.forget_late_postings(edit self) {
 
 test "whatever is posted and signed off, every day's causes agree with the model" (seed: u32) {
   set_time_limit(120s)
-  var rng = random.new(seed), world = World {}
-  for desk in other_desks + ["rates"] { _ = world.ledger.set_up_desk(desk, monday) }
+  var rng = random.new(seed), world = world_of_three_desks()
 
   // Until the upgrade, nothing is recorded.
   var open = List<ModelCause>(), signed = List<List<ModelCause>>(), steps_to_upgrade = rng.below(40)
   while world.days_signed() < weekdays.size - 1 {
     match rng.below(10) {
       0 => {
-        world.sign_off()
+        world.sign_off_with_models()
         signed.push(replace(edit open, []))
       }
-      1 => world.sign_off_desk(other_desks[rng.below(2)])
+      1 => {
+        _ = world.ledger.sign_off_open_day(other_desks[rng.below(2)])
+      }
       else => if world.post_and_explain(edit rng) is some(cause) { open.push(cause) }
     }
 
@@ -670,11 +675,10 @@ test "whatever is posted and signed off, every day's causes agree with the model
 
 // Whatever reads those gets slower with every day that the desk trades.
 test "corrected closes are explained without the trades of any other day" (seed: u32) {
-  var rng = random.new(seed), world = World {}
-  for desk in other_desks + ["rates"] { _ = world.ledger.set_up_desk(desk, monday) }
+  var rng = random.new(seed), world = world_of_three_desks()
   for _ in 0..rng.below(30) { world.post_something(edit rng) }
   for which in 0..instruments.size { world.post_close(which, 0, 7_000) }
-  for _ in 0..=rng.below(6) { world.sign_off_desk("rates") }
+  for _ in 0..=rng.below(6) { _ = world.ledger.sign_off_open_day("rates") }
   Desk { open_day: day, .. } = world.desk()
   for _ in 0..=rng.below(5) {
     world.post_close(rng.below(2), rng.below(model.last_day + 1), rng.below(20_000))
@@ -682,7 +686,7 @@ test "corrected closes are explained without the trades of any other day" (seed:
 
   listed = world.causes(day)
   if rng.below(2) == 0 {
-    world.sign_off_desk("rates")
+    _ = world.ledger.sign_off_open_day("rates")
     for _ in 0..rng.below(30) { world.post_something(edit rng) }
   }
 
@@ -694,8 +698,7 @@ test "corrected closes are explained without the trades of any other day" (seed:
 }
 
 test "what arose before late postings were recorded is one cause, ahead of the rest" {
-  var world = World {}
-  _ = world.ledger.set_up_desk("rates", monday)
+  var world = world_of_one_desk()
   for (id, shares, tenths) in [("t1", 100, 100), ("t2", 50, 104)] {
     terms = Terms {
       ..purchase(),
@@ -707,7 +710,7 @@ test "what arose before late postings were recorded is one cause, ahead of the r
   }
 
   _ = world.ledger.post_close("ACME", monday, Fraction.whole(11), by_feed())
-  world.sign_off_desk("rates")
+  _ = world.ledger.sign_off_open_day("rates")
   _ = world.ledger.cancel_trade("t2", by_feed())
   world.ledger.forget_late_postings()
   _ = world.ledger.post_close("ACME", monday, Fraction.ratio(21, 2), by_feed())
