@@ -1,17 +1,31 @@
+// What the tests of the books' parts share. Each part's own tests are in the file of its name.
 import big { Integer }
-import json { Json }
 import random
-import server/saved_state
-import ./access { Roles }
 import ./model { Figures, Model, ModelMark, ModelTrade }
 import ./report { StalePosition }
-import ./state { State }
 
 const monday = Date { year: 2027, month: 2, day: 22 }
 const now = Date { year: 2027, month: 6, day: 1 }.start_of_day()
 
 fn by_feed() -> Stamp { Stamp { posted_at: now, posted_by: "feed" } }
 fn by_cora() -> Signature { Signature { signed_by: "cora", signed_at: now } }
+
+fn purchase() -> Terms {
+  one = Fraction.whole(1)
+  Terms { desk: "rates", instrument: "ACME", side: :buy, quantity: one, price: one, date: monday }
+}
+
+type Nanosecond = Int where 0 <= it < 86_400_000_000_000
+
+fn clock_text(at: Nanosecond) -> Text {
+  second = at / 1_000_000_000
+  whole = [second / 3600, second / 60 % 60, second % 60].map(part => part.zero_pad(2)).join(":")
+  "{whole}.{(at % 1_000_000_000).zero_pad(9)}"
+}
+
+fn time_of(at: Nanosecond) -> TradeTime {
+  TradeTime.read(clock_text(at)) else panic("that's a time")
+}
 
 fn books_of_one_desk() -> Books {
   var ledger = Books()
@@ -25,249 +39,6 @@ fn Books.sign_off_open_day(edit self, name: Str) -> Report {
   draft = @work_out(name, desk, desk.open_day)
   expect @sign_off(name, desk.open_day, draft, desk.revision, by_cora()) == draft.report.profit
   draft.report
-}
-
-// ## The rules
-// These break each rule on purpose. No route does, so nothing else would notice a weakened one.
-
-fn purchase() -> Terms {
-  one = Fraction.whole(1)
-  Terms { desk: "rates", instrument: "ACME", side: :buy, quantity: one, price: one, date: monday }
-}
-
-fn blank_day(signed_by: Str) -> SignedDay {
-  SignedDay { report: Report(), signature: Signature { signed_by, signed_at: now } }
-}
-
-fn blank_line(instrument: Str) -> Line { Movement(Holding(), none, none).line(instrument) }
-
-fn late_purchase(id: Str) -> LatePosting {
-  LatePosting { date: monday, change: :trade(purchase().deal(id)), stamp: by_feed() }
-}
-
-// Whether the user may make this edit to books that have a trade, a cancelled one, a close, a
-// signed day and a late posting.
-fn is_allowed(user_id: Str, make_edit: fn(edit Books) fails error.Error) -> Bool {
-  var roles = Roles(), before = books_of_one_desk()
-  roles.assign("feed", :system)
-  roles.assign("cora", :controller)
-  for id in ["live", "cancelled"] { _ = before.post_trade(id, purchase(), by_feed()) }
-  _ = before.cancel_trade("cancelled", by_feed())
-  _ = before.post_close("ACME", monday, Fraction.whole(1), by_feed())
-  before.signed_days.put(("rates", monday), blank_day("cora"))
-  before.signed_lines.put(("rates", monday, 0), blank_line("ACME"))
-  before.signed_sold_out.put(("rates", monday, 0), SoldOut { instrument: "ACME", mark: none })
-  before.record_late("ACME", "rates", late_purchase("live"))
-
-  var after = copy before, tx = saved_state.fake_tx(user_id, now)
-  make_edit(edit after)
-  saved_state.run_rules(
-    State { roles: copy roles, books: before },
-    State { roles, books: after },
-    edit tx,
-  )
-  tx.broken_rule is none
-}
-
-test "a signed-off day never changes" {
-  expect not is_allowed("cora", it => it.signed_days.put(("rates", monday), blank_day("al")))
-  expect not is_allowed("cora", it => it.signed_days.remove(("rates", monday)))
-  expect not is_allowed("cora", it => it.signed_lines.put(("rates", monday, 0), blank_line("ZINC")))
-  expect not is_allowed("cora", it => it.signed_lines.remove(("rates", monday, 0)))
-  expect not is_allowed("cora", it => it.signed_sold_out.remove(("rates", monday, 0)))
-}
-
-test "only a controller signs off a day" {
-  user = each("cora", "feed", "")
-  expect is_allowed(user, it => it.signed_days.put(("metals", monday), blank_day(user)))
-    == (user == "cora")
-  expect is_allowed(user, it => it.signed_lines.put(("metals", monday, 0), blank_line("ACME")))
-    == (user == "cora")
-}
-
-test "only a system posts" {
-  user = each("cora", "feed", "")
-  two = Fraction.whole(2)
-  expect is_allowed(user, it => { _ = it.post_trade("new", purchase(), by_feed()) })
-    == (user == "feed")
-  expect is_allowed(user, it => { _ = it.cancel_trade("live", by_feed()) }) == (user == "feed")
-  expect is_allowed(user, it => { _ = it.post_close("ACME", monday, two, by_feed()) })
-    == (user == "feed")
-  expect is_allowed(user, it => { _ = it.post_close("ACME", monday, none, by_feed()) })
-    == (user == "feed")
-  expect is_allowed(user, it => { _ = it.post_split("ACME", monday, two, by_feed()) })
-    == (user == "feed")
-}
-
-test "a trade is never altered, removed or brought back" {
-  expect not is_allowed("feed", it => it.trades.remove("live"))
-  expect not is_allowed("feed", it => {
-    _ = it.trades.update("live", trade => { trade.terms.side = :sell })
-  })
-
-  expect not is_allowed("feed", it => {
-    _ = it.trades.update("cancelled", trade => { trade.cancelled_at = none })
-  })
-}
-
-test "only a system records a late posting, and nobody alters or removes one" {
-  user = each("cora", "feed", "")
-  key: (Text, Text, Int) = ("ACME", "rates", 0)
-  expect is_allowed(user, it => it.record_late("ACME", "rates", late_purchase("new")))
-    == (user == "feed")
-  expect not is_allowed(user, it => it.late_postings.put(key, late_purchase("other")))
-  expect not is_allowed(user, it => it.late_postings.remove(key))
-}
-
-test "a change to a desk raises its revision" {
-  tuesday = date_of(4)
-  step = each(-1, 0, 1)
-  expect is_allowed("cora", it => {
-    _ = it.desks.update("rates", desk => {
-      desk.open_day = tuesday
-      desk.revision += step
-    })
-  }) == (step > 0)
-
-  expect not is_allowed("cora", it => it.desks.remove("rates"))
-}
-
-// ## A trade's time
-
-type Nanosecond = Int where 0 <= it < 86_400_000_000_000
-data Posted is Json { terms: Terms }
-
-fn clock_text(at: Nanosecond) -> Text {
-  second = at / 1_000_000_000
-  whole = [second / 3600, second / 60 % 60, second % 60].map(part => part.zero_pad(2)).join(":")
-  "{whole}.{(at % 1_000_000_000).zero_pad(9)}"
-}
-
-fn time_of(at: Nanosecond) -> TradeTime {
-  TradeTime.read(clock_text(at)) else panic("that's a time")
-}
-
-// The time is read from JSON, as a request's is.
-fn purchase_at(time: Str) -> Terms {
-  untimed = json.encode(Posted { terms: purchase() })
-  json.decode<Posted>(untimed.replace("}}", `,"time":"` + time + `"}}`)).terms
-}
-
-test "times that differ at all are other terms, and decide the order" (
-  a: Nanosecond,
-  b: Nanosecond,
-) {
-  var ledger = books_of_one_desk()
-  (first, second) = (purchase_at(clock_text(a)), purchase_at(clock_text(b)))
-  for (id, terms) in [("untimed", purchase()), ("a", first), ("b", second)] {
-    _ = ledger.post_trade(id, terms, by_feed())
-  }
-
-  expect ledger.trade_ids_after("rates", none, none, 3).join(" ")
-    == if a <= b { "a b untimed" } else { "b a untimed" }
-  expect json.decode<Posted>(json.encode(Posted { terms: first })).terms == first
-  expect not ledger.post_trade("a", first, by_feed())
-  if a != b {
-    expect ledger.post_trade("a", second, by_feed()) fails error.Error { status: 409, .. }
-  }
-}
-
-test "a trade that was saved to the millisecond is known when its feed sends it again" {
-  var ledger = Books()
-  ledger.trades.insert("t1", Trade {
-    terms: purchase_at("09:30:00.123"),
-    sequence: 0,
-    posted_at: now,
-  })
-
-  expect not ledger.post_trade("t1", purchase_at("09:30:00.123456"), by_feed())
-  expect ledger.post_trade("t1", purchase_at("09:30:00.124"), by_feed()) fails error.Error {
-    status: 409,
-    ..,
-  }
-}
-
-// ## What splits leave
-
-type Units = Int where 1 <= it <= 1_000_000_000_000
-type Denominator = Int where 1 <= it <= 10_000
-
-// Any number that may be posted.
-type Ordinary = billionths(Units) | ratio(Units, Denominator)
-type Ratios = List<Ordinary> where it.size <= 4
-
-fn Ordinary.value(self) -> Fraction {
-  match self {
-    :billionths(units) => Fraction.ratio(units, 1_000_000_000)
-    :ratio(above, below) => Fraction.ratio(above, below)
-  }
-}
-
-fn World.shares(self, day: Date) -> Fraction {
-  @draft(day).report.lines.first()?.shares else Fraction.whole(0)
-}
-
-test "whatever splits make of a purchase, it can be sold" (bought: Ordinary, ratios: Ratios) {
-  var world = world_of_one_desk()
-  _ = world.ledger.post_trade("bought", Terms { ..purchase(), quantity: bought.value() }, by_feed())
-  for at, ratio in ratios {
-    _ = world.ledger.post_split("ACME", date_of(4 + at), ratio.value(), by_feed())
-  }
-
-  friday = date_of(7)
-  sale = Terms { ..purchase(), side: :sell, quantity: world.shares(friday), date: friday }
-  expect world.ledger.post_trade("sold", sale, by_feed())
-  expect world.shares(friday).is_zero()
-}
-
-// Whether it can be traded on that day, if ACME has a 1-for-3 split on day 4.
-fn is_tradable(instrument: Name, quantity: Str, day: Int) -> Bool {
-  var ledger = books_of_one_desk()
-  _ = ledger.post_split("ACME", date_of(4), Fraction.ratio(1, 3), by_feed())
-  shares = Fraction.read(quantity) else panic("that's a number")
-  terms = Terms { ..purchase(), instrument, quantity: shares, date: date_of(day) }
-  ledger.post_trade("t1", terms, by_feed()) catch error.Error { status: 400, .. } { false }
-}
-
-test is_tradable {
-  "ACME", "1/30000", 4             => true
-  "ACME", "1/30000", 3             => false
-  "ACME.B", "1/30000", 4           => false
-  "ACME", "1/90000", 4             => false
-  "ACME", "0.30000000000000004", 4 => false
-}
-
-// ## Late postings
-
-test "news is recorded as late just if it's dated on or before the last signed-off day" {
-  (days_signed, day) = (each(0, 1, 5), each(0, 3, 4, 7, 8))
-  (date, two) = (date_of(day), Fraction.whole(2))
-  var world = world_of_one_desk()
-  for _ in 0..days_signed { world.sign_off_with_models() }
-  for _ in 0..2 {
-    _ = world.ledger.post_trade("t1", Terms { ..purchase(), date }, by_feed())
-    _ = world.ledger.cancel_trade("t1", by_feed())
-    _ = world.ledger.post_close("ACME", date, two, by_feed())
-    _ = world.ledger.post_split("ACME", date, two, by_feed())
-  }
-
-  for _ in 0..2 { _ = world.ledger.post_close("ACME", date, none, by_feed()) }
-
-  deal = purchase().deal("t1")
-  changes: List<late.Change> = if days_signed > 0 and day <= weekdays[days_signed] {
-    [
-      :close(none, two),
-      :split(Fraction.whole(1), two),
-      :close(two, none),
-      :trade(deal),
-      :cancellation(deal),
-    ]
-  } else {
-    []
-  }
-
-  expect world.ledger.late_postings.all().values()
-    == changes.map(change => LatePosting { date, change, stamp: by_feed() })
 }
 
 // ## Against a plain model
@@ -482,36 +253,8 @@ test "a day that was saved with its lines in one row is read as it was" {
   var world = world_of_one_desk()
   _ = world.ledger.post_trade("t1", purchase(), by_feed())
   report = world.draft(monday).report
-  world.ledger.signed_days.put(("rates", monday), SignedDay { ..blank_day("cora"), report })
+  world.ledger.signed_days.put(("rates", monday), SignedDay { report, signature: by_cora() })
   expect report.lines.size == 1 and world.report(monday) == report
-}
-
-// Both worlds get the same postings and sign-offs. One also gets a close, which is withdrawn later.
-test "a close that's posted and withdrawn leaves the profit to date as it would have been" (
-  seed: u32,
-) {
-  set_time_limit(120s)
-  var rng = random.new(seed), plain = world_of_three_desks()
-  for _ in 0..rng.below(20) { plain.post_something(edit rng) }
-
-  date = date_of(rng.below(model.last_day + 1))
-  _ = plain.ledger.post_close("ACME", date, none, by_feed())
-  var mistaken = copy plain
-  expect mistaken.ledger.post_close("ACME", date, Fraction.whole(250), by_feed())
-  for _ in 0..rng.below(weekdays.size - 1) {
-    terms = Terms { ..purchase(), date: date_of(rng.below(model.last_day + 1)) }
-    id = "extra-{plain.ledger.trades.size()}"
-    _ = plain.ledger.post_trade(id, terms, by_feed())
-    _ = mistaken.ledger.post_trade(id, terms, by_feed())
-    _ = plain.ledger.sign_off_open_day("rates")
-    _ = mistaken.ledger.sign_off_open_day("rates")
-  }
-
-  expect mistaken.ledger.post_close("ACME", date, none, by_feed())
-  for day in weekdays.map(number => date_of(number)) {
-    if day < plain.desk().open_day { continue }
-    expect mistaken.draft(day).report.to_date == plain.draft(day).report.to_date
-  }
 }
 
 // ACME's profit and balance on that day, if it has a line.
