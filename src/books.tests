@@ -1,7 +1,6 @@
 // What the tests of the books' parts share. Each part's own tests are in the file of its name.
 import random
-import ./model { Figures, Model, ModelMark, ModelTrade }
-import ./report { StalePosition }
+import ./model { Figures, Model, ModelTrade }
 
 const monday = Date { year: 2027, month: 2, day: 22 }
 const now = Date { year: 2027, month: 6, day: 1 }.start_of_day()

@@ -233,3 +233,33 @@ test "late postings that race a sign-off are each a cause on one day" {
     ].has(totals_in(page))
   })
 }
+
+test "a late split that's changed twice more is a cause each time" {
+  with_server(() => {
+    bank = bank_with_monday_signed(closing_at: 10)
+    bank.post("prices", [close(tue, "5")])
+    expect bank.sign_off(tue).text_at("profit.total") == "-500.00"
+    bank.post("splits", [split(tue, "2")])
+    expect bank.sign_off(wed).status() == 201
+    for ratio in ["4", "1"] { bank.post("splits", [split(tue, ratio)]) }
+    expect causes_in(bank.corrections(wed)) == ["split ACME 500.00 {tue} feed 1 2"]
+    expect causes_in(bank.corrections(thu))
+      == ["split ACME 1000.00 {tue} feed 2 4", "split ACME -1500.00 {tue} feed 4 1"]
+  })
+}
+
+test "with no close, late trades that swing a position are explained by what its lots cost" {
+  with_server(() => {
+    bank = bank_with_monday_signed(closing_at: none)
+    bank.post("trades", [trade("t2", mon, "-150", "12"), trade("t3", mon, "20", "11")])
+    bank.post("cancellations", [cancellation("t1")])
+    expect causes_in(bank.corrections(tue)) == [
+      "trade ACME 200.00 {mon} feed t2 sell 150 12",
+      "trade ACME 20.00 {mon} feed t3 buy 20 11",
+      "cancellation ACME -200.00 {mon} feed t1 buy 100 10",
+    ]
+    report = bank.day(tue)
+    expect report.text_at("lines.0.shares") == "-130"
+    expect report.text_at("lines.0.to_date.value") == "-1560.00"
+  })
+}

@@ -2,7 +2,7 @@
 import json
 import server/scenarios
 import /src/main { with_server }
-import ./helpers { close, json_close, mon, open_bank, split, trade, tue, wed }
+import ./helpers { Bank, causes_in, close, json_close, mon, open_bank, split, trade, tue, wed }
 
 with scenarios
 
@@ -95,12 +95,18 @@ test "what a split leaves of a fractional holding can be sold" {
   })
 }
 
+// The rates desk's 100 shares have become 105.0304760676069334062409631618623681.
+fn bank_after_four_splits() -> Bank {
+  bank = open_bank()
+  bank.post("trades", [trade("t1", "2027-01-04", "100", "10")])
+  bank.post("splits", [5, 6, 7, 8].map(day => split("2027-01-0{day}", "1.012345679")))
+  bank
+}
+
 test "what four splits leave can be sold, at once or in parts" {
   is_in_parts = each(false, true)
   with_server(() => {
-    bank = open_bank()
-    bank.post("trades", [trade("t1", "2027-01-04", "100", "10")])
-    bank.post("splits", [5, 6, 7, 8].map(day => split("2027-01-0{day}", "1.012345679")))
+    bank = bank_after_four_splits()
     sales: List<Text> = if is_in_parts {
       ["105.0304760676069334062409631618", "623681e-34"]
     } else {
@@ -114,6 +120,17 @@ test "what four splits leave can be sold, at once or in parts" {
     report = bank.day(mon)
     expect report.text_at("lines.0.shares") == "0"
     expect report.text_at("lines.0.to_date.realized") == "50.30"
+  })
+}
+
+test "a cause gives a long quantity as text that can be posted again" {
+  with_server(() => {
+    bank = bank_after_four_splits()
+    expect bank.sign_off(mon).status() == 201
+    bank.post("trades", [trade("t2", mon, "-105.0304760676069334062409631618623681", "10")])
+    quantity = "1050304760676069334062409631618623681/10000000000000000000000000000000000"
+    expect causes_in(bank.corrections(tue)) == ["trade ACME 50.30 {mon} feed t2 sell {quantity} 10"]
+    expect bank.send("trades", [trade("t2", mon, "-{quantity}", "10")]).int_at("already_known") == 1
   })
 }
 

@@ -143,6 +143,18 @@ test "a batch's earlier close is still checked, and its last counts in its own p
   })
 }
 
+test "a batch that ends at the known close, or has a bad earlier split, changes nothing" {
+  with_server(() => {
+    bank = bank_with_monday_signed(closing_at: 10)
+    report = bank.day(tue).body
+    expect bank.send("prices", [close(mon, "11"), close(mon, "10")]).body
+      == `{"recorded":0,"already_known":2}`
+    refusal = bank.send("splits", [split(tue, "0"), split(tue, "2")])
+    expect refusal.status() == 400 and refusal.text_at("field") == "splits[0].ratio"
+    expect bank.day(tue).body == report and bank.corrections(tue).json_at("causes") == "[]"
+  })
+}
+
 // There are few of each, so that a batch's items often clash.
 type Few = Int where 1 <= it <= 3
 data Item { is_zinc: Bool, is_late: Bool, number: Few }

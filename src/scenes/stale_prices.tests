@@ -2,8 +2,8 @@
 import server/scenarios { kill, start }
 import /src/main { with_server }
 import ./helpers {
-  bank_with_monday_signed, bank_with_two_days, close, fri, fri_before, mon, open_bank, sat, thu,
-  trade, tue, wed,
+  bank_with_monday_signed, bank_with_two_days, close, fri, fri_before, mon, open_bank, sat,
+  sat_before, split, starting, sun_before, thu, trade, tue, wed,
 }
 
 with scenarios
@@ -91,5 +91,61 @@ test "a late purchase that's sold at its price is stale, though the report has n
       expect [0, 1].map(at => stale.text_at("positions.{at}.instrument")) == ["ACME", "ZINC"]
       if bank.day(tue).json_at("sign_off") == "null" { expect bank.sign_off(tue).status() == 201 }
     }
+  })
+}
+
+test "a position that's sold out at the weekend is stale on Monday, at the weekend's close" {
+  with_server(() => {
+    bank = open_bank()
+    expect bank.admin.put("/desks/rates", starting(fri_before)).status() == 200
+    bank.post("trades", [trade("t1", fri_before, "100", "10")])
+    bank.post("prices", [close(fri_before, "10")])
+    expect bank.sign_off(fri_before).status() == 201
+    bank.post("trades", [trade("t2", sat_before, "-100", "12")])
+    bank.post("prices", [close(sun_before, "11")])
+    expect bank.profit(mon) == "100.00 + 100.00 + 0.00 = 200.00"
+    expect bank.corrections(mon).json_at("causes") == "[]"
+    expect bank.stale(mon).json_at("positions")
+      == `[{"desk":"rates","instrument":"ACME","shares":"0","value":"0.00",`
+        + `"mark":{"price":"11","date":"2027-02-21"},"age_in_days":1}]`
+  })
+}
+
+test "a sold-out position's mark is divided by that day's split" {
+  with_server(() => {
+    bank = bank_with_monday_signed(closing_at: 10)
+    bank.post("splits", [split(tue, "2")])
+    bank.post("trades", [trade("t2", tue, "-200", "6")])
+    listed = `[{"desk":"rates","instrument":"ACME","shares":"0","value":"0.00",`
+      + `"mark":{"price":"5","date":"2027-02-22"},"age_in_days":1}]`
+    expect bank.profit(tue) == "0.00 + 200.00 + 0.00 = 200.00"
+    expect bank.stale(tue).json_at("positions") == listed
+
+    expect bank.sign_off(tue).status() == 201
+    kill()
+    start([])
+    expect bank.profit(tue) == "0.00 + 200.00 + 0.00 = 200.00"
+    expect bank.stale(tue).json_at("positions") == listed
+  })
+}
+
+test "stale prices are by desk and then by instrument, for the desks that have started" {
+  with_server(() => {
+    bank = open_bank()
+    for (desk, first_day) in [("b", mon), ("a", mon), ("c", wed)] {
+      expect bank.admin.put("/desks/{desk}", starting(first_day)).status() == 200
+      bank.post(
+        "trades",
+        ["Y", "X"].map(name => trade("{desk}-{name}", mon, "1", "10", desk, name)),
+      )
+    }
+
+    stale = bank.stale(tue)
+    listed = List.filled_by(stale.int_at("positions.size"), at => {
+      "{stale.text_at("positions.{at}.desk")} {stale.text_at("positions.{at}.instrument")}"
+    })
+
+    expect listed == ["a X", "a Y", "b X", "b Y"]
+    expect bank.stale(tue, "?desk=c").status() == 404
   })
 }
