@@ -32,16 +32,16 @@ fn is_name(text: Str) -> Bool {
     and text.bytes.all(c => name_characters.has(c))
 }
 
-// `open_day` is the first day that isn't signed off. `revision` goes up whenever that day's report
-// may have changed.
-pub data Desk { first_day: Date, open_day: Date, revision: Int }
+// How far a desk has got. `open_day` is the first day that isn't signed off, and `revision` goes up
+// whenever that day's report may have changed.
+pub data DeskStatus { first_day: Date, open_day: Date, revision: Int }
 
-// What's dated on or before this is too late for its own day's report.
-fn Desk.last_closed_day(self) -> Date { calendar.previous_weekday(@open_day) }
+// Until the desk's first day is signed off, this is the weekday before that.
+fn DeskStatus.last_signed_day(self) -> Date { calendar.previous_weekday(@open_day) }
 
 // Whether a posting with that date is late. None is, until the desk's first day is signed off.
-fn Desk.has_signed_off(self, date: Date) -> Bool {
-  @open_day != @first_day and date <= @last_closed_day()
+fn DeskStatus.has_signed_off(self, date: Date) -> Bool {
+  @open_day != @first_day and date <= @last_signed_day()
 }
 
 // A desk has one for each instrument that it has ever traded. `signed` is its balance in the last
@@ -64,7 +64,7 @@ PositionIndexes is store.Indexes<(Text, Text), Position> {
 }
 
 pub type Books {
-  desks: store.Table<Text, Desk> = store.Table(),
+  desks: store.Table<Text, DeskStatus> = store.Table(),
   trades: store.Table<Text, Trade, store.InMemory, TradeIndexes> = store.Table(),  // by id
   // by desk and instrument
   positions: store.Table<(Text, Text), Position, store.InMemory, PositionIndexes> = store.Table(),
@@ -85,27 +85,27 @@ pub Books is store.Tables { may edit }
 
 pub fn Books.new() -> Books { Books {} }
 
-pub fn Books.has_desk(self, name: Str) -> Bool { @desks.has(name) }
-pub fn Books.all_desks(self) -> List<(Text, Desk)> { @desks.all().to_list() }
+pub fn Books.has_desk(self, desk: Str) -> Bool { @desks.has(desk) }
+pub fn Books.all_desks(self) -> List<(Text, DeskStatus)> { @desks.all().to_list() }
 
 // Adds a desk, or moves the first day of one that has nothing signed off.
-pub fn Books.set_up_desk(edit self, name: Str, first_day: Day) -> Desk {
+pub fn Books.set_up_desk(edit self, desk: Str, first_day: Day) -> DeskStatus {
   if not calendar.is_weekday(first_day) {
     fail error.with_field(error.bad_request("must be a weekday"), "first_day")
   }
 
-  var desk = Desk { first_day, open_day: first_day, revision: 0 }
-  if @desks.get(name) is some(earlier) {
+  var status = DeskStatus { first_day, open_day: first_day, revision: 0 }
+  if @desks.get(desk) is some(earlier) {
     if earlier.first_day == first_day { return earlier }
     if earlier.open_day != earlier.first_day {
       fail error.conflict("the desk's first day is signed off", code: "already_signed_off")
     }
 
-    desk.revision = earlier.revision + 1
+    status.revision = earlier.revision + 1
   }
 
-  @desks.put(name, desk)
-  desk
+  @desks.put(desk, status)
+  status
 }
 
 fn Books.put_position(edit self, key: (Text, Text), take position: Position) {

@@ -32,10 +32,10 @@ fn books_of_one_desk() -> Books {
 }
 
 // Returns the report that was signed.
-fn Books.sign_off_open_day(edit self, name: Str) -> Report {
-  desk = @desks.get(name) else panic("it was set up")
-  draft = @work_out(name, desk, desk.open_day)
-  expect @sign_off(name, desk.open_day, draft, desk.revision, by_cora()) == draft.report.profit
+fn Books.sign_off_open_day(edit self, desk: Str) -> Report {
+  status = @desks.get(desk) else panic("it was set up")
+  draft = @work_out(desk, status, status.open_day)
+  expect @sign_off(desk, status.open_day, draft, status.revision, by_cora()) == draft.report.profit
   draft.report
 }
 
@@ -142,8 +142,8 @@ fn World.post_close(edit self, which: Int, day: Int, mills: Int) {
 // Ids don't sort in the order that trades arrive.
 fn trade_id(which: Int, number: Int) -> Text { "{which}-{number * 7 % 10}-{number}" }
 
-fn World.desk(self) -> Desk { @ledger.desks.get("rates") else panic("it was set up") }
-fn World.draft(self, day: Date) -> Draft { @ledger.work_out("rates", @desk(), day) }
+fn World.status(self) -> DeskStatus { @ledger.desks.get("rates") else panic("it was set up") }
+fn World.draft(self, day: Date) -> Draft { @ledger.work_out("rates", @status(), day) }
 
 fn World.report(self, day: Date) -> Report {
   signed = @ledger.signed_days.get(("rates", day)) else return @draft(day).report

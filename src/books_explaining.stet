@@ -14,7 +14,7 @@ pub fn Books.causes(self, reader: DeskReader, day: Day, only: Str?) -> DayCauses
 }
 
 // The causes of the corrections in that day's lines, in the report's order of instruments.
-fn Books.explain(self, name: Str, day: Date, lines: [Line], only: Str?) -> List<Cause> {
+fn Books.explain(self, desk: Str, day: Date, lines: [Line], only: Str?) -> List<Cause> {
   claim if only is none {
     causes.exact_sum(result) == lines.sum(line => line.profit.corrections.exact())
   }
@@ -24,13 +24,13 @@ fn Books.explain(self, name: Str, day: Date, lines: [Line], only: Str?) -> List<
       == if only is none or only == wanted { correction_in(lines, wanted) } else { 0 }
   }
 
-  desk = @desks.get(name) else panic("a desk that has a report exists")
-  rest: Kind = if day == desk.first_day { :opening } else { :unrecorded }
-  period = @period(name, day)
+  status = @desks.get(desk) else panic("a desk that has a report exists")
+  rest: Kind = if day == status.first_day { :opening } else { :unrecorded }
+  period = @period(desk, day)
 
   // A position can have causes and no line.
   var found = List<Cause>(), lines_done = 0
-  for (_, instrument) in @position_keys(name) {
+  for (_, instrument) in @position_keys(desk) {
     invariant if only is none {
       causes.exact_sum(found) == lines[..lines_done].sum(line => line.profit.corrections.exact())
     }
@@ -52,7 +52,7 @@ fn Books.explain(self, name: Str, day: Date, lines: [Line], only: Str?) -> List<
     }
 
     if only is none or only == instrument {
-      recorded = @late_causes(name, instrument, day, shares, period)
+      recorded = @late_causes(desk, instrument, day, shares, period)
       found.append(causes.making_up(correction, instrument, rest, recorded))
     }
   }

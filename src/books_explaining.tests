@@ -86,8 +86,8 @@ test "whatever is posted and signed off, every day's causes agree with the model
     }
 
     open.sort_by(cause => cause.instrument[..])
-    expect world.causes(world.desk().open_day) == open
-    expect world.causes(calendar.next_weekday(world.desk().open_day)).is_empty()
+    expect world.causes(world.status().open_day) == open
+    expect world.causes(calendar.next_weekday(world.status().open_day)).is_empty()
     for at, listed in signed { expect world.causes(date_of(weekdays[at + 1])) == listed }
   }
 }
@@ -98,7 +98,7 @@ test "corrected closes are explained without the trades of any other day" (seed:
   for _ in 0..rng.below(30) { world.post_something(edit rng) }
   for which in 0..instruments.size { world.post_close(which, 0, 7_000) }
   for _ in 0..=rng.below(6) { _ = world.ledger.sign_off_open_day("rates") }
-  Desk { open_day: day, .. } = world.desk()
+  DeskStatus { open_day: day, .. } = world.status()
   for _ in 0..=rng.below(5) {
     world.post_close(rng.below(2), rng.below(model.last_day + 1), rng.below(20_000))
   }

@@ -225,16 +225,16 @@ pub fn Books.post_close(
 
   // A change reaches every desk that has traded the instrument.
   claim if succeeds and (old @closes).row((instrument, date)) != price {
-    every name: Text {
-      if (old @positions).row((name, instrument)) is not none { @has_noted(old self, name, date) }
+    every desk: Text {
+      if (old @positions).row((desk, instrument)) is not none { @has_noted(old self, desk, date) }
     }
   }
 
   // If it's late for any of them, it's recorded with the close that it replaced.
   claim if succeeds and (old @closes).row((instrument, date)) != price {
-    every name: Text {
-      if (old @positions).row((name, instrument)) is not none
-          and (old self).is_late_for(name, date) {
+    every desk: Text {
+      if (old @positions).row((desk, instrument)) is not none
+          and (old self).is_late_for(desk, date) {
         @has_recorded(old self, instrument, every_desk, LatePosting {
           date,
           change: :close((old @closes).row((instrument, date)), price),
@@ -278,9 +278,9 @@ pub fn Books.post_split(edit self, instrument: Str, date: Day, ratio: Ratio, sta
 
   // A new one reaches every desk that has traded the instrument.
   claim if ((old @splits).row((instrument, date)) else Fraction.whole(1)) != ratio {
-    every name: Text {
-      if (old @positions).row((name, instrument)) is not none {
-        @has_noted(old self, name, date) and @replays(name, instrument, date)
+    every desk: Text {
+      if (old @positions).row((desk, instrument)) is not none {
+        @has_noted(old self, desk, date) and @replays(desk, instrument, date)
       }
     }
   }
@@ -288,9 +288,9 @@ pub fn Books.post_split(edit self, instrument: Str, date: Day, ratio: Ratio, sta
   // If it's late for any of them, it's recorded with the ratio that it replaced.
   spec replaced = (old @splits).row((instrument, date)) else Fraction.whole(1)
   claim if replaced != ratio {
-    every name: Text {
-      if (old @positions).row((name, instrument)) is not none
-          and (old self).is_late_for(name, date) {
+    every desk: Text {
+      if (old @positions).row((desk, instrument)) is not none
+          and (old self).is_late_for(desk, date) {
         @has_recorded(old self, instrument, every_desk, LatePosting {
           date,
           change: :split(replaced, ratio),
@@ -368,8 +368,8 @@ fn Books.open_position(edit self, desk: Str, instrument: Str) {
 }
 
 fn Books.positions_in(self, instrument: Str) -> List<(Text, Text)> {
-  claim every name: Text {
-    result.has((name, instrument)) == (@positions.row((name, instrument)) is not none)
+  claim every desk: Text {
+    result.has((desk, instrument)) == (@positions.row((desk, instrument)) is not none)
   }
 
   claim every key in result { key.1 == instrument }
@@ -379,23 +379,23 @@ fn Books.positions_in(self, instrument: Str) -> List<(Text, Text)> {
 
 // Postings for later days leave the revision alone, so that they don't get in a sign-off's way.
 // This and the next return whether the posting is late for the desk.
-fn Books.note_change(edit self, name: Str, date: Date) -> Bool {
-  desk = @desks.get(name) else panic("no desk is ever removed")
-  if date <= desk.open_day {
-    @desks.put(name, Desk { ..desk, revision: desk.revision + 1 })
+fn Books.note_change(edit self, desk: Str, date: Date) -> Bool {
+  status = @desks.get(desk) else panic("no desk is ever removed")
+  if date <= status.open_day {
+    @desks.put(desk, DeskStatus { ..status, revision: status.revision + 1 })
   }
 
-  desk.has_signed_off(date)
+  status.has_signed_off(date)
 }
 
-fn Books.note_change_of_shares(edit self, name: Str, instrument: Str, date: Date) -> Bool {
-  claim result == (old self).is_late_for(name, date)
+fn Books.note_change_of_shares(edit self, desk: Str, instrument: Str, date: Date) -> Bool {
+  claim result == (old self).is_late_for(desk, date)
   claim if (old self).carries_totals_forward() { @carries_totals_forward() }
 
-  is_late = @note_change(name, date)
-  desk = @desks.get(name) else panic("no desk is ever removed")
-  if date <= desk.last_closed_day() {
-    _ = @positions.update((name, instrument), position => { position.carried = none })
+  is_late = @note_change(desk, date)
+  status = @desks.get(desk) else panic("no desk is ever removed")
+  if date <= status.last_signed_day() {
+    _ = @positions.update((desk, instrument), position => { position.carried = none })
   }
 
   is_late

@@ -154,7 +154,7 @@ test "a close that's posted and withdrawn leaves the profit to date as it would 
 
   expect mistaken.ledger.post_close("ACME", date, none, by_feed())
   for day in weekdays.map(number => date_of(number)) {
-    if day < plain.desk().open_day { continue }
+    if day < plain.status().open_day { continue }
     expect mistaken.draft(day).report.to_date == plain.draft(day).report.to_date
   }
 }

@@ -29,10 +29,10 @@ pub fn Books.day(self, reader: DeskReader, day: Day) -> DeskDay {
     return DeskDay { report: @signed_report(reader.desk, day, signed), signature: signed.signature }
   }
 
-  desk = error.found(@desks.get(reader.desk))
-  if day < desk.first_day { fail error.not_found("that's before the desk's first day") }
+  status = error.found(@desks.get(reader.desk))
+  if day < status.first_day { fail error.not_found("that's before the desk's first day") }
   check_has_report(day)
-  draft = @work_out(reader.desk, desk, day)
+  draft = @work_out(reader.desk, status, day)
   Draft { report, revision, .. } = take draft
   DeskDay { report, revision }
 }
@@ -150,21 +150,21 @@ fn Draft.add(edit self, instrument: Str, was: Position, movement: Movement) {
 }
 
 // The day has to be open. Its report covers all that's dated after the weekday before it.
-fn Books.work_out(self, name: Str, desk: Desk, day: Date) -> Draft {
-  claim if day == desk.open_day {
-    result.revision == desk.revision
+fn Books.work_out(self, desk: Str, status: DeskStatus, day: Date) -> Draft {
+  claim if day == status.open_day {
+    result.revision == status.revision
       and result.report.profit.total.exact()
-        == result.report.to_date.exact_profit() - @signed_balances(name)
+        == result.report.to_date.exact_profit() - @signed_balances(desk)
   } else {
     result.revision is none and result.report.profit.corrections.exact() == 0
   }
 
   // Corrections belong to the first open day alone.
-  is_next = day == desk.open_day
+  is_next = day == status.open_day
   eve = calendar.previous_weekday(day)
-  revision: Int? = if is_next { desk.revision } else { none }
+  revision: Int? = if is_next { status.revision } else { none }
   var draft = Draft { revision, report: Report(), changes: [] }
-  keys = @position_keys(name)
+  keys = @position_keys(desk)
   for done, key in keys {
     invariant if is_next {
       draft.report.to_date.exact_profit() - draft.report.profit.total.exact()
@@ -174,9 +174,9 @@ fn Books.work_out(self, name: Str, desk: Desk, day: Date) -> Draft {
     }
 
     (instrument, position) = (key.1, @positions.get(key) else panic("its key was just listed"))
-    (holding, mark) = @standing(name, desk, instrument, position, eve)
+    (holding, mark) = @standing(desk, status, instrument, position, eve)
     var movement = Movement(holding, mark, if is_next { position.signed } else { none })
-    @replay(edit movement, name, instrument, eve, day)
+    @replay(edit movement, desk, instrument, eve, day)
     draft.add(instrument, position, movement)
   }
 
@@ -196,18 +196,18 @@ fn Books.position_keys(self, desk: Str) -> List<(Text, Text)> {
 // A position's holding and mark at the end of `end`, which isn't before the last signed-off day.
 fn Books.standing(
   self,
-  name: Str,
-  desk: Desk,
+  desk: Str,
+  status: DeskStatus,
   instrument: Str,
   position: Position,
   end: Date,
 ) -> (Holding, Mark?) {
-  start = if position.carried is none { calendar.before_all } else { desk.last_closed_day() }
+  start = if position.carried is none { calendar.before_all } else { status.last_signed_day() }
   (holding, mark) = (position.carried else Holding(), @mark(instrument, start))
   if start == end { return (holding, mark) }
 
   var past = Movement(holding, mark, none)
-  @replay(edit past, name, instrument, start, end)
+  @replay(edit past, desk, instrument, start, end)
   (past.holding, past.mark)
 }
 

@@ -77,10 +77,13 @@ test "whatever is posted and signed off, every open day agrees with the model" (
   set_time_limit(120s)
   var rng = random.new(seed), world = world_of_three_desks()
   while world.days_signed() < weekdays.size - 1 {
-    desk = world.desk()
-    seen = world.draft(desk.open_day).report
+    status = world.status()
+    seen = world.draft(status.open_day).report
     if rng.below(6) == 0 { world.sign_off_with_models() } else { world.post_something(edit rng) }
-    if world.desk().revision == desk.revision { expect world.draft(desk.open_day).report == seen }
+    if world.status().revision == status.revision {
+      expect world.draft(status.open_day).report == seen
+    }
+
     for at in world.days_signed() + 1..weekdays.size { world.compare(at) }
   }
 
@@ -103,7 +106,7 @@ test "if a day's missing close could change a position's figures, it's signed of
   for _ in 0..rng.below(6) { _ = world.ledger.sign_off_open_day("rates") }
   for _ in 0..rng.below(20) { world.post_something(edit rng) }
 
-  day = world.desk().open_day
+  day = world.status().open_day
   _ = world.ledger.post_close("ACME", day, none, by_feed())
   held = world.report(day).lines.first_where(line => line.instrument == "ACME")?.shares
   if held is some(shares) and not shares.is_zero() and rng.below(3) > 0 {

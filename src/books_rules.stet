@@ -36,25 +36,25 @@ pub fn Books.keeps_trades(self, before: Books) -> Bool {
 
 // This keeps a revision that was read for one day from signing off another.
 pub fn Books.raises_revisions(self, before: Books) -> Bool {
-  @desks.all_changes(before.desks, (_, old_desk, new_desk) => match (old_desk, new_desk) {
+  @desks.all_changes(before.desks, (_, old_status, new_status) => match (old_status, new_status) {
     (none, _) => true
     (some(_), none) => false
-    (some(was), some(desk)) => desk.revision > was.revision
+    (some(was), some(status)) => status.revision > was.revision
   })
 }
 
 // Whether the desk's revision has gone up, unless `date` is too late to affect its open day.
-spec fn Books.has_noted(self, before: Books, name: Str, date: Date) -> Bool {
-  before.desks.row(name) is some(was)
-    and @desks.row(name) is some(desk)
-    and (date > was.open_day or desk.revision > was.revision)
+spec fn Books.has_noted(self, before: Books, desk: Str, date: Date) -> Bool {
+  before.desks.row(desk) is some(was)
+    and @desks.row(desk) is some(status)
+    and (date > was.open_day or status.revision > was.revision)
 }
 
 // Whether a posting with that date is late for the desk.
-spec fn Books.is_late_for(self, name: Str, date: Date) -> Bool {
-  @desks.row(name) is some(desk)
-    and desk.first_day != desk.open_day
-    and date <= calendar.previous_weekday(desk.open_day)
+spec fn Books.is_late_for(self, desk: Str, date: Date) -> Bool {
+  @desks.row(desk) is some(status)
+    and status.first_day != status.open_day
+    and date <= calendar.previous_weekday(status.open_day)
 }
 
 // Whether this is the one late posting that has been recorded since.
@@ -71,11 +71,11 @@ spec fn Books.has_recorded(
 
 // Whether each desk has the same first and open days, and no lower a revision.
 spec fn Books.keeps_open_days(self, before: Books) -> Bool {
-  every name: Text {
-    match (before.desks.row(name), @desks.row(name)) {
-      (some(was), some(desk)) => desk.first_day == was.first_day
-        and desk.open_day == was.open_day
-        and desk.revision >= was.revision
+  every desk: Text {
+    match (before.desks.row(desk), @desks.row(desk)) {
+      (some(was), some(status)) => status.first_day == was.first_day
+        and status.open_day == was.open_day
+        and status.revision >= was.revision
       (none, none) => true
       else => false
     }
@@ -94,9 +94,9 @@ spec fn Books.has_holdings_of(self, before: Books) -> Bool {
 }
 
 // Whether the position's reports go back over `date`, and don't start from a holding after it.
-spec fn Books.replays(self, name: Str, instrument: Str, date: Date) -> Bool {
-  @desks.row(name) is some(desk)
-    and (date > desk.last_closed_day() or @positions.row((name, instrument))?.carried is none)
+spec fn Books.replays(self, desk: Str, instrument: Str, date: Date) -> Bool {
+  @desks.row(desk) is some(status)
+    and (date > status.last_signed_day() or @positions.row((desk, instrument))?.carried is none)
 }
 
 // Whether this is the report that's saved for a signed-off day, in its row and its lists' rows.

@@ -91,9 +91,9 @@ test "a change to a desk raises its revision" {
   tuesday = date_of(4)
   step = each(-1, 0, 1)
   expect is_allowed("cora", it => {
-    _ = it.desks.update("rates", desk => {
-      desk.open_day = tuesday
-      desk.revision += step
+    _ = it.desks.update("rates", status => {
+      status.open_day = tuesday
+      status.revision += step
     })
   }) == (step > 0)
 

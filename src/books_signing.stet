@@ -41,14 +41,14 @@ fn Books.save_day(edit self, desk: Str, day: Date, report: Report, signature: Si
 
 // Returns none unless `day` is the one to sign off next.
 pub fn Books.draft_to_sign(self, reader: DeskReader, day: Date) -> Draft? {
-  desk = try @desks.get(reader.desk)
-  if day == desk.open_day { @work_out(reader.desk, desk, day) } else { none }
+  status = try @desks.get(reader.desk)
+  if day == status.open_day { @work_out(reader.desk, status, day) } else { none }
 }
 
 // `seen` is the revision that the controller looked at.
 pub fn Books.sign_off(
   edit self,
-  name: Str,
+  desk: Str,
   day: Date,
   draft: Draft?,
   seen: Int,
@@ -56,8 +56,8 @@ pub fn Books.sign_off(
 ) -> Profit {
   claim if succeeds {
     draft is some(signed)
-      and @signed_days.row((name, day)) is some(saved)
-      and @has_saved(name, day, saved, signed.report)
+      and @signed_days.row((desk, day)) is some(saved)
+      and @has_saved(desk, day, saved, signed.report)
       and saved.signature == signature
       and saved.late_count == @late_postings.size()
       and result == signed.report.profit
@@ -65,22 +65,22 @@ pub fn Books.sign_off(
 
   // Days are signed off once and in order, and only at the revision that was worked out and seen.
   claim if succeeds {
-    (old @desks).row(name) is some(was)
+    (old @desks).row(desk) is some(was)
       and was.open_day == day
-      and (old @signed_days).row((name, day)) is none
+      and (old @signed_days).row((desk, day)) is none
       and draft?.revision == was.revision
       and seen == was.revision
-      and @desks.row(name)?.open_day == calendar.next_weekday(day)
+      and @desks.row(desk)?.open_day == calendar.next_weekday(day)
   }
 
   claim if succeeds and (old self).carries_totals_forward() { @carries_totals_forward() }
 
-  desk = error.found(@desks.get(name))
-  if @signed_days.has((name, day)) {
+  status = error.found(@desks.get(desk))
+  if @signed_days.has((desk, day)) {
     fail error.conflict("that day is already signed off", code: "already_signed_off")
   }
 
-  if day != desk.open_day {
+  if day != status.open_day {
     fail error.conflict("the day to sign off next is the desk's open_day", code: "not_open_day")
   }
 
@@ -89,14 +89,14 @@ pub fn Books.sign_off(
   }
 
   current = draft else fail report_changed()
-  if current.revision != desk.revision or seen != desk.revision { fail report_changed() }
+  if current.revision != status.revision or seen != status.revision { fail report_changed() }
 
-  @save_day(name, day, current.report, signature)
-  @save_positions(name, current.changes)
-  @desks.put(name, Desk {
-    ..desk,
+  @save_day(desk, day, current.report, signature)
+  @save_positions(desk, current.changes)
+  @desks.put(desk, DeskStatus {
+    ..status,
     open_day: calendar.next_weekday(day),
-    revision: desk.revision + 1,
+    revision: status.revision + 1,
   })
 
   current.report.profit
@@ -104,22 +104,22 @@ pub fn Books.sign_off(
 
 // The revision has already shown that the draft is current. Comparing the balances as well lets the
 // proof that no profit is lost stand without it.
-fn Books.save_positions(edit self, name: Str, changes: [PositionChange]) {
+fn Books.save_positions(edit self, desk: Str, changes: [PositionChange]) {
   claim identical(self, Books { ..old self, positions: @positions })
   claim if succeeds {
-    every desk: Text {
-      @signed_balances(desk) - (old self).signed_balances(desk)
-        == if desk == name { changes.sum(change => change.gain()) } else { 0 }
+    every other: Text {
+      @signed_balances(other) - (old self).signed_balances(other)
+        == if other == desk { changes.sum(change => change.gain()) } else { 0 }
     }
   }
 
   for done, change in changes {
-    invariant every desk: Text {
-      @signed_balances(desk) - (old self).signed_balances(desk)
-        == if desk == name { changes[..done].sum(each => each.gain()) } else { 0 }
+    invariant every other: Text {
+      @signed_balances(other) - (old self).signed_balances(other)
+        == if other == desk { changes[..done].sum(each => each.gain()) } else { 0 }
     }
 
-    key = (copy name, change.instrument)
+    key = (copy desk, change.instrument)
     if @positions.read(key, saved => copy saved.signed) != change.was_signed {
       fail report_changed()
     }

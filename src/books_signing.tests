@@ -30,7 +30,7 @@ test "a draft isn't signed off over other balances than those it was worked out 
     saved.signed = draft.report.to_date
   })
 
-  seen = world.desk().revision
+  seen = world.status().revision
   expect world.ledger.sign_off("rates", monday, draft, seen, by_cora()) fails error.Error {
     status: 409,
     ..,

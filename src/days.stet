@@ -155,7 +155,7 @@ fn list_stale(caller: SignedIn<Text>, request: Request, day: Day, wanted: Desks)
   database.read(request, state => {
     state.roles.check_is_controller(caller.id)
     books.check_has_report(day)
-    started = state.books.all_desks().filter(((_, desk)) => desk.first_day <= day)
+    started = state.books.all_desks().filter(((_, status)) => status.first_day <= day)
     names: List<Text> = if wanted.desk is some(name) {
       [name]
     } else {

@@ -4,7 +4,7 @@ import json { Json }
 import time { Date }
 import server/http { Request, Response, SignedIn, Staff }
 import server/verbs { Verbs }
-import ./books { Desk, Name, PageSize, Terms, Trade }
+import ./books { DeskStatus, Name, PageSize, Terms, Trade }
 import ./calendar { Day }
 import ./state { database }
 
@@ -18,14 +18,14 @@ data DeskSetUp is Json { first_day: Day }
 data DeskReply is Json { name: Text, first_day: Date, open_day: Date }
 data DesksReply is Json { desks: List<DeskReply> }
 
-fn desk_reply(name: Str, desk: Desk) -> DeskReply {
-  DeskReply { name, first_day: desk.first_day, open_day: desk.open_day }
+fn desk_reply(name: Str, status: DeskStatus) -> DeskReply {
+  DeskReply { name, first_day: status.first_day, open_day: status.open_day }
 }
 
 fn list(caller: SignedIn<Text>, request: Request) -> DesksReply {
   database.read(request, state => {
     visible = state.books.all_desks().filter(((name, _)) => state.roles.may_list_desk(caller, name))
-    DesksReply { desks: visible.map(((name, desk)) => desk_reply(name, desk)) }
+    DesksReply { desks: visible.map(((name, status)) => desk_reply(name, status)) }
   })
 }
 
