@@ -349,7 +349,8 @@ fn Books.check_quantity(self, terms: Terms) {
   fail error.with_field(refusal, "quantity")
 }
 
-// A day's report is saved in one change, so a desk without a limit could outgrow signing off.
+// A report goes through every instrument that the desk has ever traded, within one request's time
+// and memory. So a desk without a limit could outgrow being read and signed off.
 const max_instruments_per_desk = 20_000
 
 fn Books.open_position(edit self, desk: Str, instrument: Str) {

@@ -9,10 +9,10 @@ import server/verbs { Verbs }
 import ./books { Name, Side, Signature }
 import ./calendar { Day }
 import ./causes { Cause, Kind, Totals }
-import ./desks { Wanted }
 import ./fraction { Fraction }
 import ./late { LatePosting }
 import ./money { Money }
+import ./page_query { PageQuery }
 import ./report { Profit, Report, StalePosition }
 import ./state { database }
 
@@ -102,11 +102,11 @@ fn list_causes(
   request: Request,
   desk: Name,
   day: Day,
-  wanted: Wanted,
+  query: PageQuery,
 ) -> Response {
   database.read(request, state => {
-    found = state.books.causes(state.roles.desk_reader(caller, desk), day, wanted.instrument)
-    page = causes.page_of(found.causes, "{desk}~{day}", wanted.from, wanted.limit)
+    found = state.books.causes(state.roles.desk_reader(caller, desk), day, query.instrument)
+    page = causes.page_of(found.causes, "{desk}~{day}", query.from, query.limit)
     http.json_of(200, CausesReply {
       desk,
       day,
@@ -146,17 +146,17 @@ fn sign_off(
   })
 }
 
-data Desks { desk: Name? }
-Desks is http.Query
+// With no desk, it asks about all that have started.
+data StaleQuery is http.Query { desk: Name? }
 
 data StaleReply is Json { day: Date, positions: List<StalePosition> }
 
-fn list_stale(caller: SignedIn<Text>, request: Request, day: Day, wanted: Desks) -> Response {
+fn list_stale(caller: SignedIn<Text>, request: Request, day: Day, query: StaleQuery) -> Response {
   database.read(request, state => {
     state.roles.check_is_controller(caller.id)
     books.check_has_report(day)
     started = state.books.all_desks().filter(((_, status)) => status.first_day <= day)
-    names: List<Text> = if wanted.desk is some(name) {
+    names: List<Text> = if query.desk is some(name) {
       [name]
     } else {
       started.map(((name, _)) => name)

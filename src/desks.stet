@@ -4,8 +4,9 @@ import json { Json }
 import time { Date }
 import server/http { Request, Response, SignedIn, Staff }
 import server/verbs { Verbs }
-import ./books { DeskStatus, Name, PageSize, Terms, Trade }
+import ./books { DeskStatus, Name, Terms, Trade }
 import ./calendar { Day }
+import ./page_query { PageQuery }
 import ./state { database }
 
 pub fn add_routes(edit router: http.Router<Text>) {
@@ -36,8 +37,6 @@ fn set_up(admin: Staff<Text>, request: Request, desk: Name, body: DeskSetUp) -> 
   })
 }
 
-pub data Wanted is http.Query { instrument: Name?, from: Text = "", limit: PageSize = 100 }
-
 data TradeReply { id: Text, terms: Flat<Terms>, posted_at: Moment, cancelled_at: Moment? }
 TradeReply is Json { writes_null = true }
 
@@ -48,11 +47,11 @@ fn list_trades(
   caller: SignedIn<Text>,
   request: Request,
   desk: Name,
-  wanted: Wanted,
+  query: PageQuery,
 ) -> TradesReply {
   database.read(request, state => {
     reader = state.roles.desk_reader(caller, desk)
-    page = state.books.list_trades(reader, wanted.instrument, wanted.from, wanted.limit)
+    page = state.books.list_trades(reader, query.instrument, query.from, query.limit)
     trades = page.items.map(((id, Trade { terms, posted_at, cancelled_at, .. })) => {
       TradeReply { id, terms: Flat(terms), posted_at, cancelled_at }
     })

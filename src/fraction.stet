@@ -189,8 +189,9 @@ pub fn Total.is_equal_to(self, other: Fraction) -> Bool {
 // ## As text
 
 const max_places = 9
-const max_input_size = 32
-const max_long_input_size = 1_000
+const max_characters = 32
+const max_long_characters = 1_000
+const max_whole_digits = 32  // A LongFraction is under 10 to this power.
 const exponent_marks = ascii_set("eE")
 
 // It's written as 100, 12.5 or, if nine decimal places can't hold it, 100/3.
@@ -213,7 +214,7 @@ pub Fraction is FromText {
   is_number = true
   misfit = "must be a number such as 100, 12.5 or \"1/3\", of up to 32 characters"
 
-  fn read(text: Str) -> Fraction? { read_within(text, max_input_size) }
+  fn read(text: Str) -> Fraction? { read_within(text, max_characters) }
   fn read_saved(text: Str) -> Fraction? { parse(text) }
 }
 
@@ -230,8 +231,8 @@ pub LongFraction is FromText {
   misfit = "must be a number under 1e32 such as 100, 12.5 or \"1/3\", of up to 1,000 characters"
 
   fn read(text: Str) -> LongFraction? {
-    value = try read_within(text, max_long_input_size)
-    too_large = value.denominator.mul(Integer.from_int(10).pow(max_input_size))
+    value = try read_within(text, max_long_characters)
+    too_large = value.denominator.mul(Integer.from_int(10).pow(max_whole_digits))
     if value.numerator.compare(too_large) < 0 { LongFraction { value } } else { none }
   }
 }
