@@ -14,8 +14,10 @@ import ./holding { Holding }
 import ./late { Deal, LatePosting, Stamp }
 import ./money { Money }
 import ./movement { Movement }
+import ./newest_trades { PastTrade }
 import ./report { Line, Mark, Profit, Report, SoldOut }
-import ./rewind { PastTrade, Rewind }
+import ./rewind { Rewind }
+import ./side { Side }
 import ./trade_time { TradeTime }
 
 // The name of a desk or an instrument, or a trade's id. It can be used in a URL as it is.

@@ -172,11 +172,11 @@ fn Books.amounts_of(
     .through((desk, instrument, eve))
     .reversed()
   var sales = copy purchases
-  past.amounts_of(postings, is_purchase => {
-    edit rows = if is_purchase { purchases } else { sales }
+  past.amounts_of(postings, side => {
+    edit rows = if side is :buy { purchases } else { sales }
     while rows.next() is some(row) {
       Trade { terms, cancelled_at, .. } = row.value()
-      if (terms.side is :buy) == is_purchase {
+      if terms.side == side {
         return PastTrade {
           date: terms.date,
           deal: terms.deal(row.key()),

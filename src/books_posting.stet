@@ -12,8 +12,6 @@ pub type Price = Fraction
   where it.sign() >= 0 and it.is_ordinary(),
     "must be 0 or more, with up to 9 decimal places or a denominator of up to 10,000"
 
-pub type Side = buy | sell
-
 pub data Terms {
   desk: Name,
   instrument: Name,

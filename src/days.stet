@@ -6,7 +6,7 @@ import json { Json }
 import time { Date }
 import server/http { Request, Response, SignedIn }
 import server/verbs { Verbs }
-import ./books { Name, Side, Signature }
+import ./books { Name, Signature }
 import ./calendar { Day }
 import ./causes { Cause, Kind, Totals }
 import ./fraction { Fraction }
@@ -14,6 +14,7 @@ import ./late { LatePosting }
 import ./money { Money }
 import ./page_query { PageQuery }
 import ./report { Profit, Report, StalePosition }
+import ./side { Side }
 import ./state { database }
 
 pub fn add_routes(edit router: http.Router<Text>) {
@@ -72,12 +73,12 @@ fn cause_reply(cause: Cause) -> CauseReply {
   posted = CauseReply { ..bare, date, posted_at: stamp.posted_at, posted_by: stamp.posted_by }
   match change {
     :trade(deal) | :cancellation(deal) => {
-      is_sale = deal.shares.sign() < 0
+      side = Side.of_shares(deal.shares)
       CauseReply {
         ..posted,
         id: deal.id,
-        side: if is_sale { :sell } else { :buy },
-        quantity: if is_sale { deal.shares.negated() } else { deal.shares },
+        side,
+        quantity: if side is :sell { deal.shares.negated() } else { deal.shares },
         price: deal.price,
       }
     }

@@ -4,10 +4,11 @@ import json { Json }
 import time { Date }
 import server/http { Request, Response, SignedIn }
 import server/verbs { Verbs }
-import ./books { Books, Name, Price, Ratio, Side, Terms }
+import ./books { Books, Name, Price, Ratio, Terms }
 import ./calendar { Day }
 import ./fraction { LongFraction }
 import ./late { Stamp }
+import ./side { Side }
 import ./state { database }
 import ./trade_time { TradeTime }
 

@@ -66,7 +66,7 @@ fn rewind_of(plain: Model, first_day: Int) -> Rewind {
 }
 
 // In the order that they're matched.
-fn trades_on_side(plain: Model, is_purchase: Bool) -> List<PastTrade> {
+fn trades_on_side(plain: Model, side: Side) -> List<PastTrade> {
   all = List.filled_by(plain.trades.size, at => PastTrade {
     date: date_of(plain.trades[at].day),
     deal: deal_of(plain, at),
@@ -74,7 +74,9 @@ fn trades_on_side(plain: Model, is_purchase: Bool) -> List<PastTrade> {
   })
 
   all
-    .filter(trade => trade.date <= date_of(eve) and (trade.deal.shares.sign() > 0) == is_purchase)
+    .filter(
+      trade => trade.date <= date_of(eve) and (trade.deal.shares.sign() > 0) == (side is :buy)
+    )
     .sorted_by(trade => trade.date)
 }
 
@@ -107,9 +109,9 @@ test "each posting's amount is what it added to the model's profit" (seed: u32) 
   for posting in later.reversed() { rewind.take_back(posting) }
   rewind.start_from(date_of(eve + 1), Fraction.ratio(above, below))
 
-  var purchases = trades_on_side(plain, true), sales = trades_on_side(plain, false)
-  found = rewind.amounts_of(postings, is_purchase => {
-    (if is_purchase { purchases.pop() } else { sales.pop() }) else panic("it asked for too many")
+  var purchases = trades_on_side(plain, :buy), sales = trades_on_side(plain, :sell)
+  found = rewind.amounts_of(postings, side => {
+    (if side is :buy { purchases.pop() } else { sales.pop() }) else panic("it asked for too many")
   })
 
   expect found.map(amount => amount.cents.to_int()) == amounts
