@@ -16,7 +16,7 @@ import ./money { Money }
 import ./movement { Movement }
 import ./newest_trades { PastTrade }
 import ./report { Line, Mark, Profit, Report, SoldOut }
-import ./rewind { Rewind }
+import ./rewind { Records }
 import ./side { Side }
 import ./trade_time { TradeTime }
 

@@ -92,12 +92,8 @@ fn Books.late_causes(
 
   since = Period { last_date: day, start: period.end, end: @late_postings.size() }
   later = @late_postings_in(desk, instrument, since)
-  var past = @rewind(desk, instrument, day, postings, later.size)
-  for _, posting in reverse later { past.take_back(posting) }
-  past.start_from(day, shares)
-
+  amounts = @amounts_of(desk, instrument, day, shares, postings, later)
   var found = List<Cause>()
-  amounts = @amounts_of(edit past, desk, instrument, period.last_date, postings)
   for at, posting in take postings {
     cause = causes.of_posting(instrument, amounts[at], posting)
     if cause.is_listed() { found.push(cause) }
@@ -123,56 +119,24 @@ fn Books.late_postings_in(self, desk: Str, instrument: Str, period: Period) -> L
   postings
 }
 
-// What's now known of the position around the start of `day`, as far as `postings` need it. Each
-// one that's taken back removes at most one close, so only the last few can come to be its mark.
-fn Books.rewind(
+// Gives `rewind.amounts_of` what it needs of the tables.
+fn Books.amounts_of(
   self,
   desk: Str,
   instrument: Str,
   day: Date,
+  shares: Fraction,
   postings: [LatePosting],
-  later_count: Size,
-) -> Rewind {
-  eve = calendar.previous_weekday(day)
-  splits = @splits.all().under(instrument).through((instrument, day))
-  closes = @closes.all().under(instrument).through((instrument, eve)).reversed()
-  var past = Rewind(
-    eve,
-    splits.map(row => (row.key().1, row.value())),
-    closes.limit(postings.size + later_count + 1).map(row => (row.key().1, row.value())),
-  )
-
-  split_dates =
-    postings.filter_map(posting => if posting.change is :split(_, _) { posting.date } else { none })
-  rows = @trades.all_by(it => it.in_order).through((desk, instrument, day))
-  recent = match split_dates.min() {
-    some(first) => rows.from((desk, instrument, first))
-    none => rows.after((desk, instrument, eve))
-  }
-
-  for row in recent {
-    Trade { terms, cancelled_at, .. } = row.value()
-    if cancelled_at is none { past.add_trade(terms.date, terms.signed_quantity()) }
-  }
-
-  past
-}
-
-fn Books.amounts_of(
-  self,
-  edit past: Rewind,
-  desk: Str,
-  instrument: Str,
-  eve: Date,
-  postings: [LatePosting],
+  later: [LatePosting],
 ) -> List<Money> {
+  records = @records_for(desk, instrument, day, postings, later.size)
   var purchases = @trades
     .all_by(it => it.in_order)
     .under((desk, instrument))
-    .through((desk, instrument, eve))
+    .through((desk, instrument, calendar.previous_weekday(day)))
     .reversed()
   var sales = copy purchases
-  past.amounts_of(postings, side => {
+  rewind.amounts_of(postings, later, shares, records, side => {
     edit rows = if side is :buy { purchases } else { sales }
     while rows.next() is some(row) {
       Trade { terms, cancelled_at, .. } = row.value()
@@ -187,4 +151,40 @@ fn Books.amounts_of(
 
     panic("a position's shares come from its trades")
   })
+}
+
+// What's now known of the position around the start of `day`, as far as `postings` need it. Each
+// one that's taken back removes at most one close, so only the last few can come to be its mark.
+fn Books.records_for(
+  self,
+  desk: Str,
+  instrument: Str,
+  day: Date,
+  postings: [LatePosting],
+  later_count: Size,
+) -> Records {
+  eve = calendar.previous_weekday(day)
+  splits = @splits.all().under(instrument).through((instrument, day))
+  closes = @closes.all().under(instrument).through((instrument, eve)).reversed()
+  var records = Records(
+    eve,
+    day,
+    splits.map(row => (row.key().1, row.value())),
+    closes.limit(postings.size + later_count + 1).map(row => (row.key().1, row.value())),
+  )
+
+  split_dates =
+    postings.filter_map(posting => if posting.change is :split(_, _) { posting.date } else { none })
+  rows = @trades.all_by(it => it.in_order).through((desk, instrument, day))
+  recent = match split_dates.min() {
+    some(first) => rows.from((desk, instrument, first))
+    none => rows.after((desk, instrument, eve))
+  }
+
+  for row in recent {
+    Trade { terms, cancelled_at, .. } = row.value()
+    if cancelled_at is none { records.add_trade(terms.date, terms.signed_quantity()) }
+  }
+
+  records
 }

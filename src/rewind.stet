@@ -1,116 +1,171 @@
-// One position at the end of a signed-off day, from which late postings are taken back, newest
-// first, to see what each did to its profit. It starts from the shares in the next day's report,
-// and asks for older trades only to find what the open lots cost, since there may be millions.
+// What each late posting did to one position's profit at the end of a signed-off day, found by
+// taking the postings back, newest first. It starts from the shares in the next day's report, and
+// asks for older trades only to find what the open lots cost, since there may be millions.
 //
-// Shares are counted here as they were before any split, and are called units.
+// The position is counted in units, which are shares as they were before any split.
 import sorted { SortedMap }
 import time { Date }
 import ./fraction { Fraction }
-import ./late { Deal, LatePosting }
+import ./late { Change, Deal, LatePosting }
 import ./money { Money, worth }
 import ./newest_trades { NewestTrades, PastTrade }
 import ./side { Side }
 import ./split_history { SplitHistory }
 
-pub type Rewind {
-  eve: Date,  // the signed-off day
-  splits: SplitHistory,
-  closes: SortedMap<Date, Fraction>,
-  cash: Money = Money.zero(),  // what taking postings back has added
-  traded: Map<Date, Fraction> = Map(),  // each date's net shares, of the trades that it knows
-  other_units: Fraction = Fraction.whole(0),  // what the rest come to
-  units: Fraction? = none,  // all of them, once that has been needed and until a split changes it
-  is_counted: Map<Text, Bool> = Map(),  // for each trade that a posting names, by its id
-  purchases: NewestTrades = NewestTrades(),
-  sales: NewestTrades = NewestTrades(),
-}
-
-// The splits go up to the next day, and the closes up to `eve`.
-pub fn Rewind.new(eve: Date, splits: [(Date, Fraction)], closes: [(Date, Fraction)]) -> Rewind {
-  var rewind = Rewind { eve, splits: SplitHistory(splits), closes: SortedMap() }
-  for (date, price) in closes { _ = rewind.closes.put(date, price) }
-  rewind
-}
-
-// It has to be given the next day's trades, and all since any split that it's to explain.
-pub fn Rewind.add_trade(edit self, date: Date, shares: Fraction) {
-  if edit @units is some(units) { units = units.plus(@splits.units(shares, date)) }
-  edit net = @traded.get_or_insert(date, Fraction.whole(0))
-  net = net.plus(shares)
-}
-
-fn Rewind.set_counted(edit self, date: Date, deal: Deal, is_counted: Bool) {
-  @is_counted[deal.id] = is_counted
-  edit lots = if deal.shares.sign() > 0 { @purchases } else { @sales }
-  lots.resize(deal.id, if is_counted { deal.shares } else { Fraction.whole(0) }, @splits)
-  shares = if is_counted { deal.shares } else { deal.shares.negated() }
-  @cash = @cash.minus(worth(shares, deal.price))
-  @add_trade(date, shares)
-}
-
-pub fn Rewind.take_back(edit self, posting: LatePosting) {
-  date = posting.date
-  match posting.change {
-    :trade(deal) => @set_counted(date, deal, false)
-    :cancellation(deal) => @set_counted(date, deal, true)
-    :close(_, _) if date > @eve => {}
-    :close(some(was), _) => { _ = @closes.put(date, was) }
-    :close(none, _) => { _ = @closes.remove(date) }
-    :split(was, _) => {
-      @splits.set(date, was)
-      @units = none
-      @purchases.forget_open()
-      @sales.forget_open()
-    }
-  }
-}
-
-// Gives it the shares in the next day's report, once all that came after that has been taken back.
-pub fn Rewind.start_from(edit self, day: Date, shares: Fraction) {
-  @other_units = @splits.units(shares, day).plus(@traded_units().negated())
-  @traded.retain((date, _) => date <= @eve)
-}
-
-// What each posting added to the profit. They're in the order that they arrived. Each call of
-// `next_older` gives the next of the purchases or of the sales, going back from the end of `eve`.
-pub fn Rewind.amounts_of(
-  edit self,
+// What each of `postings` added to the profit at the end of the signed-off day.
+//
+// The next day's report counted them all, and has `shares`. `later` are the late postings that have
+// arrived since, and both lists are in the order of arrival. Each call of `next_older` gives the
+// next trade on that side, going back from the end of the signed-off day.
+pub fn amounts_of(
   postings: [LatePosting],
+  later: [LatePosting],
+  shares: Fraction,
+  take records: Records,
   next_older: fn(Side) -> PastTrade,
 ) -> List<Money> {
-  for posting in postings {
-    if posting.change is :trade(deal) { @is_counted[deal.id] = true }
-    if posting.change is :cancellation(deal) { @is_counted[deal.id] = false }
-  }
+  for _, posting in reverse later { records.take_back(posting) }
 
-  var amounts = List<Money>(), after = @profit(next_older)
+  var position = Rewind(records, shares, counted_between(postings, later))
+  var amounts = List<Money>(), value_after = position.value(next_older)
   for _, posting in reverse postings {
-    @take_back(posting)
-    before = @profit(next_older)
-    amounts.push(after.minus(before))
-    after = before
+    position.take_back(posting)
+    value_before = position.value(next_older)
+    amounts.push(cash_from(posting.change).plus(value_after).minus(value_before))
+    value_after = value_before
   }
 
   amounts.reverse()
   amounts
 }
 
-// Realized plus unrealized, less the cash that the position has now. One with no close is worth
-// what it cost.
-fn Rewind.profit(edit self, next_older: fn(Side) -> PastTrade) -> Money {
-  units = @units else @other_units.plus(@traded_units())
-  @units = units
-  if @closes.last() is some(close) {
-    return @cash.plus(worth(units, @splits.unit_price(close.value, close.key)))
+fn cash_from(change: Change) -> Money {
+  match change {
+    :trade(deal) => worth(deal.shares.negated(), deal.price)
+    :cancellation(deal) => worth(deal.shares, deal.price)
+    :close(_, _) | :split(_, _) => Money.zero()
   }
-
-  side = Side.of_shares(units)
-  edit lots = if side is :buy { @purchases } else { @sales }
-  @cash.plus(lots.cost_of(units, @splits, @is_counted, () => next_older(side)))
 }
 
-fn Rewind.traded_units(self) -> Fraction {
+// Whether each trade that they name counted after all of `postings`, and before any of `later`.
+fn counted_between(postings: [LatePosting], later: [LatePosting]) -> Map<Text, Bool> {
+  var is_counted = Map<Text, Bool>()
+  for _, posting in reverse later {
+    if posting.change is :trade(deal) { is_counted[deal.id] = false }
+    if posting.change is :cancellation(deal) { is_counted[deal.id] = true }
+  }
+
+  for posting in postings {
+    if posting.change is :trade(deal) { is_counted[deal.id] = true }
+    if posting.change is :cancellation(deal) { is_counted[deal.id] = false }
+  }
+
+  is_counted
+}
+
+// ## What's on record
+
+// `eve` is the signed-off day, and `day` the next. The splits go up to `day`, and the closes up to
+// `eve`. `traded` has each date's net shares, up to `day`. It has to cover all the trades after
+// `eve`, and all since the date of any split that's to be explained.
+pub type Records {
+  eve: Date,
+  day: Date,
+  splits: SplitHistory,
+  closes: SortedMap<Date, Fraction>,
+  traded: Map<Date, Fraction> = Map(),
+}
+
+pub fn Records.new(
+  eve: Date,
+  day: Date,
+  splits: [(Date, Fraction)],
+  closes: [(Date, Fraction)],
+) -> Records {
+  var records = Records { eve, day, splits: SplitHistory(splits), closes: SortedMap() }
+  for (date, price) in closes { _ = records.closes.put(date, price) }
+  records
+}
+
+pub fn Records.add_trade(edit self, date: Date, shares: Fraction) {
+  edit net = @traded.get_or_insert(date, Fraction.whole(0))
+  net = net.plus(shares)
+}
+
+fn Records.take_back(edit self, posting: LatePosting) {
+  date = posting.date
+  match posting.change {
+    :trade(deal) => @add_trade(date, deal.shares.negated())
+    :cancellation(deal) => @add_trade(date, deal.shares)
+    :close(_, _) if date > @eve => {}
+    :close(some(was), _) => { _ = @closes.put(date, was) }
+    :close(none, _) => { _ = @closes.remove(date) }
+    :split(was, _) => @splits.set(date, was)
+  }
+}
+
+fn Records.units_traded(self, is_wanted: fn(Date) -> Bool) -> Fraction {
   var units = Fraction.whole(0)
-  for date, shares in @traded { units = units.plus(@splits.units(shares, date)) }
+  for date, shares in @traded {
+    if is_wanted(date) { units = units.plus(@splits.units(shares, date)) }
+  }
+
   units
+}
+
+// ## The position
+
+// The position at the end of the signed-off day, without the postings that have been taken back.
+type Rewind {
+  records: Records,
+  units: Fraction,
+  is_counted: Map<Text, Bool>,  // for each trade that a posting names, by its id
+  purchases: NewestTrades = NewestTrades(),
+  sales: NewestTrades = NewestTrades(),
+}
+
+// `shares` is what the records come to at the end of the next day.
+fn Rewind.new(take records: Records, shares: Fraction, take is_counted: Map<Text, Bool>) -> Rewind {
+  traded_next_day = records.units_traded(date => date > records.eve)
+  units = records.splits.units(shares, records.day).plus(traded_next_day.negated())
+  Rewind { records, units, is_counted }
+}
+
+fn Rewind.take_back(edit self, posting: LatePosting) {
+  match posting.change {
+    :trade(deal) => @recount(posting.date, deal, is_counted: false)
+    :cancellation(deal) => @recount(posting.date, deal, is_counted: true)
+    :close(_, _) => {}
+    :split(was, now) => @rescale(posting.date, now.divided_by(was))
+  }
+
+  @records.take_back(posting)
+}
+
+fn Rewind.recount(edit self, date: Date, deal: Deal, is_counted: Bool) {
+  @is_counted[deal.id] = is_counted
+  units = @records.splits.units(deal.shares, date)
+  @units = @units.plus(if is_counted { units } else { units.negated() })
+  edit trades = if Side.of_shares(deal.shares) is :buy { @purchases } else { @sales }
+  trades.resize(deal.id, if is_counted { deal.shares } else { Fraction.whole(0) }, @records.splits)
+}
+
+// With another ratio for a split, the shares that were traded from its date on come to `factor`
+// times as many units.
+fn Rewind.rescale(edit self, split_on: Date, factor: Fraction) {
+  traded = @records.units_traded(date => split_on <= date <= @records.eve)
+  @units = @units.plus(traded.times(factor.plus(Fraction.whole(-1))))
+  @purchases.forget_open()
+  @sales.forget_open()
+}
+
+// A position with no close is worth what it cost.
+fn Rewind.value(edit self, next_older: fn(Side) -> PastTrade) -> Money {
+  if @records.closes.last() is some(close) {
+    return worth(@units, @records.splits.unit_price(close.value, close.key))
+  }
+
+  side = Side.of_shares(@units)
+  edit trades = if side is :buy { @purchases } else { @sales }
+  trades.cost_of(@units, @records.splits, @is_counted, () => next_older(side))
 }

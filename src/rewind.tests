@@ -1,5 +1,5 @@
 import random
-import ./late { Change, Stamp }
+import ./late { Stamp }
 import ./model { Model, ModelTrade }
 
 fn date_of(day: Int) -> Date {
@@ -45,9 +45,10 @@ fn change_something(edit plain: Model, edit rng: random.Rng, may_close: Bool) ->
 const eve = 4
 
 // It's given only the trades that are dated from `first_day` on.
-fn rewind_of(plain: Model, first_day: Int) -> Rewind {
-  var rewind = Rewind(
+fn records_of(plain: Model, first_day: Int) -> Records {
+  var records = Records(
     date_of(eve),
+    date_of(eve + 1),
     plain.splits.map((day, ratio) => (date_of(day), ratio_of(ratio))),
     plain.closes.filter_map((day, mills) => if day <= eve {
       (date_of(day), price_of(mills))
@@ -58,11 +59,11 @@ fn rewind_of(plain: Model, first_day: Int) -> Rewind {
 
   for trade in plain.trades {
     if trade.day >= first_day and not trade.is_cancelled {
-      rewind.add_trade(date_of(trade.day), Fraction.ratio(trade.sixths, 6))
+      records.add_trade(date_of(trade.day), Fraction.ratio(trade.sixths, 6))
     }
   }
 
-  rewind
+  records
 }
 
 // In the order that they're matched.
@@ -105,12 +106,9 @@ test "each posting's amount is what it added to the model's profit" (seed: u32) 
     later.push(LatePosting { date: date_of(day), change, stamp })
   }
 
-  var rewind = rewind_of(plain, first_day)
-  for posting in later.reversed() { rewind.take_back(posting) }
-  rewind.start_from(date_of(eve + 1), Fraction.ratio(above, below))
-
+  (shares, records) = (Fraction.ratio(above, below), records_of(plain, first_day))
   var purchases = trades_on_side(plain, :buy), sales = trades_on_side(plain, :sell)
-  found = rewind.amounts_of(postings, side => {
+  found = amounts_of(postings, later, shares, records, side => {
     (if side is :buy { purchases.pop() } else { sales.pop() }) else panic("it asked for too many")
   })
 
