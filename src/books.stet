@@ -1,5 +1,6 @@
 // The bank's books. The tables are private, so everything that reads or changes them is here.
-part books_explaining, books_posting, books_reporting, books_rules, books_signing, proofs/books
+part books_explaining, books_listing, books_posting, books_reporting, books_rules, books_signing
+part proofs/books
 
 import error
 import time { Date, TimeOfDay }

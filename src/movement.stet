@@ -13,7 +13,7 @@ pub type Movement {
   pub readonly mark: Mark?,
   pub readonly reported: Balance,  // where the reports of earlier days left it
   opening: Balance,  // where they would have left it, had they known all that's known now
-  held_shares: Fraction,  // the opening shares, after any splits since
+  pub readonly held_shares: Fraction,  // the opening shares, after any splits since
 }
 
 // ## What each figure means, in cents
@@ -111,11 +111,6 @@ pub fn Movement.close_at(edit self, date: Date, price: Fraction) {
   claim if (old self).is_untraded() { @is_untraded() }
 
   @mark = Mark { price, date }
-}
-
-// The mark of such a position still decides how much of its profit is market movement.
-pub fn Movement.is_sold_out(self) -> Bool {
-  not @held_shares.is_zero() and @holding.shares.is_zero()
 }
 
 pub fn Movement.line(self, instrument: Str) -> Line {

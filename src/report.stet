@@ -46,7 +46,8 @@ pub fn Mark.split(edit self, ratio: Fraction) {
 pub data Line { instrument: Text, shares: Fraction, mark: Mark?, profit: Profit, to_date: Balance }
 pub Line is Json { writes_null = true }
 
-// A position that had shares at the day's start, and has none at its end.
+// A position that had shares at the day's start, and has none at its end. Its mark still decides
+// how much of its profit is market movement, so it can be stale.
 pub data SoldOut { instrument: Text, mark: Mark? }
 
 // `closed_earlier` adds up the instruments that have no line, since they're closed and nothing
@@ -85,8 +86,9 @@ pub fn Report.new() -> Report {
   }
 }
 
-// `reported` is the position's balance where the reports of earlier days left it.
-pub fn Report.add(edit self, line: Line, reported: Balance) {
+// `reported` is the position's balance where the reports of earlier days left it, and `held_shares`
+// is what it had at the day's start.
+pub fn Report.add(edit self, line: Line, reported: Balance, held_shares: Fraction) {
   claim @profit.is_sum(old @profit, line.profit) and @to_date.is_sum(old @to_date, line.to_date)
   claim if (old self).adds_up() and line.profit.adds_up() { @adds_up() }
 
@@ -95,6 +97,10 @@ pub fn Report.add(edit self, line: Line, reported: Balance) {
 
   @profit = @profit.plus(line.profit)
   @to_date = @to_date.plus(line.to_date)
+  if line.shares.is_zero() and not held_shares.is_zero() {
+    @sold_out.push(SoldOut { instrument: line.instrument, mark: line.mark })
+  }
+
   if line.shares.is_zero() and line.profit == Profit.zero() and line.to_date == reported {
     @closed_earlier = @closed_earlier.plus(line.to_date)
   } else {
@@ -116,19 +122,25 @@ pub StalePosition is Json { writes_null = true }
 
 // The positions that had shares at the day's start or its end, and lack that day's own close.
 pub fn Report.stale_positions(self, desk: Str, day: Date) -> List<StalePosition> {
-  var held = @lines.filter_map(line => {
-    if line.shares.is_zero() { return none }
-    (line.instrument, line.shares, line.to_date.value, line.mark)
-  })
-
-  for SoldOut { instrument, mark } in @sold_out {
-    held.push((instrument, Fraction.whole(0), Money.zero(), mark))
+  var stale = List<StalePosition>()
+  for Line { instrument, shares, mark, to_date, .. } in @lines {
+    if shares.is_zero() or not is_stale(mark, day) { continue }
+    age_in_days = age_of(mark, day)
+    stale.push(StalePosition { desk, instrument, shares, value: to_date.value, mark, age_in_days })
   }
 
-  held.retain(((_, _, _, mark)) => mark?.date != day)
-  held.sort_by(((instrument, _, _, _)) => instrument[..])
-  held.map(((instrument, shares, value, mark)) => {
-    age_in_days = mark.map(latest => time.days_between(latest.date, day))
-    StalePosition { desk, instrument, shares, value, mark, age_in_days }
-  })
+  for SoldOut { instrument, mark } in @sold_out {
+    if not is_stale(mark, day) { continue }
+    (shares, value, age_in_days) = (Fraction.whole(0), Money.zero(), age_of(mark, day))
+    stale.push(StalePosition { desk, instrument, shares, value, mark, age_in_days })
+  }
+
+  stale.sort_by(position => position.instrument[..])
+  stale
+}
+
+fn is_stale(mark: Mark?, day: Date) -> Bool { mark?.date != day }
+
+fn age_of(mark: Mark?, day: Date) -> Int? {
+  mark.map(latest => time.days_between(latest.date, day))
 }

@@ -10,8 +10,8 @@ test "a position that was closed earlier has no line, but still counts to date" 
   quiet = Movement(movement.holding, none, none)
 
   var report = Report()
-  report.add(quiet.line("OLD"), quiet.reported)
-  report.add(movement.line("NEW"), movement.reported)
+  report.add(quiet.line("OLD"), quiet.reported, quiet.held_shares)
+  report.add(movement.line("NEW"), movement.reported, movement.held_shares)
 
   expect report.lines.map(line => line.instrument) == ["NEW"]
   expect report.profit.text() == "0.00 + 200.00 + 0.00 = 200.00"
