@@ -31,10 +31,11 @@ fn books_of_one_desk() -> Books {
   ledger
 }
 
-// Returns the report that was signed.
+// Returns the report that was signed, which has to be the one that a reader was shown.
 fn Books.sign_off_open_day(edit self, desk: Str) -> Report {
   status = @desks.get(desk) else panic("it was set up")
-  draft = @work_out(desk, status, status.open_day)
+  draft = @draft(desk, status)
+  expect draft.report == @work_out(desk, status, status.open_day)
   expect @sign_off(desk, status.open_day, draft, status.revision, by_cora()) == draft.report.profit
   draft.report
 }
@@ -143,10 +144,10 @@ fn World.post_close(edit self, which: Int, day: Int, mills: Int) {
 fn trade_id(which: Int, number: Int) -> Text { "{which}-{number * 7 % 10}-{number}" }
 
 fn World.status(self) -> DeskStatus { @ledger.desks.get("rates") else panic("it was set up") }
-fn World.draft(self, day: Date) -> Draft { @ledger.work_out("rates", @status(), day) }
 
 fn World.report(self, day: Date) -> Report {
-  signed = @ledger.signed_days.get(("rates", day)) else return @draft(day).report
+  signed =
+    @ledger.signed_days.get(("rates", day)) else return @ledger.work_out("rates", @status(), day)
   @ledger.signed_report("rates", day, signed)
 }
 

@@ -63,7 +63,7 @@ fn Ordinary.value(self) -> Fraction {
 }
 
 fn World.shares(self, day: Date) -> Fraction {
-  @draft(day).report.lines.first()?.shares else Fraction.whole(0)
+  @report(day).lines.first()?.shares else Fraction.whole(0)
 }
 
 test "whatever splits make of a purchase, it can be sold" (bought: Ordinary, ratios: Ratios) {
@@ -155,6 +155,6 @@ test "a close that's posted and withdrawn leaves the profit to date as it would 
   expect mistaken.ledger.post_close("ACME", date, none, by_feed())
   for day in weekdays.map(number => date_of(number)) {
     if day < plain.status().open_day { continue }
-    expect mistaken.draft(day).report.to_date == plain.draft(day).report.to_date
+    expect mistaken.report(day).to_date == plain.report(day).to_date
   }
 }

@@ -32,96 +32,39 @@ pub fn Books.day(self, reader: DeskReader, day: Day) -> DeskDay {
   status = error.found(@desks.get(reader.desk))
   if day < status.first_day { fail error.not_found("that's before the desk's first day") }
   check_has_report(day)
-  draft = @work_out(reader.desk, status, day)
-  Draft { report, revision, .. } = take draft
-  DeskDay { report, revision }
+  revision: Int? = if day == status.open_day { status.revision } else { none }
+  DeskDay { report: @work_out(reader.desk, status, day), revision }
 }
 
 pub fn check_has_report(day: Date) {
   if not calendar.is_weekday(day) { fail error.not_found("a weekend is in Monday's report") }
 }
 
-// An open day's report, with the positions that signing it off would change. Only the day to sign
-// off next has a revision, and its total is exactly what those changes add to the signed balances.
-pub type Draft {
-  revision: Int?,
-  report: Report,
-  changes: List<PositionChange>,
-  lots_to_save: Int = 0,
-  bytes_to_save: Int = 0,
-}
-  claim @report.adds_up()
-  claim @revision is none or @report.profit.total.exact() == @changes.sum(change => change.gain())
-
-data PositionChange { instrument: Text, was_signed: Balance, position: Position }
-
-spec fn PositionChange.gain(self) -> Int {
-  @position.signed.exact_profit() - @was_signed.exact_profit()
-}
-
-// These keep a sign-off short, and each position within the store's 64 MiB for a row. A holding
-// that doesn't fit isn't carried, and is replayed from its first trade until a later sign-off has
-// room.
-const max_lots_to_save = 200_000
-const max_bytes_to_save = 60 << 20
-
-fn Draft.add(edit self, instrument: Str, was: Position, movement: Movement) {
-  proved require @revision is none or movement.counted() == was.signed.exact_profit()
-  claim @revision == old @revision
-  claim @report.to_date.exact_profit() == (old @report).to_date.exact_profit() + movement.to_date()
-  claim @report.profit.total.exact()
-    == (old @report).profit.total.exact() + movement.to_date() - movement.counted()
-  claim @report.profit.market.exact() == (old @report).profit.market.exact() + movement.market()
-  claim @report.profit.corrections.exact()
-    == (old @report).profit.corrections.exact() + movement.corrections()
-
-  line = movement.line(instrument)
-  @report.add(line, movement.reported, movement.held_shares)
-  var position = Position { signed: line.to_date, carried: movement.holding }
-  if position == was { return }
-  (lots, bytes) = (movement.holding.lot_count(), movement.holding.max_lot_bytes())
-  if @lots_to_save + lots <= max_lots_to_save and @bytes_to_save + bytes <= max_bytes_to_save {
-    @lots_to_save += lots
-    @bytes_to_save += bytes
-  } else {
-    position.carried = none
-  }
-
-  @changes.push(PositionChange { instrument, was_signed: was.signed, position })
-}
-
-// The day has to be open. Its report covers all that's dated after the weekday before it.
-fn Books.work_out(self, desk: Str, status: DeskStatus, day: Date) -> Draft {
+// The report of a day that isn't signed off.
+fn Books.work_out(self, desk: Str, status: DeskStatus, day: Date) -> Report {
+  claim result.adds_up()
   claim if day == status.open_day {
-    result.revision == status.revision
-      and result.report.profit.total.exact()
-        == result.report.to_date.exact_profit() - @signed_balances(desk)
+    result.profit.total.exact() == result.to_date.exact_profit() - @signed_balances(desk)
   } else {
-    result.revision is none and result.report.profit.corrections.exact() == 0
+    result.profit.corrections.exact() == 0
   }
 
-  // Corrections belong to the first open day alone.
-  is_next = day == status.open_day
-  eve = calendar.previous_weekday(day)
-  revision: Int? = if is_next { status.revision } else { none }
-  var draft = Draft { revision, report: Report(), changes: [] }
+  var report = Report()
   keys = @position_keys(desk)
   for done, key in keys {
-    invariant if is_next {
-      draft.report.to_date.exact_profit() - draft.report.profit.total.exact()
+    invariant if day == status.open_day {
+      report.to_date.exact_profit() - report.profit.total.exact()
         == keys[..done].sum(each => @signed_balance(each))
     } else {
-      draft.report.profit.corrections.exact() == 0
+      report.profit.corrections.exact() == 0
     }
 
     (instrument, position) = (key.1, @positions.get(key) else panic("its key was just listed"))
-    (holding, mark) = @standing(desk, status, instrument, position, eve)
-    var movement = Movement(holding, mark, if is_next { position.signed } else { none })
-    @replay(edit movement, desk, instrument, eve, day)
-    draft.add(instrument, position, movement)
+    movement = @movement_on(desk, status, instrument, position, day)
+    report.add(movement.line(instrument), movement.reported, movement.held_shares)
   }
 
-  draft
+  report
 }
 
 // Each of the desk's positions, once.
@@ -132,6 +75,31 @@ fn Books.position_keys(self, desk: Str) -> List<(Text, Text)> {
   prove @positions.entries().all_distinct(row => row.0)
   proof keys_cover_rows(self, desk, @positions.entries(), keys)
   keys
+}
+
+// How a position moves on a day that isn't signed off, which covers all that's dated after the
+// weekday before it.
+fn Books.movement_on(
+  self,
+  desk: Str,
+  status: DeskStatus,
+  instrument: Str,
+  position: Position,
+  day: Date,
+) -> Movement {
+  // Corrections belong to the first open day alone.
+  claim if day == status.open_day {
+    result.counted() == position.signed.exact_profit()
+  } else {
+    result.corrections() == 0
+  }
+
+  eve = calendar.previous_weekday(day)
+  (holding, mark) = @standing(desk, status, instrument, position, eve)
+  var movement =
+    Movement(holding, mark, if day == status.open_day { position.signed } else { none })
+  @replay(edit movement, desk, instrument, eve, day)
+  movement
 }
 
 // A position's holding and mark at the end of `end`, which isn't before the last signed-off day.

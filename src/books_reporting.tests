@@ -26,7 +26,7 @@ fn mark_of(plain: ModelMark) -> Mark {
 // Compares the report of an open day, given by its place in `weekdays`.
 fn World.compare(self, at: Int) {
   (eve, day) = (weekdays[at - 1], weekdays[at])
-  found = @draft(date_of(day)).report
+  found = @report(date_of(day))
   var totals = [0; 4], to_date = 0, listed = List<Text>(), stale = List<StalePosition>()
   for which, plain in @models {
     (opening, closing) = (plain.figures(eve, eve), plain.figures(day, day))
@@ -78,11 +78,9 @@ test "whatever is posted and signed off, every open day agrees with the model" (
   var rng = random.new(seed), world = world_of_three_desks()
   while world.days_signed() < weekdays.size - 1 {
     status = world.status()
-    seen = world.draft(status.open_day).report
+    seen = world.report(status.open_day)
     if rng.below(6) == 0 { world.sign_off_with_models() } else { world.post_something(edit rng) }
-    if world.status().revision == status.revision {
-      expect world.draft(status.open_day).report == seen
-    }
+    if world.status().revision == status.revision { expect world.report(status.open_day) == seen }
 
     for at in world.days_signed() + 1..weekdays.size { world.compare(at) }
   }

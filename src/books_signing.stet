@@ -2,6 +2,8 @@
 // writer, and it's saved only if the desk's revision is still the same.
 part of books
 
+// ## A signed-off day
+
 pub data Signature { signed_by: Text, signed_at: Moment }
 
 // `late_count` is how many late postings the bank had recorded. The next day's causes start there.
@@ -39,11 +41,80 @@ fn Books.save_day(edit self, desk: Str, day: Date, report: Report, signature: Si
   day_lists.save(edit @signed_sold_out, desk, day, sold_out)
 }
 
+// ## The draft
+
+// The open day's report, with the positions that signing it off would change. Its total is exactly
+// what those changes add to the signed balances.
+pub type Draft { revision: Int, report: Report, changes: List<PositionChange> }
+  claim @report.adds_up()
+  claim @report.profit.total.exact() == @changes.sum(change => change.gain())
+
+data PositionChange { instrument: Text, was_signed: Balance, position: Position }
+
+spec fn PositionChange.gain(self) -> Int {
+  @position.signed.exact_profit() - @was_signed.exact_profit()
+}
+
+// What a sign-off may still save of the holdings. The limits keep it short, and each position
+// within the store's 64 MiB for a row. A holding that doesn't fit isn't carried, and is replayed
+// from its first trade until a later sign-off has room.
+data Room { lots: Int = 200_000, bytes: Int = 60 << 20 }
+
+// Returns false, and uses none of the room, if the holding doesn't fit.
+fn Room.reserve(edit self, holding: Holding) -> Bool {
+  (lots, bytes) = (holding.lot_count(), holding.max_lot_bytes())
+  if lots > @lots or bytes > @bytes { return false }
+  @lots -= lots
+  @bytes -= bytes
+  true
+}
+
 // Returns none unless `day` is the one to sign off next.
 pub fn Books.draft_to_sign(self, reader: DeskReader, day: Date) -> Draft? {
   status = try @desks.get(reader.desk)
-  if day == status.open_day { @work_out(reader.desk, status, day) } else { none }
+  if day == status.open_day { @draft(reader.desk, status) } else { none }
 }
+
+// It makes the same report as `work_out`. Each holding is kept or dropped as soon as it's known,
+// since all of them might not fit in memory.
+fn Books.draft(self, desk: Str, status: DeskStatus) -> Draft {
+  claim result.revision == status.revision
+  claim result.report.profit.total.exact()
+    == result.report.to_date.exact_profit() - @signed_balances(desk)
+
+  var draft = Draft { revision: status.revision, report: Report(), changes: [] }, room = Room {}
+  keys = @position_keys(desk)
+  for done, key in keys {
+    invariant draft.report.to_date.exact_profit() - draft.report.profit.total.exact()
+      == keys[..done].sum(each => @signed_balance(each))
+
+    (instrument, position) = (key.1, @positions.get(key) else panic("its key was just listed"))
+    movement = @movement_on(desk, status, instrument, position, status.open_day)
+    draft.add(instrument, position, movement, edit room)
+  }
+
+  draft
+}
+
+fn Draft.add(edit self, instrument: Str, was: Position, movement: Movement, edit room: Room) {
+  proved require movement.counted() == was.signed.exact_profit()
+  claim @revision == old @revision
+  claim @report.to_date.exact_profit() == (old @report).to_date.exact_profit() + movement.to_date()
+  claim @report.profit.total.exact()
+    == (old @report).profit.total.exact() + movement.to_date() - movement.counted()
+  claim @report.profit.market.exact() == (old @report).profit.market.exact() + movement.market()
+  claim @report.profit.corrections.exact()
+    == (old @report).profit.corrections.exact() + movement.corrections()
+
+  line = movement.line(instrument)
+  @report.add(line, movement.reported, movement.held_shares)
+  var position = Position { signed: line.to_date, carried: movement.holding }
+  if position == was { return }
+  if not room.reserve(movement.holding) { position.carried = none }
+  @changes.push(PositionChange { instrument, was_signed: was.signed, position })
+}
+
+// ## Signing it
 
 // `seen` is the revision that the controller looked at.
 pub fn Books.sign_off(

@@ -1,7 +1,7 @@
 test "a day that was saved with its lines in one row is read as it was" {
   var world = world_of_one_desk()
   _ = world.ledger.post_trade("t1", purchase(), by_feed())
-  report = world.draft(monday).report
+  report = world.report(monday)
   world.ledger.signed_days.put(("rates", monday), SignedDay { report, signature: by_cora() })
   expect report.lines.size == 1 and world.report(monday) == report
 }
@@ -10,12 +10,10 @@ test "a holding that a sign-off has no room for isn't carried, but its balance i
   var movement = Movement(Holding(), none, none)
   movement.trade(Fraction.whole(1), Fraction.whole(1))
   position = Position { signed: movement.holding.balance(none), carried: movement.holding }
-  (lots_to_save, bytes_to_save) =
-    each((max_lots_to_save - 1, 0), (0, max_bytes_to_save - movement.holding.max_lot_bytes()))
-  var draft = Draft { revision: 0, report: Report(), changes: [], lots_to_save, bytes_to_save }
-
+  var room = each(Room { lots: 1 }, Room { bytes: movement.holding.max_lot_bytes() })
+  var draft = Draft { revision: 0, report: Report(), changes: [] }
   for instrument in ["A", "B"] {
-    draft.add(instrument, Position { signed: Balance.zero() }, movement)
+    draft.add(instrument, Position { signed: Balance.zero() }, movement, edit room)
   }
 
   expect draft.changes.map(change => change.position)
@@ -25,7 +23,7 @@ test "a holding that a sign-off has no room for isn't carried, but its balance i
 test "a draft isn't signed off over other balances than those it was worked out from" {
   var world = world_of_one_desk()
   _ = world.ledger.post_trade("t1", purchase(), by_feed())
-  draft = world.draft(monday)
+  draft = world.ledger.draft("rates", world.status())
   _ = world.ledger.positions.update(("rates", "ACME"), saved => {
     saved.signed = draft.report.to_date
   })
