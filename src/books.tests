@@ -40,6 +40,12 @@ fn Books.sign_off_open_day(edit self, desk: Str) -> Report {
   draft.report
 }
 
+// A signed-off day with its lines in its own row, as an earlier version saved it.
+fn legacy_day(report: Report, signature: Signature) -> SignedDay {
+  Report { profit, to_date, closed_earlier, lines, .. } = report
+  SignedDay { summary: Summary { profit, to_date, closed_earlier, legacy_lines: lines }, signature }
+}
+
 // ## Against a plain model
 
 // The model's day 0 is the Friday before the desk's first day.

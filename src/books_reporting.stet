@@ -12,6 +12,11 @@ pub fn Books.day(self, reader: DeskReader, day: Day) -> DeskDay {
       and result.revision is none
   }
 
+  claim if succeeds and result.signature is none {
+    @desks.row(reader.desk) is some(status)
+      and result.revision == if day == status.open_day { some(status.revision) } else { none }
+  }
+
   // No profit is lost or counted twice. With the signed-off days, the first open day makes up the
   // whole profit to date, and no later day has corrections.
   claim if succeeds and result.signature is none {

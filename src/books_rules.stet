@@ -101,12 +101,12 @@ spec fn Books.replays(self, desk: Str, instrument: Str, date: Date) -> Bool {
 
 // Whether this is the report that's saved for a signed-off day, in its row and its lists' rows.
 spec fn Books.has_saved(self, desk: Str, day: Date, signed: SignedDay, report: Report) -> Bool {
-  in_row = signed.report.lines.size
-  report.profit == signed.report.profit
-    and report.to_date == signed.report.to_date
-    and report.closed_earlier == signed.report.closed_earlier
+  in_row = signed.summary.legacy_lines.size
+  report.profit == signed.summary.profit
+    and report.to_date == signed.summary.to_date
+    and report.closed_earlier == signed.summary.closed_earlier
     and report.lines.size == in_row + signed.line_count
-    and report.lines[..in_row] == signed.report.lines
+    and report.lines[..in_row] == signed.summary.legacy_lines
     and day_lists.holds(@signed_lines, desk, day, report.lines[in_row..])
     and report.sold_out.size == signed.sold_out_count
     and day_lists.holds(@signed_sold_out, desk, day, report.sold_out)
@@ -115,7 +115,7 @@ spec fn Books.has_saved(self, desk: Str, day: Date, signed: SignedDay, report: R
 // The profit that a desk's signed-off days have reported, in cents.
 spec fn Books.signed_totals(self, desk: Str) -> Int {
   @signed_days.entries()
-    .sum(row => if row.0.0 == desk { row.1.report.profit.total.exact() } else { 0 })
+    .sum(row => if row.0.0 == desk { row.1.summary.profit.total.exact() } else { 0 })
 }
 
 // The profit in the balances that its next day is measured from.

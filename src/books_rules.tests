@@ -4,7 +4,7 @@ import ./access { Roles }
 import ./state { State }
 
 fn blank_day(signed_by: Str) -> SignedDay {
-  SignedDay { report: Report(), signature: Signature { signed_by, signed_at: now } }
+  legacy_day(Report(), Signature { signed_by, signed_at: now })
 }
 
 fn blank_line(instrument: Str) -> Line { Movement(Holding(), none, none).line(instrument) }

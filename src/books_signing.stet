@@ -6,31 +6,47 @@ part of books
 
 pub data Signature { signed_by: Text, signed_at: Moment }
 
-// `late_count` is how many late postings the bank had recorded. The next day's causes start there.
+// `signed_report` puts the day's report together from its summary, and from that many rows of
+// `signed_lines` and `signed_sold_out`.
 //
-// The report's lists are in `signed_lines` and `signed_sold_out`. An earlier version saved its
-// lines here, and nothing as sold out.
+// `late_count` is how many late postings the bank had recorded. The next day's causes start there.
 data SignedDay {
-  report: Report,
+  summary: Summary,
   signature: Signature,
   late_count: Int = 0,
   line_count: Size = 0,
   sold_out_count: Size = 0,
 }
 
+SignedDay is store.Row { summary as "report" }
+
+// The desk's own figures in a report. It's saved as a whole Report once was, so it has two lists.
+data Summary {
+  profit: Profit,
+  to_date: Balance,
+  closed_earlier: Balance,
+  legacy_lines: List<Line>,    // These are empty, unless an earlier version signed the day off.
+  unused: List<SoldOut> = [],  // Dropping it would stop an earlier version from opening the data.
+}
+
+Summary is store.Row {
+  legacy_lines as "lines"
+  unused as "sold_out"
+}
+
 fn Books.signed_report(self, desk: Str, day: Date, signed: SignedDay) -> Report {
   claim @has_saved(desk, day, signed, result)
 
-  var report = signed.report
-  report.lines.append(day_lists.load(@signed_lines, desk, day, signed.line_count))
-  report.sold_out = day_lists.load(@signed_sold_out, desk, day, signed.sold_out_count)
-  report
+  Summary { profit, to_date, closed_earlier, legacy_lines, .. } = signed.summary
+  lines = legacy_lines + day_lists.load(@signed_lines, desk, day, signed.line_count)
+  sold_out = day_lists.load(@signed_sold_out, desk, day, signed.sold_out_count)
+  Report { profit, to_date, closed_earlier, lines, sold_out }
 }
 
 fn Books.save_day(edit self, desk: Str, day: Date, report: Report, signature: Signature) {
   Report { profit, to_date, closed_earlier, lines, sold_out } = report
   @signed_days.insert((desk, day), SignedDay {
-    report: Report { profit, to_date, closed_earlier, lines: [] },
+    summary: Summary { profit, to_date, closed_earlier, legacy_lines: [] },
     signature,
     late_count: @late_postings.size(),
     line_count: lines.size,

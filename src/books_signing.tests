@@ -2,7 +2,7 @@ test "a day that was saved with its lines in one row is read as it was" {
   var world = world_of_one_desk()
   _ = world.ledger.post_trade("t1", purchase(), by_feed())
   report = world.report(monday)
-  world.ledger.signed_days.put(("rates", monday), SignedDay { report, signature: by_cora() })
+  world.ledger.signed_days.put(("rates", monday), legacy_day(report, by_cora()))
   expect report.lines.size == 1 and world.report(monday) == report
 }
 

@@ -1,7 +1,6 @@
 // A desk's report for one day.
 import json { Json }
 import time { Date }
-import server/store
 import ./balance { Balance }
 import ./fraction { Fraction }
 import ./money { Money }
@@ -61,7 +60,6 @@ pub data Report {
 }
 
 pub Report is Json { skip sold_out }
-pub Report is store.Row
 
 // Whether every line's three causes add up, and the desk's figures are the sums of its lines'.
 pub spec fn Report.adds_up(self) -> Bool {
