@@ -12,7 +12,7 @@ import ./causes { Cause, Kind }
 import ./day_lists { DayLists }
 import ./fraction { Fraction }
 import ./holding { Holding }
-import ./late { Deal, LatePosting, Stamp }
+import ./late { Change, Deal, LatePosting, Stamp }
 import ./money { Money }
 import ./movement { Movement }
 import ./newest_trades { PastTrade }

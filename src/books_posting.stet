@@ -91,6 +91,7 @@ TradeIndexes is store.Indexes<Text, Trade> {
   fn add_keys(edit self, _id: Text, trade: Trade) { @in_order.add(trade.place_in_order()) }
 }
 
+// ## Postings
 // Each of these returns whether the posting was news.
 
 pub fn Books.post_trade(edit self, id: Str, terms: Terms, stamp: Stamp) -> Bool {
@@ -160,11 +161,7 @@ pub fn Books.post_trade(edit self, id: Str, terms: Terms, stamp: Stamp) -> Bool 
     is_time_exact: true,
   })
 
-  if @note_change_of_shares(terms.desk, terms.instrument, terms.date) {
-    posting = LatePosting { date: terms.date, change: :trade(terms.deal(id)), stamp }
-    @record_late(terms.instrument, terms.desk, posting)
-  }
-
+  @note_for_desk(terms, :trade(terms.deal(id)), stamp)
   true
 }
 
@@ -192,12 +189,7 @@ pub fn Books.cancel_trade(edit self, id: Str, stamp: Stamp) -> Bool {
   trade = @trades.get(id) else fail error.with_field(error.not_found("must name a trade"), "id")
   if trade.cancelled_at is not none { return false }
   @trades.put(id, Trade { ..trade, cancelled_at: stamp.posted_at })
-  terms = trade.terms
-  if @note_change_of_shares(terms.desk, terms.instrument, terms.date) {
-    posting = LatePosting { date: terms.date, change: :cancellation(terms.deal(id)), stamp }
-    @record_late(terms.instrument, terms.desk, posting)
-  }
-
+  @note_for_desk(trade.terms, :cancellation(trade.terms.deal(id)), stamp)
   true
 }
 
@@ -250,20 +242,7 @@ pub fn Books.post_close(
     none => @closes.remove((instrument, date))
   }
 
-  holders = @positions_in(instrument)
-  var is_late = false
-  for done, (desk, _) in holders {
-    invariant @keeps_open_days(old self)
-    invariant every at in 0..done { @has_noted(old self, holders[at].0, date) }
-    invariant every at in 0..done { is_late or not (old self).is_late_for(holders[at].0, date) }
-
-    if @note_change(desk, date) { is_late = true }
-  }
-
-  if is_late {
-    @record_late(instrument, every_desk, LatePosting { date, change: :close(was, price), stamp })
-  }
-
+  @note_for_holders(instrument, date, :close(was, price), stamp)
   true
 }
 
@@ -301,32 +280,11 @@ pub fn Books.post_split(edit self, instrument: Str, date: Day, ratio: Ratio, sta
   was = @splits.get((instrument, date)) else Fraction.whole(1)
   if was == ratio { return false }
   @splits.put((instrument, date), ratio)
-  holders = @positions_in(instrument)
-  var is_late = false
-  for done, (desk, _) in holders {
-    invariant @keeps_open_days(old self)
-    invariant every at in 0..done { @has_noted(old self, holders[at].0, date) }
-    invariant every at in 0..done { is_late or not (old self).is_late_for(holders[at].0, date) }
-    invariant every at in 0..done { @replays(holders[at].0, instrument, date) }
-
-    // This keeps the proof of every route from depending on a long search.
-    invariant if (old self).carries_totals_forward() { @carries_totals_forward() }
-
-    if @note_change_of_shares(desk, instrument, date) { is_late = true }
-  }
-
-  if is_late {
-    @record_late(instrument, every_desk, LatePosting { date, change: :split(was, ratio), stamp })
-  }
-
+  @note_for_holders(instrument, date, :split(was, ratio), stamp)
   true
 }
 
-// Its amount isn't worked out here. That can take a replay on every desk, and a change that holds
-// up the other writers for long is refused.
-fn Books.record_late(edit self, instrument: Str, desk: Str, take posting: LatePosting) {
-  @late_postings.insert((instrument, desk, @late_postings.size()), posting)
-}
+// ## What's checked
 
 // Splits can leave a finer fraction than any that was bought, and that has to be sold too. So a
 // quantity is tested with their denominators multiplied out.
@@ -366,6 +324,53 @@ fn Books.open_position(edit self, desk: Str, instrument: Str) {
   @positions.insert((desk, instrument), Position { signed: Balance.zero() })
 }
 
+// A trade or a price with a mistyped year would otherwise be missing from every report.
+pub fn check_has_begun(date: Date, now: Moment) {
+  if not calendar.has_begun(date, now) {
+    fail error.with_field(error.bad_request("can't be in the future"), "date")
+  }
+}
+
+// ## What a posting does to the desks
+
+// A trade or its cancellation reaches the trade's own desk.
+fn Books.note_for_desk(edit self, terms: Terms, take change: Change, stamp: Stamp) {
+  if @note_change(terms.desk, terms.instrument, terms.date, change) is :late {
+    @record_late(terms.instrument, terms.desk, LatePosting { date: terms.date, change, stamp })
+  }
+}
+
+// A close or a split reaches every desk that has traded its instrument.
+fn Books.note_for_holders(
+  edit self,
+  instrument: Str,
+  date: Date,
+  take change: Change,
+  stamp: Stamp,
+) {
+  holders = @positions_in(instrument)
+  var is_late = false
+  for done, (desk, _) in holders {
+    invariant @keeps_open_days(old self)
+    invariant every at in 0..done { @has_noted(old self, holders[at].0, date) }
+    invariant every at in 0..done { is_late or not (old self).is_late_for(holders[at].0, date) }
+    invariant if change is :close(_, _) {
+      identical(@positions, old @positions)
+    } else {
+      every at in 0..done { @replays(holders[at].0, instrument, date) }
+    }
+
+    // This keeps the proof of every route from depending on a long search.
+    invariant if (old self).carries_totals_forward() { @carries_totals_forward() }
+
+    if @note_change(desk, instrument, date, change) is :late { is_late = true }
+  }
+
+  if is_late {
+    @record_late(instrument, every_desk, LatePosting { date, change, stamp })
+  }
+}
+
 fn Books.positions_in(self, instrument: Str) -> List<(Text, Text)> {
   claim every desk: Text {
     result.has((desk, instrument)) == (@positions.row((desk, instrument)) is not none)
@@ -376,33 +381,28 @@ fn Books.positions_in(self, instrument: Str) -> List<(Text, Text)> {
   @positions.all_with_key(it => it.instrument, instrument).keys()
 }
 
-// Postings for later days leave the revision alone, so that they don't get in a sign-off's way.
-// This and the next return whether the posting is late for the desk.
-fn Books.note_change(edit self, desk: Str, date: Date) -> Bool {
+type Arrival = in_time | late
+
+// Raises the desk's revision, and drops a carried holding that the change has put out of date.
+fn Books.note_change(edit self, desk: Str, instrument: Str, date: Date, change: Change) -> Arrival {
+  claim (result is :late) == (old self).is_late_for(desk, date)
+  claim if (old self).carries_totals_forward() { @carries_totals_forward() }
+
+  // Postings for later days leave the revision alone, so that they don't get in a sign-off's way.
   status = @desks.get(desk) else panic("no desk is ever removed")
   if date <= status.open_day {
     @desks.put(desk, DeskStatus { ..status, revision: status.revision + 1 })
   }
 
-  status.has_signed_off(date)
-}
-
-fn Books.note_change_of_shares(edit self, desk: Str, instrument: Str, date: Date) -> Bool {
-  claim result == (old self).is_late_for(desk, date)
-  claim if (old self).carries_totals_forward() { @carries_totals_forward() }
-
-  is_late = @note_change(desk, date)
-  status = @desks.get(desk) else panic("no desk is ever removed")
-  if date <= status.last_signed_day() {
+  if change.moves_shares() and date <= status.last_signed_day() {
     _ = @positions.update((desk, instrument), position => { position.carried = none })
   }
 
-  is_late
+  if status.has_signed_off(date) { :late } else { :in_time }
 }
 
-// A trade or a price with a mistyped year would otherwise be missing from every report.
-pub fn check_has_begun(date: Date, now: Moment) {
-  if not calendar.has_begun(date, now) {
-    fail error.with_field(error.bad_request("can't be in the future"), "date")
-  }
+// Its amount isn't worked out here. That can take a replay on every desk, and a change that holds
+// up the other writers for long is refused.
+fn Books.record_late(edit self, instrument: Str, desk: Str, take posting: LatePosting) {
+  @late_postings.insert((instrument, desk, @late_postings.size()), posting)
 }

@@ -113,7 +113,7 @@ test "news is recorded as late just if it's dated on or before the last signed-o
   for _ in 0..2 { _ = world.ledger.post_close("ACME", date, none, by_feed()) }
 
   deal = purchase().deal("t1")
-  changes: List<late.Change> = if days_signed > 0 and day <= weekdays[days_signed] {
+  changes: List<Change> = if days_signed > 0 and day <= weekdays[days_signed] {
     [
       :close(none, two),
       :split(Fraction.whole(1), two),

@@ -15,5 +15,7 @@ pub type Change =
   | close(was: Fraction?, now: Fraction?)
   | split(was: Fraction, now: Fraction)
 
+pub fn Change.moves_shares(self) -> Bool { self is not :close(_, _) }
+
 // A cancellation's date is its trade's.
 pub data LatePosting { date: Date, change: Change, stamp: Stamp }
