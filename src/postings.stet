@@ -27,8 +27,11 @@ pub fn add_routes(edit router: http.Router<Text>) {
   })
 }
 
+// A Quantity is a Fraction, which a request may write in only 32 characters. This takes 1,000, and
+// repeats Quantity's rule so that a request which breaks it gets 400 with the field.
 type NewQuantity = LongFraction where it.value.sign() > 0, "must be over 0"
 
+// It has the fields of Terms, which can't be read from a request because of that limit on Quantity.
 data NewTrade {
   id: Name,
   desk: Name,
@@ -66,11 +69,17 @@ data Close { instrument: Name, date: Day, price: Price }
 data Closes is Json { prices: List<Close> }
 
 fn post_prices(caller: SignedIn<Text>, request: Request, body: Closes) -> Response {
-  closes = marking_last(body.prices, close => (close.instrument, close.date))
-  post_all(caller, request, "prices", closes, (ledger, (close, is_last), stamp) => {
-    books.check_has_begun(close.date, stamp.posted_at)
-    is_last and ledger.post_close(close.instrument, close.date, close.price, stamp)
-  })
+  post_last_of_each(
+    caller,
+    request,
+    "prices",
+    body.prices,
+    key: close => (close.instrument, close.date),
+    check: (close, stamp) => books.check_has_begun(close.date, stamp.posted_at),
+    post: (ledger, close, stamp) => ledger.post_close(
+      close.instrument, close.date, close.price, stamp,
+    ),
+  )
 }
 
 data Withdrawal { instrument: Name, date: Day }
@@ -86,18 +95,41 @@ data Split { instrument: Name, date: Day, ratio: Ratio }
 data Splits is Json { splits: List<Split> }
 
 fn post_splits(caller: SignedIn<Text>, request: Request, body: Splits) -> Response {
-  splits = marking_last(body.splits, split => (split.instrument, split.date))
-  post_all(caller, request, "splits", splits, (ledger, (split, is_last), stamp) => {
-    is_last and ledger.post_split(split.instrument, split.date, split.ratio, stamp)
-  })
+  post_last_of_each(
+    caller,
+    request,
+    "splits",
+    body.splits,
+    key: split => (split.instrument, split.date),
+    check: (_, _) => {},  // The books refuse no split.
+    post: (ledger, split, stamp) => ledger.post_split(
+      split.instrument, split.date, split.ratio, stamp,
+    ),
+  )
 }
 
-// Each item, and whether it's the batch's last for its instrument and date. Only that one counts.
-// If the others did, sending the batch again would undo the last and then redo it.
-fn marking_last<T: Copy>(items: [T], key: fn(T) -> (Text, Date)) -> List<(T, Bool)> {
+// Posts only the batch's last item for each instrument and date. If the others counted, sending the
+// batch again would undo the last and then redo it.
+//
+// They're given to `check` instead, which has to refuse whatever `post` would. An error then names
+// the batch's first bad item, whether or not that one counts.
+fn post_last_of_each<T: Copy>(
+  caller: SignedIn<Text>,
+  request: Request,
+  field: Str,
+  items: [T],
+  key: fn(T) -> (Text, Date),
+  check: pure fn(T, Stamp) fails error.Error,
+  post: pure fn(edit Books, T, Stamp) -> Bool fails error.Error,
+) -> Response {
   var last = Map<(Text, Date), Int>()
   for at, item in items { last[key(item)] = at }
-  List.filled_by(items.size, at => (items[at], last.get(key(items[at])) == at))
+  marked = List.filled_by(items.size, at => (items[at], last.get(key(items[at])) == at))
+  post_all(caller, request, field, marked, (ledger, (item, is_last), stamp) => {
+    if is_last { return post(edit ledger, item, stamp) }
+    check(item, stamp)
+    false
+  })
 }
 
 data Receipt is Json { recorded: Int, already_known: Int }
