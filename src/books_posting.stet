@@ -335,6 +335,12 @@ pub fn check_has_begun(date: Date, now: Moment) {
 
 // A trade or its cancellation reaches the trade's own desk.
 fn Books.note_for_desk(edit self, terms: Terms, take change: Change, stamp: Stamp) {
+  claim if (old @positions).row((terms.desk, terms.instrument)) is not none {
+    @positions.row((terms.desk, terms.instrument)) is not none
+  }
+
+  claim if (old self).carries_totals_forward() { @carries_totals_forward() }
+
   if @note_change(terms.desk, terms.instrument, terms.date, change) is :late {
     @record_late(terms.instrument, terms.desk, LatePosting { date: terms.date, change, stamp })
   }
@@ -348,6 +354,26 @@ fn Books.note_for_holders(
   take change: Change,
   stamp: Stamp,
 ) {
+  claim every desk: Text {
+    if (old @positions).row((desk, instrument)) is not none {
+      @has_noted(old self, desk, date)
+        and (change is :close(_, _) or @replays(desk, instrument, date))
+    }
+  }
+
+  claim every desk: Text {
+    if (old @positions).row((desk, instrument)) is not none and (old self).is_late_for(desk, date) {
+      @has_recorded(old self, instrument, every_desk, LatePosting {
+        date,
+        change: old change,
+        stamp,
+      })
+    }
+  }
+
+  claim if change is :close(_, _) { @has_holdings_of(old self) }
+  claim if (old self).carries_totals_forward() { @carries_totals_forward() }
+
   holders = @positions_in(instrument)
   var is_late = false
   for done, (desk, _) in holders {
