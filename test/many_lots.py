@@ -1,6 +1,6 @@
 #!/usr/bin/env python3
 """Runs the built server with days that are too large to save in one piece, and signs them off."""
-from largest import call, open_bank, post, sign_off, start, weekdays
+from harness import close, running_bank, split, trade, weekdays
 
 BOUGHT, FIRST_DAY, SECOND_DAY = "2026-01-05", "2026-03-30", "2026-03-31"
 
@@ -14,59 +14,52 @@ SHAPES = {
 
 
 def purchases(desk, instrument, count, date):
-    return [dict(id=f"{instrument}-{i}", desk=desk, instrument=instrument, side="buy",
-                 quantity=100, price="10.25", date=date) for i in range(count)]
+    return [trade(f"{instrument}-{i}", desk, instrument, date, quantity=100, price="10.25", at=None)
+            for i in range(count)]
 
 
-def ten_splits_of_many_lots(admin, system, controller):
-    call(admin, "PUT", "/desks/a", {"first_day": FIRST_DAY})
-    post(system, "trades", purchases("a", "X", 200_000, BOUGHT))
-    post(system, "splits", [dict(instrument="X", date=date, ratio="1.012345679")
-                            for date in weekdays("2026-01-06", 10)])
-    post(system, "prices", [dict(instrument="X", date=FIRST_DAY, price=11)])
-    assert sign_off(controller, "a", FIRST_DAY)["profit"]["total"] == "43720175.70"
+def ten_splits_of_many_lots(bank):
+    bank.set_up("a", FIRST_DAY)
+    bank.post("trades", purchases("a", "X", 200_000, BOUGHT))
+    bank.post("splits", [split("X", date, "1.012345679") for date in weekdays("2026-01-06", 10)])
+    bank.post("prices", [close("X", FIRST_DAY, 11)])
+    assert bank.sign_off("a", FIRST_DAY)["profit"]["total"] == "43720175.70"
 
 
-def the_day_after(system, controller):
-    post(system, "prices", [dict(instrument="X", date=SECOND_DAY, price=12)])
-    profit = sign_off(controller, "a", SECOND_DAY)["profit"]
+def the_day_after(bank):
+    bank.post("prices", [close("X", SECOND_DAY, 12)])
+    profit = bank.sign_off("a", SECOND_DAY)["profit"]
     assert (profit["market"], profit["corrections"]) == ("22610925.06", "0.00"), profit
 
 
-def whatever_can_be_read_can_be_signed(admin, system, controller, desk, instruments, lots, splits):
+def whatever_can_be_read_can_be_signed(bank, desk, instruments, lots, splits):
     """Returns the report. The longest ratio makes long numbers the quickest."""
-    call(admin, "PUT", f"/desks/{desk}", {"first_day": FIRST_DAY})
+    bank.set_up(desk, FIRST_DAY)
     held = [f"{desk}-{number}" for number in range(instruments)]
-    post(system, "trades", [trade for instrument in held
-                            for trade in purchases(desk, instrument, lots, "2025-01-06")])
+    bank.post("trades", [bought for instrument in held
+                         for bought in purchases(desk, instrument, lots, "2025-01-06")])
     dates = weekdays("2025-01-07", splits)
-    post(system, "splits", [dict(instrument=instrument, date=date, ratio="9" * 32)
-                            for instrument in held for date in dates])
-    post(system, "prices", [dict(instrument=each, date=FIRST_DAY, price=11) for each in held])
+    bank.post("splits", [split(instrument, date, "9" * 32)
+                         for instrument in held for date in dates])
+    bank.post("prices", [close(each, FIRST_DAY, 11) for each in held])
 
-    report = call(controller, "GET", f"/desks/{desk}/days/{FIRST_DAY}")
-    signed = sign_off(controller, desk, FIRST_DAY)
+    report = bank.get(f"/desks/{desk}/days/{FIRST_DAY}")
+    signed = bank.sign_off(desk, FIRST_DAY)
     assert signed["profit"] == report["profit"]
     return dict(report, sign_off=signed["sign_off"], revision=None)
 
 
 def main():
-    server = start()
-    try:
-        admin, system, controller = open_bank()
-        reports = {desk: whatever_can_be_read_can_be_signed(admin, system, controller, desk, *shape)
+    with running_bank() as bank:
+        reports = {desk: whatever_can_be_read_can_be_signed(bank, desk, *shape)
                    for desk, shape in SHAPES.items()}
-        ten_splits_of_many_lots(admin, system, controller)
+        ten_splits_of_many_lots(bank)
 
-        server.kill()
-        server.wait()
-        server = start()
-        the_day_after(system, controller)
+        bank.crash_and_restart()
+        the_day_after(bank)
         for desk, report in reports.items():
-            assert call(controller, "GET", f"/desks/{desk}/days/{FIRST_DAY}") == report
-            assert sign_off(controller, desk, SECOND_DAY)["profit"]["total"] == "0.00"
-    finally:
-        server.kill()
+            assert bank.get(f"/desks/{desk}/days/{FIRST_DAY}") == report
+            assert bank.sign_off(desk, SECOND_DAY)["profit"]["total"] == "0.00"
 
 
 main()
