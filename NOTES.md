@@ -28,64 +28,66 @@
     day's stale prices when it's signed off.
 
 ## Other rules
+
+### Days and sign-offs
 - The days are Monday to Friday. What's dated on a weekend is reported on Monday, so the next open
   day after a Friday is Monday. A holiday is a quiet day, signed off like any other.
-- Days are signed off by desk, and in order.
-- A price is stale unless it's that day's own close. A stale price doesn't stop a sign-off.
-- With no close for the day, a position is listed as stale if it had shares at the day's start, as
-  now known, or at its end. One that ends closed has "0" shares and a value of "0.00", and is listed
-  even if the report has no line for it. Monday starts where Friday ended.
-- A position with no close on or before the day is worth what it cost.
-- A fraction of a share is kept exactly. Cash in lieu is posted as a sale of that fraction.
-- There's one currency, and there are no fees or dividends.
+- A desk starts on a weekday, which can be moved until it's signed off. Earlier trades make up its
+  opening positions, and their profit until then is a correction on its first day.
+- A trade, a close or a withdrawal is refused until its date has begun in some time zone. A split
+  may be posted ahead. A day can be signed off once it has begun in UTC.
+- Something backdated to a day that isn't signed off changes that day, and isn't a correction. Nor
+  is a posting late if it's dated on the weekend after the last signed-off day.
+- A sign-off's 400 for a missing `?revision=` has the field `revision`, and anyone but a controller
+  gets 403 first. Its 409 is `report_changed`, even if the news arrives while it's worked out.
+
+### Trades
 - Trades are matched by date, then by time, and then in the order that they arrived. One with no
   time comes after those that have one.
 - A time has no zone, and its seconds have up to 9 decimal places. A trade that an earlier version
   saved has only 3, and is compared to that precision if it's posted again.
 - A trade's id is unique across the bank. Other terms under a used id get 409, so to amend a trade,
-  cancel it and post a new one. A cancelled trade stays cancelled if it's posted again.
-- A page of trades has the id of its last trade as `next`. A `from` that isn't in that list gets the
-  first page.
-- A cancelled trade is treated as if it had never happened.
-- A cancellation that comes before its trade gets 404, with its whole batch.
+  cancel it and post a new one.
+- A cancelled trade is treated as if it had never happened. A cancellation that comes before its
+  trade gets 404, with its whole batch.
+
+### Closes and splits
+- A position with no close on or before the day is worth what it cost.
 - A split takes effect at the start of its date, so that date's trades and close are in new shares.
-  An older close is divided by the ratio.
-- The last close or withdrawal to arrive for an instrument and date wins, even if it's a late retry
-  with no idempotency key. So does the last split, and a ratio of 1 withdraws one.
+  A ratio of 1 withdraws one.
 - A withdrawn close is treated as if it had never been posted, but one that it had replaced doesn't
-  come back. Withdrawing where there's no close changes nothing, and counts as `already_known`.
-- Withdrawing a signed-off day's close leaves that day as it was signed, and is a late posting.
-- A batch of splits that takes over 10 s to apply gets 422, and none of it is saved.
-- A trade, a close or a withdrawal is refused until its date has begun in some time zone. A split
-  may be posted ahead. A day can be signed off once it has begun in UTC.
-- Something backdated to a day that's still open changes that day, and isn't a correction.
-- A posting is late for a desk if it's dated on or before that desk's last signed-off day when it
-  arrives, so one that's dated on the weekend after that day isn't. It's a cause on the desk's open
-  day, at the amount by which it moved that day's corrections. A batch's items arrive in their order.
+  come back. Withdrawing where there's no close counts as `already_known`.
+- A stale price doesn't stop a sign-off, and a signed-off day's stale prices are those that it was
+  signed with.
+- For stale prices, the shares at a day's start are as now known, and Monday starts where Friday
+  ended. A position that ends closed has "0" shares and a value of "0.00", and is listed even if the
+  report has no line for it.
+
+### Causes and pages
 - A late trade or cancellation is listed even at 0.00. Any other cause is left out at 0.00. Causes
   that cancel out are listed, even if the report has no line for their instrument.
-- On a desk's first day, an instrument's whole correction is one `opening` cause. On any other, what
-  arose before late postings were recorded is one `unrecorded` cause, ahead of the instrument's rest.
+- A batch's items arrive in their order. An instrument has at most one `unrecorded` cause on a day,
+  ahead of its others.
 - A cancellation's `posted_at` and `posted_by` are its own, and its other fields are its trade's.
-- A page of causes has a `next` that's good only for that desk and day. A `from` that isn't in that
-  list gets the first page.
-- A desk starts on a weekday, which can be moved until it's signed off. Earlier trades make up its
-  opening positions, and their profit until then is a correction on its first day.
-- A sign-off without `?revision=` gets 400 with the field `revision`, or 403 if it isn't a
-  controller's. It gets 409 `report_changed` if something for that day has arrived since that
-  revision, even while the sign-off is worked out.
-- A signed-off day's stale prices are those that it was signed with.
-- Each trade's cash, each position's value and each open lot's cost are shares times a price,
-  rounded once to the nearest cent, with ties going to the even one.
+- A page of trades has the id of its last trade as `next`. A page of causes has one that's good only
+  for that desk and day. In either list, a `from` that isn't in it gets the first page.
+
+### Numbers
+- There's one currency, and there are no fees or dividends.
+- A fraction of a share is kept exactly. Cash in lieu is posted as a sale of that fraction.
+- Each trade's cash, each position's value and each open lot's cost are rounded once to the nearest
+  cent, with ties going to the even one.
 - A quantity or a ratio is over 0, and a price is 0 or more. Each has up to 9 decimal places or a
-  denominator of up to 10,000.
+  denominator of up to 10,000. A quantity may be finer by the denominators of its instrument's
+  splits up to its date, which have to be posted first.
 - A decimal may have an exponent, but a fraction may not. It's accepted just when its own text is
   short enough and its shortest plain decimal would be accepted. That has no 0 before its point, as
   in `.5`, and for zero it's `0`, however large the exponent.
-- A quantity may be finer by the denominators of its instrument's splits up to its date, so that
-  what they leave can be sold. The split has to be posted before that sale.
+
+### Users and limits
+- A user has one role, and changing it signs them out.
 - A desk's name, an instrument and a trade's id have up to 64 letters, digits and `-_.:`, and case
   matters. A desk can trade 20,000 instruments in all, counting those that are closed or cancelled.
-- A user has one role, and changing it signs them out. The admin can't read books, post or sign off.
+- A batch that takes over 10 s to apply gets 422.
 - A report, or a list of causes or stale prices, that takes over 60 s to work out is stopped, with an
   error. A sign-off has three minutes, and other changes wait while it's saved.
